@@ -1,0 +1,15 @@
+// What can be wrong with a listing or a feed.
+
+pub table Problem   | message: Str {
+  invalid_character | "a character isn't valid UTF-8, or XML doesn't allow it"
+  bad_reference     | "an & doesn't begin a valid reference"
+  unknown_entity    | "an entity isn't one of XML's five"
+  stray_cdata_end   | "]]> is outside a CDATA section"
+}
+
+// A problem, and the offset of the byte where it showed.
+pub data Fault { problem: Problem, at: Int }
+
+pub Fault is Shown {
+  fn text(self) -> Text { "at byte {@at}, {@problem.message}" }
+}
