@@ -1,0 +1,78 @@
+// The syntax of start tags.
+
+import ./chars { spaces }
+import ./fault { Fault }
+
+// A name as it's written, such as `ota:Hotel`. The prefix is empty if there's none.
+pub data Name { whole: [u8], prefix: [u8], local: [u8] }
+
+// The value is as it's written, without its quotes.
+pub data Attribute { name: Name, value: [u8], at: Size }
+
+pub data StartTag { name: Name, is_empty: Bool, start: Size, end: Size }
+
+// Reads the name that begins at `from`, or returns none if no name does.
+pub fn read_name(bytes: [u8], from: Size) -> Name? {
+  require from <= bytes.size
+  claim if result is some(name) { 0 < name.whole.size <= bytes.size - from }
+
+  colon = chars.skip_name(bytes, from)
+  if colon == from { return none }
+
+  first = bytes[from..colon]
+  end = if bytes.get(colon) == ':' { chars.skip_name(bytes, colon + 1) } else { colon }
+  if end <= colon + 1 {
+    return Name { whole: first, prefix: first[..0], local: first }
+  }
+
+  Name { whole: bytes[from..end], prefix: first, local: bytes[colon + 1..end] }
+}
+
+// Reads the tag whose < is at `start`, and replaces `attributes` with the tag's own. The caller
+// lends that list so that a tag costs no allocation.
+pub fn read_start_tag(take bytes: [u8], start: Size, edit attributes: List<Attribute>) -> StartTag {
+  require start < bytes.size
+  claim if succeeds { result.start == start and start < result.end <= bytes.size }
+
+  name = read_name(bytes, start + 1) else fail Fault { problem: :bad_tag, at: start + 1 }
+  attributes.clear()
+
+  var at = start + 1 + name.whole.size
+  loop {
+    if bytes.get(at) == '>' {
+      return StartTag { name, is_empty: false, start, end: at + 1 }
+    }
+
+    if bytes[at..].starts_with("/>") {
+      return StartTag { name, is_empty: true, start, end: at + 2 }
+    }
+
+    next = bytes.skip(at, spaces)
+    if next == at { fail Fault { problem: :bad_tag, at } }
+    at = next
+
+    if read_name(bytes, at) is some(attribute) {
+      (from, to) = find_value(bytes, at + attribute.whole.size)
+      attributes.push(Attribute { name: attribute, value: bytes[from..to], at })
+      at = to + 1
+    }
+  }
+}
+
+// Checks the `="…"` after an attribute's name, and returns the range between the quotes.
+fn find_value(bytes: [u8], after_name: Size) -> (Size, Size) {
+  require after_name <= bytes.size
+  claim if succeeds { after_name < result.0 <= result.1 < bytes.size }
+
+  equals = bytes.skip(after_name, spaces)
+  if bytes.get(equals) != '=' { fail Fault { problem: :bad_tag, at: equals } }
+
+  opening = bytes.skip(equals + 1, spaces)
+  if bytes.get(opening) != '"' and bytes.get(opening) != '\'' {
+    fail Fault { problem: :bad_tag, at: opening }
+  }
+
+  closing = chars.skip_value(bytes, opening + 1, bytes[opening])
+  if bytes.get(closing) != bytes[opening] { fail Fault { problem: :bad_tag, at: closing } }
+  (opening + 1, closing)
+}
