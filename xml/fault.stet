@@ -9,6 +9,12 @@ pub table Problem     | message: Str {
   duplicate_attribute | "a tag has the same attribute twice"
   unbound_prefix      | "a prefix has no namespace"
   bad_declaration     | "a namespace declaration is empty, or misuses a reserved name"
+  bad_comment         | "a comment has -- inside it, or doesn't end"
+  bad_cdata           | "a CDATA section doesn't end"
+  bad_instruction     | "a processing instruction is malformed"
+  mismatched_tag      | "an end tag doesn't match the open element"
+  missing_end_tag     | "an element doesn't end"
+  nested_too_deep     | "more listings are inside one another than max_nesting allows"
 }
 
 // A problem, and the offset of the byte where it showed.
