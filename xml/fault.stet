@@ -15,6 +15,7 @@ pub table Problem     | message: Str {
   mismatched_tag      | "an end tag doesn't match the open element"
   missing_end_tag     | "an element doesn't end"
   nested_too_deep     | "more listings are inside one another than max_nesting allows"
+  too_large           | "it doesn't fit in max_document_bytes"
 }
 
 // A problem, and the offset of the byte where it showed.
@@ -23,3 +24,6 @@ pub data Fault { problem: Problem, at: Int }
 pub Fault is Shown {
   fn text(self) -> Text { "at byte {@at}, {@problem.message}" }
 }
+
+// Turns a position in a slice into one in the feed, given where the slice began.
+pub fn Fault.shifted(self, start: Int) -> Fault { Fault { problem: @problem, at: start + @at } }

@@ -1,0 +1,122 @@
+// Finds the tags in a stream that may be damaged. It checks as little as it can, and passes over
+// text, comments, CDATA sections and instructions in pieces, so those may be of any size.
+
+import ./fault { Fault }
+import ./tags { Name }
+
+// `hidden` is a piece of a comment, a CDATA section or an instruction. `junk` is a < that begins
+// nothing.
+pub type Kind = text | hidden | start_tag | empty_tag | end_tag | junk
+
+// A tag has a fault if its > wasn't found, and a comment has one if another begins inside it.
+pub data Token { kind: Kind, size: Size, fault: Fault? = none }
+
+pub table Section | opening: Str | ending: Str {
+  comment         | "<!--"       | "-->"
+  cdata           | "<![CDATA["  | "]]>"
+  instruction     | "<?"         | "?>"
+}
+
+pub type Lexer { pub readonly section: Section? = none }
+
+pub fn Lexer.new() -> Lexer { Lexer {} }
+
+const tag_marks = ascii_set("<>\"'")
+
+// Returns the token at the start of `bytes`, or none if it takes more bytes to tell. The caller
+// then moves on by the token's size. Tags come out the same however the stream is cut up.
+pub fn Lexer.next(edit self, bytes: [u8], max_tag_size: Size) -> Token? {
+  require max_tag_size > 0
+  claim if result is some(token) { 0 < token.size <= bytes.size }
+
+  if @section is some(section) { return @read_section(section, bytes) }
+  if (try bytes.first()) != '<' { return Token { kind: :text, size: bytes.find_or_end('<') } }
+
+  match try bytes.get(1) {
+    '!' => {
+      for section in [Section.comment, :cdata] {
+        if bytes.starts_with(section.opening) { return @open(section) }
+        if section.opening.bytes.starts_with(bytes) { return none }
+      }
+
+      junk
+    }
+    '?' => {
+      // A stray <? in a description mustn't hide the rest of the feed.
+      first = try bytes.get(2)
+      if first.is_letter() or first == '_' or first >= 0x80 { @open(:instruction) } else { junk }
+    }
+    else => read_tag(bytes, max_tag_size)
+  }
+}
+
+const junk = Token { kind: :junk, size: 1, fault: Fault { problem: :bad_tag, at: 0 } }
+
+fn Lexer.open(edit self, section: Section) -> Token {
+  @section = section
+  Token { kind: :hidden, size: section.opening.size }
+}
+
+// Enough bytes to hold a comment's opening and most of its ending, which the next piece may finish.
+const held_back = 5
+
+fn Lexer.read_section(edit self, section: Section, bytes: [u8]) -> Token? {
+  if bytes.find_bytes(section.ending) is some(end) {
+    @section = none
+    fault = find_reopening(section, bytes[..end])
+    return Token { kind: :hidden, size: end + section.ending.size, fault }
+  }
+
+  if bytes.size <= held_back { return none }
+  fault = find_reopening(section, bytes[..bytes.size - 2])
+  Token { kind: :hidden, size: bytes.size - held_back, fault }
+}
+
+// A second opening suggests that the comment lost its ending, and has hidden real tags since.
+fn find_reopening(section: Section, contents: [u8]) -> Fault? {
+  if section != :comment { return none }
+  Fault { problem: :bad_comment, at: try contents.find_bytes(section.opening) }
+}
+
+fn read_tag(bytes: [u8], max_size: Size) -> Token? {
+  require bytes.size >= 2, max_size > 0
+
+  visible = bytes.first_items(max_size)
+  stop = find_tag_stop(visible)
+  if stop == visible.size and stop < max_size { return none }
+
+  is_whole = visible.get(stop) == '>'
+  size = stop + Int(is_whole)
+  fault: Fault? = if is_whole {
+    none
+  } else {
+    Fault { problem: if stop == max_size { :too_large } else { :bad_tag }, at: 0 }
+  }
+
+  if tag_name(bytes[..size]) is none { return junk }
+  if bytes[1] == '/' { return Token { kind: :end_tag, size, fault } }
+  Token { kind: if bytes[..size].ends_with("/>") { :empty_tag } else { :start_tag }, size, fault }
+}
+
+// Returns the position of the first > outside quotes. No tag can hold a <, even in quotes, so one
+// of those stops the search too, and a lost quote hides nothing past it.
+fn find_tag_stop(bytes: [u8]) -> Size {
+  require bytes.size > 0
+  claim 0 < result <= bytes.size
+
+  var at: Size = 1, quote: u8? = none
+  loop {
+    at += bytes[at..].find_in_or_end(tag_marks)
+    mark = bytes.get(at) else return at
+    if mark == '<' or (mark == '>' and quote is none) { return at }
+    if quote is none { quote = mark } else if quote == mark { quote = none }
+    at += 1
+  }
+}
+
+// Returns the name in a start tag or an end tag.
+pub fn tag_name(tag: [u8]) -> Name? {
+  require tag.size > 0
+
+  tags.read_name(tag, if tag.get(1) == '/' { 2 } else { 1 })
+}
