@@ -16,6 +16,7 @@ pub table Problem     | message: Str {
   missing_end_tag     | "an element doesn't end"
   nested_too_deep     | "more listings are inside one another than max_nesting allows"
   too_large           | "it doesn't fit in max_document_bytes"
+  broken_ancestor     | "the start tag of an element around the listing is malformed"
 }
 
 // A problem, and the offset of the byte where it showed.

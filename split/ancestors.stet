@@ -1,0 +1,113 @@
+// The elements that are open around a listing, which are all that it inherits.
+
+import ../xml/element
+import ../xml/fault { Fault }
+import ../xml/lexer
+import ../xml/namespaces { Scope }
+import ../xml/tags { Attribute, StartTag }
+import ./options { Options }
+
+const declaration = `<?xml version="1.0" encoding="UTF-8"?>`
+
+type Ancestor {
+  tag: List<u8>,
+  name: List<u8>,
+  // The scope's level from before the tag's own declarations.
+  level: Size,
+  // Why the listings inside it can't be wrapped, if they can't.
+  fault: Fault?,
+}
+
+pub type Ancestors {
+  open: List<Ancestor> = [],
+  scope: Scope,
+  // How many bytes `wrap` adds to a listing.
+  pub readonly wrapping_size: Int = declaration.size,
+}
+
+pub fn Ancestors.new() -> Ancestors { Ancestors { scope: Scope() } }
+
+pub fn Ancestors.is_empty(self) -> Bool { @open.is_empty() }
+
+pub fn Ancestors.parent_is(self, name: [u8]) -> Bool {
+  @open.last() is some(parent) and parent.name == name
+}
+
+// Returns the reason that a listing here can't be wrapped, if there is one.
+pub fn Ancestors.fault(self) -> Fault? { (try @open.last()).fault }
+
+// Opens an element whose tag begins at the offset `start`. A malformed tag spoils only the
+// listings inside it.
+pub fn Ancestors.enter(edit self, tag: [u8], start: Int) {
+  name = (lexer.tag_name(tag) else panic("the lexer only returns tags that have names")).whole
+  level = @scope.level()
+  var fault = @fault()
+  _ = enter_scope(edit @scope, tag) catch found {
+    fault = fault else Fault { problem: :broken_ancestor, at: start + found.at }
+  }
+
+  ancestor = Ancestor { tag, name, level, fault }
+  @wrapping_size += ancestor.size()
+  @open.push(ancestor)
+}
+
+pub fn Ancestors.leave(edit self) {
+  ancestor = @open.pop() else panic("only an open element is closed")
+  @scope.restore(ancestor.level)
+  @wrapping_size -= ancestor.size()
+}
+
+fn Ancestor.size(self) -> Int { @tag.size + "</>".size + @name.size }
+
+fn enter_scope(edit scope: Scope, tag: [u8]) -> StartTag {
+  var attributes = List<Attribute>()
+  parsed = tags.read_start_tag(tag, 0, edit attributes)
+  scope.enter(parsed, attributes)
+  parsed
+}
+
+// Tells whether a start tag begins a listing here. If damage hides its namespace, it does, so that
+// it's reported and not passed over.
+pub fn Ancestors.is_listing(edit self, tag: [u8], options: Options) -> Bool {
+  name = lexer.tag_name(tag) else return false
+  if name.local != options.listing { return false }
+  wanted = options.namespace else return true
+  if @fault() is not none { return true }
+
+  level = @scope.level()
+  is_match = {
+    _ = enter_scope(edit @scope, tag)
+    @scope.uri(name.prefix) == wanted.bytes
+  } catch _ {
+    true
+  }
+
+  @scope.restore(level)
+  is_match
+}
+
+// Checks the listing at the start of `bytes` against these namespaces, and returns its size.
+pub fn Ancestors.check(edit self, bytes: [u8], options: Options) -> Size fails Fault {
+  require bytes.size > 0
+  claim if succeeds { 0 < result <= bytes.size }
+
+  element.check(bytes, edit @scope, options.max_nesting)
+}
+
+// Returns a document in which a checked listing has the same ancestors as it had in the feed.
+pub fn Ancestors.wrap(self, listing: [u8]) -> List<u8> {
+  require @fault() is none
+
+  var document = List<u8>()
+  document.reserve_exact(@wrapping_size + listing.size)
+  document.extend(declaration)
+  for ancestor in @open { document.extend(ancestor.tag) }
+  document.extend(listing)
+  for ancestor in reverse @open {
+    document.extend("</")
+    document.extend(ancestor.name)
+    document.push('>')
+  }
+
+  document
+}

@@ -1,0 +1,48 @@
+fn inside(open_tags: [Str]) -> Ancestors {
+  var ancestors = Ancestors()
+  for tag in open_tags { ancestors.enter(tag, 100) }
+  ancestors
+}
+
+test "a listing is wrapped in the elements that are open" {
+  var ancestors = inside(["<f:feed xmlns:f='one' xml:lang='fr'>", "<city id='1'>"])
+  ancestors.leave()
+  ancestors.enter("<city\nid='2' >", 0)
+
+  document = ancestors.wrap("<hotel/>")
+  expect document.utf8_lossy()
+    == declaration + "<f:feed xmlns:f='one' xml:lang='fr'><city\nid='2' ><hotel/></city></f:feed>"
+  expect document.size == ancestors.wrapping_size + 8
+}
+
+test "a listing can use a prefix only while its ancestor is open" {
+  var ancestors = inside(["<feed>", "<city xmlns:p='one'>"])
+  expect ancestors.check("<p:hotel/>", Options {}) == 10
+  ancestors.leave()
+  expect ancestors.check("<p:hotel/>", Options {}) fails Fault { problem: :unbound_prefix, at: 1 }
+}
+
+test "a malformed tag spoils what's inside it, until it's closed" {
+  var ancestors = inside(["<feed>", "<country name='A & B'>", "<city>"])
+  expect ancestors.fault() == Fault { problem: :broken_ancestor, at: 117 }
+  ancestors.leave()
+  ancestors.leave()
+  expect ancestors.fault() is none
+}
+
+fn matches(tag: Str, namespace: Text?) -> Bool {
+  var ancestors = inside(["<feed xmlns='one' xmlns:p='two'>"])
+  ancestors.is_listing(tag, Options { namespace })
+}
+
+test matches {
+  "<p:hotel>", none                      => true
+  "<hotels>", none                       => false
+  "<hotel>", "one"                       => true
+  "<p:hotel>", "one"                     => false
+  "<p:hotel xmlns:p='&#111;ne'/>", "one" => true
+  "<hotel xmlns=''>", "one"              => false
+  "<hotel xmlns=''>", ""                 => true
+  "<hotel>", ""                          => false
+  "<unbound:hotel>", "one"               => true
+}
