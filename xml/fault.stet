@@ -17,6 +17,8 @@ pub table Problem     | message: Str {
   nested_too_deep     | "more listings are inside one another than max_nesting allows"
   too_large           | "it doesn't fit in max_document_bytes"
   broken_ancestor     | "the start tag of an element around the listing is malformed"
+  outside_root        | "something other than a comment is outside the root element"
+  truncated           | "the feed stops before its end"
 }
 
 // A problem, and the offset of the byte where it showed.

@@ -1,0 +1,10 @@
+import ../xml/fault { Fault }
+
+// A listing as a standalone document. `start` and `end` are its offsets in the feed.
+pub data Document { start: Int, end: Int, xml: List<u8> }
+
+// A stretch of the feed that couldn't be made into a document. `tag` is the beginning of its first
+// tag, which usually says which listing it was.
+pub data Reject { start: Int, end: Int, tag: Text, fault: Fault }
+
+pub type Listing = document(Document) | reject(Reject)

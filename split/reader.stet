@@ -1,0 +1,148 @@
+// Turns the feed's bytes into listings, one at a time.
+//
+// A listing that's sound and wholly in memory is checked and wrapped in one pass. Any other is
+// first followed to its end by a Boundary, and then checked.
+
+import ../xml/chars { spaces }
+import ../xml/fault { Fault }
+import ../xml/lexer { Lexer, Token }
+import ./ancestors { Ancestors }
+import ./boundary { Boundary }
+import ./listing { Document, Listing, Reject }
+import ./options { Options }
+import ./window { Window }
+
+// How much of a rejected listing's tag is quoted.
+const max_quoted_bytes = 200
+
+// A listing whose end hasn't been found yet.
+type Pending { start: Int, tag: Text, boundary: Boundary }
+
+pub type Reader {
+  options: Options,
+  window: Window,
+  // The offset of the next token.
+  at: Int = 0,
+  lexer: Lexer,
+  ancestors: Ancestors,
+  pending: Pending? = none,
+  has_root: Bool = false,
+  // There's no use in reading again until the window reaches this offset.
+  retry_at: Int = 0,
+  pub readonly is_finished: Bool = false,
+}
+
+pub fn Reader.new(options: Options) -> Reader {
+  Reader { options, window: Window(0), lexer: Lexer(), ancestors: Ancestors() }
+}
+
+// Returns the offset of the next byte to push.
+pub fn Reader.offset(self) -> Int { @window.end() }
+
+pub fn Reader.push(edit self, bytes: [u8]) { @window.push(bytes, @needed_from()) }
+
+pub fn Reader.finish(edit self) { @is_finished = true }
+
+// A listing's bytes are let go as soon as it's known to be too large.
+fn Reader.needed_from(self) -> Int {
+  if @pending is some(pending) and @at - pending.start <= @room() { pending.start } else { @at }
+}
+
+// Returns the size of the largest listing that can be wrapped here.
+fn Reader.room(self) -> Int { @options.max_document_bytes - @ancestors.wrapping_size }
+
+// Returns the next listing, or none if more bytes are needed or the feed is done. Don't call it
+// again after a failure.
+pub fn Reader.next(edit self) -> Listing? fails Fault {
+  if @window.end() < @retry_at and not @is_finished { return none }
+
+  while @lexer.next(@window.rest(@at), @options.max_document_bytes) is some(token) {
+    found = if @pending is none { @read_between(token) } else { @read_inside(token) }
+    if found is not none { return found }
+  }
+
+  // An unfinished tag is read again from its start. Waiting until there's twice as much of it keeps
+  // a long one that arrives in small pieces from taking quadratic time.
+  @retry_at = @window.end() + (@window.end() - @at)
+  if @is_finished and not @is_complete() { fail Fault { problem: :truncated, at: @window.end() } }
+  none
+}
+
+fn Reader.is_complete(self) -> Bool {
+  is_idle = @pending is none and @lexer.section is none and @at == @window.end()
+  is_idle and @has_root and @ancestors.is_empty()
+}
+
+// Handles a token that's in no listing.
+fn Reader.read_between(edit self, token: Token) -> Listing? {
+  start = @at
+  bytes = @window.slice(start, start + token.size)
+
+  if token.kind is :start_tag | :empty_tag {
+    if @has_root and @ancestors.is_empty() { fail Fault { problem: :outside_root, at: start } }
+    @has_root = true
+    if @ancestors.is_listing(bytes, @options) { return @begin_listing(token) }
+  }
+
+  if token.fault is some(fault) { fail fault.shifted(start) }
+
+  match token.kind {
+    :start_tag => {
+      @ancestors.enter(bytes, start)
+      if @room() < 0 { fail Fault { problem: :too_large, at: start } }
+    }
+    :end_tag => {
+      name = lexer.tag_name(bytes) else panic("the lexer only returns tags that have names")
+      if not @ancestors.parent_is(name.whole) { fail Fault { problem: :mismatched_tag, at: start } }
+      @ancestors.leave()
+    }
+    :text if @ancestors.is_empty() => {
+      blank = bytes.skip(0, spaces)
+      if blank < bytes.size { fail Fault { problem: :outside_root, at: start + blank } }
+    }
+    :text | :hidden | :empty_tag | :junk => {}
+  }
+
+  @at += token.size
+  none
+}
+
+fn Reader.begin_listing(edit self, tag: Token) -> Listing? {
+  start = @at
+  @wrap(start, min(@window.end(), start + @room())) catch _ {
+    // It may only be that the rest hasn't arrived, so the verdict waits until its end is found.
+    @pending = Pending { start, tag: @quote(tag), boundary: Boundary(@options.listing) }
+    return none
+  }
+}
+
+fn Reader.quote(self, tag: Token) -> Text {
+  @window.slice(@at, @at + tag.size).first_items(max_quoted_bytes).trim_partial_char().utf8_lossy()
+}
+
+// Handles a token of the pending listing.
+fn Reader.read_inside(edit self, token: Token) -> Listing? {
+  start = @at
+  @at += token.size
+  edit pending = @pending else panic("a listing is pending")
+  @end_listing(try pending.boundary.step(token, @window.slice(start, @at), start))
+}
+
+fn Reader.end_listing(edit self, end: Int) -> Listing {
+  pending = @pending.take() else panic("a listing is pending")
+  @at = end
+  @wrap(pending.start, end) catch fault {
+    :reject(Reject { start: pending.start, end, tag: pending.tag, fault })
+  }
+}
+
+// Checks and wraps the listing that begins at `start` and ends by `limit`, and moves past it.
+fn Reader.wrap(edit self, start: Int, limit: Int) -> Listing fails Fault {
+  if @ancestors.fault() is some(fault) { fail fault }
+  if @room() == 0 or limit - start > @room() { fail Fault { problem: :too_large, at: start } }
+
+  bytes = @window.slice(start, limit)
+  size = @ancestors.check(bytes, @options) catch fault { fail fault.shifted(start) }
+  @at = start + size
+  :document(Document { start, end: @at, xml: @ancestors.wrap(bytes[..size]) })
+}

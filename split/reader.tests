@@ -1,0 +1,102 @@
+import ../xml/fault { Problem }
+
+// Describes all that a feed gives when it's pushed `step` bytes at a time.
+fn read_by(feed: [u8], step: Size, options: Options) -> List<Text> {
+  var reader = Reader(options), found = List<Text>()
+  while not reader.is_finished {
+    chunk = feed[reader.offset()..].first_items(step)
+    if chunk.is_empty() { reader.finish() } else { reader.push(chunk) }
+
+    loop {
+      next = reader.next() catch fault { return found + ["{fault.problem} at {fault.at}"] }
+      found.push(describe(feed, next else break))
+    }
+  }
+
+  found
+}
+
+fn describe(feed: [u8], listing: Listing) -> Text {
+  match listing {
+    :document(document) => document.xml[document.xml.find_or_end('>') + 1..].utf8_lossy()
+    :reject(reject) => "{reject.fault.problem}: {feed[reject.start..reject.end].utf8_lossy()}"
+  }
+}
+
+// Does the same, and expects the size of the pushes to make no difference.
+fn read(feed: [u8], options: Options = Options { listing: "h" }) -> List<Text> {
+  found = read_by(feed, feed.size, options)
+  for step in [1, 2, 7] { expect read_by(feed, step, options) == found }
+  found
+}
+
+fn limited(max_document_bytes: Size) -> Options { Options { listing: "h", max_document_bytes } }
+
+test "each listing is wrapped in its own ancestors" {
+  expect read("<f> <c id='1'><name>A & B</name><h>a</h><h/></c><c id='2'><h>b</h></c><h/></f>\n")
+    == [
+      "<f><c id='1'><h>a</h></c></f>",
+      "<f><c id='1'><h/></c></f>",
+      "<f><c id='2'><h>b</h></c></f>",
+      "<f><h/></f>",
+    ]
+}
+
+expect read("<f/>").is_empty()
+expect read("<h>the root</h>") == ["<h>the root</h>"]
+expect read("<f><h><near><h>b</h></near></h></f>") == ["<f><h><near><h>b</h></near></h></f>"]
+
+test "tags in comments, CDATA sections and instructions don't split" {
+  (opening, ending) = each(("<!--", "-->"), ("<![CDATA[", "]]>"), ("<?p ", "?>"))
+  hidden = opening + each("<h>", "</h>", "<h/>", "</f>", "</h><h>", "<c>") + ending
+  expect read("<f>{hidden}<h>{hidden}</h>{hidden}</f>") == ["<f><h>{hidden}</h></f>"]
+  expect read("<f><h>&{hidden}</h></f>") == ["bad_reference: <h>&{hidden}</h>"]
+}
+
+test "a listing with a fault is rejected, and its neighbors aren't" {
+  (bad, problem) = each(
+    ("<h>B&B</h>", Problem.bad_reference),
+    ("<h><br></h>", :mismatched_tag),
+    ("<h id=1/>", :bad_tag),
+    ("<h id='1>a</h>", :bad_tag),
+    ("<p:h>a</p:h>", :unbound_prefix),
+  )
+  expect read("<f><h>a</h>{bad}<h>b</h></f>")
+    == ["<f><h>a</h></f>", "{problem}: {bad}", "<f><h>b</h></f>"]
+}
+
+test "a document may be exactly as large as the limit" {
+  expect read("<f><h>1234</h><h>12345</h><h/></f>", limited(56))
+    == ["<f><h>1234</h></f>", "too_large: <h>12345</h>", "<f><h/></f>"]
+  expect read("<f><h/></f>", limited(45)) == ["too_large: <h/>"]
+  expect read("<f><h/></f>", limited(44)) == ["too_large at 0"]
+}
+
+test "a malformed ancestor costs only the listings inside it" {
+  expect read("<f><c n='A&B'><h>a</h></c><h>b</h></f>")
+    == ["broken_ancestor: <h>a</h>", "<f><h>b</h></f>"]
+}
+
+test "damage between the listings stops the feed" {
+  expect read("<f><c><h/></f>") == ["<f><c><h/></c></f>", "mismatched_tag at 10"]
+  expect read("<f>< c><h/></c></f>") == ["bad_tag at 3"]
+  expect read("<f><!-- <h/> <!-- --></f>") == ["bad_comment at 13"]
+  expect read("<f/> <f><h/></f>") == ["outside_root at 5"]
+  expect read(" Not Found") == ["outside_root at 1"]
+}
+
+test "a feed that stops early fails, and its last listing isn't called broken" {
+  feed = "<f><h>a<!--b--></h></f>"
+  size = each(0..feed.size)
+  expected: List<Text> = if size < 19 { [] } else { ["<f><h>a<!--b--></h></f>"] }
+  expect read(feed[..size]) == expected + ["truncated at {size}"]
+}
+
+test "an endless listing or comment isn't kept in memory" {
+  var reader = Reader(limited(100))
+  reader.push(each("<f><h>", "<f><!--", "<f><h><![CDATA[", "<f><h><a b='"))
+  for _ in 0..1000 {
+    reader.push("0123456789")
+    expect reader.next() is none and reader.window.end() - reader.window.start <= 500
+  }
+}
