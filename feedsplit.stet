@@ -1,8 +1,70 @@
 // Cuts one enormous XML feed into small standalone documents.
+//
+// Push the feed's bytes into a Splitter, and after each push call `next_batch` until it returns
+// none. At the end of the download, call `finish`, and take the last batches in the same way.
 
 pub module
 
+import ./split/batch { Draft }
+import ./split/listing
+import ./split/options
+import ./split/reader { Reader }
 import ./xml/fault
 
+pub type Limit = options.Limit
+pub type Options = options.Options
+pub type Batch = batch.Batch
+pub type Document = listing.Document
+pub type Reject = listing.Reject
 pub type Problem = fault.Problem
 pub type Fault = fault.Fault
+
+pub type Splitter { reader: Reader, draft: Draft, failure: Fault? = none }
+
+// Returns a splitter for a feed's first byte.
+export fn Splitter.new(options: Options) -> Splitter {
+  draft = Draft(options.max_batch_bytes, options.max_batch_listings)
+  Splitter { reader: Reader(options), draft }
+}
+
+// Returns the offset in the feed of the next byte to push.
+export fn Splitter.offset(self) -> Int { @reader.offset() }
+
+// Copies in the feed's next bytes, which may be cut anywhere.
+export fn Splitter.push(edit self, bytes: [u8]) fails Fault {
+  if @failure is some(failure) { fail failure }
+  if @reader.is_finished { fail Fault { problem: :already_finished, at: @offset() } }
+  @reader.push(bytes)
+}
+
+// Says that no more bytes will come, which releases the last batch even though it isn't full.
+export fn Splitter.finish(edit self) { @reader.finish() }
+
+// Returns the next batch, or none if more bytes are needed or the whole feed has been returned.
+// If the feed can't be read any further, the listings before that point are returned first, and
+// then every call fails.
+export fn Splitter.next_batch(edit self) -> Batch? fails Fault {
+  while @next_listing() is some(listing) {
+    if not @draft.has_room(listing) {
+      full = @draft.close()
+      @draft.add(listing)
+      return full
+    }
+
+    @draft.add(listing)
+  }
+
+  is_over = @reader.is_finished or @failure is not none
+  if is_over and not @draft.is_empty() { return @draft.close() }
+  if @failure is some(failure) { fail failure }
+  none
+}
+
+fn Splitter.next_listing(edit self) -> listing.Listing? {
+  if @failure is not none { return none }
+
+  @reader.next() catch failure {
+    @failure = failure
+    none
+  }
+}

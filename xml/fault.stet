@@ -19,6 +19,7 @@ pub table Problem     | message: Str {
   broken_ancestor     | "the start tag of an element around the listing is malformed"
   outside_root        | "something other than a comment is outside the root element"
   truncated           | "the feed stops before its end"
+  already_finished    | "bytes were pushed after the feed was finished"
 }
 
 // A problem, and the offset of the byte where it showed.

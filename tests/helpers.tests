@@ -1,0 +1,31 @@
+import feedsplit { Batch, Document, Fault, Options, Reject, Splitter }
+
+// All that a splitter gave.
+pub data Run { batches: List<Batch>, failure: Fault? }
+
+pub fn Run.documents(self) -> List<Document> { @batches.flat_map(batch => batch.documents) }
+
+pub fn Run.rejects(self) -> List<Reject> { @batches.flat_map(batch => batch.rejects) }
+
+pub fn Run.texts(self) -> List<Text> { @documents().map(document => document.xml.utf8_lossy()) }
+
+// Pushes what the splitter hasn't had of a feed, `step` bytes at a time, and finishes.
+pub fn run(edit splitter: Splitter, feed: [u8], step: Size) -> Run {
+  var batches = List<Batch>()
+  loop {
+    chunk = feed[splitter.offset()..].first_items(step)
+    {
+      if chunk.is_empty() { splitter.finish() } else { splitter.push(chunk) }
+      while splitter.next_batch() is some(batch) { batches.push(batch) }
+    } catch failure {
+      return Run { batches, failure }
+    }
+
+    if chunk.is_empty() { return Run { batches, failure: none } }
+  }
+}
+
+pub fn split(feed: [u8], options: Options = Options {}, step: Size = 4096) -> Run {
+  var splitter = Splitter(options)
+  run(edit splitter, feed, step)
+}
