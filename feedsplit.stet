@@ -68,3 +68,10 @@ fn Splitter.next_listing(edit self) -> listing.Listing? {
     none
   }
 }
+
+// Returns a problem's name, such as "bad_tag", for callers to whom it's only a number.
+export fn problem_name(problem: Problem) -> Str { problem.name }
+
+export fn problem_message(problem: Problem) -> Str { problem.message }
+
+export fn default_options() -> Options { Options {} }

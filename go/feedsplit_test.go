@@ -1,0 +1,146 @@
+package feedsplit
+
+import (
+	"encoding/xml"
+	"errors"
+	"io"
+	"strings"
+	"sync"
+	"testing"
+	"testing/iotest"
+)
+
+const sample = `<feed xmlns="urn:feed" xmlns:g="urn:geo" xml:lang="fr"><city name="Nice">` +
+	`<hotel id="1"><g:lat>43.7</g:lat></hotel><hotel id="2">B&B</hotel>` +
+	`<hotel xmlns="urn:other"/></city></feed>`
+
+// collect returns a Splitter, and the list to which it adds its batches.
+func collect(t *testing.T, options Options) (*Splitter, *[]Batch) {
+	var batches []Batch
+	splitter, err := New(options, func(batch Batch) error {
+		batches = append(batches, batch)
+		return nil
+	})
+	must(t, err)
+	t.Cleanup(splitter.Close)
+	return splitter, &batches
+}
+
+func must(t *testing.T, err error) {
+	t.Helper()
+	if err != nil {
+		t.Fatal(err)
+	}
+}
+
+func TestSplit(t *testing.T) {
+	options, namespace := DefaultOptions(), "urn:feed"
+	options.Namespace = &namespace
+	splitter, batches := collect(t, options)
+	_, err := io.Copy(splitter, iotest.OneByteReader(strings.NewReader(sample)))
+	must(t, err)
+	must(t, splitter.Finish())
+	splitter.Close() // A batch outlives its Splitter.
+
+	batch := (*batches)[0]
+	if len(*batches) != 1 || len(batch.Documents) != 1 || len(batch.Rejects) != 1 {
+		t.Fatalf("got %+v", *batches)
+	}
+
+	var feed struct {
+		Lang string `xml:"http://www.w3.org/XML/1998/namespace lang,attr"`
+		City struct {
+			Name  string `xml:"name,attr"`
+			Hotel struct {
+				Lat string `xml:"urn:geo lat"`
+			} `xml:"urn:feed hotel"`
+		} `xml:"city"`
+	}
+	must(t, xml.Unmarshal(batch.Documents[0].XML, &feed))
+	if feed.Lang != "fr" || feed.City.Name != "Nice" || feed.City.Hotel.Lat != "43.7" {
+		t.Errorf("got %+v", feed)
+	}
+
+	reject := batch.Rejects[0]
+	if sample[reject.Start:reject.End] != `<hotel id="2">B&B</hotel>` ||
+		reject.Tag != `<hotel id="2">` || reject.Fault.Problem != "bad_reference" ||
+		sample[reject.Fault.At] != '&' {
+		t.Errorf("got %+v", reject)
+	}
+}
+
+func TestTruncatedFeed(t *testing.T) {
+	splitter, batches := collect(t, DefaultOptions())
+	_, err := io.WriteString(splitter, sample[:120])
+	must(t, err)
+
+	var fault Fault
+	if !errors.As(splitter.Finish(), &fault) || fault.Problem != "truncated" || fault.At != 120 {
+		t.Errorf("got %+v", fault)
+	}
+	if len(*batches) != 1 {
+		t.Errorf("got %+v", *batches)
+	}
+}
+
+func TestBadOptions(t *testing.T) {
+	for mention, spoil := range map[string]func(*Options){
+		"is_local_name(listing)":                func(o *Options) { o.Listing = "h:hotel" },
+		"valid Options":                         func(o *Options) { o.Listing = "" },
+		"max_document_bytes <= max_batch_bytes": func(o *Options) { o.MaxBatchBytes = 100 },
+		"valid Limit":                           func(o *Options) { o.MaxBatchListings = 0 },
+	} {
+		options := DefaultOptions()
+		spoil(&options)
+		if _, err := New(options, nil); err == nil || !strings.Contains(err.Error(), mention) {
+			t.Errorf("wanted an error about %q, and got %v", mention, err)
+		}
+	}
+}
+
+func TestNoBatchFollowsOneThatFailed(t *testing.T) {
+	options, full, calls := DefaultOptions(), errors.New("the disk is full"), 0
+	options.MaxBatchListings = 1
+	splitter, err := New(options, func(Batch) error { calls++; return full })
+	must(t, err)
+	defer splitter.Close()
+
+	_, err = io.WriteString(splitter, sample)
+	if err != full || splitter.Finish() != full || calls != 1 {
+		t.Errorf("got %v after %d calls", err, calls)
+	}
+}
+
+func TestCallersAtOnce(t *testing.T) {
+	options := DefaultOptions()
+	options.MaxBatchListings = 1
+	splitter, batches := collect(t, options)
+	_, err := io.WriteString(splitter, "<feed>")
+	must(t, err)
+
+	var group sync.WaitGroup
+	for range 8 {
+		group.Add(1)
+		go func() {
+			defer group.Done()
+			own, _ := collect(t, options)
+			for range 500 {
+				io.WriteString(splitter, "<hotel>a</hotel>")
+				io.WriteString(own, "<hotel>")
+			}
+		}()
+	}
+	group.Wait()
+
+	_, err = io.WriteString(splitter, "</feed>")
+	must(t, err)
+	must(t, splitter.Finish())
+	if len(*batches) != 4000 {
+		t.Errorf("got %d batches", len(*batches))
+	}
+
+	splitter.Close()
+	if _, err := splitter.Write([]byte("more")); err != ErrClosed {
+		t.Errorf("got %v", err)
+	}
+}

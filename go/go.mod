@@ -1,0 +1,3 @@
+module feedsplit
+
+go 1.24

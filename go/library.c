@@ -1,0 +1,2 @@
+#include "lib/feedsplit_rt.c"
+#include "lib/feedsplit_try.c"

@@ -1,0 +1,179 @@
+package feedsplit
+
+// #cgo LDFLAGS: ${SRCDIR}/lib/libfeedsplit.a
+// #include <stdlib.h>
+// #include "lib/feedsplit.h"
+import "C"
+
+import (
+	"bytes"
+	_ "embed"
+	"errors"
+	"runtime"
+	"unsafe"
+)
+
+// Go's cache doesn't look at an archive in LDFLAGS, and this makes it notice a new build.
+//
+//go:embed lib/libfeedsplit.a
+var _ string
+
+// native is the library's splitter and the heap that holds all of its memory. The library keeps
+// pointers to that heap, so both are in C's memory.
+type native struct {
+	heap     *C.feedsplit_Heap
+	splitter *C.feedsplit_Splitter
+}
+
+// try makes a call into the library, and turns a refused argument or a panic into an error.
+func try(call func() C.feedsplit_TryStatus) error {
+	// The reason that a call stopped belongs to the thread.
+	runtime.LockOSThread()
+	defer runtime.UnlockOSThread()
+	if call() != C.feedsplit_RETURNED {
+		return errors.New("feedsplit: " + C.GoString(C.feedsplit_stopped()))
+	}
+	return nil
+}
+
+// DefaultOptions finds <hotel> in any namespace, with documents of up to 1 MiB in batches of up to
+// 4 MiB or 1,000 listings.
+func DefaultOptions() Options {
+	defaults := C.feedsplit_default_options()
+	defer C.feedsplit_drop_Options(&defaults)
+	return Options{
+		Listing:          goText(defaults.listing),
+		MaxDocumentBytes: int64(defaults.max_document_bytes),
+		MaxBatchBytes:    int64(defaults.max_batch_bytes),
+		MaxBatchListings: int64(defaults.max_batch_listings),
+		MaxNesting:       int64(defaults.max_nesting),
+	}
+}
+
+func newNative(options Options) (*native, error) {
+	n := &native{
+		heap:     (*C.feedsplit_Heap)(C.calloc(1, C.sizeof_feedsplit_Heap)),
+		splitter: (*C.feedsplit_Splitter)(C.calloc(1, C.sizeof_feedsplit_Splitter)),
+	}
+
+	var pinner runtime.Pinner
+	defer pinner.Unpin()
+	lent := lendOptions(options, &pinner)
+	err := try(func() C.feedsplit_TryStatus {
+		return C.feedsplit_try_Splitter_new(n.heap, &lent, n.splitter)
+	})
+	if err != nil {
+		n.free()
+		return nil, err
+	}
+	return n, nil
+}
+
+func (n *native) free() {
+	C.feedsplit_free_heap(n.heap)
+	C.free(unsafe.Pointer(n.heap))
+	C.free(unsafe.Pointer(n.splitter))
+}
+
+func (n *native) offset() (int64, error) {
+	var offset C.int64_t
+	err := try(func() C.feedsplit_TryStatus {
+		return C.feedsplit_try_Splitter_offset(n.heap, n.splitter, &offset)
+	})
+	return int64(offset), err
+}
+
+func (n *native) push(piece []byte) error {
+	var result C.feedsplit_NothingOrFault
+	err := try(func() C.feedsplit_TryStatus {
+		return C.feedsplit_try_Splitter_push(n.heap, n.splitter, lendBytes(piece), &result)
+	})
+	if err == nil && result.kind == C.feedsplit_NothingOrFault_failed {
+		return goFault(*(*C.feedsplit_Fault)(unsafe.Pointer(&result.anon0)))
+	}
+	return err
+}
+
+func (n *native) finish() error {
+	return try(func() C.feedsplit_TryStatus {
+		return C.feedsplit_try_Splitter_finish(n.heap, n.splitter)
+	})
+}
+
+// nextBatch returns nil if no batch is ready.
+func (n *native) nextBatch() (*Batch, error) {
+	var result C.feedsplit_BatchOrNoneOrFault
+	err := try(func() C.feedsplit_TryStatus {
+		return C.feedsplit_try_Splitter_next_batch(n.heap, n.splitter, &result)
+	})
+	if err != nil {
+		return nil, err
+	}
+	if result.kind == C.feedsplit_BatchOrNoneOrFault_failed {
+		return nil, goFault(*(*C.feedsplit_Fault)(unsafe.Pointer(&result.anon0)))
+	}
+
+	found := (*C.feedsplit_BatchOrNone)(unsafe.Pointer(&result.anon0))
+	if !found.is_some {
+		return nil, nil
+	}
+	batch := goBatch(&found.value)
+	return batch, try(func() C.feedsplit_TryStatus {
+		return C.feedsplit_try_drop_Batch(n.heap, &found.value)
+	})
+}
+
+func lendOptions(options Options, pinner *runtime.Pinner) C.feedsplit_Options {
+	lent := C.feedsplit_Options{
+		listing:            lendText(options.Listing, pinner),
+		max_document_bytes: C.int64_t(options.MaxDocumentBytes),
+		max_batch_bytes:    C.int64_t(options.MaxBatchBytes),
+		max_batch_listings: C.int64_t(options.MaxBatchListings),
+		max_nesting:        C.int64_t(options.MaxNesting),
+	}
+	if options.Namespace != nil {
+		lent.namespace_.is_some = true
+		lent.namespace_.value = lendText(*options.Namespace, pinner)
+	}
+	return lent
+}
+
+func lendText(text string, pinner *runtime.Pinner) C.feedsplit_Text {
+	data := unsafe.StringData(text)
+	pinner.Pin(data)
+	return C.feedsplit_Text{data: (*C.char)(unsafe.Pointer(data)), size: C.size_t(len(text))}
+}
+
+func lendBytes(data []byte) C.feedsplit_Bytes {
+	return C.feedsplit_Bytes{data: (*C.uint8_t)(unsafe.SliceData(data)), size: C.size_t(len(data))}
+}
+
+// The functions below copy the library's values into Go's memory.
+
+func goBatch(from *C.feedsplit_Batch) *Batch {
+	batch := &Batch{Documents: make([]Document, from.documents.size)}
+	for i, each := range unsafe.Slice(from.documents.data, from.documents.size) {
+		batch.Documents[i] = Document{int64(each.start), int64(each.end), goBytes(each.xml)}
+	}
+	for _, each := range unsafe.Slice(from.rejects.data, from.rejects.size) {
+		reject := Reject{int64(each.start), int64(each.end), goText(each.tag), goFault(each.fault)}
+		batch.Rejects = append(batch.Rejects, reject)
+	}
+	return batch
+}
+
+func goFault(from C.feedsplit_Fault) Fault {
+	name := C.feedsplit_problem_name(from.problem)
+	message := C.feedsplit_problem_message(from.problem)
+	return Fault{
+		Problem: C.GoStringN(name.data, C.int(name.size)),
+		Message: C.GoStringN(message.data, C.int(message.size)),
+		At:      int64(from.at),
+	}
+}
+
+func goBytes(from C.feedsplit_U8List) []byte {
+	return bytes.Clone(unsafe.Slice((*byte)(from.data), from.size))
+}
+
+func goText(from C.feedsplit_Text) string { return C.GoStringN(from.data, C.int(from.size)) }
