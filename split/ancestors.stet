@@ -39,7 +39,9 @@ pub fn Ancestors.fault(self) -> Fault? { (try @open.last()).fault }
 // Opens an element whose tag begins at the offset `start`. A malformed tag spoils only the
 // listings inside it.
 pub fn Ancestors.enter(edit self, tag: [u8], start: Int) {
-  name = (lexer.tag_name(tag) else panic("the lexer only returns tags that have names")).whole
+  require lexer.tag_name(tag) is not none
+
+  name = (lexer.tag_name(tag) else panic("that's required")).whole
   level = @scope.level()
   var fault = @fault()
   _ = enter_scope(edit @scope, tag) catch found {

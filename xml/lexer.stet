@@ -116,7 +116,5 @@ fn find_tag_stop(bytes: [u8]) -> Size {
 
 // Returns the name in a start tag or an end tag.
 pub fn tag_name(tag: [u8]) -> Name? {
-  require tag.size > 0
-
-  tags.read_name(tag, if tag.get(1) == '/' { 2 } else { 1 })
+  tags.read_name(tag, if (try tag.get(1)) == '/' { 2 } else { 1 })
 }
