@@ -9,6 +9,10 @@ import ./options { Options }
 
 const declaration = `<?xml version="1.0" encoding="UTF-8"?>`
 
+// How many open elements an end tag is compared with. It only matters to where damage is taken to
+// end, and it keeps a mass of stray tags from taking quadratic time.
+pub const max_search_depth = 64
+
 type Ancestor {
   tag: List<u8>,
   name: List<u8>,
@@ -31,6 +35,14 @@ pub fn Ancestors.is_empty(self) -> Bool { @open.is_empty() }
 
 pub fn Ancestors.parent_is(self, name: [u8]) -> Bool {
   @open.last() is some(parent) and parent.name == name
+}
+
+pub fn Ancestors.root_is(self, name: [u8]) -> Bool {
+  @open.first() is some(root) and root.name == name
+}
+
+pub fn Ancestors.has(self, name: [u8]) -> Bool {
+  @open.last_items(max_search_depth).any(ancestor => ancestor.name == name)
 }
 
 // Returns the reason that a listing here can't be wrapped, if there is one.

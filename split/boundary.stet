@@ -1,20 +1,116 @@
-// Finds where a listing ends, a token at a time, without checking it.
+// Finds where a listing ends, a token at a time, however it's damaged.
+//
+// A listing's own end tag ends it, whatever is wrong before that. But that tag may be lost. The
+// first sign is the start of another listing, or the end of an ancestor, and that place is noted as
+// a cut. It isn't proof, since a hotel may list its neighbors or have a <city> of its own, so the
+// search goes on. It falls back on the cut if the end tag isn't within the limits.
 
 import ../xml/lexer { Token }
+import ../xml/tags { Name }
+import ./ancestors { Ancestors, max_search_depth }
+import ./options { Options }
 
-pub type Boundary { listing: Text, nesting: Int = 0 }
+// An open element. A namesake has the listings' local name, as the first one does.
+type Open { name: List<u8>, is_namesake: Bool }
 
-pub fn Boundary.new(listing: Str) -> Boundary { Boundary { listing } }
+// `depth` is how many of the elements that were open at the cut still are.
+type Cut { at: Int, depth: Size }
+
+pub type Boundary {
+  open: List<Open> = [],
+  open_bytes: Int = 0,
+  namesakes: Int = 0,
+  cut: Cut? = none,
+  // Whether the latest tag could be the feed's last.
+  has_closed_root: Bool = false,
+}
+
+pub fn Boundary.new() -> Boundary { Boundary {} }
+
+// Returns the offset that the search may yet fall back on.
+pub fn Boundary.fallback(self) -> Int? { @cut?.at }
+
+// Returns where the listing ended, given that the feed has no more bytes. That's none if it's the
+// download that broke, since the listing may then turn out to be sound.
+pub fn Boundary.at_end_of_feed(self) -> Int? {
+  if @has_closed_root { @fallback() } else { none }
+}
 
 // Takes the next token, from the listing's own start tag on. Returns the offset of the listing's
-// end once that's known.
-pub fn Boundary.step(edit self, token: Token, bytes: [u8], start: Int) -> Int? {
+// end once that's known, which may be before this token.
+pub fn Boundary.step(
+  edit self,
+  token: Token,
+  bytes: [u8],
+  start: Int,
+  edit ancestors: Ancestors,
+  options: Options,
+) -> Int? {
+  end = start + token.size
+  if @cut is some(cut) and end - cut.at > options.max_document_bytes { return cut.at }
   if token.kind is :text | :hidden | :junk { return none }
 
-  if lexer.tag_name(bytes) is some(name) and name.local == @listing {
-    if token.kind is :start_tag { @nesting += 1 }
-    if token.kind is :end_tag { @nesting -= 1 }
+  name = lexer.tag_name(bytes) else panic("the lexer only returns tags that have names")
+  @has_closed_root = false
+  if token.kind is :end_tag {
+    @close(name, start, ancestors, options)
+  } else {
+    if not @open.is_empty() and @cut is none and ancestors.is_listing(bytes, options) {
+      @cut = Cut { at: start, depth: @open.size }
+    }
+
+    if token.kind is :start_tag { @push(name, options) }
   }
 
-  if @nesting == 0 { start + token.size } else { none }
+  if @open.is_empty() { return end }
+  if @namesakes > options.max_nesting { @fallback() } else { none }
+}
+
+fn Boundary.push(edit self, name: Name, options: Options) {
+  // Only a listing that's too large anyway can have this much open, and it mustn't fill the memory.
+  // After a cut, the search's own limit sees to that.
+  if @cut is none and @open_bytes > options.max_document_bytes { return }
+
+  is_namesake = name.local == options.listing
+  @open.push(Open { name: name.whole, is_namesake })
+  @open_bytes += name.whole.size + "<>".size
+  @namesakes += Int(is_namesake)
+}
+
+fn Boundary.close(edit self, name: Name, start: Int, ancestors: Ancestors, options: Options) {
+  found = if name.local == options.listing {
+    @open.find_last_where(open => open.is_namesake)
+  } else {
+    @find_open(name.whole)
+  }
+
+  depth = found else {
+    if @cut is none and ancestors.has(name.whole) { @cut = Cut { at: start, depth: @open.size } }
+    @has_closed_root = ancestors.root_is(name.whole)
+    return
+  }
+
+  for open in @open[depth..] {
+    @open_bytes -= open.name.size + "<>".size
+    @namesakes -= Int(open.is_namesake)
+  }
+
+  @open.truncate(depth)
+
+  // If an element from before the cut has closed, the listing went on past it. But an end tag with
+  // an ancestor's name shows nothing, since it may be the ancestor's.
+  if @cut is some(cut) and depth < cut.depth {
+    @cut = if ancestors.has(name.whole) { Cut { at: cut.at, depth } } else { none }
+  }
+}
+
+// Returns the depth of the element that an end tag closes. It can't reach out of the innermost
+// listing, or one stray tag could join two broken listings and all the sound ones between them.
+fn Boundary.find_open(self, name: [u8]) -> Size? {
+  for depth in reverse max(@open.size - max_search_depth, 0)..@open.size {
+    if @open[depth].name == name { return depth }
+    if @open[depth].is_namesake { break }
+  }
+
+  none
 }

@@ -45,7 +45,9 @@ pub fn Reader.finish(edit self) { @is_finished = true }
 
 // A listing's bytes are let go as soon as it's known to be too large.
 fn Reader.needed_from(self) -> Int {
-  if @pending is some(pending) and @at - pending.start <= @room() { pending.start } else { @at }
+  pending = @pending else return @at
+  earliest_end = pending.boundary.fallback() else @at
+  if earliest_end - pending.start <= @room() { pending.start } else { earliest_end }
 }
 
 // Returns the size of the largest listing that can be wrapped here.
@@ -64,8 +66,13 @@ pub fn Reader.next(edit self) -> Listing? fails Fault {
   // An unfinished tag is read again from its start. Waiting until there's twice as much of it keeps
   // a long one that arrives in small pieces from taking quadratic time.
   @retry_at = @window.end() + (@window.end() - @at)
-  if @is_finished and not @is_complete() { fail Fault { problem: :truncated, at: @window.end() } }
-  none
+  if not @is_finished or @is_complete() { return none }
+
+  if @pending is some(pending) and pending.boundary.at_end_of_feed() is some(end) {
+    return @end_listing(end)
+  }
+
+  fail Fault { problem: :truncated, at: @window.end() }
 }
 
 fn Reader.is_complete(self) -> Bool {
@@ -111,7 +118,7 @@ fn Reader.begin_listing(edit self, tag: Token) -> Listing? {
   start = @at
   @wrap(start, min(@window.end(), start + @room())) catch _ {
     // It may only be that the rest hasn't arrived, so the verdict waits until its end is found.
-    @pending = Pending { start, tag: @quote(tag), boundary: Boundary(@options.listing) }
+    @pending = Pending { start, tag: @quote(tag), boundary: Boundary() }
     return none
   }
 }
@@ -125,12 +132,17 @@ fn Reader.read_inside(edit self, token: Token) -> Listing? {
   start = @at
   @at += token.size
   edit pending = @pending else panic("a listing is pending")
-  @end_listing(try pending.boundary.step(token, @window.slice(start, @at), start))
+  bytes = @window.slice(start, @at)
+  @end_listing(try pending.boundary.step(token, bytes, start, edit @ancestors, @options))
 }
 
 fn Reader.end_listing(edit self, end: Int) -> Listing {
   pending = @pending.take() else panic("a listing is pending")
+
+  // The search may have looked past the end, so reading starts afresh from there.
   @at = end
+  @lexer = Lexer()
+
   @wrap(pending.start, end) catch fault {
     :reject(Reject { start: pending.start, end, tag: pending.tag, fault })
   }

@@ -100,3 +100,46 @@ test "an endless listing or comment isn't kept in memory" {
     expect reader.next() is none and reader.window.end() - reader.window.start <= 500
   }
 }
+
+test "a listing that has lost its end tag ends at the next one" {
+  bad = each("<h>a", "<h><name>a", "<h><c>a", "<h><a b='", "<h>a</", "<h", "<h><n><h/><h>b</h></n>")
+  found = read("<f><c>{bad}<h>b</h><h/></c></f>")
+  expect found[0].ends_with(": {bad}")
+  expect found[1..] == ["<f><c><h>b</h></c></f>", "<f><c><h/></c></f>"]
+}
+
+test "or at the end of an ancestor" {
+  expect read("<f><c id='1'><h><a>a</c><c id='2'><h/></c></f>")
+    == ["missing_end_tag: <h><a>a", "<f><c id='2'><h/></c></f>"]
+  expect read("<f><h>a</f>") == ["missing_end_tag: <h>a"]
+}
+
+test "a listing's own end tag wins over signs that it was lost" {
+  bad = each("<h></c></h>", "<h></f></h>", "<h>&<h>a</h></h>", "<h><a></c></a><n><h/></n></h>")
+  found = read("<f><c>{bad}<h/></c></f>")
+  expect found[0].ends_with(": {bad}") and found[1..] == ["<f><c><h/></c></f>"]
+}
+
+test "two broken listings don't take the ones between them" {
+  expect read("<f><h><a><h/><h></a></h></f>")
+    == ["missing_end_tag: <h><a>", "<f><h/></f>", "mismatched_tag: <h></a></h>"]
+}
+
+test "a feed that has lost every end tag gives a reject for each listing" {
+  expect read("<f>{"<h>a".repeat(30)}</f>") == List.filled(30, "missing_end_tag: <h>a")
+}
+
+test "the search for an end tag gives up at the limit, even inside a comment" {
+  comment = "<!--{"<h/>".repeat(30)}-->"
+  expect read("<f><h>a<h/>{comment}<h/>", limited(60))[..3]
+    == ["missing_end_tag: <h>a", "<f><h/></f>", "<f><h/></f>"]
+}
+
+test "the listings inside one that's too large stay there" {
+  large = "<h><n><h>a</h></n>{"<a>".repeat(100)}</h>"
+  expect read("<f>{large}<h/></f>", limited(60)) == ["too_large: {large}", "<f><h/></f>"]
+}
+
+test "a broken download decides nothing about a listing that may yet end" {
+  expect read("<f><h><h>a</h>") == ["truncated at 14"]
+}
