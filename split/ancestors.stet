@@ -4,7 +4,7 @@ import ../xml/element
 import ../xml/fault { Fault }
 import ../xml/lexer
 import ../xml/namespaces { Scope }
-import ../xml/tags { Attribute, StartTag }
+import ../xml/tags { Attribute, Name, StartTag }
 import ./options { Options }
 
 const declaration = `<?xml version="1.0" encoding="UTF-8"?>`
@@ -13,6 +13,11 @@ const declaration = `<?xml version="1.0" encoding="UTF-8"?>`
 // end, and it keeps a mass of stray tags from taking quadratic time.
 pub const max_search_depth = 64
 
+// What the listings directly inside an element have left behind, from the least doubt to the most.
+// After a `ragged` one, some of its end tags may be yet to come, or it may have taken its parent's.
+// After an `unsure` one, the parent may have been closed and another opened.
+pub type Aftermath = no_listings | clean | ragged | unsure
+
 type Ancestor {
   tag: List<u8>,
   name: List<u8>,
@@ -20,6 +25,7 @@ type Ancestor {
   level: Size,
   // Why the listings inside it can't be wrapped, if they can't.
   fault: Fault?,
+  aftermath: Aftermath = :no_listings,
 }
 
 pub type Ancestors {
@@ -33,9 +39,7 @@ pub fn Ancestors.new() -> Ancestors { Ancestors { scope: Scope() } }
 
 pub fn Ancestors.is_empty(self) -> Bool { @open.is_empty() }
 
-pub fn Ancestors.parent_is(self, name: [u8]) -> Bool {
-  @open.last() is some(parent) and parent.name == name
-}
+pub fn Ancestors.parent_name(self) -> [u8]? { (try @open.last()).name[..] }
 
 pub fn Ancestors.root_is(self, name: [u8]) -> Bool {
   @open.first() is some(root) and root.name == name
@@ -69,6 +73,34 @@ pub fn Ancestors.leave(edit self) {
   ancestor = @open.pop() else panic("only an open element is closed")
   @scope.restore(ancestor.level)
   @wrapping_size -= ancestor.size()
+}
+
+// Notes how a listing in the innermost element ended.
+pub fn Ancestors.note(edit self, aftermath: Aftermath, end: Int) {
+  edit parent = @open.last() else return
+  if Int(aftermath) > Int(parent.aftermath) { parent.aftermath = aftermath }
+  if aftermath is :unsure and parent.fault is none {
+    parent.fault = Fault { problem: :unsure_ancestor, at: end }
+  }
+}
+
+pub fn Ancestors.is_ragged(self) -> Bool {
+  @open.last() is some(parent) and parent.aftermath is :ragged | :unsure
+}
+
+// What an end tag does outside the listings. Only a mismatch that a broken listing can account for
+// is passed over, since any other would leave each later listing's ancestors in doubt.
+pub type Closing = parent | parent_and_more | stray | mismatch
+
+pub fn Ancestors.closing(self, name: Name, options: Options) -> Closing {
+  parent = @open.last() else return :mismatch
+  if parent.name == name.whole { return :parent }
+  if @has(name.whole) {
+    return if @is_ragged() { :parent_and_more } else { :mismatch }
+  }
+
+  is_extra = parent.aftermath is :clean and name.local == options.listing
+  if @is_ragged() or is_extra { :stray } else { :mismatch }
 }
 
 fn Ancestor.size(self) -> Int { @tag.size + "</>".size + @name.size }

@@ -7,37 +7,41 @@
 
 import ../xml/lexer { Token }
 import ../xml/tags { Name }
-import ./ancestors { Ancestors, max_search_depth }
+import ./ancestors { Aftermath, Ancestors, max_search_depth }
 import ./options { Options }
 
 // An open element. A namesake has the listings' local name, as the first one does.
 type Open { name: List<u8>, is_namesake: Bool }
 
+pub data Ending { at: Int, aftermath: Aftermath }
+
 // `depth` is how many of the elements that were open at the cut still are.
-type Cut { at: Int, depth: Size }
+type Cut { ending: Ending, depth: Size }
 
 pub type Boundary {
   open: List<Open> = [],
   open_bytes: Int = 0,
   namesakes: Int = 0,
   cut: Cut? = none,
+  // Whether an end tag with the parent's name was taken for one of the listing's own.
+  has_closed_parent: Bool = false,
   // Whether the latest tag could be the feed's last.
   has_closed_root: Bool = false,
 }
 
 pub fn Boundary.new() -> Boundary { Boundary {} }
 
-// Returns the offset that the search may yet fall back on.
-pub fn Boundary.fallback(self) -> Int? { @cut?.at }
+// Returns the ending that the search may yet fall back on.
+pub fn Boundary.fallback(self) -> Ending? { @cut?.ending }
 
 // Returns where the listing ended, given that the feed has no more bytes. That's none if it's the
 // download that broke, since the listing may then turn out to be sound.
-pub fn Boundary.at_end_of_feed(self) -> Int? {
+pub fn Boundary.at_end_of_feed(self) -> Ending? {
   if @has_closed_root { @fallback() } else { none }
 }
 
-// Takes the next token, from the listing's own start tag on. Returns the offset of the listing's
-// end once that's known, which may be before this token.
+// Takes the next token, from the listing's own start tag on. Returns the listing's ending once
+// that's known, which may be before this token.
 pub fn Boundary.step(
   edit self,
   token: Token,
@@ -45,25 +49,39 @@ pub fn Boundary.step(
   start: Int,
   edit ancestors: Ancestors,
   options: Options,
-) -> Int? {
+) -> Ending? {
   end = start + token.size
-  if @cut is some(cut) and end - cut.at > options.max_document_bytes { return cut.at }
+  if @cut is some(cut) and end - cut.ending.at > options.max_document_bytes { return cut.ending }
   if token.kind is :text | :hidden | :junk { return none }
 
   name = lexer.tag_name(bytes) else panic("the lexer only returns tags that have names")
+  is_ragged = @open.size > 1 or token.fault is not none
   @has_closed_root = false
   if token.kind is :end_tag {
     @close(name, start, ancestors, options)
   } else {
     if not @open.is_empty() and @cut is none and ancestors.is_listing(bytes, options) {
-      @cut = Cut { at: start, depth: @open.size }
+      @cut_at(start, if @may_have_changed_parent(ancestors) { :unsure } else { :ragged })
     }
 
     if token.kind is :start_tag { @push(name, options) }
   }
 
-  if @open.is_empty() { return end }
+  if @open.is_empty() {
+    return Ending { at: end, aftermath: if is_ragged { :ragged } else { :clean } }
+  }
+
   if @namesakes > options.max_nesting { @fallback() } else { none }
+}
+
+fn Boundary.cut_at(edit self, at: Int, aftermath: Aftermath) {
+  @cut = Cut { ending: Ending { at, aftermath }, depth: @open.size }
+}
+
+// In `<hotel><city>Par</city><city><hotel>`, the first hotel may have broken off in its second
+// <city>, or in its first, just before the feed went on to another city. Nothing tells which.
+fn Boundary.may_have_changed_parent(self, ancestors: Ancestors) -> Bool {
+  @has_closed_parent and ancestors.parent_name() is some(parent) and @find_open(parent) is not none
 }
 
 fn Boundary.push(edit self, name: Name, options: Options) {
@@ -85,7 +103,7 @@ fn Boundary.close(edit self, name: Name, start: Int, ancestors: Ancestors, optio
   }
 
   depth = found else {
-    if @cut is none and ancestors.has(name.whole) { @cut = Cut { at: start, depth: @open.size } }
+    if @cut is none and ancestors.has(name.whole) { @cut_at(start, :ragged) }
     @has_closed_root = ancestors.root_is(name.whole)
     return
   }
@@ -96,11 +114,12 @@ fn Boundary.close(edit self, name: Name, start: Int, ancestors: Ancestors, optio
   }
 
   @open.truncate(depth)
+  if ancestors.parent_name() == name.whole { @has_closed_parent = true }
 
   // If an element from before the cut has closed, the listing went on past it. But an end tag with
   // an ancestor's name shows nothing, since it may be the ancestor's.
   if @cut is some(cut) and depth < cut.depth {
-    @cut = if ancestors.has(name.whole) { Cut { at: cut.at, depth } } else { none }
+    @cut = if ancestors.has(name.whole) { Cut { ..cut, depth } } else { none }
   }
 }
 

@@ -4,10 +4,10 @@
 // first followed to its end by a Boundary, and then checked.
 
 import ../xml/chars { spaces }
-import ../xml/fault { Fault }
+import ../xml/fault { Fault, Problem }
 import ../xml/lexer { Lexer, Token }
 import ./ancestors { Ancestors }
-import ./boundary { Boundary }
+import ./boundary { Boundary, Ending }
 import ./listing { Document, Listing, Reject }
 import ./options { Options }
 import ./window { Window }
@@ -46,7 +46,7 @@ pub fn Reader.finish(edit self) { @is_finished = true }
 // A listing's bytes are let go as soon as it's known to be too large.
 fn Reader.needed_from(self) -> Int {
   pending = @pending else return @at
-  earliest_end = pending.boundary.fallback() else @at
+  earliest_end = pending.boundary.fallback()?.at else @at
   if earliest_end - pending.start <= @room() { pending.start } else { earliest_end }
 }
 
@@ -68,8 +68,8 @@ pub fn Reader.next(edit self) -> Listing? fails Fault {
   @retry_at = @window.end() + (@window.end() - @at)
   if not @is_finished or @is_complete() { return none }
 
-  if @pending is some(pending) and pending.boundary.at_end_of_feed() is some(end) {
-    return @end_listing(end)
+  if @pending is some(pending) and pending.boundary.at_end_of_feed() is some(ending) {
+    return @end_listing(ending)
   }
 
   fail Fault { problem: :truncated, at: @window.end() }
@@ -91,6 +91,7 @@ fn Reader.read_between(edit self, token: Token) -> Listing? {
     if @ancestors.is_listing(bytes, @options) { return @begin_listing(token) }
   }
 
+  if token.kind is :junk and @ancestors.is_ragged() { return @reject_leftover(token, :bad_tag) }
   if token.fault is some(fault) { fail fault.shifted(start) }
 
   match token.kind {
@@ -98,11 +99,7 @@ fn Reader.read_between(edit self, token: Token) -> Listing? {
       @ancestors.enter(bytes, start)
       if @room() < 0 { fail Fault { problem: :too_large, at: start } }
     }
-    :end_tag => {
-      name = lexer.tag_name(bytes) else panic("the lexer only returns tags that have names")
-      if not @ancestors.parent_is(name.whole) { fail Fault { problem: :mismatched_tag, at: start } }
-      @ancestors.leave()
-    }
+    :end_tag => return @read_end_tag(token)
     :text if @ancestors.is_empty() => {
       blank = bytes.skip(0, spaces)
       if blank < bytes.size { fail Fault { problem: :outside_root, at: start + blank } }
@@ -114,13 +111,39 @@ fn Reader.read_between(edit self, token: Token) -> Listing? {
   none
 }
 
+fn Reader.read_end_tag(edit self, token: Token) -> Listing? {
+  (start, end) = (@at, @at + token.size)
+  name = lexer.tag_name(@window.slice(start, end)) else panic("the lexer's tags have names")
+
+  match @ancestors.closing(name, @options) {
+    :parent => {
+      @ancestors.leave()
+      @at = end
+    }
+    :parent_and_more => @ancestors.leave()  // The tag is then read again.
+    :stray => return @reject_leftover(token, :stray_end_tag)
+    :mismatch => fail Fault { problem: :mismatched_tag, at: start }
+  }
+
+  none
+}
+
+fn Reader.reject_leftover(edit self, token: Token, problem: Problem) -> Listing {
+  (start, tag) = (@at, @quote(token))
+  @at += token.size
+  :reject(Reject { start, end: @at, tag, fault: Fault { problem, at: start } })
+}
+
 fn Reader.begin_listing(edit self, tag: Token) -> Listing? {
   start = @at
-  @wrap(start, min(@window.end(), start + @room())) catch _ {
+  found = @wrap(start, min(@window.end(), start + @room())) catch _ {
     // It may only be that the rest hasn't arrived, so the verdict waits until its end is found.
     @pending = Pending { start, tag: @quote(tag), boundary: Boundary() }
     return none
   }
+
+  @ancestors.note(:clean, @at)
+  found
 }
 
 fn Reader.quote(self, tag: Token) -> Text {
@@ -136,16 +159,19 @@ fn Reader.read_inside(edit self, token: Token) -> Listing? {
   @end_listing(try pending.boundary.step(token, bytes, start, edit @ancestors, @options))
 }
 
-fn Reader.end_listing(edit self, end: Int) -> Listing {
+fn Reader.end_listing(edit self, ending: Ending) -> Listing {
   pending = @pending.take() else panic("a listing is pending")
 
   // The search may have looked past the end, so reading starts afresh from there.
-  @at = end
+  @at = ending.at
   @lexer = Lexer()
 
-  @wrap(pending.start, end) catch fault {
-    :reject(Reject { start: pending.start, end, tag: pending.tag, fault })
+  found = @wrap(pending.start, ending.at) catch fault {
+    :reject(Reject { start: pending.start, end: ending.at, tag: pending.tag, fault })
   }
+
+  @ancestors.note(ending.aftermath, @at)
+  found
 }
 
 // Checks and wraps the listing that begins at `start` and ends by `limit`, and moves past it.

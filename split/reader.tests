@@ -1,5 +1,3 @@
-import ../xml/fault { Problem }
-
 // Describes all that a feed gives when it's pushed `step` bytes at a time.
 fn read_by(feed: [u8], step: Size, options: Options) -> List<Text> {
   var reader = Reader(options), found = List<Text>()
@@ -142,4 +140,28 @@ test "the listings inside one that's too large stay there" {
 
 test "a broken download decides nothing about a listing that may yet end" {
   expect read("<f><h><h>a</h>") == ["truncated at 14"]
+}
+
+test "the end tags that a broken listing leaves are reported, and don't stop the feed" {
+  expect read("<f><h/>a</h><h/></f>") == ["<f><h/></f>", "stray_end_tag: </h>", "<f><h/></f>"]
+  expect read("<f><h><a></h></a></h><h/></f>")
+    == ["mismatched_tag: <h><a></h>", "stray_end_tag: </a>", "stray_end_tag: </h>", "<f><h/></f>"]
+}
+
+test "a stray end tag that no listing accounts for does" {
+  expect read("<f><x></h><h/></f>") == ["mismatched_tag at 6"]
+  expect read("<f><c><h/></x><h/></f>") == ["<f><c><h/></c></f>", "mismatched_tag at 10"]
+}
+
+test "a listing may have taken its parent's end tag" {
+  expect read("<f><g><c><h><c>Par</c></g><h/></f>")
+    == ["missing_end_tag: <h><c>Par</c>", "<f><h/></f>"]
+}
+
+test "a listing is rejected sooner than put in the wrong city" {
+  expect read("<f><c id='1'><h><c>Par</c><c id='2'><h/></c><c id='3'><h/></c></f>") == [
+    "missing_end_tag: <h><c>Par</c><c id='2'>",
+    "unsure_ancestor: <h/>",
+    "<f><c id='3'><h/></c></f>",
+  ]
 }

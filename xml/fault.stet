@@ -17,6 +17,8 @@ pub table Problem     | message: Str {
   nested_too_deep     | "more listings are inside one another than max_nesting allows"
   too_large           | "it doesn't fit in max_document_bytes"
   broken_ancestor     | "the start tag of an element around the listing is malformed"
+  unsure_ancestor     | "an earlier broken listing may have hidden the end of this one's parent"
+  stray_end_tag       | "an end tag is left over from a broken listing"
   outside_root        | "something other than a comment is outside the root element"
   truncated           | "the feed stops before its end"
   already_finished    | "bytes were pushed after the feed was finished"
