@@ -6,6 +6,7 @@
 import ../xml/chars { spaces }
 import ../xml/fault { Fault, Problem }
 import ../xml/lexer { Lexer, Token }
+import ../xml/prolog
 import ./ancestors { Ancestors }
 import ./boundary { Boundary, Ending }
 import ./listing { Document, Listing, Reject }
@@ -58,7 +59,7 @@ fn Reader.room(self) -> Int { @options.max_document_bytes - @ancestors.wrapping_
 pub fn Reader.next(edit self) -> Listing? fails Fault {
   if @window.end() < @retry_at and not @is_finished { return none }
 
-  while @lexer.next(@window.rest(@at), @options.max_document_bytes) is some(token) {
+  while @next_token() is some(token) {
     found = if @pending is none { @read_between(token) } else { @read_inside(token) }
     if found is not none { return found }
   }
@@ -73,6 +74,25 @@ pub fn Reader.next(edit self) -> Listing? fails Fault {
   }
 
   fail Fault { problem: :truncated, at: @window.end() }
+}
+
+fn Reader.next_token(edit self) -> Token? {
+  bytes = @window.rest(@at)
+  max_size = @options.max_document_bytes
+  if not @has_root and @lexer.section is none {
+    piece = prolog.read(bytes.first_items(max_size), @at == 0) catch fault {
+      fail fault.shifted(@at)
+    }
+
+    match piece {
+      :passed(size) => return Token { kind: :hidden, size }
+      :incomplete if bytes.size >= max_size => fail Fault { problem: :too_large, at: @at }
+      :incomplete => return none
+      :other => {}
+    }
+  }
+
+  @lexer.next(bytes, max_size)
 }
 
 fn Reader.is_complete(self) -> Bool {

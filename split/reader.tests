@@ -165,3 +165,30 @@ test "a listing is rejected sooner than put in the wrong city" {
     "<f><c id='3'><h/></c></f>",
   ]
 }
+
+test "a prolog that changes nothing is passed over" {
+  start = each("", "\u{FEFF}") + each(
+    "",
+    "<?xml version='1.0'?>",
+    `<?xml version="1.1" encoding = "Utf-8" standalone="yes" ?>`,
+    "<?xml-stylesheet encoding='x'?>",
+  )
+  doctype = each(
+    "",
+    `<!DOCTYPE f SYSTEM "<h>.dtd">`,
+    "<!DOCTYPE f [<!ATTLIST h id ID #IMPLIED><!-- it's <!ENTITY --><?p ' > ?><!NOTATION n SYSTEM '>'>]>",
+  )
+  expect read("{start}\n<!-- a -->{doctype}\n<f><h/></f>") == ["<f><h/></f>"]
+}
+
+test "another encoding is refused" {
+  expect read("<?xml version='1.0' encoding='ISO-8859-1'?><f/>") == ["unsupported_encoding at 0"]
+  utf16: [u8; 4] = each([0xFF, 0xFE, '<', 0], [0xFE, 0xFF, 0, '<'], ['<', 0, 'f', 0])
+  expect read(utf16) == ["unsupported_encoding at 0"]
+}
+
+test "so is a DOCTYPE that the documents would need" {
+  expect read("<!DOCTYPE f [<!ENTITY a '<h/>'>]><f>&a;</f>") == ["unsupported_doctype at 13"]
+  expect read("<!DOCTYPE f [<!ATTLIST h xmlns CDATA 'one'>]><f/>") == ["unsupported_doctype at 37"]
+  expect read("<!DOCTYPE f [{" ".repeat(100)}]><f/>", limited(60)) == ["too_large at 0"]
+}
