@@ -6,6 +6,7 @@
 pub module
 
 import ./split/batch { Draft }
+import ./split/checkpoint
 import ./split/listing
 import ./split/options
 import ./split/reader { Reader }
@@ -18,13 +19,21 @@ pub type Document = listing.Document
 pub type Reject = listing.Reject
 pub type Problem = fault.Problem
 pub type Fault = fault.Fault
+pub type ResumeError = checkpoint.ResumeError
 
 pub type Splitter { reader: Reader, draft: Draft, failure: Fault? = none }
 
 // Returns a splitter for a feed's first byte.
-export fn Splitter.new(options: Options) -> Splitter {
-  draft = Draft(options.max_batch_bytes, options.max_batch_listings)
-  Splitter { reader: Reader(options), draft }
+export fn Splitter.new(options: Options) -> Splitter { with_reader(Reader(options), options) }
+
+// Returns a splitter for the listings after a batch, given that batch's checkpoint. Push the feed
+// from `offset` on. The limits may differ from before, but the listings' name and namespace can't.
+export fn Splitter.resume(options: Options, saved: [u8]) -> Splitter fails ResumeError {
+  with_reader(Reader.resume(options, saved), options)
+}
+
+fn with_reader(take source: Reader, options: Options) -> Splitter {
+  Splitter { reader: source, draft: Draft(options.max_batch_bytes, options.max_batch_listings) }
 }
 
 // Returns the offset in the feed of the next byte to push.
@@ -46,7 +55,7 @@ export fn Splitter.finish(edit self) { @reader.finish() }
 export fn Splitter.next_batch(edit self) -> Batch? fails Fault {
   while @next_listing() is some(listing) {
     if not @draft.has_room(listing) {
-      full = @draft.close()
+      full = @draft.close(@reader.checkpoint())
       @draft.add(listing)
       return full
     }
@@ -55,7 +64,7 @@ export fn Splitter.next_batch(edit self) -> Batch? fails Fault {
   }
 
   is_over = @reader.is_finished or @failure is not none
-  if is_over and not @draft.is_empty() { return @draft.close() }
+  if is_over and not @draft.is_empty() { return @draft.close(@reader.checkpoint()) }
   if @failure is some(failure) { fail failure }
   none
 }

@@ -37,6 +37,26 @@ pub type Ancestors {
 
 pub fn Ancestors.new() -> Ancestors { Ancestors { scope: Scope() } }
 
+pub data SavedAncestor { tag: List<u8>, fault: Fault?, aftermath: Aftermath }
+
+pub fn Ancestors.save(self) -> List<SavedAncestor> {
+  @open.map(each => SavedAncestor { tag: each.tag, fault: each.fault, aftermath: each.aftermath })
+}
+
+// Each tag is checked again, so not even a forged checkpoint can lead to a malformed document.
+pub fn restore(saved: [SavedAncestor]) -> Ancestors? {
+  var ancestors = Ancestors()
+  for each in saved {
+    if not lexer.is_start_tag(each.tag) { return none }
+    ancestors.enter(each.tag, 0)
+    edit entered = ancestors.open.last() else panic("it was just entered")
+    entered.fault = each.fault else entered.fault
+    entered.aftermath = each.aftermath
+  }
+
+  ancestors
+}
+
 pub fn Ancestors.is_empty(self) -> Bool { @open.is_empty() }
 
 pub fn Ancestors.parent_name(self) -> [u8]? { (try @open.last()).name[..] }

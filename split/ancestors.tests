@@ -46,3 +46,9 @@ test matches {
   "<hotel>", ""                          => false
   "<unbound:hotel>", "one"               => true
 }
+
+test "a forged checkpoint can't put a malformed tag in a document" {
+  tag = each("", "<a", "<a/>", "</a>", "<a><b>", "<a>&", "x<a>", "<a b>", "<p:a>")
+  restored = restore([SavedAncestor { tag: copy tag.bytes, fault: none, aftermath: :clean }])
+  expect restored is none or restored?.fault() is not none
+}

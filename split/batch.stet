@@ -3,8 +3,8 @@
 import ./listing { Document, Listing, Reject }
 import ./options { Limit }
 
-// Both lists are in the feed's order.
-pub data Batch { documents: List<Document>, rejects: List<Reject> }
+// Both lists are in the feed's order. Resuming from the checkpoint gives the listings after these.
+pub data Batch { documents: List<Document>, rejects: List<Reject>, checkpoint: List<u8> }
 
 pub spec fn total_bytes(documents: [Document]) -> Int { documents.sum(each => each.xml.size) }
 
@@ -48,11 +48,11 @@ pub fn Draft.add(edit self, take listing: Listing) {
 }
 
 // Hands over all that was added, and begins the next batch.
-pub fn Draft.close(edit self) -> Batch {
+pub fn Draft.close(edit self, take checkpoint: List<u8>) -> Batch {
   require not @is_empty()
   claim fits(result, @max_bytes, @max_listings)
   claim result.documents == old @documents and result.rejects == old @rejects and @is_empty()
 
   @bytes = 0
-  Batch { documents: @documents.take(), rejects: @rejects.take() }
+  Batch { documents: @documents.take(), rejects: @rejects.take(), checkpoint }
 }

@@ -7,8 +7,9 @@ import ../xml/chars { spaces }
 import ../xml/fault { Fault, Problem }
 import ../xml/lexer { Lexer, Token }
 import ../xml/prolog
-import ./ancestors { Ancestors }
+import ./ancestors { Aftermath, Ancestors }
 import ./boundary { Boundary, Ending }
+import ./checkpoint { Checkpoint, Mark, ResumeError, max_overlap }
 import ./listing { Document, Listing, Reject }
 import ./options { Options }
 import ./window { Window }
@@ -28,19 +29,59 @@ pub type Reader {
   ancestors: Ancestors,
   pending: Pending? = none,
   has_root: Bool = false,
+  // The latest place to resume from. It moves whenever the ancestors change, so they always agree.
+  mark: Mark,
+  // Whether the bytes before the mark are known to be this feed's.
+  is_verified: Bool = false,
+  // What the listing that was just returned leaves behind. The mark is still before that listing.
+  unsettled: Aftermath? = none,
   // There's no use in reading again until the window reaches this offset.
   retry_at: Int = 0,
   pub readonly is_finished: Bool = false,
 }
 
 pub fn Reader.new(options: Options) -> Reader {
-  Reader { options, window: Window(0), lexer: Lexer(), ancestors: Ancestors() }
+  starting_at(Mark { at: 0, overlap: [] }, Ancestors(), options)
+}
+
+pub fn Reader.resume(options: Options, saved: [u8]) -> Reader fails ResumeError {
+  place = checkpoint.decode(saved) else fail :damaged
+  if place.listing != options.listing or place.namespace != options.namespace {
+    fail :other_listings
+  }
+
+  starting_at(place.mark, ancestors.restore(place.ancestors) else fail :damaged, options)
+}
+
+fn starting_at(take mark: Mark, take open: Ancestors, options: Options) -> Reader {
+  Reader {
+    options,
+    window: Window(mark.at - mark.overlap.size),
+    at: mark.at,
+    lexer: Lexer(),
+    ancestors: open,
+    has_root: mark.at > 0,
+    mark,
+  }
+}
+
+// Returns a checkpoint from just before the listing that the latest call of `next` returned, or
+// from after every listing so far if it returned none or failed.
+pub fn Reader.checkpoint(self) -> List<u8> {
+  Options { listing, namespace, .. } = @options
+  Checkpoint { mark: @mark, ancestors: @ancestors.save(), listing, namespace }.encode()
+}
+
+fn Reader.move_mark(edit self) {
+  @mark = Mark { at: @at, overlap: @window.slice(max(@at - max_overlap, 0), @at) }
 }
 
 // Returns the offset of the next byte to push.
 pub fn Reader.offset(self) -> Int { @window.end() }
 
-pub fn Reader.push(edit self, bytes: [u8]) { @window.push(bytes, @needed_from()) }
+pub fn Reader.push(edit self, bytes: [u8]) {
+  @window.push(bytes, max(@needed_from() - max_overlap, @window.start))
+}
 
 pub fn Reader.finish(edit self) { @is_finished = true }
 
@@ -57,7 +98,12 @@ fn Reader.room(self) -> Int { @options.max_document_bytes - @ancestors.wrapping_
 // Returns the next listing, or none if more bytes are needed or the feed is done. Don't call it
 // again after a failure.
 pub fn Reader.next(edit self) -> Listing? fails Fault {
-  if @window.end() < @retry_at and not @is_finished { return none }
+  if @unsettled.take() is some(aftermath) {
+    @ancestors.note(aftermath, @at)
+    @move_mark()
+  }
+
+  if not @verify() or (@window.end() < @retry_at and not @is_finished) { return none }
 
   while @next_token() is some(token) {
     found = if @pending is none { @read_between(token) } else { @read_inside(token) }
@@ -74,6 +120,18 @@ pub fn Reader.next(edit self) -> Listing? fails Fault {
   }
 
   fail Fault { problem: :truncated, at: @window.end() }
+}
+
+// Compares the first bytes with the checkpoint's. Returns false until they've all arrived.
+fn Reader.verify(edit self) -> Bool {
+  if @is_verified { return true }
+  if not @mark.overlap.starts_with(@window.rest(@window.start).first_items(@mark.overlap.size)) {
+    fail Fault { problem: :feed_changed, at: @window.start }
+  }
+
+  @is_verified = @window.end() >= @mark.at
+  if @is_finished and not @is_verified { fail Fault { problem: :truncated, at: @window.end() } }
+  @is_verified
 }
 
 fn Reader.next_token(edit self) -> Token? {
@@ -117,7 +175,10 @@ fn Reader.read_between(edit self, token: Token) -> Listing? {
   match token.kind {
     :start_tag => {
       @ancestors.enter(bytes, start)
-      if @room() < 0 { fail Fault { problem: :too_large, at: start } }
+      if @room() < 0 {
+        @ancestors.leave()  // The last checkpoint has to be good for a retry with a higher limit.
+        fail Fault { problem: :too_large, at: start }
+      }
     }
     :end_tag => return @read_end_tag(token)
     :text if @ancestors.is_empty() => {
@@ -128,6 +189,7 @@ fn Reader.read_between(edit self, token: Token) -> Listing? {
   }
 
   @at += token.size
+  if token.kind is :start_tag | :empty_tag { @move_mark() }
   none
 }
 
@@ -145,12 +207,14 @@ fn Reader.read_end_tag(edit self, token: Token) -> Listing? {
     :mismatch => fail Fault { problem: :mismatched_tag, at: start }
   }
 
+  @move_mark()
   none
 }
 
 fn Reader.reject_leftover(edit self, token: Token, problem: Problem) -> Listing {
   (start, tag) = (@at, @quote(token))
   @at += token.size
+  @unsettled = :clean
   :reject(Reject { start, end: @at, tag, fault: Fault { problem, at: start } })
 }
 
@@ -162,7 +226,7 @@ fn Reader.begin_listing(edit self, tag: Token) -> Listing? {
     return none
   }
 
-  @ancestors.note(:clean, @at)
+  @unsettled = :clean
   found
 }
 
@@ -185,19 +249,17 @@ fn Reader.end_listing(edit self, ending: Ending) -> Listing {
   // The search may have looked past the end, so reading starts afresh from there.
   @at = ending.at
   @lexer = Lexer()
+  @unsettled = ending.aftermath
 
-  found = @wrap(pending.start, ending.at) catch fault {
+  @wrap(pending.start, ending.at) catch fault {
     :reject(Reject { start: pending.start, end: ending.at, tag: pending.tag, fault })
   }
-
-  @ancestors.note(ending.aftermath, @at)
-  found
 }
 
 // Checks and wraps the listing that begins at `start` and ends by `limit`, and moves past it.
 fn Reader.wrap(edit self, start: Int, limit: Int) -> Listing fails Fault {
   if @ancestors.fault() is some(fault) { fail fault }
-  if @room() == 0 or limit - start > @room() { fail Fault { problem: :too_large, at: start } }
+  if @room() <= 0 or limit - start > @room() { fail Fault { problem: :too_large, at: start } }
 
   bytes = @window.slice(start, limit)
   size = @ancestors.check(bytes, @options) catch fault { fail fault.shifted(start) }

@@ -1,5 +1,7 @@
 // What can be wrong with a listing or a feed.
 
+import bytes { Bytes }
+
 pub table Problem      | message: Str {
   invalid_character    | "a character isn't valid UTF-8, or XML doesn't allow it"
   bad_reference        | "an & doesn't begin a valid reference"
@@ -23,11 +25,14 @@ pub table Problem      | message: Str {
   unsupported_doctype  | "the DOCTYPE declares an entity or an attribute's default"
   outside_root         | "something other than a comment is outside the root element"
   truncated            | "the feed stops before its end"
+  feed_changed         | "the bytes aren't those that the checkpoint was taken from"
   already_finished     | "bytes were pushed after the feed was finished"
 }
 
 // A problem, and the offset of the byte where it showed.
 pub data Fault { problem: Problem, at: Int }
+
+pub Fault is Bytes
 
 pub Fault is Shown {
   fn text(self) -> Text { "at byte {@at}, {@problem.message}" }

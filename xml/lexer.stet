@@ -118,3 +118,9 @@ fn find_tag_stop(bytes: [u8]) -> Size {
 pub fn tag_name(tag: [u8]) -> Name? {
   tags.read_name(tag, if (try tag.get(1)) == '/' { 2 } else { 1 })
 }
+
+// Tells whether `bytes` are one whole start tag, and nothing more.
+pub fn is_start_tag(bytes: [u8]) -> Bool {
+  if bytes.size < 2 or bytes[0] != '<' { return false }
+  read_tag(bytes, bytes.size) == Token { kind: :start_tag, size: bytes.size }
+}

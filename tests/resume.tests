@@ -1,0 +1,105 @@
+import feedsplit { Fault, Options, Splitter }
+import ./helpers { Run, run, split }
+import ./model { Step, model_of, model_options }
+
+fn resume(checkpoint: [u8], feed: [u8], options: Options, step: Size = 5) -> Run {
+  var splitter = Splitter.resume(options, checkpoint)
+  run(edit splitter, feed, step)
+}
+
+// Expects each batch's checkpoint to give exactly the batches after it.
+fn expect_resumable(feed: [u8], options: Options, step: Size) {
+  whole = split(feed, options, feed.size)
+  expect split(feed, options, step) == whole
+  for i, batch in whole.batches {
+    rest = resume(batch.checkpoint, feed, options, step)
+    expect rest.batches == whole.batches[i + 1..] and rest.failure == whole.failure
+  }
+}
+
+test "any checkpoint of a generated feed gives the batches after it" (steps: List<Step>, step: u8) {
+  expect_resumable(model_of(steps).feed, model_options(), 1 + Int(step))
+}
+
+const scraps: List<Text> = [
+  "<h>", "<h>", "</h>", "</h>", "<h/>", "<h>sound</h>", "<c>", "</c>", "<c n='&'>", "<a>", "</a>",
+  "</f>", "<", "<h a='", "&", "<!--", "-->", "<![CDATA[", "]]>",
+  "0123456789012345678901234567890123456789",
+]
+
+test "so does one of a feed with any damage" (choices: List<u8>, step: u8, spare: u8) {
+  middle = choices.map(choice => scraps[Int(choice) % scraps.size]).join("")
+  options = Options {
+    listing: "h",
+    max_document_bytes: 60 + Int(spare),
+    max_batch_listings: 1,
+    max_nesting: 2,
+  }
+
+  expect_resumable("<f><c><h>{middle}</c><c><h/></c></f>", options, 1 + step % 9)
+}
+
+const sample = `<?xml version="1.0"?><f xmlns:p="urn:p"><c n="A&B"><hotel/></c><c n="é">`
+  + `<p:hotel>a<!-- <hotel> --></p:hotel><!-- </c> --><hotel><c>lost</c><c><hotel/></c>`
+  + `<c><hotel>lost<hotel><![CDATA[</hotel>]]></hotel></hot></c><hotel/></f>`
+
+test "a download may break at any byte" {
+  whole = split(sample)
+  expect whole.failure is none and whole.documents().size == 3 and whole.rejects().size == 5
+
+  options = Options { max_batch_listings: each(1, 3, 100) }
+  for size in 0..sample.size {
+    first = split(sample.bytes[..size], options)
+    expect first.failure == Fault { problem: :truncated, at: size }
+
+    rest = if first.batches.last() is some(last) {
+      resume(last.checkpoint, sample, options)
+    } else {
+      split(sample, options)
+    }
+
+    expect rest.failure is none
+    expect first.documents() + rest.documents() == whole.documents()
+    expect first.rejects() + rest.rejects() == whole.rejects()
+  }
+}
+
+fn second_checkpoint() -> List<u8> {
+  split(sample, Options { max_batch_listings: 1 }).batches[1].checkpoint
+}
+
+test "a download that resumes from the wrong byte is refused" {
+  var splitter = Splitter.resume(Options {}, second_checkpoint())
+  splitter.push(sample.bytes[each(0, splitter.offset() - 1, splitter.offset() + 1)..])
+  expect splitter.next_batch() fails Fault { problem: :feed_changed, .. }
+}
+
+test "a resumed download may break before it reaches the checkpoint" {
+  var splitter = Splitter.resume(Options {}, second_checkpoint())
+  found = run(edit splitter, sample.bytes[..splitter.offset() + each(0, 63)], 5)
+  expect found.batches.is_empty() and found.failure?.problem == :truncated
+}
+
+test "a damaged checkpoint is refused" {
+  saved = second_checkpoint()
+  for at in 0..saved.size {
+    var changed = copy saved
+    changed[at] ^= 1
+    expect Splitter.resume(Options {}, changed) fails :damaged
+    expect Splitter.resume(Options {}, saved[..at]) fails :damaged
+  }
+}
+
+test "so is one for other listings" {
+  options = each(Options { listing: "flat" }, Options { namespace: "urn:p" })
+  expect Splitter.resume(options, second_checkpoint()) fails :other_listings
+}
+
+test "a feed that stopped at a limit can go on with a higher one" {
+  feed = "<f><hotel/><c a='{"x".repeat(50)}'><hotel/></c></f>"
+  first = split(feed, Options { max_document_bytes: 80 })
+  expect first.failure == Fault { problem: :too_large, at: 11 }
+
+  rest = resume(first.batches[0].checkpoint, feed, Options {})
+  expect first.documents() + rest.documents() == split(feed).documents()
+}
