@@ -30,6 +30,9 @@ type Options struct {
 type Batch struct {
 	Documents []Document
 	Rejects   []Reject
+	// Checkpoint is what Resume takes, to give the listings after these. Save it only once this
+	// batch and all those before it are stored.
+	Checkpoint []byte
 }
 
 // A Document is one listing inside copies of its ancestors' tags.
@@ -54,8 +57,11 @@ type Fault struct {
 
 func (f Fault) Error() string { return fmt.Sprintf("at byte %d, %s", f.At, f.Message) }
 
-// ErrClosed is returned by a Splitter that has been closed.
-var ErrClosed = errors.New("feedsplit: the splitter is closed")
+var (
+	ErrClosed            = errors.New("feedsplit: the splitter is closed")
+	ErrDamagedCheckpoint = errors.New("feedsplit: the checkpoint is damaged")
+	ErrOtherListings     = errors.New("feedsplit: the checkpoint is for listings of another name or namespace")
+)
 
 // The library copies what it's pushed, so a larger write is passed on in pieces of this size.
 const maxPush = 1 << 20
@@ -72,6 +78,16 @@ type Splitter struct {
 // order. It mustn't call the Splitter, and an error from it stops the Splitter for good.
 func New(options Options, handle func(Batch) error) (*Splitter, error) {
 	native, err := newNative(options)
+	if err != nil {
+		return nil, err
+	}
+	return &Splitter{native: native, handle: handle}, nil
+}
+
+// Resume is like New, but for the listings after a batch. Write the feed from Offset on. The limits
+// may differ from before, but the listings' name and namespace can't.
+func Resume(options Options, checkpoint []byte, handle func(Batch) error) (*Splitter, error) {
+	native, err := resumeNative(options, checkpoint)
 	if err != nil {
 		return nil, err
 	}

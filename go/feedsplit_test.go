@@ -4,6 +4,7 @@ import (
 	"encoding/xml"
 	"errors"
 	"io"
+	"reflect"
 	"strings"
 	"sync"
 	"testing"
@@ -80,6 +81,42 @@ func TestTruncatedFeed(t *testing.T) {
 	}
 	if len(*batches) != 1 {
 		t.Errorf("got %+v", *batches)
+	}
+}
+
+func TestResume(t *testing.T) {
+	options := DefaultOptions()
+	options.MaxBatchListings = 1
+	splitter, whole := collect(t, options)
+	_, err := io.WriteString(splitter, sample)
+	must(t, err)
+	must(t, splitter.Finish())
+	checkpoint := (*whole)[0].Checkpoint
+
+	var rest []Batch
+	resumed, err := Resume(options, checkpoint, func(batch Batch) error {
+		rest = append(rest, batch)
+		return nil
+	})
+	must(t, err)
+	defer resumed.Close()
+	offset, err := resumed.Offset()
+	must(t, err)
+	_, err = io.WriteString(resumed, sample[offset:])
+	must(t, err)
+	must(t, resumed.Finish())
+	if len(rest) != 2 || !reflect.DeepEqual(rest, (*whole)[1:]) {
+		t.Errorf("got %+v", rest)
+	}
+
+	for _, damaged := range [][]byte{nil, checkpoint[1:]} {
+		if _, err := Resume(options, damaged, nil); err != ErrDamagedCheckpoint {
+			t.Errorf("got %v", err)
+		}
+	}
+	options.Namespace = new(string)
+	if _, err := Resume(options, checkpoint, nil); err != ErrOtherListings {
+		t.Errorf("got %v", err)
 	}
 }
 

@@ -51,6 +51,35 @@ func DefaultOptions() Options {
 }
 
 func newNative(options Options) (*native, error) {
+	return build(options, func(n *native, lent *C.feedsplit_Options) error {
+		return try(func() C.feedsplit_TryStatus {
+			return C.feedsplit_try_Splitter_new(n.heap, lent, n.splitter)
+		})
+	})
+}
+
+func resumeNative(options Options, checkpoint []byte) (*native, error) {
+	return build(options, func(n *native, lent *C.feedsplit_Options) error {
+		var result C.feedsplit_SplitterOrResumeError
+		err := try(func() C.feedsplit_TryStatus {
+			return C.feedsplit_try_Splitter_resume(n.heap, lent, lendBytes(checkpoint), &result)
+		})
+		switch value := unsafe.Pointer(&result.anon0); {
+		case err != nil:
+			return err
+		case result.kind == C.feedsplit_SplitterOrResumeError_ok:
+			*n.splitter = *(*C.feedsplit_Splitter)(value)
+			return nil
+		case *(*C.feedsplit_ResumeError)(value) == C.feedsplit_ResumeError_damaged:
+			return ErrDamagedCheckpoint
+		default:
+			return ErrOtherListings
+		}
+	})
+}
+
+// build allocates a native, and has fill make its splitter.
+func build(options Options, fill func(*native, *C.feedsplit_Options) error) (*native, error) {
 	n := &native{
 		heap:     (*C.feedsplit_Heap)(C.calloc(1, C.sizeof_feedsplit_Heap)),
 		splitter: (*C.feedsplit_Splitter)(C.calloc(1, C.sizeof_feedsplit_Splitter)),
@@ -59,10 +88,7 @@ func newNative(options Options) (*native, error) {
 	var pinner runtime.Pinner
 	defer pinner.Unpin()
 	lent := lendOptions(options, &pinner)
-	err := try(func() C.feedsplit_TryStatus {
-		return C.feedsplit_try_Splitter_new(n.heap, &lent, n.splitter)
-	})
-	if err != nil {
+	if err := fill(n, &lent); err != nil {
 		n.free()
 		return nil, err
 	}
@@ -151,7 +177,10 @@ func lendBytes(data []byte) C.feedsplit_Bytes {
 // The functions below copy the library's values into Go's memory.
 
 func goBatch(from *C.feedsplit_Batch) *Batch {
-	batch := &Batch{Documents: make([]Document, from.documents.size)}
+	batch := &Batch{
+		Documents:  make([]Document, from.documents.size),
+		Checkpoint: goBytes(from.checkpoint),
+	}
 	for i, each := range unsafe.Slice(from.documents.data, from.documents.size) {
 		batch.Documents[i] = Document{int64(each.start), int64(each.end), goBytes(each.xml)}
 	}
