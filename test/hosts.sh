@@ -3,7 +3,7 @@
 set -eu
 
 stet build --lib c feedsplit.stet -o go/lib
-(cd go && go vet ./... && go test -race -count=1 ./...)
+(cd go && go vet ./... && go test -race -count=1 ./... && go test -count=1 .)
 
 # Python comes with expat, so the comparison calls the library from there.
 rm -rf dist/python dist/site-packages

@@ -1,0 +1,139 @@
+//go:build !race
+
+// These tests are about time and memory, which the race detector would distort.
+
+package feedsplit
+
+import (
+	"fmt"
+	"io"
+	"reflect"
+	"strings"
+	"syscall"
+	"testing"
+	"time"
+)
+
+func peakMegabytes(t *testing.T) int64 {
+	var usage syscall.Rusage
+	must(t, syscall.Getrusage(syscall.RUSAGE_SELF, &usage))
+	return usage.Maxrss >> 10
+}
+
+// stream writes a start, many copies of a middle and an end, in pieces as a download would.
+func stream(t *testing.T, splitter *Splitter, start, middle string, copies int, end string) error {
+	began, block := time.Now(), []byte(middle)
+	_, err := io.WriteString(splitter, start)
+	for i := 0; i < copies && err == nil; i++ {
+		for at := 0; at < len(block) && err == nil; at += 32 << 10 {
+			_, err = splitter.Write(block[at:min(at+32<<10, len(block))])
+		}
+	}
+	io.WriteString(splitter, end)
+	err = splitter.Finish() // This repeats any earlier error.
+
+	megabytes := float64(len(middle)*copies) / 1e6
+	t.Logf("%.0f MB at %.0f MB/s, peak memory %d MB",
+		megabytes, megabytes/time.Since(began).Seconds(), peakMegabytes(t))
+	if peakMegabytes(t) > 200 {
+		t.Error("that's too much memory")
+	}
+	return err
+}
+
+func TestFeedOfFiveGigabytes(t *testing.T) {
+	room := `<room id="12" beds="2"><name>Double</name><price currency="EUR">120.00</price></room>` + "\n"
+	hotel := `<hotel id="1"><name>Hôtel du Parc</name><g:point g:lat="43.7" g:lon="7.26"/><about><![CDATA[` +
+		strings.Repeat("<p>A quiet hotel, près de la plage.</p>", 12) + "]]></about>\n" +
+		strings.Repeat(room, 12) + "</hotel>\n"
+	start := `<feed xmlns="urn:hotels" xmlns:g="urn:geo"><country code="FR">`
+	city := `<city name="Nice">` + strings.Repeat(hotel, 499) + `<hotel id="broken"></city>`
+	end := "</country></feed>"
+	cities := 5_000_000_000 / len(city)
+
+	var documents, rejects int
+	var previous, last Batch
+	splitter, err := New(DefaultOptions(), func(batch Batch) error {
+		documents, rejects = documents+len(batch.Documents), rejects+len(batch.Rejects)
+		previous, last = last, batch
+		return nil
+	})
+	must(t, err)
+	defer splitter.Close()
+	must(t, stream(t, splitter, start, city, cities, end))
+	if documents != 499*cities || rejects != cities {
+		t.Errorf("got %d documents and %d rejects from %d cities", documents, rejects, cities)
+	}
+
+	// Resume from an offset that doesn't fit in 32 bits.
+	var again []Batch
+	resumed, err := Resume(DefaultOptions(), previous.Checkpoint, func(batch Batch) error {
+		again = append(again, batch)
+		return nil
+	})
+	must(t, err)
+	defer resumed.Close()
+	offset, err := resumed.Offset()
+	must(t, err)
+	tail := strings.Repeat(city, 4) + end
+	missing := len(start) + cities*len(city) + len(end) - int(offset)
+	_, err = io.WriteString(resumed, tail[len(tail)-missing:])
+	must(t, err)
+	must(t, resumed.Finish())
+	if len(again) != 1 || !reflect.DeepEqual(again[0], last) {
+		t.Errorf("got %d batches that aren't the last one", len(again))
+	}
+}
+
+// Each of these would take hours, or all the memory, if it met quadratic or unbounded code.
+func TestHostileFeeds(t *testing.T) {
+	var attributes, prefixes strings.Builder
+	for i := range 30_000 {
+		fmt.Fprintf(&attributes, ` a%d=""`, i)
+		fmt.Fprintf(&prefixes, ` xmlns:p%d="u%d" p%d:a=""`, i, i, i)
+	}
+	many := strings.Repeat
+
+	for _, each := range []struct {
+		name, start, middle string
+		copies              int
+		end                 string
+		documents, rejects  int
+	}{
+		{"endless text", "<hotel>", many("a", 1<<20), 500, "</hotel>", 0, 1},
+		{"endless attribute", "<hotel a='", many("a>", 1<<19), 500, "'></hotel>", 0, 1},
+		{"endless comment", "<!--", many("<hotel>", 1<<17), 500, "-->", 0, 0},
+		{"endless nesting", "<hotel>", many("<a>", 1<<18), 40, "</hotel>", 0, 1},
+		{"stray end tags", "<hotel>" + many("<a>", 1<<18), many("</b>", 1<<18), 10, "</hotel>", 0, 1},
+		{"no end tags", "", many("<hotel><a>b", 1000), 200, "", 0, 200_000},
+		{"many attributes", "", "<hotel" + attributes.String() + "/>", 20, "", 20, 0},
+		{"many prefixes", "", "<hotel" + prefixes.String() + "/>", 20, "", 20, 0},
+		{"deep ancestors", many("<a>", 100_000), "<hotel/>", 100, many("</a>", 100_000), 100, 0},
+	} {
+		t.Run(each.name, func(t *testing.T) {
+			var documents, rejects int
+			splitter, err := New(DefaultOptions(), func(batch Batch) error {
+				documents, rejects = documents+len(batch.Documents), rejects+len(batch.Rejects)
+				return nil
+			})
+			must(t, err)
+			defer splitter.Close()
+			must(t, stream(t, splitter, "<feed>"+each.start, each.middle, each.copies, each.end+"</feed>"))
+			if documents != each.documents || rejects != each.rejects {
+				t.Errorf("got %d documents and %d rejects", documents, rejects)
+			}
+		})
+	}
+}
+
+func TestLongTagOneByteAtATime(t *testing.T) {
+	splitter, batches := collect(t, DefaultOptions())
+	for _, each := range []byte("<hotel a='" + strings.Repeat(">", 1_000_000) + "'/>") {
+		_, err := splitter.Write([]byte{each})
+		must(t, err)
+	}
+	must(t, splitter.Finish())
+	if len(*batches) != 1 || len((*batches)[0].Documents) != 1 {
+		t.Errorf("got %d batches", len(*batches))
+	}
+}
