@@ -22,18 +22,28 @@ pub type Fault = fault.Fault
 pub type ResumeError = checkpoint.ResumeError
 
 pub type Splitter { reader: Reader, draft: Draft, failure: Fault? = none }
+  claim @draft.max_bytes == @reader.options.max_batch_bytes
+  claim @draft.max_listings == @reader.options.max_batch_listings
+  claim every pub method { @reader.options == old @reader.options }
 
 // Returns a splitter for a feed's first byte.
-export fn Splitter.new(options: Options) -> Splitter { with_reader(Reader(options), options) }
+export fn Splitter.new(options: Options) -> Splitter {
+  claim result.reader.options == options
+
+  with_reader(Reader(options))
+}
 
 // Returns a splitter for the listings after a batch, given that batch's checkpoint. Push the feed
 // from `offset` on. The limits may differ from before, but the listings' name and namespace can't.
 export fn Splitter.resume(options: Options, saved: [u8]) -> Splitter fails ResumeError {
-  with_reader(Reader.resume(options, saved), options)
+  claim if succeeds { result.reader.options == options }
+
+  with_reader(Reader.resume(options, saved))
 }
 
-fn with_reader(take source: Reader, options: Options) -> Splitter {
-  Splitter { reader: source, draft: Draft(options.max_batch_bytes, options.max_batch_listings) }
+fn with_reader(take source: Reader) -> Splitter {
+  draft = Draft(source.options.max_batch_bytes, source.options.max_batch_listings)
+  Splitter { reader: source, draft }
 }
 
 // Returns the offset in the feed of the next byte to push.
@@ -53,6 +63,14 @@ export fn Splitter.finish(edit self) { @reader.finish() }
 // If the feed can't be read any further, the listings before that point are returned first, and
 // then every call fails.
 export fn Splitter.next_batch(edit self) -> Batch? fails Fault {
+  spec limits = (old @reader).options
+  claim if succeeds and result is some(found) {
+    batch.fits(found, limits.max_batch_bytes, limits.max_batch_listings)
+  }
+
+  // No listing that was read is still waiting when the caller is told that the feed is over.
+  claim if fails or (result is none and @reader.is_finished) { @draft.is_empty() }
+
   while @next_listing() is some(listing) {
     if not @draft.has_room(listing) {
       full = @draft.close(@reader.checkpoint())

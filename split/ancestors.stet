@@ -34,6 +34,7 @@ pub type Ancestors {
   // How many bytes `wrap` adds to a listing.
   pub readonly wrapping_size: Int = declaration.size,
 }
+  claim @wrapping_size == declaration.size + @open.sum(each => each.tag.size + each.name.size + 3)
 
 pub fn Ancestors.new() -> Ancestors { Ancestors { scope: Scope() } }
 
@@ -75,9 +76,7 @@ pub fn Ancestors.fault(self) -> Fault? { (try @open.last()).fault }
 // Opens an element whose tag begins at the offset `start`. A malformed tag spoils only the
 // listings inside it.
 pub fn Ancestors.enter(edit self, tag: [u8], start: Int) {
-  require lexer.tag_name(tag) is not none
-
-  name = (lexer.tag_name(tag) else panic("that's required")).whole
+  name = (lexer.tag_name(tag) else panic("the lexer's tags have names")).whole
   level = @scope.level()
   var fault = @fault()
   _ = enter_scope(edit @scope, tag) catch found {
@@ -163,17 +162,40 @@ pub fn Ancestors.check(edit self, bytes: [u8], options: Options) -> Size fails F
 // Returns a document in which a checked listing has the same ancestors as it had in the feed.
 pub fn Ancestors.wrap(self, listing: [u8]) -> List<u8> {
   require @fault() is none
+  claim result == declaration.bytes + start_tags(@open) + listing + end_tags(@open)
+  claim result.size == @wrapping_size + listing.size
 
   var document = List<u8>()
   document.reserve_exact(@wrapping_size + listing.size)
   document.extend(declaration)
-  for ancestor in @open { document.extend(ancestor.tag) }
+  for depth, ancestor in @open {
+    invariant document == declaration.bytes + start_tags(@open[..depth])
+
+    document.extend(ancestor.tag)
+  }
+
   document.extend(listing)
-  for ancestor in reverse @open {
+  for depth, ancestor in reverse @open {
+    invariant document == declaration.bytes + start_tags(@open) + listing + end_tags(@open[depth..])
+
     document.extend("</")
     document.extend(ancestor.name)
     document.push('>')
   }
 
   document
+}
+
+spec fn start_tags(open: [Ancestor]) -> [u8] {
+  claim result.size == open.sum(each => each.tag.size)
+
+  innermost = open.last() else return []
+  start_tags(open[..open.size - 1]) + innermost.tag
+}
+
+spec fn end_tags(open: [Ancestor]) -> [u8] {
+  claim result.size == open.sum(each => each.name.size + 3)
+
+  outermost = open.first() else return []
+  end_tags(open[1..]) + "</".bytes + outermost.name + ">".bytes
 }

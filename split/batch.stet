@@ -37,6 +37,10 @@ pub fn Draft.has_room(self, listing: Listing) -> Bool {
 
 pub fn Draft.add(edit self, take listing: Listing) {
   require @has_room(listing)
+  claim match listing {
+    :document(added) => @documents == old @documents + [added] and @rejects == old @rejects
+    :reject(added) => @rejects == old @rejects + [added] and @documents == old @documents
+  }
 
   match take listing {
     :document(document) => {

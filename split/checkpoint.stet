@@ -41,3 +41,5 @@ pub fn decode(saved: [u8]) -> Checkpoint? {
   if size < 0 or saved.le32(size) != crc.crc32(0, saved[..size]) { return none }
   bytes.try_decode<Checkpoint>(saved[..size])
 }
+
+pub proof fn reads_back(checkpoint: Checkpoint) { claim decode(checkpoint.encode()) == checkpoint }

@@ -21,7 +21,7 @@ const max_quoted_bytes = 200
 type Pending { start: Int, tag: Text, boundary: Boundary }
 
 pub type Reader {
-  options: Options,
+  pub readonly options: Options,
   window: Window,
   // The offset of the next token.
   at: Int = 0,
@@ -98,6 +98,10 @@ fn Reader.room(self) -> Int { @options.max_document_bytes - @ancestors.wrapping_
 // Returns the next listing, or none if more bytes are needed or the feed is done. Don't call it
 // again after a failure.
 pub fn Reader.next(edit self) -> Listing? fails Fault {
+  claim if succeeds and result is some(:document(document)) {
+    document.xml.size <= @options.max_document_bytes
+  }
+
   if @unsettled.take() is some(aftermath) {
     @ancestors.note(aftermath, @at)
     @move_mark()

@@ -29,6 +29,24 @@ pub fn Lexer.next(edit self, bytes: [u8], max_tag_size: Size) -> Token? {
   require max_tag_size > 0
   claim if result is some(token) { 0 < token.size <= bytes.size }
 
+  // A comment or a CDATA section begins at its opening.
+  claim if old @section is none and bytes.starts_with("<!--") {
+    @section == :comment and result is some(token) and token.kind == :hidden and token.size == 4
+  }
+
+  claim if old @section is none and bytes.starts_with("<![CDATA[") {
+    @section == :cdata and result is some(token) and token.kind == :hidden and token.size == 9
+  }
+
+  // Nothing inside one is a tag. It ends at its first ending and nowhere else, and until then the
+  // last two bytes are kept, since they may begin that ending.
+  claim if old @section is some(section) {
+    (result is none or result?.kind == :hidden) and match bytes.find_bytes(section.ending) {
+      some(end) => @section is none and result?.size == end + section.ending.size
+      none => @section == section and (if result is some(token) { token.size <= bytes.size - 2 })
+    }
+  }
+
   if @section is some(section) { return @read_section(section, bytes) }
   if (try bytes.first()) != '<' { return Token { kind: :text, size: bytes.find_or_end('<') } }
 
