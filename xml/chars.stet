@@ -1,6 +1,8 @@
 // Characters, names and references, as XML 1.0 (fifth edition) defines them. Each function passes
 // over runs of ordinary ASCII in bulk, and decodes only what's left.
 
+must only panic explicitly
+
 import ./fault { Fault }
 
 pub const spaces = ascii_set(" \t\r\n")

@@ -1,5 +1,7 @@
 // Checks that one whole element is well formed. Nothing is emitted that hasn't passed this check.
 
+must only panic explicitly
+
 import ./chars { spaces }
 import ./fault { Fault }
 import ./namespaces { Scope }

@@ -1,6 +1,8 @@
 // Finds the tags in a stream that may be damaged. It checks as little as it can, and passes over
 // text, comments, CDATA sections and instructions in pieces, so those may be of any size.
 
+must only panic explicitly
+
 import ./fault { Fault }
 import ./tags { Name }
 

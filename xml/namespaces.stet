@@ -1,5 +1,7 @@
 // Which namespace each prefix stands for, at one point in a document.
 
+must only panic explicitly
+
 import ./chars
 import ./fault { Fault }
 import ./tags { Attribute, Name, StartTag }

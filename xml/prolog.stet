@@ -1,6 +1,8 @@
 // What only comes before the root element: a byte-order mark, the XML declaration and a DOCTYPE.
 // They aren't copied to the documents, so any that would change a listing's meaning is refused.
 
+must only panic explicitly
+
 import ./chars { spaces }
 import ./fault { Fault }
 
@@ -77,5 +79,7 @@ fn read_doctype(bytes: [u8]) -> Piece {
 
 // Returns the position after the first `ending` that's at or after `from`.
 fn size_through(bytes: [u8], from: Size, ending: [u8]) -> Size? {
+  require from <= bytes.size
+
   from + (try bytes[from..].find_bytes(ending)) + ending.size
 }

@@ -1,5 +1,7 @@
 // The syntax of start tags.
 
+must only panic explicitly
+
 import ./chars { spaces }
 import ./fault { Fault }
 
