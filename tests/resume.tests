@@ -27,7 +27,10 @@ const scraps: List<Text> = [
   "0123456789012345678901234567890123456789",
 ]
 
-test "so does one of a feed with any damage" (choices: List<u8>, step: u8, spare: u8) {
+// Resuming from every batch takes quadratic time.
+type Choices = List<u8> where it.size <= 200
+
+test "so does one of a feed with any damage" (choices: Choices, step: u8, spare: u8) {
   middle = choices.map(choice => scraps[Int(choice) % scraps.size]).join("")
   options = Options {
     listing: "h",
