@@ -24,6 +24,9 @@ pub type ResumeError = checkpoint.ResumeError
 pub type Splitter { reader: Reader, draft: Draft, failure: Fault? = none }
   claim @draft.max_bytes == @reader.options.max_batch_bytes
   claim @draft.max_listings == @reader.options.max_batch_listings
+  claim every document in @draft.documents { document.end <= @reader.reached() }
+  claim every reject in @draft.rejects { reject.end <= @reader.reached() }
+  claim @failure is none or @reader.mark.at == @reader.reached()
   claim every pub method { @reader.options == old @reader.options }
 
 // Returns a splitter for a feed's first byte.
@@ -37,6 +40,7 @@ export fn Splitter.new(options: Options) -> Splitter {
 // from `offset` on. The limits may differ from before, but the listings' name and namespace can't.
 export fn Splitter.resume(options: Options, saved: [u8]) -> Splitter fails ResumeError {
   claim if succeeds { result.reader.options == options }
+  claim if succeeds { checkpoint.resumes_at(saved, result.reader.reached()) }
 
   with_reader(Reader.resume(options, saved))
 }
@@ -66,6 +70,15 @@ export fn Splitter.next_batch(edit self) -> Batch? fails Fault {
   spec limits = (old @reader).options
   claim if succeeds and result is some(found) {
     batch.fits(found, limits.max_batch_bytes, limits.max_batch_listings)
+  }
+
+  // The checkpoint is after each of the batch's listings, and before any that's kept for the next.
+  claim if succeeds and result is some(found) {
+    checkpoint.resumes_at(found.checkpoint, @reader.mark.at)
+      and found.documents.all(document => document.end <= @reader.mark.at)
+      and found.rejects.all(reject => reject.end <= @reader.mark.at)
+      and @draft.documents.all(document => document.start >= @reader.mark.at)
+      and @draft.rejects.all(reject => reject.start >= @reader.mark.at)
   }
 
   // No listing that was read is still waiting when the caller is told that the feed is over.

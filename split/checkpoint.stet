@@ -42,4 +42,6 @@ pub fn decode(saved: [u8]) -> Checkpoint? {
   bytes.try_decode<Checkpoint>(saved[..size])
 }
 
+pub fn resumes_at(saved: [u8], at: Int) -> Bool { decode(saved)?.mark.at == at }
+
 pub proof fn reads_back(checkpoint: Checkpoint) { claim decode(checkpoint.encode()) == checkpoint }

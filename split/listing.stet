@@ -8,3 +8,17 @@ pub data Document { start: Int, end: Int, xml: List<u8> }
 pub data Reject { start: Int, end: Int, tag: Text, fault: Fault }
 
 pub type Listing = document(Document) | reject(Reject)
+
+pub spec fn Listing.start(self) -> Int {
+  match self {
+    :document(document) => document.start
+    :reject(reject) => reject.start
+  }
+}
+
+pub spec fn Listing.end(self) -> Int {
+  match self {
+    :document(document) => document.end
+    :reject(reject) => reject.end
+  }
+}

@@ -30,7 +30,7 @@ pub type Reader {
   pending: Pending? = none,
   has_root: Bool = false,
   // The latest place to resume from. It moves whenever the ancestors change, so they always agree.
-  mark: Mark,
+  pub readonly mark: Mark,
   // Whether the bytes before the mark are known to be this feed's.
   is_verified: Bool = false,
   // What the listing that was just returned leaves behind. The mark is still before that listing.
@@ -39,12 +39,25 @@ pub type Reader {
   retry_at: Int = 0,
   pub readonly is_finished: Bool = false,
 }
+  claim @mark.at <= @at
+  claim if @pending is some(pending) {
+    @unsettled is none
+      and @mark.at <= pending.start <= @at
+      and (if pending.boundary.fallback() is some(ending) { pending.start <= ending.at <= @at })
+  }
+
+// The listings that were returned end by this offset, and those to come begin at or after it.
+pub spec fn Reader.reached(self) -> Int {
+  if @unsettled is none { @mark.at } else { @at }
+}
 
 pub fn Reader.new(options: Options) -> Reader {
   starting_at(Mark { at: 0, overlap: [] }, Ancestors(), options)
 }
 
 pub fn Reader.resume(options: Options, saved: [u8]) -> Reader fails ResumeError {
+  claim if succeeds { checkpoint.resumes_at(saved, result.reached()) }
+
   place = checkpoint.decode(saved) else fail :damaged
   if place.listing != options.listing or place.namespace != options.namespace {
     fail :other_listings
@@ -68,11 +81,15 @@ fn starting_at(take mark: Mark, take open: Ancestors, options: Options) -> Reade
 // Returns a checkpoint from just before the listing that the latest call of `next` returned, or
 // from after every listing so far if it returned none or failed.
 pub fn Reader.checkpoint(self) -> List<u8> {
+  claim checkpoint.resumes_at(result, @mark.at)
+
   Options { listing, namespace, .. } = @options
   Checkpoint { mark: @mark, ancestors: @ancestors.save(), listing, namespace }.encode()
 }
 
 fn Reader.move_mark(edit self) {
+  proved require @pending is none
+
   @mark = Mark { at: @at, overlap: @window.slice(max(@at - max_overlap, 0), @at) }
 }
 
@@ -100,6 +117,14 @@ fn Reader.room(self) -> Int { @options.max_document_bytes - @ancestors.wrapping_
 pub fn Reader.next(edit self) -> Listing? fails Fault {
   claim if succeeds and result is some(:document(document)) {
     document.xml.size <= @options.max_document_bytes
+  }
+
+  // The mark is after every earlier listing and before this one, so resuming can't repeat any.
+  claim (old self).reached() <= @mark.at
+  claim if succeeds and result is some(found) {
+    @mark.at <= found.start() <= found.end() and found.end() == @reached()
+  } else {
+    @mark.at == @reached()
   }
 
   if @unsettled.take() is some(aftermath) {
@@ -164,6 +189,8 @@ fn Reader.is_complete(self) -> Bool {
 
 // Handles a token that's in no listing.
 fn Reader.read_between(edit self, token: Token) -> Listing? {
+  proved require @pending is none and @unsettled is none
+
   start = @at
   bytes = @window.slice(start, start + token.size)
 
@@ -198,6 +225,8 @@ fn Reader.read_between(edit self, token: Token) -> Listing? {
 }
 
 fn Reader.read_end_tag(edit self, token: Token) -> Listing? {
+  proved require @pending is none and @unsettled is none
+
   (start, end) = (@at, @at + token.size)
   name = lexer.tag_name(@window.slice(start, end)) else panic("the lexer's tags have names")
 
@@ -216,6 +245,8 @@ fn Reader.read_end_tag(edit self, token: Token) -> Listing? {
 }
 
 fn Reader.reject_leftover(edit self, token: Token, problem: Problem) -> Listing {
+  proved require @pending is none and @unsettled is none
+
   (start, tag) = (@at, @quote(token))
   @at += token.size
   @unsettled = :clean
@@ -223,6 +254,8 @@ fn Reader.reject_leftover(edit self, token: Token, problem: Problem) -> Listing 
 }
 
 fn Reader.begin_listing(edit self, tag: Token) -> Listing? {
+  proved require @pending is none and @unsettled is none
+
   start = @at
   found = @wrap(start, min(@window.end(), start + @room())) catch _ {
     // It may only be that the rest hasn't arrived, so the verdict waits until its end is found.
@@ -248,6 +281,8 @@ fn Reader.read_inside(edit self, token: Token) -> Listing? {
 }
 
 fn Reader.end_listing(edit self, ending: Ending) -> Listing {
+  proved require @pending is some(open) and open.start <= ending.at
+
   pending = @pending.take() else panic("a listing is pending")
 
   // The search may have looked past the end, so reading starts afresh from there.
@@ -262,6 +297,8 @@ fn Reader.end_listing(edit self, ending: Ending) -> Listing {
 
 // Checks and wraps the listing that begins at `start` and ends by `limit`, and moves past it.
 fn Reader.wrap(edit self, start: Int, limit: Int) -> Listing fails Fault {
+  proved require @pending is none and @mark.at <= start
+
   if @ancestors.fault() is some(fault) { fail fault }
   if @room() <= 0 or limit - start > @room() { fail Fault { problem: :too_large, at: start } }
 
