@@ -52,3 +52,8 @@ test "a forged checkpoint can't put a malformed tag in a document" {
   restored = restore([SavedAncestor { tag: copy tag.bytes, fault: none, aftermath: :clean }])
   expect restored is none or restored?.fault() is not none
 }
+
+test "under a malformed tag, any namespace may be the listings'" {
+  var ancestors = inside(["<feed xmlns='other'>", "<city name='A & B' xmlns='one'>"])
+  expect ancestors.is_listing("<hotel>", Options { namespace: "one" })
+}

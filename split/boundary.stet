@@ -54,7 +54,7 @@ pub fn Boundary.step(
   if @cut is some(cut) and end - cut.ending.at > options.max_document_bytes { return cut.ending }
   if token.kind is :text | :hidden | :junk { return none }
 
-  name = lexer.tag_name(bytes) else panic("the lexer only returns tags that have names")
+  name = lexer.tag_name(bytes) else panic("the lexer's tags have names")
   is_ragged = @open.size > 1 or token.fault is not none
   @has_closed_root = false
   if token.kind is :end_tag {

@@ -192,3 +192,10 @@ test "so is a DOCTYPE that the documents would need" {
   expect read("<!DOCTYPE f [<!ATTLIST h xmlns CDATA 'one'>]><f/>") == ["unsupported_doctype at 37"]
   expect read("<!DOCTYPE f [{" ".repeat(100)}]><f/>", limited(60)) == ["too_large at 0"]
 }
+
+test "a listing that nests more deeply than the limit is taken to have lost its end tag" {
+  feed = "<f><h><h><h>a</h></h></h><h/></f>"
+  expect read(feed, Options { listing: "h", max_nesting: 3 }).size == 2
+  expect read(feed, Options { listing: "h", max_nesting: 2 })
+    == ["missing_end_tag: <h>", "<f><h><h>a</h></h></f>", "stray_end_tag: </h>", "<f><h/></f>"]
+}

@@ -1,15 +1,16 @@
 import ./fault { Fault }
 
 test skip_name {
-  "hotel id", 0 => 5
-  "h:hotel", 0  => 1
-  "a-1.b_c>", 0 => 7
-  "hôtel>", 0   => 6
-  "ホテル>", 0  => 9
-  "1st", 0      => 0
-  "·a", 0       => 0
-  "a·×", 0      => 3
-  "", 0         => 0
+  "Ξενοδοχείο𠮷;", 0 => 24
+  "hotel id", 0      => 5
+  "h:hotel", 0       => 1
+  "a-1.b_c>", 0      => 7
+  "hôtel>", 0        => 6
+  "ホテル>", 0       => 9
+  "1st", 0           => 0
+  "·a", 0            => 0
+  "a·×", 0           => 3
+  "", 0              => 0
 }
 
 test skip_text {
@@ -69,3 +70,4 @@ test skip_value {
 }
 
 expect decode_value("a&amp;&#x62;\r\n\tc&#9;é") == "a&b  c\té".bytes
+expect decode_value("&lt;&gt;&quot;&apos;") == `<>"'`.bytes
