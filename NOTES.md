@@ -18,3 +18,39 @@ SPEC.md is a brief, so these were decided here.
 4. Resuming from a checkpoint neither repeats nor skips a hotel, however the bytes are cut up.
 5. A broken hotel is reported, and doesn't cost me its neighbors.
 6. No batch is over my limits, and memory doesn't grow with the feed.
+
+## Other rules
+Listings:
+- A hotel inside a hotel is part of the outer one.
+- A rejected listing is never repaired. Its report has its offsets, its first fault and up to 200
+  bytes of its first tag.
+- Names follow the fifth edition of XML 1.0. Older parsers, Go's among them, refuse a few of those,
+  such as names with emoji.
+
+Damage in a listing:
+- A listing's own end tag ends it, whatever is wrong before that. If that tag is lost, it ends at the
+  next listing or at the end of an ancestor.
+- The end tag counts as lost if it isn't within `MaxDocumentBytes` of that place, or if more than
+  `MaxNesting` listings are open. So a sound hotel that goes past those limits is rejected, and the
+  hotels inside it may come out as listings of their own.
+- End tags that a broken listing leaves behind are reported as rejects, and the feed goes on.
+- If a hotel breaks off inside a `<city>` of its own, and it's the last in its city or that's its
+  second `<city>`, nothing tells whether the real city ended. The hotels up to the next `</city>` are
+  then rejected, and not put in the wrong city.
+- A comment or CDATA section that isn't closed hides everything up to the next ending, as XML says.
+  That includes other hotels and the boundaries between cities.
+
+Damage elsewhere:
+- A malformed attribute on an ancestor, as in `<city name="A & B">`, rejects the listings inside it.
+- Text between listings isn't checked, since it's never emitted.
+- The feed stops at a tag that's unreadable, mismatched or over `MaxDocumentBytes`, at a comment that
+  opens twice, and at anything but comments and instructions outside the root. A hotel whose
+  opening `<hotel` is itself damaged counts as one of these. The listings before that are delivered.
+- A lost `</city>` shows only when its country ends, so the hotels until then are inside both cities.
+
+Batches:
+- A batch is released when the next listing doesn't fit, or at the end. A feed with no listings gives
+  no batch.
+- A listing that the download broke off in is neither emitted nor rejected, since resuming may
+  complete it.
+- After the Go handler returns an error, that splitter gives no more batches.
