@@ -3,6 +3,8 @@ package feedsplit
 // #cgo LDFLAGS: ${SRCDIR}/lib/libfeedsplit.a
 // #include <stdlib.h>
 // #include "lib/feedsplit.h"
+//
+// static void write_default_options(feedsplit_Options *to) { *to = feedsplit_default_options(); }
 import "C"
 
 import (
@@ -39,8 +41,13 @@ func try(call func() C.feedsplit_TryStatus) error {
 // DefaultOptions finds <hotel> in any namespace, with documents of up to 1 MiB in batches of up to
 // 4 MiB or 1,000 listings.
 func DefaultOptions() Options {
-	defaults := C.feedsplit_default_options()
-	defer C.feedsplit_drop_Options(&defaults)
+	// The library leaves an absent optional's value unset, so the namespace's pointer holds whatever
+	// was on C's stack. The result goes in plain words, where cgo and the collector won't follow it.
+	// The other calls' optionals are inside unions, which cgo already treats as plain bytes.
+	var words [C.sizeof_feedsplit_Options / 8]uint64
+	defaults := (*C.feedsplit_Options)(unsafe.Pointer(&words))
+	C.write_default_options(defaults)
+	defer C.feedsplit_drop_Options(defaults)
 	return Options{
 		Listing:          goText(defaults.listing),
 		MaxDocumentBytes: int64(defaults.max_document_bytes),
