@@ -1,15 +1,7 @@
 # Notes
 
 ## Open questions
-SPEC.md is a brief, so these were decided here.
-
-- **What does "wraps" mean?** A document is the hotel's own bytes inside copies of its ancestors'
-  start tags, so a path that finds something in the feed finds it in the document. An ancestor's
-  other children, such as a city's `<name>`, aren't carried.
-- **Should damage outside the hotels stop the import?** It does where tags are unreadable or don't
-  pair up, since each later hotel's country and city would be a guess.
-- **Do suppliers send other encodings, or declare their own entities?** Such a feed is refused at
-  its start. Only UTF-8 is read.
+None.
 
 ## What must always hold
 1. Every document that I'm given is well-formed XML on its own.
@@ -18,9 +10,18 @@ SPEC.md is a brief, so these were decided here.
 4. Resuming from a checkpoint neither repeats nor skips a hotel, however the bytes are cut up.
 5. A broken hotel is reported, and doesn't cost me its neighbors.
 6. No batch is over my limits, and memory doesn't grow with the feed.
+7. Using the splitter as documented never crashes my program or harms its memory. Each call works from
+   any goroutine, however often it's made and whatever ran before it.
+8. Imports that run side by side, or one after another, each give what they would give alone.
 
 ## Other rules
+Feeds:
+- Only UTF-8 is read. A feed in another encoding, or one that declares entities or an attribute's
+  default, is refused at its start.
+
 Listings:
+- A document carries its ancestors' start tags, and not their other children, such as a city's
+  `<name>`.
 - A hotel inside a hotel is part of the outer one.
 - A rejected listing is never repaired. Its report has its offsets, its first fault and up to 200
   bytes of its first tag.
@@ -43,9 +44,11 @@ Damage in a listing:
 Damage elsewhere:
 - A malformed attribute on an ancestor, as in `<city name="A & B">`, rejects the listings inside it.
 - Text between listings isn't checked, since it's never emitted.
-- The feed stops at a tag that's unreadable, mismatched or over `MaxDocumentBytes`, at a comment that
-  opens twice, and at anything but comments and instructions outside the root. A hotel whose
-  opening `<hotel` is itself damaged counts as one of these. The listings before that are delivered.
+- Unreadable or unpaired tags outside the hotels stop the feed, since each later hotel's country and
+  city would be a guess. A hotel whose opening `<hotel` is itself damaged counts as one of these.
+- The feed also stops at a tag that's over `MaxDocumentBytes`, at a comment that opens twice, and at
+  anything but comments and instructions outside the root.
+- When the feed stops, the listings before that place are delivered.
 - A lost `</city>` shows only when its country ends, so the hotels until then are inside both cities.
 
 Batches:
