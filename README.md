@@ -48,6 +48,9 @@ only once its batch and all the earlier ones are stored. To carry on from one, c
 Offsets count uncompressed bytes. The splitter compares the first 64 bytes with the checkpoint, which
 catches a wrong offset but not every new edition of a feed, so compare ETags too.
 
+Any goroutine may make any of these calls, and imports may run side by side, each with its own
+splitter.
+
 | Option | Default | Meaning |
 |-|-|-|
 | `Listing` | `hotel` | The listings' element name, without a prefix |
@@ -84,3 +87,6 @@ isn't emitted. The checker itself is tested against expat, on 30,000 randomly da
   a break at every byte of a sample.
 - A broken hotel doesn't cost its neighbors, apart from the cases in NOTES.md.
 - Time and memory, on a 5 GB feed and on hostile ones, and the Go package and the importer.
+- The Go calls don't crash the program, and imports don't affect one another. Drawn sequences of calls
+  are made from new goroutines, side by side, with the collector running and with bad pointers left on
+  C's stack, and have to answer as they do alone.
