@@ -37,7 +37,8 @@ Damage in a listing:
 - End tags that a broken listing leaves behind are reported as rejects, and the feed goes on.
 - If a hotel breaks off inside a `<city>` of its own, and it's the last in its city or that's its
   second `<city>`, nothing tells whether the real city ended. The hotels up to the next `</city>` are
-  then rejected, and not put in the wrong city.
+  then rejected, and not put in the wrong city. If that `<city>` is inside a `<country>` of the
+  hotel's own, the same goes for the country.
 - A comment or CDATA section that isn't closed hides everything up to the next ending, as XML says.
   That includes other hotels and the boundaries between cities.
 

@@ -13,10 +13,13 @@ const declaration = `<?xml version="1.0" encoding="UTF-8"?>`
 // end, and it keeps a mass of stray tags from taking quadratic time.
 pub const max_search_depth = 64
 
-// What the listings directly inside an element have left behind, from the least doubt to the most.
-// After a `ragged` one, some of its end tags may be yet to come, or it may have taken its parent's.
-// After an `unsure` one, the parent may have been closed and another opened.
+// What the listings inside an element have left behind, from the least doubt to the most. After a
+// `ragged` one, some of its end tags may be yet to come, or it may have taken this element's. After
+// an `unsure` one, this element may have been closed and another opened.
 pub type Aftermath = no_listings | clean | ragged | unsure
+
+// How many of the innermost ancestors a listing leaves ragged, and how many it leaves unsure.
+pub data Doubt { ragged: Size = 0, unsure: Size = 0 }
 
 type Ancestor {
   tag: List<u8>,
@@ -60,7 +63,10 @@ pub fn restore(saved: [SavedAncestor]) -> Ancestors? {
 
 pub fn Ancestors.is_empty(self) -> Bool { @open.is_empty() }
 
-pub fn Ancestors.parent_name(self) -> [u8]? { (try @open.last()).name[..] }
+// Returns the name of the ancestor that's `height` above the parent.
+pub fn Ancestors.name(self, height: Size) -> [u8]? {
+  (try @open.get(@open.size - 1 - height)).name[..]
+}
 
 pub fn Ancestors.root_is(self, name: [u8]) -> Bool {
   @open.first() is some(root) and root.name == name
@@ -95,11 +101,21 @@ pub fn Ancestors.leave(edit self) {
 }
 
 // Notes how a listing in the innermost element ended.
-pub fn Ancestors.note(edit self, aftermath: Aftermath, end: Int) {
-  edit parent = @open.last() else return
-  if Int(aftermath) > Int(parent.aftermath) { parent.aftermath = aftermath }
-  if aftermath is :unsure and parent.fault is none {
-    parent.fault = Fault { problem: :unsure_ancestor, at: end }
+pub fn Ancestors.note(edit self, doubt: Doubt, end: Int) {
+  reach = max(max(doubt.ragged, doubt.unsure), 1)
+  for height in 0..min(reach, @open.size) {
+    @open[@open.size - 1 - height].note(doubt.aftermath(height), end)
+  }
+}
+
+fn Doubt.aftermath(self, height: Size) -> Aftermath {
+  if height < @unsure { :unsure } else if height < @ragged { :ragged } else { :clean }
+}
+
+fn Ancestor.note(edit self, aftermath: Aftermath, end: Int) {
+  if Int(aftermath) > Int(@aftermath) { @aftermath = aftermath }
+  if aftermath is :unsure and @fault is none {
+    @fault = Fault { problem: :unsure_ancestor, at: end }
   }
 }
 

@@ -7,13 +7,14 @@
 
 import ../xml/lexer { Token }
 import ../xml/tags { Name }
-import ./ancestors { Aftermath, Ancestors, max_search_depth }
+import ./ancestors { Ancestors, Doubt, max_search_depth }
 import ./options { Options }
 
 // An open element. A namesake has the listings' local name, as the first one does.
-type Open { name: List<u8>, is_namesake: Bool }
+// `taken` is how many ancestors may have ended inside it.
+type Open { name: List<u8>, is_namesake: Bool, taken: Size = 0 }
 
-pub data Ending { at: Int, aftermath: Aftermath }
+pub data Ending { at: Int, doubt: Doubt }
 
 // `depth` is how many of the elements that were open at the cut still are.
 type Cut { ending: Ending, depth: Size }
@@ -23,8 +24,8 @@ pub type Boundary {
   open_bytes: Int = 0,
   namesakes: Int = 0,
   cut: Cut? = none,
-  // Whether an end tag with the parent's name was taken for one of the listing's own.
-  has_closed_parent: Bool = false,
+  // How many ancestors' end tags may have been taken for the listing's own.
+  taken: Size = 0,
   // Whether the latest tag could be the feed's last.
   has_closed_root: Bool = false,
 }
@@ -61,27 +62,33 @@ pub fn Boundary.step(
     @close(name, start, ancestors, options)
   } else {
     if not @open.is_empty() and @cut is none and ancestors.is_listing(bytes, options) {
-      @cut_at(start, if @may_have_changed_parent(ancestors) { :unsure } else { :ragged })
+      @cut_at(start, @replaced_ancestors(ancestors))
     }
 
     if token.kind is :start_tag { @push(name, options) }
   }
 
   if @open.is_empty() {
-    return Ending { at: end, aftermath: if is_ragged { :ragged } else { :clean } }
+    return Ending { at: end, doubt: Doubt { ragged: Int(is_ragged) } }
   }
 
   if @namesakes > options.max_nesting { @fallback() } else { none }
 }
 
-fn Boundary.cut_at(edit self, at: Int, aftermath: Aftermath) {
-  @cut = Cut { ending: Ending { at, aftermath }, depth: @open.size }
+fn Boundary.cut_at(edit self, at: Int, unsure: Size) {
+  doubt = Doubt { ragged: max(@taken, 1), unsure }
+  @cut = Cut { ending: Ending { at, doubt }, depth: @open.size }
 }
 
+// Returns how many ancestors may have ended, and had others opened in their place.
 // In `<hotel><city>Par</city><city><hotel>`, the first hotel may have broken off in its second
 // <city>, or in its first, just before the feed went on to another city. Nothing tells which.
-fn Boundary.may_have_changed_parent(self, ancestors: Ancestors) -> Bool {
-  @has_closed_parent and ancestors.parent_name() is some(parent) and @find_open(parent) is not none
+fn Boundary.replaced_ancestors(self, ancestors: Ancestors) -> Size {
+  for height in reverse 0..@taken {
+    if ancestors.name(height) is some(name) and @find_open(name) is not none { return height + 1 }
+  }
+
+  0
 }
 
 fn Boundary.push(edit self, name: Name, options: Options) {
@@ -103,18 +110,22 @@ fn Boundary.close(edit self, name: Name, start: Int, ancestors: Ancestors, optio
   }
 
   depth = found else {
-    if @cut is none and ancestors.has(name.whole) { @cut_at(start, :ragged) }
+    if @cut is none and ancestors.has(name.whole) { @cut_at(start, 0) }
     @has_closed_root = ancestors.root_is(name.whole)
     return
   }
 
+  var taken: Size = 0
   for open in @open[depth..] {
+    taken = max(taken, open.taken)
     @open_bytes -= open.name.size + "<>".size
     @namesakes -= Int(open.is_namesake)
   }
 
   @open.truncate(depth)
-  if ancestors.parent_name() == name.whole { @has_closed_parent = true }
+  if taken < max_search_depth and ancestors.name(taken) == name.whole { taken += 1 }
+  if edit @open.last() is some(outer) { outer.taken = max(outer.taken, taken) }
+  @taken = max(@taken, taken)
 
   // If an element from before the cut has closed, the listing went on past it. But an end tag with
   // an ancestor's name shows nothing, since it may be the ancestor's.

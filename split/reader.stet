@@ -7,7 +7,7 @@ import ../xml/chars { spaces }
 import ../xml/fault { Fault, Problem }
 import ../xml/lexer { Lexer, Token }
 import ../xml/prolog
-import ./ancestors { Aftermath, Ancestors }
+import ./ancestors { Ancestors, Doubt }
 import ./boundary { Boundary, Ending }
 import ./checkpoint { Checkpoint, Mark, ResumeError, max_overlap }
 import ./listing { Document, Listing, Reject }
@@ -34,7 +34,7 @@ pub type Reader {
   // Whether the bytes before the mark are known to be this feed's.
   is_verified: Bool = false,
   // What the listing that was just returned leaves behind. The mark is still before that listing.
-  unsettled: Aftermath? = none,
+  unsettled: Doubt? = none,
   // There's no use in reading again until the window reaches this offset.
   retry_at: Int = 0,
   pub readonly is_finished: Bool = false,
@@ -127,8 +127,8 @@ pub fn Reader.next(edit self) -> Listing? fails Fault {
     @mark.at == @reached()
   }
 
-  if @unsettled.take() is some(aftermath) {
-    @ancestors.note(aftermath, @at)
+  if @unsettled.take() is some(doubt) {
+    @ancestors.note(doubt, @at)
     @move_mark()
   }
 
@@ -249,7 +249,7 @@ fn Reader.reject_leftover(edit self, token: Token, problem: Problem) -> Listing 
 
   (start, tag) = (@at, @quote(token))
   @at += token.size
-  @unsettled = :clean
+  @unsettled = Doubt {}
   :reject(Reject { start, end: @at, tag, fault: Fault { problem, at: start } })
 }
 
@@ -263,7 +263,7 @@ fn Reader.begin_listing(edit self, tag: Token) -> Listing? {
     return none
   }
 
-  @unsettled = :clean
+  @unsettled = Doubt {}
   found
 }
 
@@ -288,7 +288,7 @@ fn Reader.end_listing(edit self, ending: Ending) -> Listing {
   // The search may have looked past the end, so reading starts afresh from there.
   @at = ending.at
   @lexer = Lexer()
-  @unsettled = ending.aftermath
+  @unsettled = ending.doubt
 
   @wrap(pending.start, ending.at) catch fault {
     :reject(Reject { start: pending.start, end: ending.at, tag: pending.tag, fault })
