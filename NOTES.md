@@ -1,7 +1,17 @@
 # Notes
 
 ## Open questions
-None.
+- **Can a hotel stand beside an element that holds other hotels, and if so, what's that element
+  called?** Say that a hotel loses its end tag just before a `<district>` of hotels. The bytes are the
+  same as if the district were the hotel's own, like a `<near>` list or an unclosed `<rooms>`, so rules
+  2 and 5 can't both be kept. An option that names the elements around hotels would settle it. Today:
+  - If an end tag within `MaxDocumentBytes` shows that the district closed, its hotels are part of the
+    broken one's reject. So are those of the next districts, up to a hotel outside them or the end of
+    their parent. That falls short of rule 5.
+  - If no end tag in that distance shows it, its hotels come out without the district, and the
+    `</district>` is reported later. That falls short of rule 2. Rejecting them would also cost the
+    rest of any large city in which a hotel broke off. The same goes for hotels in no city that follow
+    one which broke off in its own `<city>`, and a second broken hotel can hide the end tag that tells.
 
 ## What must always hold
 1. Every document that I'm given is well-formed XML on its own.
@@ -38,7 +48,8 @@ Damage in a listing:
 - If a hotel breaks off inside a `<city>` of its own, and it's the last in its city or that's its
   second `<city>`, nothing tells whether the real city ended. The hotels up to the next `</city>` are
   then rejected, and not put in the wrong city. If that `<city>` is inside a `<country>` of the
-  hotel's own, the same goes for the country.
+  hotel's own, the same goes for the country. If no `</city>` comes, they're rejected up to the end of
+  the country.
 - A comment or CDATA section that isn't closed hides everything up to the next ending, as XML says.
   That includes other hotels and the boundaries between cities.
 

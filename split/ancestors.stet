@@ -68,13 +68,20 @@ pub fn Ancestors.name(self, height: Size) -> [u8]? {
   (try @open.get(@open.size - 1 - height)).name[..]
 }
 
+// Returns the height of the innermost ancestor with this name, from the height `from` up.
+pub fn Ancestors.height_of(self, name: [u8], from: Size) -> Size? {
+  for height in from..min(@open.size, max_search_depth) {
+    if @name(height) == name { return height }
+  }
+
+  none
+}
+
 pub fn Ancestors.root_is(self, name: [u8]) -> Bool {
   @open.first() is some(root) and root.name == name
 }
 
-pub fn Ancestors.has(self, name: [u8]) -> Bool {
-  @open.last_items(max_search_depth).any(ancestor => ancestor.name == name)
-}
+fn Ancestors.has(self, name: [u8]) -> Bool { @height_of(name, 0) is not none }
 
 // Returns the reason that a listing here can't be wrapped, if there is one.
 pub fn Ancestors.fault(self) -> Fault? { (try @open.last()).fault }

@@ -16,14 +16,36 @@ type Open { name: List<u8>, is_namesake: Bool, taken: Size = 0 }
 
 pub data Ending { at: Int, doubt: Doubt }
 
-// `depth` is how many of the elements that were open at the cut still are.
-type Cut { ending: Ending, depth: Size }
+type Cut {
+  ending: Ending,
+  // How many of the elements that were open at the cut still are, and whether any has closed.
+  depth: Size,
+  has_closed_own: Bool = false,
+  // Whether an ancestor may have ended between the damage and the cut.
+  may_have_left: Bool,
+  // How many ancestors have ended by now, if the listing did end at the cut.
+  ended: Size,
+}
+
+// Takes an end tag that has to be an ancestor's if the listing ended at the cut. Returns false if
+// it shows that the listing went on.
+fn Cut.follow(edit self, name: [u8], ancestors: Ancestors) -> Bool {
+  height = ancestors.height_of(name, @ended) else return not @has_closed_own
+
+  // The end tags that should have come first are missing, so it seems that the listing took them.
+  if height > @ended and @may_have_left { @ending.doubt.unsure = max(@ending.doubt.unsure, height) }
+  @ended = height + 1
+  true
+}
 
 pub type Boundary {
   open: List<Open> = [],
   open_bytes: Int = 0,
   namesakes: Int = 0,
+  // The first cut that hasn't been ruled out.
   cut: Cut? = none,
+  // What replaces it if it is: the first cut whose open elements are all still open.
+  spare: Cut? = none,
   // How many ancestors' end tags may have been taken for the listing's own.
   taken: Size = 0,
   // Whether the latest tag could be the feed's last.
@@ -61,8 +83,8 @@ pub fn Boundary.step(
   if token.kind is :end_tag {
     @close(name, start, ancestors, options)
   } else {
-    if not @open.is_empty() and @cut is none and ancestors.is_listing(bytes, options) {
-      @cut_at(start, @replaced_ancestors(ancestors))
+    if not @open.is_empty() and @spare is none and ancestors.is_listing(bytes, options) {
+      @cut_at(start, unsure: @replaced_ancestors(ancestors))
     }
 
     if token.kind is :start_tag { @push(name, options) }
@@ -75,9 +97,10 @@ pub fn Boundary.step(
   if @namesakes > options.max_nesting { @fallback() } else { none }
 }
 
-fn Boundary.cut_at(edit self, at: Int, unsure: Size) {
+fn Boundary.cut_at(edit self, at: Int, unsure: Size = 0, ended: Size = 0) {
   doubt = Doubt { ragged: max(@taken, 1), unsure }
-  @cut = Cut { ending: Ending { at, doubt }, depth: @open.size }
+  @spare = Cut { ending: Ending { at, doubt }, depth: @open.size, may_have_left: @taken > 0, ended }
+  @cut = @cut else @spare
 }
 
 // Returns how many ancestors may have ended, and had others opened in their place.
@@ -94,7 +117,7 @@ fn Boundary.replaced_ancestors(self, ancestors: Ancestors) -> Size {
 fn Boundary.push(edit self, name: Name, options: Options) {
   // Only a listing that's too large anyway can have this much open, and it mustn't fill the memory.
   // After a cut, the search's own limit sees to that.
-  if @cut is none and @open_bytes > options.max_document_bytes { return }
+  if @spare is none and @open_bytes > options.max_document_bytes { return }
 
   is_namesake = name.local == options.listing
   @open.push(Open { name: name.whole, is_namesake })
@@ -110,7 +133,7 @@ fn Boundary.close(edit self, name: Name, start: Int, ancestors: Ancestors, optio
   }
 
   depth = found else {
-    if @cut is none and ancestors.has(name.whole) { @cut_at(start, 0) }
+    @close_ancestor(name.whole, start, ancestors)
     @has_closed_root = ancestors.root_is(name.whole)
     return
   }
@@ -123,15 +146,35 @@ fn Boundary.close(edit self, name: Name, start: Int, ancestors: Ancestors, optio
   }
 
   @open.truncate(depth)
-  if taken < max_search_depth and ancestors.name(taken) == name.whole { taken += 1 }
+  @count_taken(name.whole, taken, ancestors)
+
+  // If an element from before a cut has closed, the listing went on past it. But an end tag with an
+  // ancestor's name may be the ancestor's, until a later one turns out to be.
+  if @spare is some(spare) and depth < spare.depth { @spare = none }
+  if edit @cut is some(cut) and depth < cut.depth {
+    cut.depth = depth
+    cut.has_closed_own = true
+    if not cut.follow(name.whole, ancestors) { @cut = none }
+  }
+}
+
+// Takes an end tag that closes nothing in the listing, and so may be an ancestor's.
+fn Boundary.close_ancestor(edit self, name: [u8], start: Int, ancestors: Ancestors) {
+  height = ancestors.height_of(name, 0) else return
+  if @spare is none { @cut_at(start, ended: height) }
+  @count_taken(name, @open.last()?.taken else 0, ancestors)
+
+  // Inside a second broken listing, the tag says nothing about the first.
+  if @namesakes > 1 { return }
+  if edit @spare is some(spare) { _ = spare.follow(name, ancestors) }
+  if edit @cut is some(cut) and not cut.follow(name, ancestors) { @cut = @spare }
+}
+
+// Notes an end tag that follows those of `earlier` ancestors, and so may be the next one's.
+fn Boundary.count_taken(edit self, name: [u8], earlier: Size, ancestors: Ancestors) {
+  taken = earlier + Int(earlier < max_search_depth and ancestors.name(earlier) == name)
   if edit @open.last() is some(outer) { outer.taken = max(outer.taken, taken) }
   @taken = max(@taken, taken)
-
-  // If an element from before the cut has closed, the listing went on past it. But an end tag with
-  // an ancestor's name shows nothing, since it may be the ancestor's.
-  if @cut is some(cut) and depth < cut.depth {
-    @cut = if ancestors.has(name.whole) { Cut { ..cut, depth } } else { none }
-  }
 }
 
 // Returns the depth of the element that an end tag closes. It can't reach out of the innermost

@@ -199,3 +199,32 @@ test "a listing that nests more deeply than the limit is taken to have lost its 
   expect read(feed, Options { listing: "h", max_nesting: 2 })
     == ["missing_end_tag: <h>", "<f><h><h>a</h></h></f>", "stray_end_tag: </h>", "<f><h/></f>"]
 }
+
+test "a later end tag can show that a listing took its parent's, even among groups of one name" {
+  expect read("<f><g><g><h><g>a</g><h/></g><h/></f>")
+    == ["missing_end_tag: <h><g>a</g>", "unsure_ancestor: <h/>", "unsure_ancestor: <h/>"]
+}
+
+test "or that an element after the damage was no part of it" {
+  expect read("<f><g><g><h>a<g><h/></g><h/></g></g></f>")
+    == ["missing_end_tag: <h>a<g><h/></g>", "<f><g><g><h/></g></g></f>"]
+}
+
+test "but not if a second broken listing accounts for it" {
+  expect read("<f><c><h><c>Nice</c><h/><h><c>Par</c></f>")
+    == ["missing_end_tag: <h><c>Nice</c>", "<f><c><h/></c></f>", "missing_end_tag: <h><c>Par</c>"]
+}
+
+// This is NOTES.md's open question. The <x> may be the broken listing's own, or the next one's
+// parent.
+test "an element that's open for the whole search is taken for the broken listing's own" {
+  start = "<f><h><x><h/>{" ".repeat(60)}"
+  expect read("{start}</f>", limited(60)) == ["missing_end_tag: <h><x>", "<f><h/></f>"]
+  expect read("{start}</x></f>", limited(60))
+    == ["missing_end_tag: <h><x>", "<f><h/></f>", "stray_end_tag: </x>"]
+}
+
+test "the ancestors' end tags that end up inside a reject don't stop the feed" {
+  expect read("<f><b><a><b><h><a><a><h/></a></b></a></b><h/></f>")
+    == ["mismatched_tag: <h><a><a><h/></a></b></a>", "unsure_ancestor: <h/>"]
+}

@@ -2,7 +2,7 @@
 // was written, or else be inside a reject, and the tests say which.
 
 import feedsplit { Document }
-import ./helpers { Run, split }
+import ./helpers { split }
 
 // Its own <country> and <city> can be mistaken for the feed's.
 const hotel = `<hotel id="0"><name>Hôtel &amp; Spa</name><country><city>Nice</city></country>`
@@ -10,25 +10,31 @@ const hotel = `<hotel id="0"><name>Hôtel &amp; Spa</name><country><city>Nice</c
 
 // In an outline, a word opens an element, a . closes one, # is a sound hotel and @ is the damaged
 // one. A word that begins with < is copied.
-table Shape    | outline: Str {
-  among_hotels | "country city # @ # . city # . ."
-  among_others | "country city name . # @ name . <!--<hotel>--> <map/> rooms . # name . . city # . ."
-  in_items     | "country city item # . item @ . item # . . ."
-  in_lists     | "country city hotels # @ . . city hotels # . . ."
-  after_cities | "country city # . @ # . country city # . ."
-  in_root      | "# @ # country city # . ."
-  ends_city    | "country city # @ name . . note . city name . # . city # . . country city # . ."
-  ends_country | "country city # @ . . country city # . city # . . country city # . ."
-  ends_feed    | "country city # @ . ."
+table Shape       | outline: Str {
+  among_hotels    | "country city # @ # . city # . ."
+  among_others    | "country city name . # @ name . <!--<hotel>--> <map/> rooms . # name . . city # . ."
+  in_items        | "country city item # . item @ . item # . . ."
+  in_lists        | "country city hotels # @ . . city hotels # . . ."
+  after_cities    | "country city # . @ # . country city # . ."
+  in_root         | "# @ # country city # . ."
+  ends_city       | "country city # @ name . . note . city name . # . city # . . country city # . ."
+  ends_country    | "country city # @ . . country city # . city # . . country city # . ."
+  ends_feed       | "country city # @ . ."
+  then_no_city    | "country city # @ . # . country city # . ."
+  then_no_country | "country city # @ . . #"
+  before_cities   | "country # @ city # # . city # . # . country city # . ."
+  before_district | "country city # @ district # # . # . city # . ."
+  before_suburb   | "country city # @ city # # . # . city # . ."
+  before_enclave  | "country city # @ country # # . # . city # . ."
 }
 
 // A feed, the damaged hotel's offsets in it, and the documents that the others should give.
 data Sample { feed: List<u8> = [], start: Int = 0, end: Int = 0, others: List<Document> = [] }
 
-fn sample_of(shape: Shape, damaged: [u8]) -> Sample {
+fn sample_of(outline: Str, damaged: [u8]) -> Sample {
   var sample = Sample {}, start_tags = List<Text>(), end_tags = List<Text>()
-  outline = "feed {shape.outline} ."
-  for id, word in outline.words().list() {
+  rooted = "feed {outline} ."
+  for id, word in rooted.words().list() {
     start = sample.feed.size
     match word {
       "@" => {
@@ -61,8 +67,8 @@ fn sample_of(shape: Shape, damaged: [u8]) -> Sample {
 }
 
 // Returns a + for each of the other hotels that came out right, and a - for each that was rejected.
-fn fates(shape: Shape, damaged: [u8]) -> Text {
-  sample = sample_of(shape, damaged)
+fn fates(outline: Str, damaged: [u8]) -> Text {
+  sample = sample_of(outline, damaged)
   run = split(sample.feed, step: 61)
   (documents, rejects) = (run.documents(), run.rejects())
   expect run.failure is none
@@ -87,10 +93,11 @@ fn fates(shape: Shape, damaged: [u8]) -> Text {
 
 fn all_kept(shape: Shape) -> Text { "+".repeat(shape.outline.count("#")) }
 
-// Where a hotel breaks off.
-type Place = in_city | in_country | elsewhere
+// Where a hotel breaks off. An end tag that has lost only its > still counts.
+type Place = in_city | in_country | after_end_tag | elsewhere
 
 fn place_of(start: [u8]) -> Place {
+  if start.ends_with("</hotel") { return :after_end_tag }
   if start.contains("<city") and not start.contains("</city") { return :in_city }
   if start.contains("<country") and not start.contains("</country") {
     :in_country
@@ -101,15 +108,75 @@ fn place_of(start: [u8]) -> Place {
 
 // These are the cases in NOTES.md, where nothing tells which ancestors a neighbor has.
 table fates_in_doubt(shape: Shape, place: Place) -> Str? {
-  :ends_city    | :in_city => "+-++"
-  :ends_country | :in_city => "+--+"
-  _             | _        => none
+  _                                 | :after_end_tag        => none
+  :ends_city                        | :in_city              => "+-++"
+  :ends_country                     | :in_city              => "+--+"
+  :then_no_city                     | :in_city              => "+-+"
+  :then_no_country                  | :in_city              => "+-"
+  :before_cities                    | _                     => "+---++"
+  :before_suburb or :before_enclave | :in_city              => "+----"
+  :before_district or :before_suburb or :before_enclave | _ => "+--++"
+  _                                 | _                     => none
 }
 
 test "a hotel that breaks off costs only the neighbors whose ancestors are in doubt" {
   shape = each(Shape.all)
   for size in "<hotel".size..hotel.size {
     start = hotel.bytes[..size]
-    expect fates(shape, start) == (fates_in_doubt(shape, place_of(start)) else all_kept(shape))
+    expect fates(shape.outline, start)
+      == (fates_in_doubt(shape, place_of(start)) else all_kept(shape))
   }
+}
+
+// With so few names, a hotel's own elements and its ancestors often share them.
+type Word = country | city | district
+type Step = open(Word) | close | hotel
+type Steps = List<Step> where it.size <= 12
+
+fn outline_of(before: [Step], after: [Step]) -> Text {
+  var outline = "", depth = 0
+  for (steps, ending) in [(before, "@ "), (after, "")] {
+    for step in steps {
+      match step {
+        :open(word) => {
+          outline.add("{word} ")
+          depth += 1
+        }
+        :close => if depth > 0 {
+          outline.add(". ")
+          depth -= 1
+        }
+        :hotel => outline.add("# ")
+      }
+    }
+
+    outline.add(ending)
+  }
+
+  outline + ". ".repeat(depth)
+}
+
+fn unfinished_hotel(steps: [Step]) -> Text {
+  var text = "<hotel>", open = List<Word>()
+  for step in steps {
+    match step {
+      :open(word) => {
+        text.add("<{word}>")
+        open.push(word)
+      }
+      :close => if open.pop() is some(word) { text.add("</{word}>") }
+      :hotel => text.add("<near><hotel/></near>")
+    }
+  }
+
+  text
+}
+
+test "wherever any hotel breaks off, no other gets the wrong ancestors, and the feed goes on" (
+  before: Steps,
+  own: Steps,
+  after: Steps,
+) {
+  marks = fates(outline_of(before, after), unfinished_hotel(own))
+  expect marks.starts_with("+".repeat(before.count(step => step is :hotel)))
 }
