@@ -44,14 +44,16 @@ Damage in a listing:
 - The end tag counts as lost if it isn't within `MaxDocumentBytes` of that place, or if more than
   `MaxNesting` listings are open. So a sound hotel that goes past those limits is rejected, and the
   hotels inside it may come out as listings of their own.
-- End tags that a broken listing leaves behind are reported as rejects, and the feed goes on.
+- End tags that a broken listing leaves behind are reported as rejects, and the feed goes on. But
+  if damage leaves a sound hotel that ends early, as in `<hotel n="1"/></rooms></hotel>`, that hotel is
+  delivered, and the `</rooms>` is an unpaired tag outside the hotels.
 - If a hotel breaks off inside a `<city>` of its own, and it's the last in its city or that's its
   second `<city>`, nothing tells whether the real city ended. The hotels up to the next `</city>` are
   then rejected, and not put in the wrong city. If that `<city>` is inside a `<country>` of the
   hotel's own, the same goes for the country. If no `</city>` comes, they're rejected up to the end of
   the country.
-- A comment or CDATA section that isn't closed hides everything up to the next ending, as XML says.
-  That includes other hotels and the boundaries between cities.
+- A comment, CDATA section or instruction that isn't closed hides everything up to the next ending, as
+  XML says. That includes other hotels and the boundaries between cities.
 
 Damage elsewhere:
 - A malformed attribute on an ancestor, as in `<city name="A & B">`, rejects the listings inside it.

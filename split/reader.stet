@@ -291,6 +291,8 @@ fn Reader.end_listing(edit self, ending: Ending) -> Listing {
   @unsettled = ending.doubt
 
   @wrap(pending.start, ending.at) catch fault {
+    // A malformed tag may have swallowed others, as in `<hotel id="1oom/></rooms></hotel>`.
+    if fault.problem is :bad_tag and ending.doubt.ragged == 0 { @unsettled = Doubt { ragged: 1 } }
     :reject(Reject { start: pending.start, end: ending.at, tag: pending.tag, fault })
   }
 }

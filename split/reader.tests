@@ -148,7 +148,12 @@ test "the end tags that a broken listing leaves are reported, and don't stop the
     == ["mismatched_tag: <h><a></h>", "stray_end_tag: </a>", "stray_end_tag: </h>", "<f><h/></f>"]
 }
 
-test "a stray end tag that no listing accounts for does" {
+test "even if its own tag seems to end it" {
+  expect read("<f><h n=oom/></rooms></h><h/></f>")
+    == ["bad_tag: <h n=oom/>", "stray_end_tag: </rooms>", "stray_end_tag: </h>", "<f><h/></f>"]
+}
+
+test "a stray end tag that no listing accounts for does stop it" {
   expect read("<f><x></h><h/></f>") == ["mismatched_tag at 6"]
   expect read("<f><c><h/></x><h/></f>") == ["<f><c><h/></c></f>", "mismatched_tag at 10"]
 }

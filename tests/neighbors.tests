@@ -1,7 +1,7 @@
 // Damages a hotel in feeds of many shapes. Each of the other hotels has to come out exactly as it
 // was written, or else be inside a reject, and the tests say which.
 
-import feedsplit { Document }
+import feedsplit { Document, Fault }
 import ./helpers { split }
 
 // Its own <country> and <city> can be mistaken for the feed's.
@@ -179,4 +179,61 @@ test "wherever any hotel breaks off, no other gets the wrong ancestors, and the 
 ) {
   marks = fates(outline_of(before, after), unfinished_hotel(own))
   expect marks.starts_with("+".repeat(before.count(step => step is :hotel)))
+}
+
+const own_end = hotel.size - "</hotel>".size
+
+test "nothing that's added to a hotel costs a neighbor" {
+  shape = each(Shape.all)
+  scrap = each(
+    "<",
+    ">",
+    "/",
+    "/>",
+    "'",
+    "\"",
+    "&",
+    "\u{0}",
+    "-->",
+    "]]>",
+    "<!",
+    "<a>",
+    "</a>",
+    "<city>",
+    "</city>",
+    "</city><city>",
+    "</country>",
+    "</feed>",
+    "<hotel/>",
+  )
+  for at in "<hotel ".size..=own_end {
+    damaged = concat([hotel.bytes[..at], scrap, hotel.bytes[at..]])
+    expect fates(shape.outline, damaged) == all_kept(shape)
+  }
+}
+
+test "nor does a stretch of it that's lost, repeated or overwritten" {
+  shape = each(Shape.among_others, :in_items, :ends_country, :before_suburb)
+  from = each("<hotel ".size..own_end)
+  for to in from + 1..=own_end {
+    stretch = hotel.bytes[from..to]
+    for middle in [List<u8>(), concat([stretch, stretch]), List.filled(stretch.size, u8(0))] {
+      damaged = concat([hotel.bytes[..from], middle, hotel.bytes[to..]])
+      if ends_early(damaged) {
+        sample = sample_of(shape.outline, damaged)
+        unpaired = damaged.find_bytes("</rooms>") else panic("it ends with that")
+        expect split(sample.feed).failure
+          == Fault { problem: :mismatched_tag, at: sample.start + unpaired }
+      } else {
+        expect fates(shape.outline, damaged) == all_kept(shape)
+      }
+    }
+  }
+}
+
+// The start tag may be joined to the <room/>'s end so neatly that they make a sound hotel. The
+// </rooms> is then an unpaired tag outside the hotels, which stops the feed.
+fn ends_early(damaged: [u8]) -> Bool {
+  start = damaged.strip_suffix("/></rooms></hotel>") else return false
+  not split(concat([start, "/>"])).documents().is_empty()
 }
