@@ -40,7 +40,8 @@ Listings:
 
 Damage in a listing:
 - A listing's own end tag ends it, whatever is wrong before that. If that tag is lost, it ends at the
-  next listing or at the end of an ancestor.
+  next listing or at the end of an ancestor. If the tags after that place show that it went on, as an
+  element that's cut short or never closed does, it ends at the next such place after them.
 - The end tag counts as lost if it isn't within `MaxDocumentBytes` of that place, or if more than
   `MaxNesting` listings are open. So a sound hotel that goes past those limits is rejected, and the
   hotels inside it may come out as listings of their own.

@@ -4,6 +4,9 @@
 // first sign is the start of another listing, or the end of an ancestor, and that place is noted as
 // a cut. It isn't proof, since a hotel may list its neighbors or have a <city> of its own, so the
 // search goes on. It falls back on the cut if the end tag isn't within the limits.
+//
+// The tags on the way test the cut. If the listing did end there, they're sound and they close the
+// ancestors in order. If they don't, the cut gives way to a later one, or leaves more in doubt.
 
 import ../xml/lexer { Token }
 import ../xml/tags { Name }
@@ -21,21 +24,24 @@ type Cut {
   // How many of the elements that were open at the cut still are, and whether any has closed.
   depth: Size,
   has_closed_own: Bool = false,
-  // Whether an ancestor may have ended between the damage and the cut.
-  may_have_left: Bool,
   // How many ancestors have ended by now, if the listing did end at the cut.
   ended: Size,
 }
 
 // Takes an end tag that has to be an ancestor's if the listing ended at the cut. Returns false if
 // it shows that the listing went on.
-fn Cut.follow(edit self, name: [u8], ancestors: Ancestors) -> Bool {
+fn Cut.follow(edit self, name: [u8], taken: Size, ancestors: Ancestors) -> Bool {
   height = ancestors.height_of(name, @ended) else return not @has_closed_own
 
   // The end tags that should have come first are missing, so it seems that the listing took them.
-  if height > @ended and @may_have_left { @ending.doubt.unsure = max(@ending.doubt.unsure, height) }
+  if height > @ended and taken > 0 { @ending.doubt.unsure = max(@ending.doubt.unsure, height) }
   @ended = height + 1
   true
+}
+
+// Once an ancestor has plainly ended, later damage is the feed's.
+fn Cut.is_ruled_out_by_damage(self, depth: Int) -> Bool {
+  @depth <= depth and (@ended == 0 or @has_closed_own)
 }
 
 pub type Boundary {
@@ -75,11 +81,13 @@ pub fn Boundary.step(
 ) -> Ending? {
   end = start + token.size
   if @cut is some(cut) and end - cut.ending.at > options.max_document_bytes { return cut.ending }
+  if token.kind is :junk { @note_damage(@open.size - 1) }
   if token.kind is :text | :hidden | :junk { return none }
 
   name = lexer.tag_name(bytes) else panic("the lexer's tags have names")
   is_ragged = @open.size > 1 or token.fault is not none
   @has_closed_root = false
+  if token.fault is not none and name.local != options.listing { @note_damage(@open.size) }
   if token.kind is :end_tag {
     @close(name, start, ancestors, options)
   } else {
@@ -99,7 +107,7 @@ pub fn Boundary.step(
 
 fn Boundary.cut_at(edit self, at: Int, unsure: Size = 0, ended: Size = 0) {
   doubt = Doubt { ragged: max(@taken, 1), unsure }
-  @spare = Cut { ending: Ending { at, doubt }, depth: @open.size, may_have_left: @taken > 0, ended }
+  @spare = Cut { ending: Ending { at, doubt }, depth: @open.size, ended }
   @cut = @cut else @spare
 }
 
@@ -138,6 +146,8 @@ fn Boundary.close(edit self, name: Name, start: Int, ancestors: Ancestors, optio
     return
   }
 
+  if depth < @open.size - 1 { @note_damage(@open.size - 1) }
+
   var taken: Size = 0
   for open in @open[depth..] {
     taken = max(taken, open.taken)
@@ -154,20 +164,29 @@ fn Boundary.close(edit self, name: Name, start: Int, ancestors: Ancestors, optio
   if edit @cut is some(cut) and depth < cut.depth {
     cut.depth = depth
     cut.has_closed_own = true
-    if not cut.follow(name.whole, ancestors) { @cut = none }
+    if not cut.follow(name.whole, @taken, ancestors) { @cut = none }
   }
 }
 
 // Takes an end tag that closes nothing in the listing, and so may be an ancestor's.
 fn Boundary.close_ancestor(edit self, name: [u8], start: Int, ancestors: Ancestors) {
   height = ancestors.height_of(name, 0) else return
+  @note_damage(@open.size - 1)
   if @spare is none { @cut_at(start, ended: height) }
   @count_taken(name, @open.last()?.taken else 0, ancestors)
 
   // Inside a second broken listing, the tag says nothing about the first.
   if @namesakes > 1 { return }
-  if edit @spare is some(spare) { _ = spare.follow(name, ancestors) }
-  if edit @cut is some(cut) and not cut.follow(name, ancestors) { @cut = @spare }
+  if edit @spare is some(spare) { _ = spare.follow(name, @taken, ancestors) }
+  if edit @cut is some(cut) and not cut.follow(name, @taken, ancestors) { @cut = @spare }
+}
+
+// Notes damage to the element at this depth, such as a tag that's cut short or missing. If that
+// element began after a cut, and is in no other listing, then this listing went on past the cut.
+fn Boundary.note_damage(edit self, depth: Int) {
+  if @namesakes > 1 { return }
+  if @spare is some(spare) and spare.is_ruled_out_by_damage(depth) { @spare = none }
+  if @cut is some(cut) and cut.is_ruled_out_by_damage(depth) { @cut = @spare }
 }
 
 // Notes an end tag that follows those of `earlier` ancestors, and so may be the next one's.

@@ -233,3 +233,21 @@ test "the ancestors' end tags that end up inside a reject don't stop the feed" {
   expect read("<f><b><a><b><h><a><a><h/></a></b></a></b><h/></f>")
     == ["mismatched_tag: <h><a><a><h/></a></b></a>", "unsure_ancestor: <h/>"]
 }
+
+test "a listing may break off after a listing of its own" {
+  expect read("<f><h><near><h/></ne<h>b</h></f>")
+    == ["mismatched_tag: <h><near><h/></ne", "<f><h>b</h></f>"]
+  expect read("<f><c><h><h/><a><h>b</h></c><h/></f>")
+    == ["missing_end_tag: <h><h/><a><h>b</h>", "<f><h/></f>"]
+  expect read("<f><c><h><h/><c><</c></f>") == ["bad_tag: <h><h/><c><</c>"]
+}
+
+test "damage after the end of a broken listing's parent still stops the feed" {
+  expect read("<f><c><h>a<h/></c><c n='<h/></c></f>")
+    == ["missing_end_tag: <h>a", "<f><c><h/></c></f>", "bad_tag at 18"]
+}
+
+test "so does an element that's left open between two listings that lost their end tags" {
+  expect read("<f><h><h/><a><b><h></f>")
+    == ["missing_end_tag: <h>", "<f><h/></f>", "missing_end_tag: <h>", "mismatched_tag at 19"]
+}

@@ -165,19 +165,27 @@ fn unfinished_hotel(steps: [Step]) -> Text {
         open.push(word)
       }
       :close => if open.pop() is some(word) { text.add("</{word}>") }
-      :hotel => text.add("<near><hotel/></near>")
+      // In `<hotel><city><hotel/></city><city>`, no splitter could tell that the cities are its
+      // own.
+      :hotel => text.add(if open.is_empty() { "<hotel/>" } else { "<near><hotel/></near>" })
     }
   }
 
   text
 }
 
+const last_scraps: List<Text> = ["", "text", "<", "</", "<ci", "</ci", "<city", "<city n='"]
+
 test "wherever any hotel breaks off, no other gets the wrong ancestors, and the feed goes on" (
   before: Steps,
   own: Steps,
   after: Steps,
+  last: u8,
 ) {
-  marks = fates(outline_of(before, after), unfinished_hotel(own))
+  marks = fates(
+    outline_of(before, after),
+    unfinished_hotel(own) + last_scraps[Int(last) % last_scraps.size],
+  )
   expect marks.starts_with("+".repeat(before.count(step => step is :hotel)))
 }
 

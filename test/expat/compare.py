@@ -1,10 +1,13 @@
 """Damages a feed at random, and compares the splitter with expat, which is someone else's parser.
 
 Every document has to be one that expat accepts. If expat accepts the whole feed, the documents have
-to be exactly its hotels, with the same names, namespaces, attributes, text and ancestors.
+to be exactly its hotels, with the same names, namespaces, attributes, text and ancestors. If it
+doesn't, the hotels that the damage shouldn't reach have to be as expat reads them in the sound feed.
 """
 
+import itertools
 import random
+import re
 import sys
 from xml.parsers import expat
 
@@ -17,6 +20,14 @@ FEED = """<?xml version="1.0"?><!DOCTYPE feed [<!ELEMENT feed ANY>]>
 <h:hotel xmlns:h="urn:h" xmlns=""><near><hotel/></near><!-- c --></h:hotel></city>
 <g:city xmlns:g="urn:other" xml:lang="ja"><hotel><g:名>東京</g:名></hotel ></g:city>
 </country><hotel/></feed>""".encode()
+
+# Each hotel's offsets. Group 2 is what's between its name and its end tag.
+HOTELS = list(re.finditer(rb"(?<!<!-- )<((?:h:)?hotel)[ >](.*?)(?<=>)</\1 ?>|<hotel/>", FEED, re.S))
+
+SECTION = re.compile(
+    rb"<!--.*?(-->|\Z)|<!\[CDATA\[.*?(]]>|\Z)|<\?[A-Za-z_\x80-\xff].*?(\?>|\Z)", re.S)
+HOTEL_TAG = re.compile(
+    rb"""</?(?:[^<>:\s]+:)?hotel(?![\w.-])(?:"[^<"]*"?|'[^<']*'?|[^<>"'])*>?""")
 
 SCRAPS = [scrap.encode() for scrap in [
     *"<>/&;#'\"=:-?![] \t\r\nxé1\0\x7f\x85\ufffe", "<hotel>", "</hotel>", "<hotel/>", "<city>",
@@ -62,41 +73,104 @@ def hotels_in(xml):
 
 
 def split(feed, step):
-    """Returns the documents, and whether anything was rejected or the feed failed."""
-    documents, has_fault = [], False
+    """Returns the documents and the rejects by their starts, and whether the feed failed."""
+    documents, rejects, has_failed = {}, {}, False
     with feedsplit.Splitter(feedsplit.default_options()) as splitter:
         try:
             for at in range(0, len(feed) + step, step):
                 splitter.push(feed[at:at + step]) if at < len(feed) else splitter.finish()
                 while (batch := splitter.next_batch()) is not None:
-                    documents += [bytes(document.xml) for document in batch.documents]
-                    has_fault = has_fault or bool(batch.rejects)
+                    for document in batch.documents:
+                        assert document.start not in documents, feed
+                        documents[document.start] = hotels_in(bytes(document.xml))
+                    rejects |= {reject.start: reject for reject in batch.rejects}
         except feedsplit.Fault:
-            has_fault = True
-    return documents, has_fault
+            has_failed = True
+    assert None not in documents.values(), feed
+    return documents, rejects, has_failed
 
 
-def damaged(rng):
-    feed = FEED
+def damaged(rng, text, lost_sizes):
     for _ in range(rng.randint(1, 3)):
-        at = rng.randrange(len(feed))
+        at = rng.randrange(max(len(text), 1))
         scrap = rng.choice(SCRAPS) if rng.random() < 0.8 else b""
-        feed = feed[:at] + scrap + feed[at + rng.choice([0, 0, 0, 1, 5]):]
-    return feed
+        text = text[:at] + scrap + text[at + rng.choice(lost_sizes):]
+    return text
+
+
+def compare(rng, feed):
+    """Returns what `split` does, and whether expat accepts the feed."""
+    documents, rejects, has_failed = split(feed, rng.choice([50, 4096]))
+    if (expected := hotels_in(feed)) is not None:
+        assert not rejects and not has_failed, feed
+        assert list(documents.values()) == [[hotel] for hotel in expected], feed
+
+    # No damage costs a hotel that's before it.
+    for place, hotel in SOUND:
+        if feed.startswith(FEED[:place.end()]):
+            assert documents.get(place.start()) == [hotel], feed
+    return documents, rejects, has_failed, expected is not None
+
+
+def damage_anywhere(rng):
+    """Returns whether the feed was still well formed."""
+    *_, is_sound = compare(rng, damaged(rng, FEED, [0, 0, 0, 1, 5]))
+    return is_sound
+
+
+def damage_one_hotel(rng):
+    """Returns whether that broke the hotel, in a way that mustn't cost the hotels after it."""
+    victim = rng.choice([place for place in HOTELS if place[2]])
+    inside = damaged(rng, victim[2], [0, 0, 0, 1, 5, 20])
+    feed = FEED[:victim.start(2)] + inside + FEED[victim.end(2):]
+    documents, rejects, has_failed, is_sound = compare(rng, feed)
+    if is_sound or leaves_section_open(inside):
+        return False
+
+    # A hotel that opens inside takes the end tag, and then nothing tells whose the city tags are.
+    if 1 in depth_changes(inside) and b"city" in inside:
+        return False
+
+    # The rest of a hotel that ends early is outside the hotels, where damage may stop the feed.
+    if ends_early(FEED[victim.start():victim.start(2)] + inside):
+        if has_failed:
+            return False
+        assert rejects, feed
+    else:
+        assert victim.start() in rejects and not has_failed, feed
+
+    for place, hotel in SOUND:
+        if place.start() > victim.start():
+            assert documents.get(place.start() + len(feed) - len(FEED)) == [hotel], feed
+    return True
+
+
+def leaves_section_open(text):
+    """A comment, CDATA section or instruction that isn't closed hides the hotels after it."""
+    return any(not any(endings) for endings in SECTION.findall(text))
+
+
+def depth_changes(text):
+    """Returns 1 for each hotel's start tag, -1 for each end tag and 0 for each empty one."""
+    tags = HOTEL_TAG.findall(SECTION.sub(b"<!>", text))
+    return [-1 if tag.startswith(b"</") else 0 if tag.endswith(b"/>") else 1 for tag in tags]
+
+
+def ends_early(start):
+    """Tells whether a hotel ends within `start`, which is all but its own end tag."""
+    return 0 in itertools.accumulate(depth_changes(start))
 
 
 def main(rounds):
-    rng, sound = random.Random(1), 0
-    for _ in range(rounds):
-        feed = damaged(rng)
-        documents, has_fault = split(feed, rng.choice([50, 4096]))
-        found = [hotels_in(document) for document in documents]
-        assert None not in found, feed
-        if (expected := hotels_in(feed)) is not None:
-            sound += 1
-            assert not has_fault and found == [[hotel] for hotel in expected], feed
+    rng = random.Random(1)
+    sound = sum(damage_anywhere(rng) for _ in range(rounds))
     assert sound > rounds // 50
     print(f"{rounds} feeds agree with expat, of which {sound} were well formed")
 
+    broken = sum(damage_one_hotel(rng) for _ in range(rounds))
+    assert broken > rounds // 2
+    print(f"{broken} broken hotels cost no neighbor, in {rounds} feeds with one hotel damaged")
 
+
+SOUND = list(zip(HOTELS, hotels_in(FEED), strict=True))
 main(int(sys.argv[1]))
