@@ -4,6 +4,7 @@
 must only panic explicitly
 
 import ./fault { Fault }
+import ./grammar
 
 pub const spaces = ascii_set(" \t\r\n")
 
@@ -35,23 +36,39 @@ fn is_name_part(code: Int) -> Bool {
 pub fn skip_name(bytes: [u8], from: Size) -> Size {
   require from <= bytes.size
   claim from <= result <= bytes.size
+  claim result == from or grammar.is_local_name(bytes[from..result])
 
   (first, first_size) = bytes.decode_char(from) else return from
   if not is_name_start(Int(first)) { return from }
 
   var at = from + first_size
+  proof grammar.decoded(bytes, from)
   loop {
+    invariant from + first_size <= at <= bytes.size
+    invariant grammar.is_run(bytes[from + first_size..at], :name_part)
+
+    proof grammar.add_ascii(bytes, from + first_size, at, bytes.skip(at, name_ascii), :name_part)
     at = bytes.skip(at, name_ascii)
+    proof grammar.make_local_name(bytes, from, from + first_size, at)
     if at == bytes.size or bytes[at] < 0x80 { return at }
     (char, size) = bytes.decode_char(at) else return at
     if not is_name_part(Int(char)) { return at }
+    proof grammar.decoded(bytes, at)
+    proof grammar.add_character(bytes, from + first_size, at, at + size, :name_part)
     at += size
   }
 }
 
 fn skip_character(bytes: [u8], at: Size) -> Size {
   claim if succeeds { at < result <= bytes.size }
+  claim if succeeds {
+    grammar.code_of(bytes[at..result]) is some(code)
+      and grammar.is_character(code)
+      and (code == bytes[at] or code >= 0x80)
+      and every i in at + 1..result { bytes[i] >= 0x80 }
+  }
 
+  proof grammar.decoded(bytes, at)
   if bytes.decode_char(at) is some((char, size)) and is_allowed(Int(char)) { return at + size }
   fail Fault { problem: :invalid_character, at }
 }
@@ -59,18 +76,34 @@ fn skip_character(bytes: [u8], at: Size) -> Size {
 // Checks the rest of `bytes`, in which markup has no meaning.
 pub fn check_characters(bytes: [u8], from: Size) {
   require from <= bytes.size
+  claim if succeeds { grammar.is_run(bytes[from..], :character) }
 
   var at = bytes.skip(from, allowed_ascii)
-  while at < bytes.size { at = bytes.skip(skip_character(bytes, at), allowed_ascii) }
+  proof grammar.add_ascii(bytes, from, from, at, :character)
+  while at < bytes.size {
+    invariant from <= at <= bytes.size and grammar.is_run(bytes[from..at], :character)
+
+    next = skip_character(bytes, at)
+    proof grammar.add_character(bytes, from, at, next, :character)
+    at = bytes.skip(next, allowed_ascii)
+    proof grammar.add_ascii(bytes, from, next, at, :character)
+  }
 }
 
 // Checks an element's text, and returns the position of the next <, or the end of `bytes`.
 pub fn skip_text(bytes: [u8], from: Size) -> Size {
   require from <= bytes.size
   claim if succeeds { from <= result <= bytes.size }
+  claim if succeeds { grammar.is_text(bytes[from..result]) }
+  claim if succeeds { result == bytes.size or bytes[result] == '<' }
 
   var at = bytes.skip(from, plain_text)
+  proof grammar.add_ascii(bytes, from, from, at, :text)
   while at < bytes.size {
+    invariant from <= at <= bytes.size and grammar.is_run(bytes[from..at], :text)
+    invariant every i in from..at { not appears_at(bytes, "]]>", i) }
+
+    spec start = at
     match bytes[at] {
       '<' => break
       '&' => at = read_reference(bytes, at).end
@@ -78,7 +111,10 @@ pub fn skip_text(bytes: [u8], from: Size) -> Size {
       else => at = skip_character(bytes, at)
     }
 
+    spec next = at
+    proof grammar.add_one(bytes, from, start, next, :text)
     if at < bytes.size and bytes[at] < 0x80 { at = bytes.skip(at, plain_text) }
+    proof grammar.add_ascii(bytes, from, next, at, :text)
   }
 
   at
@@ -88,11 +124,19 @@ pub fn skip_text(bytes: [u8], from: Size) -> Size {
 // `bytes`.
 pub fn skip_value(bytes: [u8], from: Size, quote: u8) -> Size {
   require from <= bytes.size
+  proved require quote is '"' | '\''
   claim if succeeds { from <= result <= bytes.size }
+  claim if succeeds { grammar.is_run(bytes[from..result], :quoted(quote)) }
 
   var at = bytes.skip(from, plain_value)
+  proof grammar.add_ascii(bytes, from, from, at, :quoted(quote))
   while at < bytes.size and bytes[at] != quote and bytes[at] != '<' {
+    invariant from <= at <= bytes.size and grammar.is_run(bytes[from..at], :quoted(quote))
+
+    spec start = at
     at = if bytes[at] == '&' { read_reference(bytes, at).end } else { skip_character(bytes, at) }
+    proof grammar.add_one(bytes, from, start, at, :quoted(quote))
+    proof grammar.add_ascii(bytes, from, at, bytes.skip(at, plain_value), :quoted(quote))
     at = bytes.skip(at, plain_value)
   }
 
@@ -123,6 +167,7 @@ type Reference { char: Char, end: Size }
 fn read_reference(bytes: [u8], at: Size) -> Reference {
   require at < bytes.size
   claim if succeeds { at < result.end <= bytes.size }
+  claim if succeeds and bytes[at] == '&' { grammar.is_reference(bytes[at..result.end]) }
 
   malformed = Fault { problem: :bad_reference, at }
   if bytes.get(at + 1) == '#' {
