@@ -2,6 +2,7 @@
 
 import ../xml/element
 import ../xml/fault { Fault }
+import ../xml/grammar
 import ../xml/lexer
 import ../xml/namespaces { Scope }
 import ../xml/tags { Attribute, Name, StartTag }
@@ -177,7 +178,9 @@ pub fn Ancestors.is_listing(edit self, tag: [u8], options: Options) -> Bool {
 // Checks the listing at the start of `bytes` against these namespaces, and returns its size.
 pub fn Ancestors.check(edit self, bytes: [u8], options: Options) -> Size fails Fault {
   require bytes.size > 0
+  require bytes[0] == '<'
   claim if succeeds { 0 < result <= bytes.size }
+  claim if succeeds { grammar.is_element(bytes[..result]) }
 
   element.check(bytes, edit @scope, options.max_nesting)
 }

@@ -4,17 +4,31 @@ must only panic explicitly
 
 import ./chars { spaces }
 import ./fault { Fault }
+import ./grammar
 import ./namespaces { Scope }
 import ./tags { Attribute }
 
-// `level` is the scope's level from before the element's own declarations.
-type OpenElement { name: [u8], level: Size, is_listing: Bool }
+// `level` is the scope's level from before the element's own declarations. `tag` is where its
+// start tag begins and ends.
+type OpenElement { name: [u8], level: Size, is_listing: Bool, tag: ProofOnly<(Size, Size)> }
+
+// The bytes before `at` are these elements' start tags, each with well-formed content after it.
+spec fn leaves_open(bytes: [u8], open: [OpenElement], at: Int) -> Bool {
+  innermost = open.last() else return at == 0
+  (start, inside) = innermost.tag
+  start < inside <= at <= bytes.size
+    and grammar.is_tag(bytes[start..inside], innermost.name, ">")
+    and grammar.is_content(bytes[inside..at])
+    and leaves_open(bytes, open[..open.size - 1], start)
+}
 
 // Checks the element at the start of `bytes`, and returns its size. The scope is left as it was.
 // At most `max_nesting` elements with its local name may be open at once, counting itself.
 pub fn check(bytes: [u8], edit scope: Scope, max_nesting: Int) -> Size fails Fault {
   require bytes.size > 0
+  proved require bytes[0] == '<'
   claim if succeeds { 0 < result <= bytes.size }
+  claim if succeeds { grammar.is_element(bytes[..result]) }
 
   level = scope.level()
   check_tree(bytes, edit scope, max_nesting) catch fault {
@@ -25,15 +39,24 @@ pub fn check(bytes: [u8], edit scope: Scope, max_nesting: Int) -> Size fails Fau
 
 fn check_tree(bytes: [u8], edit scope: Scope, max_nesting: Int) -> Size {
   require bytes.size > 0
+  proved require bytes[0] == '<'
   claim if succeeds { 0 < result <= bytes.size }
+  claim if succeeds { grammar.is_element(bytes[..result]) }
 
   listing = tags.read_name(bytes, 1) else fail Fault { problem: :bad_tag, at: 1 }
   var open = List<OpenElement>(), attributes = List<Attribute>(), nesting = 0, at: Size = 0
   loop {
+    invariant at < bytes.size and bytes[at] == '<' and leaves_open(bytes, open, at)
+
+    // Where the node that this pass finishes began, if it finishes one.
+    spec var node: Int? = at
+    spec start = at
     match bytes.get(at + 1) {
       some('/') => {
         element = open.pop() else panic("the first tag is a start tag")
         at = skip_end_tag(bytes, at, element.name)
+        spec node = element.tag.0
+        proof grammar.make_element(bytes, element.tag.0, element.tag.1, start, at, element.name)
         scope.restore(element.level)
         nesting -= Int(element.is_listing)
       }
@@ -48,20 +71,38 @@ fn check_tree(bytes: [u8], edit scope: Scope, max_nesting: Int) -> Size {
         }
 
         if tag.is_empty {
+          proof grammar.make_empty_element(bytes[at..tag.end], tag.name.whole)
           scope.restore(level)
         } else {
           is_listing = tag.name.local == listing.local
           nesting += Int(is_listing)
           if nesting > max_nesting { fail Fault { problem: :nested_too_deep, at } }
-          open.push(OpenElement { name: tag.name.whole, level, is_listing })
+          open.push(OpenElement {
+            name: tag.name.whole,
+            level,
+            is_listing,
+            tag: proof_only((at, tag.end)),
+          })
+
+          spec node = none
         }
 
         at = tag.end
       }
     }
 
+    prove if node is some(from) {
+      0 <= from < at and grammar.is_node(bytes[from..at]) and leaves_open(bytes, open, from)
+    }
+
     if open.is_empty() { return at }
+
+    spec text = at
     at = chars.skip_text(bytes, at)
+    proof if node is some(from) {
+      grammar.add_node(bytes, open[open.size - 1].tag.1, from, text, at)
+    }
+
     if at == bytes.size { fail Fault { problem: :missing_end_tag, at } }
   }
 }
@@ -70,7 +111,9 @@ fn check_tree(bytes: [u8], edit scope: Scope, max_nesting: Int) -> Size {
 
 fn skip_end_tag(bytes: [u8], start: Size, name: [u8]) -> Size {
   require start + 2 <= bytes.size
+  proved require appears_at(bytes, "</", start)
   claim if succeeds { start < result <= bytes.size }
+  claim if succeeds { grammar.is_end_tag(bytes[start..result], name) }
 
   if bytes[start + 2..].starts_with(name) {
     after_name = start + 2 + name.size
@@ -84,14 +127,18 @@ fn skip_end_tag(bytes: [u8], start: Size, name: [u8]) -> Size {
 
 fn skip_cdata(bytes: [u8], start: Size) -> Size {
   require start + 9 <= bytes.size
+  proved require appears_at(bytes, "<![CDATA[", start)
   claim if succeeds { start < result <= bytes.size }
+  claim if succeeds { grammar.is_cdata(bytes[start..result]) }
 
   check_until(bytes, start + 9, "]]>") else fail Fault { problem: :bad_cdata, at: start }
 }
 
 fn skip_comment(bytes: [u8], start: Size) -> Size {
   require start + 4 <= bytes.size
+  proved require appears_at(bytes, "<!--", start)
   claim if succeeds { start < result <= bytes.size }
+  claim if succeeds { grammar.is_comment(bytes[start..result]) }
 
   if check_until(bytes, start + 4, "--") is some(end) and bytes.get(end) == '>' { return end + 1 }
   fail Fault { problem: :bad_comment, at: start }
@@ -99,16 +146,24 @@ fn skip_comment(bytes: [u8], start: Size) -> Size {
 
 fn skip_instruction(bytes: [u8], start: Size) -> Size {
   require start + 2 <= bytes.size
+  proved require appears_at(bytes, "<?", start)
   claim if succeeds { start < result <= bytes.size }
+  claim if succeeds { grammar.is_instruction(bytes[start..result]) }
 
   malformed = Fault { problem: :bad_instruction, at: start }
   after_target = chars.skip_name(bytes, start + 2)
   target = bytes[start + 2..after_target]
   if target.is_empty() or target.equals_no_case_ascii("xml") { fail malformed }
 
-  if bytes[after_target..].starts_with("?>") { return after_target + 2 }
-  if bytes.skip(after_target, spaces) == after_target { fail malformed }
-  check_until(bytes, after_target, "?>") else fail malformed
+  end = if bytes[after_target..].starts_with("?>") {
+    after_target + 2
+  } else {
+    if bytes.skip(after_target, spaces) == after_target { fail malformed }
+    check_until(bytes, after_target, "?>") else fail malformed
+  }
+
+  proof grammar.make_instruction(bytes, start, after_target, end)
+  end
 }
 
 // Checks the characters before the next `ending`, and returns the position after it.
@@ -117,6 +172,8 @@ fn check_until(bytes: [u8], from: Size, ending: [u8]) -> Size? {
   claim if succeeds {
     if result is some(end) { from + ending.size <= end <= bytes.size }
   }
+
+  claim if succeeds and result is some(end) { grammar.runs_to_first(bytes[from..end], ending) }
 
   end = from + try bytes[from..].find_bytes(ending)
   chars.check_characters(bytes[..end], from)

@@ -4,6 +4,7 @@ must only panic explicitly
 
 import ./chars { spaces }
 import ./fault { Fault }
+import ./grammar
 
 // A name as it's written, such as `ota:Hotel`. The prefix is empty if there's none.
 pub data Name { whole: [u8], prefix: [u8], local: [u8] }
@@ -17,6 +18,9 @@ pub data StartTag { name: Name, is_empty: Bool, start: Size, end: Size }
 pub fn read_name(bytes: [u8], from: Size) -> Name? {
   require from <= bytes.size
   claim if result is some(name) { 0 < name.whole.size <= bytes.size - from }
+  claim if result is some(name) {
+    name.whole == bytes[from..from + name.whole.size] and grammar.is_name(name.whole)
+  }
 
   colon = chars.skip_name(bytes, from)
   if colon == from { return none }
@@ -27,6 +31,7 @@ pub fn read_name(bytes: [u8], from: Size) -> Name? {
     return Name { whole: first, prefix: first[..0], local: first }
   }
 
+  proof grammar.make_prefixed_name(bytes, from, colon, end)
   Name { whole: bytes[from..end], prefix: first, local: bytes[colon + 1..end] }
 }
 
@@ -35,12 +40,22 @@ pub fn read_name(bytes: [u8], from: Size) -> Name? {
 pub fn read_start_tag(take bytes: [u8], start: Size, edit attributes: List<Attribute>) -> StartTag {
   require start < bytes.size
   claim if succeeds { result.start == start and start < result.end <= bytes.size }
+  claim if succeeds and bytes[start] == '<' {
+    grammar.is_tag(
+      bytes[start..result.end],
+      result.name.whole,
+      if result.is_empty { "/>" } else { ">" },
+    )
+  }
 
   name = read_name(bytes, start + 1) else fail Fault { problem: :bad_tag, at: start + 1 }
   attributes.clear()
 
   var at = start + 1 + name.whole.size
+  spec after_name = at
   loop {
+    invariant after_name <= at <= bytes.size and grammar.is_attribute_list(bytes[after_name..at])
+
     if bytes.get(at) == '>' {
       return StartTag { name, is_empty: false, start, end: at + 1 }
     }
@@ -51,11 +66,15 @@ pub fn read_start_tag(take bytes: [u8], start: Size, edit attributes: List<Attri
 
     next = bytes.skip(at, spaces)
     if next == at { fail Fault { problem: :bad_tag, at } }
+    proof grammar.add_spaces(bytes, after_name, at, next - 1)
+    proof grammar.add_spaces(bytes, after_name, at, next)
     at = next
 
     if read_name(bytes, at) is some(attribute) {
       (from, to) = find_value(bytes, at + attribute.whole.size)
       attributes.push(Attribute { name: attribute, value: bytes[from..to], at })
+      proof grammar.make_attribute(bytes, at, at + attribute.whole.size, from - 1, to + 1)
+      proof grammar.add_attribute(bytes, after_name, at - 1, to + 1)
       at = to + 1
     }
   }
@@ -65,6 +84,8 @@ pub fn read_start_tag(take bytes: [u8], start: Size, edit attributes: List<Attri
 fn find_value(bytes: [u8], after_name: Size) -> (Size, Size) {
   require after_name <= bytes.size
   claim if succeeds { after_name < result.0 <= result.1 < bytes.size }
+  claim if succeeds { grammar.is_equals(bytes[after_name..result.0 - 1]) }
+  claim if succeeds { grammar.is_value(bytes[result.0 - 1..result.1 + 1]) }
 
   equals = bytes.skip(after_name, spaces)
   if bytes.get(equals) != '=' { fail Fault { problem: :bad_tag, at: equals } }
@@ -76,5 +97,6 @@ fn find_value(bytes: [u8], after_name: Size) -> (Size, Size) {
 
   closing = chars.skip_value(bytes, opening + 1, bytes[opening])
   if bytes.get(closing) != bytes[opening] { fail Fault { problem: :bad_tag, at: closing } }
+  proof grammar.make_equals(bytes, after_name, equals, opening)
   (opening + 1, closing)
 }
