@@ -63,6 +63,12 @@ pub fn Boundary.new() -> Boundary { Boundary {} }
 // Returns the ending that the search may yet fall back on.
 pub fn Boundary.fallback(self) -> Ending? { @cut?.ending }
 
+// Every ending that the search may yet fall back on is between these offsets.
+pub spec fn Boundary.is_within(self, from: Int, to: Int) -> Bool {
+  (if @cut is some(cut) { from <= cut.ending.at <= to })
+    and (if @spare is some(spare) { from <= spare.ending.at <= to })
+}
+
 // Returns where the listing ended, given that the feed has no more bytes. That's none if it's the
 // download that broke, since the listing may then turn out to be sound.
 pub fn Boundary.at_end_of_feed(self) -> Ending? {
@@ -79,6 +85,13 @@ pub fn Boundary.step(
   edit ancestors: Ancestors,
   options: Options,
 ) -> Ending? {
+  claim every from: Int {
+    if from <= start and (old self).is_within(from, start) {
+      @is_within(from, start)
+        and (if result is some(ending) { from <= ending.at <= start + token.size })
+    }
+  }
+
   end = start + token.size
   if @cut is some(cut) and end - cut.ending.at > options.max_document_bytes { return cut.ending }
   if token.kind is :junk { @note_damage(@open.size - 1) }

@@ -43,7 +43,7 @@ pub type Reader {
   claim if @pending is some(pending) {
     @unsettled is none
       and @mark.at <= pending.start <= @at
-      and (if pending.boundary.fallback() is some(ending) { pending.start <= ending.at <= @at })
+      and pending.boundary.is_within(pending.start, @at)
   }
 
 // The listings that were returned end by this offset, and those to come begin at or after it.
