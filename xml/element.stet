@@ -29,6 +29,7 @@ pub fn check(bytes: [u8], edit scope: Scope, max_nesting: Int) -> Size fails Fau
   proved require bytes[0] == '<'
   claim if succeeds { 0 < result <= bytes.size }
   claim if succeeds { grammar.is_element(bytes[..result]) }
+  claim scope.declared == old scope.declared
 
   level = scope.level()
   check_tree(bytes, edit scope, max_nesting) catch fault {
@@ -42,11 +43,16 @@ fn check_tree(bytes: [u8], edit scope: Scope, max_nesting: Int) -> Size {
   proved require bytes[0] == '<'
   claim if succeeds { 0 < result <= bytes.size }
   claim if succeeds { grammar.is_element(bytes[..result]) }
+  claim (old scope.declared).is_prefix_of(scope.declared)
+  claim if succeeds { scope.declared == old scope.declared }
 
   listing = tags.read_name(bytes, 1) else fail Fault { problem: :bad_tag, at: 1 }
   var open = List<OpenElement>(), attributes = List<Attribute>(), nesting = 0, at: Size = 0
   loop {
     invariant at < bytes.size and bytes[at] == '<' and leaves_open(bytes, open, at)
+    invariant (old scope.declared).is_prefix_of(scope.declared)
+    invariant (open.first()?.level else scope.declared.size) == (old scope.declared).size
+    invariant every each in open { each.level >= (old scope.declared).size }
 
     // Where the node that this pass finishes began, if it finishes one.
     spec var node: Int? = at
