@@ -41,6 +41,8 @@ export fn Splitter.new(options: Options) -> Splitter {
 export fn Splitter.resume(options: Options, saved: [u8]) -> Splitter fails ResumeError {
   claim if succeeds { result.reader.options == options }
   claim if succeeds { checkpoint.resumes_at(saved, result.reader.reached()) }
+  claim if succeeds { checkpoint.holds(saved, result.reader.ancestors, options) }
+  claim succeeds == checkpoint.suits(saved, options)
 
   with_reader(Reader.resume(options, saved))
 }
@@ -75,6 +77,7 @@ export fn Splitter.next_batch(edit self) -> Batch? fails Fault {
   // The checkpoint is after each of the batch's listings, and before any that's kept for the next.
   claim if succeeds and result is some(found) {
     checkpoint.resumes_at(found.checkpoint, @reader.mark.at)
+      and checkpoint.holds(found.checkpoint, @reader.ancestors, @reader.options)
       and found.documents.all(document => document.end <= @reader.mark.at)
       and found.rejects.all(reject => reject.end <= @reader.mark.at)
       and @draft.documents.all(document => document.start >= @reader.mark.at)

@@ -5,10 +5,9 @@ import ../xml/fault { Fault }
 import ../xml/grammar
 import ../xml/lexer
 import ../xml/namespaces { Scope }
-import ../xml/tags { Attribute, Name, StartTag }
+import ../xml/tags { Name }
+import ./inherited { Tag, declaration, end_tags, start_tags }
 import ./options { Options }
-
-const declaration = `<?xml version="1.0" encoding="UTF-8"?>`
 
 // How many open elements an end tag is compared with. It only matters to where damage is taken to
 // end, and it keeps a mass of stray tags from taking quadratic time.
@@ -39,19 +38,64 @@ pub type Ancestors {
   pub readonly wrapping_size: Int = declaration.size,
 }
   claim @wrapping_size == declaration.size + @open.sum(each => each.tag.size + each.name.size + 3)
+  claim every each in @open { each.is_as_written() }
+
+  // A fault spoils all that's inside it.
+  claim every depth in 1..@open.size {
+    @open[depth].fault is not none or @open[depth - 1].fault is none
+  }
+
+  // Up to the first fault, the namespaces are just those that the open tags declare.
+  claim if @open.last()?.fault is none { @scope.declared == inherited.declarations(@tags()) }
+  claim every depth, each in @open {
+    each.level <= (@open.get(depth + 1)?.level else @scope.declared.size)
+      and each.level <= @scope.declared.size
+      and (if depth == 0 or @open[depth - 1].fault is none {
+        @scope.declared[..each.level] == inherited.declarations(@tags()[..depth])
+      })
+  }
+
+spec fn Ancestor.is_as_written(self) -> Bool {
+  lexer.is_whole_start_tag(@tag)
+    and @name == inherited.name_in(@tag)
+    and (@fault is not none or grammar.is_tag(@tag, @name, ">"))
+}
+
+pub spec fn Ancestors.tags(self) -> [Tag] { @open.map(each => each.tag) }
 
 pub fn Ancestors.new() -> Ancestors { Ancestors { scope: Scope() } }
 
 pub data SavedAncestor { tag: List<u8>, fault: Fault?, aftermath: Aftermath }
 
 pub fn Ancestors.save(self) -> List<SavedAncestor> {
+  claim result.map(each => each.tag) == @tags() and @is_restored_from(result)
+  claim can_restore(result)
+
   @open.map(each => SavedAncestor { tag: each.tag, fault: each.fault, aftermath: each.aftermath })
+}
+
+pub spec fn can_restore(saved: [SavedAncestor]) -> Bool {
+  every each in saved { lexer.is_whole_start_tag(each.tag) }
+}
+
+// The tags and the doubts are the same, and no fault is forgotten.
+pub spec fn Ancestors.is_restored_from(self, saved: [SavedAncestor]) -> Bool {
+  @open.size == saved.size and every depth, each in saved {
+    @open[depth].tag == each.tag
+      and @open[depth].aftermath == each.aftermath
+      and (each.fault is none or @open[depth].fault == each.fault)
+  }
 }
 
 // Each tag is checked again, so not even a forged checkpoint can lead to a malformed document.
 pub fn restore(saved: [SavedAncestor]) -> Ancestors? {
+  claim (result is not none) == can_restore(saved)
+  claim if result is some(restored) { restored.is_restored_from(saved) }
+
   var ancestors = Ancestors()
-  for each in saved {
+  for done, each in saved {
+    invariant can_restore(saved[..done]) and ancestors.is_restored_from(saved[..done])
+
     if not lexer.is_start_tag(each.tag) { return none }
     ancestors.enter(each.tag, 0)
     edit entered = ancestors.open.last() else panic("it was just entered")
@@ -90,10 +134,13 @@ pub fn Ancestors.fault(self) -> Fault? { (try @open.last()).fault }
 // Opens an element whose tag begins at the offset `start`. A malformed tag spoils only the
 // listings inside it.
 pub fn Ancestors.enter(edit self, tag: [u8], start: Int) {
+  proved require lexer.is_whole_start_tag(tag)
+  claim @tags() == (old self).tags() + [tag]
+
   name = (lexer.tag_name(tag) else panic("the lexer's tags have names")).whole
   level = @scope.level()
   var fault = @fault()
-  _ = enter_scope(edit @scope, tag) catch found {
+  enter_scope(edit @scope, tag) catch found {
     fault = fault else Fault { problem: :broken_ancestor, at: start + found.at }
   }
 
@@ -103,6 +150,8 @@ pub fn Ancestors.enter(edit self, tag: [u8], start: Int) {
 }
 
 pub fn Ancestors.leave(edit self) {
+  claim @tags() == (old self).tags()[..(old self).tags().size - 1]
+
   ancestor = @open.pop() else panic("only an open element is closed")
   @scope.restore(ancestor.level)
   @wrapping_size -= ancestor.size()
@@ -110,8 +159,19 @@ pub fn Ancestors.leave(edit self) {
 
 // Notes how a listing in the innermost element ended.
 pub fn Ancestors.note(edit self, doubt: Doubt, end: Int) {
+  claim @tags() == (old self).tags()
+
   reach = max(max(doubt.ragged, doubt.unsure), 1)
   for height in 0..min(reach, @open.size) {
+    invariant @open.size == (old @open).size and every depth, each in @open {
+      before = (old @open)[depth]
+      each.tag == before.tag
+        and each.name == before.name
+        and each.level == before.level
+        and (each.fault is none)
+          == (before.fault is none and depth < @open.size - min(height, doubt.unsure))
+    }
+
     @open[@open.size - 1 - height].note(doubt.aftermath(height), end)
   }
 }
@@ -148,16 +208,18 @@ pub fn Ancestors.closing(self, name: Name, options: Options) -> Closing {
 
 fn Ancestor.size(self) -> Int { @tag.size + "</>".size + @name.size }
 
-fn enter_scope(edit scope: Scope, tag: [u8]) -> StartTag {
-  var attributes = List<Attribute>()
-  parsed = tags.read_start_tag(tag, 0, edit attributes)
+fn enter_scope(edit scope: Scope, tag: [u8]) {
+  (parsed, attributes) = tags.read_lone_tag(tag)
   scope.enter(parsed, attributes)
-  parsed
 }
 
 // Tells whether a start tag begins a listing here. If damage hides its namespace, it does, so that
 // it's reported and not passed over.
 pub fn Ancestors.is_listing(edit self, tag: [u8], options: Options) -> Bool {
+  claim @open == old @open
+  claim result or inherited.is_no_listing(@tags(), tag, options)
+  claim if result { lexer.tag_name(tag)?.local == options.listing.bytes }
+
   name = lexer.tag_name(tag) else return false
   if name.local != options.listing { return false }
   wanted = options.namespace else return true
@@ -165,7 +227,7 @@ pub fn Ancestors.is_listing(edit self, tag: [u8], options: Options) -> Bool {
 
   level = @scope.level()
   is_match = {
-    _ = enter_scope(edit @scope, tag)
+    enter_scope(edit @scope, tag)
     @scope.uri(name.prefix) == wanted.bytes
   } catch _ {
     true
@@ -181,6 +243,7 @@ pub fn Ancestors.check(edit self, bytes: [u8], options: Options) -> Size fails F
   require bytes[0] == '<'
   claim if succeeds { 0 < result <= bytes.size }
   claim if succeeds { grammar.is_element(bytes[..result]) }
+  claim @open == old @open
 
   element.check(bytes, edit @scope, options.max_nesting)
 }
@@ -188,21 +251,29 @@ pub fn Ancestors.check(edit self, bytes: [u8], options: Options) -> Size fails F
 // Returns a document in which a checked listing has the same ancestors as it had in the feed.
 pub fn Ancestors.wrap(self, listing: [u8]) -> List<u8> {
   require @fault() is none
-  claim result == declaration.bytes + start_tags(@open) + listing + end_tags(@open)
+  claim result == inherited.document(@tags(), listing)
+  claim if grammar.is_element(listing) { inherited.is_well_formed(result) } by {
+    prove every height in 0..@open.size { @open[@open.size - 1 - height].fault is none }
+    prove every each in @open { each.fault is none }
+    inherited.stays_an_element(@tags(), listing)
+    prove result[38..] == start_tags(@tags()) + listing + end_tags(@tags())
+  }
+
   claim result.size == @wrapping_size + listing.size
 
   var document = List<u8>()
   document.reserve_exact(@wrapping_size + listing.size)
   document.extend(declaration)
   for depth, ancestor in @open {
-    invariant document == declaration.bytes + start_tags(@open[..depth])
+    invariant document == declaration.bytes + start_tags(@tags()[..depth])
 
     document.extend(ancestor.tag)
   }
 
   document.extend(listing)
   for depth, ancestor in reverse @open {
-    invariant document == declaration.bytes + start_tags(@open) + listing + end_tags(@open[depth..])
+    invariant document
+      == declaration.bytes + start_tags(@tags()) + listing + end_tags(@tags()[depth..])
 
     document.extend("</")
     document.extend(ancestor.name)
@@ -210,18 +281,4 @@ pub fn Ancestors.wrap(self, listing: [u8]) -> List<u8> {
   }
 
   document
-}
-
-spec fn start_tags(open: [Ancestor]) -> [u8] {
-  claim result.size == open.sum(each => each.tag.size)
-
-  innermost = open.last() else return []
-  start_tags(open[..open.size - 1]) + innermost.tag
-}
-
-spec fn end_tags(open: [Ancestor]) -> [u8] {
-  claim result.size == open.sum(each => each.name.size + 3)
-
-  outermost = open.first() else return []
-  end_tags(open[1..]) + "</".bytes + outermost.name + ">".bytes
 }

@@ -2,7 +2,8 @@
 
 import bytes { Bytes }
 import crc
-import ./ancestors { SavedAncestor }
+import ./ancestors { Ancestors, SavedAncestor }
+import ./options { Options }
 
 // A resumed download starts this far before the checkpoint, and has to repeat these bytes. That
 // catches a server that ignores the range, or a feed whose contents have shifted.
@@ -44,4 +45,27 @@ pub fn decode(saved: [u8]) -> Checkpoint? {
 
 pub fn resumes_at(saved: [u8], at: Int) -> Bool { decode(saved)?.mark.at == at }
 
+// The checkpoint is for these listings, and for a place inside just these ancestors.
+pub spec fn holds(saved: [u8], open: Ancestors, options: Options) -> Bool {
+  decode(saved) is some(place) and open.is_restored_from(place.ancestors) and suits(saved, options)
+}
+
+pub spec fn suits(saved: [u8], options: Options) -> Bool {
+  decode(saved) is some(place)
+    and ancestors.can_restore(place.ancestors)
+    and place.listing == options.listing
+    and place.namespace == options.namespace
+}
+
 pub proof fn reads_back(checkpoint: Checkpoint) { claim decode(checkpoint.encode()) == checkpoint }
+
+// So a splitter that resumes from a checkpoint has the ancestors of the one that wrote it.
+pub proof fn brings_back_ancestors(
+  saved: [u8],
+  writer: Ancestors,
+  resumed: Ancestors,
+  options: Options,
+) {
+  require holds(saved, writer, options), holds(saved, resumed, options)
+  claim resumed.tags() == writer.tags()
+}

@@ -26,7 +26,7 @@ pub type Reader {
   // The offset of the next token.
   at: Int = 0,
   lexer: Lexer,
-  ancestors: Ancestors,
+  pub readonly ancestors: Ancestors,
   pending: Pending? = none,
   has_root: Bool = false,
   // The latest place to resume from. It moves whenever the ancestors change, so they always agree.
@@ -57,6 +57,8 @@ pub fn Reader.new(options: Options) -> Reader {
 
 pub fn Reader.resume(options: Options, saved: [u8]) -> Reader fails ResumeError {
   claim if succeeds { checkpoint.resumes_at(saved, result.reached()) }
+  claim if succeeds { checkpoint.holds(saved, result.ancestors, options) }
+  claim succeeds == checkpoint.suits(saved, options)
 
   place = checkpoint.decode(saved) else fail :damaged
   if place.listing != options.listing or place.namespace != options.namespace {
@@ -81,7 +83,7 @@ fn starting_at(take mark: Mark, take open: Ancestors, options: Options) -> Reade
 // Returns a checkpoint from just before the listing that the latest call of `next` returned, or
 // from after every listing so far if it returned none or failed.
 pub fn Reader.checkpoint(self) -> List<u8> {
-  claim checkpoint.resumes_at(result, @mark.at)
+  claim checkpoint.resumes_at(result, @mark.at) and checkpoint.holds(result, @ancestors, @options)
 
   Options { listing, namespace, .. } = @options
   Checkpoint { mark: @mark, ancestors: @ancestors.save(), listing, namespace }.encode()
@@ -190,6 +192,8 @@ fn Reader.is_complete(self) -> Bool {
 // Handles a token that's in no listing.
 fn Reader.read_between(edit self, token: Token) -> Listing? {
   proved require @pending is none and @unsettled is none
+  proved require @window.has(@at, @at + token.size)
+  proved require token.kind is :hidden or token.describes(@window.slice(@at, @at + token.size))
 
   start = @at
   bytes = @window.slice(start, start + token.size)

@@ -1,10 +1,14 @@
 // The part of the feed that's in memory. Its methods take offsets in the feed.
 
-pub type Window { pub readonly start: Int, bytes: List<u8> = [] }
+pub type Window { pub readonly start: Size, bytes: List<u8> = [] }
 
-pub fn Window.new(start: Int) -> Window { Window { start } }
+pub fn Window.new(start: Size) -> Window { Window { start } }
 
 pub fn Window.end(self) -> Int { @start + @bytes.size }
+
+pub spec fn Window.has(self, from: Int, to: Int) -> Bool {
+  @start <= from <= to <= @start + @bytes.size
+}
 
 pub fn Window.slice(self, from: Int, to: Int) -> [u8] { @bytes[from - @start..to - @start] }
 

@@ -155,3 +155,15 @@ pub proof fn add_node(bytes: [u8], from: Int, node: Int, text: Int, to: Int) {
   prove bytes[from..to][node - from..text - from] == bytes[node..text]
   prove bytes[from..to][text - from..] == bytes[text..to]
 }
+
+pub proof fn enclose(tag: [u8], name: [u8], inner: [u8]) {
+  require is_tag(tag, name, ">"), is_element(inner)
+  claim is_element(tag + inner + ("</".bytes + name + ">".bytes))
+
+  end_tag = "</".bytes + name + ">".bytes
+  whole = tag + inner + end_tag
+  add_node(inner, 0, 0, inner.size, inner.size)
+  prove whole[..tag.size] == tag and whole[tag.size..tag.size + inner.size] == inner
+  prove whole[tag.size + inner.size..] == end_tag
+  make_element(whole, 0, tag.size, tag.size + inner.size, whole.size, name)
+}

@@ -13,6 +13,31 @@ pub type Kind = text | hidden | start_tag | empty_tag | end_tag | junk
 // A tag has a fault if its > wasn't found, and a comment has one if another begins inside it.
 pub data Token { kind: Kind, size: Size, fault: Fault? = none }
 
+// What a token outside the sections says of its bytes.
+pub spec fn Token.describes(self, bytes: [u8]) -> Bool {
+  match @kind {
+    :text => not bytes.has('<')
+    :hidden => false
+    :start_tag => is_markup(bytes) and (@fault is not none or is_whole_start_tag(bytes))
+    :empty_tag => is_markup(bytes) and bytes.ends_with("/>")
+    :end_tag => is_markup(bytes) and bytes.starts_with("</")
+    :junk => is_markup(bytes) and @fault is not none
+  }
+}
+
+pub spec fn is_markup(bytes: [u8]) -> Bool { bytes.starts_with("<") and not bytes[1..].has('<') }
+
+pub spec fn is_whole_start_tag(bytes: [u8]) -> Bool {
+  2 <= bytes.size <= 1 << 48
+    and bytes[0] == '<'
+    and bytes[1] != '/'
+    and tag_name(bytes) is not none
+    and bytes.ends_with(">")
+    and not bytes.ends_with("/>")
+    and stops_at(bytes, bytes.size - 1)
+    and every at in 1..bytes.size - 1 { not stops_at(bytes, at) }
+}
+
 pub table Section | opening: Str | ending: Str {
   comment         | "<!--"       | "-->"
   cdata           | "<![CDATA["  | "]]>"
@@ -46,6 +71,14 @@ pub fn Lexer.next(edit self, bytes: [u8], max_tag_size: Size) -> Token? {
     (result is none or result?.kind == :hidden) and match bytes.find_bytes(section.ending) {
       some(end) => @section is none and result?.size == end + section.ending.size
       none => @section == section and (if result is some(token) { token.size <= bytes.size - 2 })
+    }
+  }
+
+  // Anywhere else, each < begins a token, so that no tag is passed over inside another token.
+  claim if old @section is none and result is some(token) {
+    match @section {
+      some(section) => token.kind == :hidden and bytes[..token.size] == section.opening.bytes
+      none => token.describes(bytes[..token.size])
     }
   }
 
@@ -100,6 +133,8 @@ fn find_reopening(section: Section, contents: [u8]) -> Fault? {
 
 fn read_tag(bytes: [u8], max_size: Size) -> Token? {
   require bytes.size >= 2, max_size > 0
+  claim if result is some(token) { 0 < token.size <= bytes.size }
+  claim if bytes[0] == '<' and result is some(token) { token.describes(bytes[..token.size]) }
 
   visible = bytes.first_items(max_size)
   stop = find_tag_stop(visible)
@@ -113,6 +148,7 @@ fn read_tag(bytes: [u8], max_size: Size) -> Token? {
     Fault { problem: if stop == max_size { :too_large } else { :bad_tag }, at: 0 }
   }
 
+  proof stops_alike(visible, bytes[..size], size)
   if tag_name(bytes[..size]) is none { return junk }
   if bytes[1] == '/' { return Token { kind: :end_tag, size, fault } }
   Token { kind: if bytes[..size].ends_with("/>") { :empty_tag } else { :start_tag }, size, fault }
@@ -123,15 +159,42 @@ fn read_tag(bytes: [u8], max_size: Size) -> Token? {
 fn find_tag_stop(bytes: [u8]) -> Size {
   require bytes.size > 0
   claim 0 < result <= bytes.size
+  claim every at in 1..result { not stops_at(bytes, at) }
+  claim result == bytes.size or stops_at(bytes, result)
 
   var at: Size = 1, quote: u8? = none
   loop {
+    invariant 1 <= at <= bytes.size and quote == open_quote(bytes, at)
+    invariant every earlier in 1..at { not stops_at(bytes, earlier) }
+
+    spec from = at
     at += bytes[at..].find_in_or_end(tag_marks)
+    prove every each in from..=at { open_quote(bytes, each) == quote }
     mark = bytes.get(at) else return at
     if mark == '<' or (mark == '>' and quote is none) { return at }
     if quote is none { quote = mark } else if quote == mark { quote = none }
     at += 1
   }
+}
+
+spec fn stops_at(bytes: [u8], at: Int) -> Bool {
+  bytes.get(at) == '<' or (bytes.get(at) == '>' and open_quote(bytes, at) is none)
+}
+
+// Returns the quote that's open just before `at`.
+spec fn open_quote(bytes: [u8], at: Int) -> u8? {
+  if at <= 1 or at > bytes.size { return none }
+  (quote, byte) = (open_quote(bytes, at - 1), bytes[at - 1])
+  if byte is not ('"' | '\'') { return quote }
+  if quote is none { byte } else if quote == byte { none } else { quote }
+}
+
+// What follows a tag makes no difference to where it stops.
+proof fn stops_alike(a: [u8], b: [u8], size: Int) {
+  require 0 <= size <= min(a.size, b.size), a[..size] == b[..size]
+  claim every at in 0..size { stops_at(a, at) == stops_at(b, at) }
+
+  prove every at in 0..size { open_quote(a, at) == open_quote(b, at) }
 }
 
 // Returns the name in a start tag or an end tag.
@@ -141,6 +204,8 @@ pub fn tag_name(tag: [u8]) -> Name? {
 
 // Tells whether `bytes` are one whole start tag, and nothing more.
 pub fn is_start_tag(bytes: [u8]) -> Bool {
+  claim result == is_whole_start_tag(bytes)
+
   if bytes.size < 2 or bytes[0] != '<' { return false }
   read_tag(bytes, bytes.size) == Token { kind: :start_tag, size: bytes.size }
 }

@@ -80,6 +80,20 @@ pub fn read_start_tag(take bytes: [u8], start: Size, edit attributes: List<Attri
   }
 }
 
+// Reads a tag that's all of `bytes`.
+pub fn read_lone_tag(bytes: [u8]) -> (StartTag, List<Attribute>) {
+  require bytes.size > 0
+  claim if succeeds { read_name(bytes, 1) == result.0.name }
+  claim if succeeds and bytes[0] == '<' and not bytes.ends_with("/>") {
+    grammar.is_tag(bytes, result.0.name.whole, ">")
+  }
+
+  var attributes = List<Attribute>()
+  tag = read_start_tag(bytes, 0, edit attributes)
+  if tag.end < bytes.size { fail Fault { problem: :bad_tag, at: tag.end } }
+  (tag, attributes)
+}
+
 // Checks the `="…"` after an attribute's name, and returns the range between the quotes.
 fn find_value(bytes: [u8], after_name: Size) -> (Size, Size) {
   require after_name <= bytes.size
