@@ -7,6 +7,7 @@ pub module
 
 import ./split/batch { Draft }
 import ./split/checkpoint
+import ./split/feed
 import ./split/listing
 import ./split/options
 import ./split/reader { Reader }
@@ -25,13 +26,16 @@ pub type Splitter { reader: Reader, draft: Draft, failure: Fault? = none }
   claim @draft.max_bytes == @reader.options.max_batch_bytes
   claim @draft.max_listings == @reader.options.max_batch_listings
   claim every document in @draft.documents { document.end <= @reader.reached() }
+  claim every document in @draft.documents { @reader.feed().is_source_of(document) }
   claim every reject in @draft.rejects { reject.end <= @reader.reached() }
   claim @failure is none or @reader.mark.at == @reader.reached()
   claim every pub method { @reader.options == old @reader.options }
+  claim every pub method except [push] { @reader.feed() == (old @reader).feed() }
 
 // Returns a splitter for a feed's first byte.
 export fn Splitter.new(options: Options) -> Splitter {
   claim result.reader.options == options
+  claim result.reader.feed().start == 0 and result.reader.feed().bytes.is_empty()
 
   with_reader(Reader(options))
 }
@@ -39,7 +43,10 @@ export fn Splitter.new(options: Options) -> Splitter {
 // Returns a splitter for the listings after a batch, given that batch's checkpoint. Push the feed
 // from `offset` on. The limits may differ from before, but the listings' name and namespace can't.
 export fn Splitter.resume(options: Options, saved: [u8]) -> Splitter fails ResumeError {
-  claim if succeeds { result.reader.options == options }
+  claim if succeeds {
+    result.reader.options == options and result.reader.feed().bytes.is_empty()
+  }
+
   claim if succeeds { checkpoint.resumes_at(saved, result.reader.reached()) }
   claim if succeeds { checkpoint.holds(saved, result.reader.ancestors, options) }
   claim succeeds == checkpoint.suits(saved, options)
@@ -53,12 +60,20 @@ fn with_reader(take source: Reader) -> Splitter {
 }
 
 // Returns the offset in the feed of the next byte to push.
-export fn Splitter.offset(self) -> Int { @reader.offset() }
+export fn Splitter.offset(self) -> Int {
+  claim result == @reader.feed().end()
+
+  @reader.offset()
+}
 
 // Copies in the feed's next bytes, which may be cut anywhere.
 export fn Splitter.push(edit self, bytes: [u8]) fails Fault {
+  spec before = (old @reader).feed()
+  claim @reader.feed() == if succeeds { before.followed_by(bytes) } else { before }
+
   if @failure is some(failure) { fail failure }
   if @reader.is_finished { fail Fault { problem: :already_finished, at: @offset() } }
+  proof feed.stays_the_source(@reader.feed(), bytes, @draft.documents)
   @reader.push(bytes)
 }
 
@@ -72,6 +87,11 @@ export fn Splitter.next_batch(edit self) -> Batch? fails Fault {
   spec limits = (old @reader).options
   claim if succeeds and result is some(found) {
     batch.fits(found, limits.max_batch_bytes, limits.max_batch_listings)
+  }
+
+  // Each document is well formed, and holds the bytes that were pushed between its offsets.
+  claim if succeeds and result is some(found) {
+    every document in found.documents { @reader.feed().is_source_of(document) }
   }
 
   // The checkpoint is after each of the batch's listings, and before any that's kept for the next.

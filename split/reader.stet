@@ -10,6 +10,7 @@ import ../xml/prolog
 import ./ancestors { Ancestors, Doubt }
 import ./boundary { Boundary, Ending }
 import ./checkpoint { Checkpoint, Mark, ResumeError, max_overlap }
+import ./feed { Feed }
 import ./listing { Document, Listing, Reject }
 import ./options { Options }
 import ./window { Window }
@@ -50,6 +51,8 @@ pub type Reader {
 pub spec fn Reader.reached(self) -> Int {
   if @unsettled is none { @mark.at } else { @at }
 }
+
+pub spec fn Reader.feed(self) -> Feed { @window.feed }
 
 pub fn Reader.new(options: Options) -> Reader {
   starting_at(Mark { at: 0, overlap: [] }, Ancestors(), options)
@@ -119,6 +122,11 @@ fn Reader.room(self) -> Int { @options.max_document_bytes - @ancestors.wrapping_
 pub fn Reader.next(edit self) -> Listing? fails Fault {
   claim if succeeds and result is some(:document(document)) {
     document.xml.size <= @options.max_document_bytes
+  }
+
+  claim @feed() == (old self).feed()
+  claim if succeeds and result is some(:document(document)) {
+    @feed().gives(document, @ancestors.tags())
   }
 
   // The mark is after every earlier listing and before this one, so resuming can't repeat any.
@@ -304,6 +312,9 @@ fn Reader.end_listing(edit self, ending: Ending) -> Listing {
 // Checks and wraps the listing that begins at `start` and ends by `limit`, and moves past it.
 fn Reader.wrap(edit self, start: Int, limit: Int) -> Listing fails Fault {
   proved require @pending is none and @mark.at <= start
+  claim if succeeds {
+    result is :document(document) and @feed().gives(document, @ancestors.tags())
+  }
 
   if @ancestors.fault() is some(fault) { fail fault }
   if @room() <= 0 or limit - start > @room() { fail Fault { problem: :too_large, at: start } }

@@ -1,8 +1,17 @@
 // The part of the feed that's in memory. Its methods take offsets in the feed.
 
-pub type Window { pub readonly start: Size, bytes: List<u8> = [] }
+import ./feed { Feed }
 
-pub fn Window.new(start: Size) -> Window { Window { start } }
+pub type Window {
+  pub readonly start: Size,
+  bytes: List<u8> = [],
+  pub readonly feed: ProofOnly<Feed>,
+}
+  claim @feed.has(@start, @feed.end()) and @bytes == @feed.slice(@start, @feed.end())
+
+pub fn Window.new(start: Size) -> Window {
+  Window { start, feed: proof_only(Feed { start, bytes: [] }) }
+}
 
 pub fn Window.end(self) -> Int { @start + @bytes.size }
 
@@ -19,6 +28,7 @@ pub fn Window.push(edit self, more: [u8], needed_from: Int) {
   require @start <= needed_from <= @end()
   claim @start <= needed_from and @end() == old @end() + more.size
   claim @rest(needed_from) == (old self).rest(needed_from) + more
+  claim @feed == (old @feed).followed_by(more)
 
   // Waiting until half can go keeps the cost of moving the rest in proportion to the feed's size.
   unneeded = needed_from - @start
@@ -28,4 +38,5 @@ pub fn Window.push(edit self, more: [u8], needed_from: Int) {
   }
 
   @bytes.extend(more)
+  @feed = proof_only(@feed.followed_by(more))
 }
