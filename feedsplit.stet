@@ -29,6 +29,7 @@ pub type Splitter { reader: Reader, draft: Draft, failure: Fault? = none }
   claim every document in @draft.documents { @reader.feed().is_source_of(document) }
   claim every reject in @draft.rejects { reject.end <= @reader.reached() }
   claim @failure is none or @reader.mark.at == @reader.reached()
+  claim @reader.is_mark_on_trail() and (@failure is not none or @reader.is_on_trail())
   claim every pub method { @reader.options == old @reader.options }
   claim every pub method except [push] { @reader.feed() == (old @reader).feed() }
 
@@ -55,6 +56,8 @@ export fn Splitter.resume(options: Options, saved: [u8]) -> Splitter fails Resum
 }
 
 fn with_reader(take source: Reader) -> Splitter {
+  proved require source.is_on_trail() and source.is_at_start()
+
   draft = Draft(source.options.max_batch_bytes, source.options.max_batch_listings)
   Splitter { reader: source, draft }
 }

@@ -15,6 +15,8 @@ pub spec fn Feed.slice(self, from: Int, to: Int) -> [u8] {
   if @has(from, to) { @bytes[from - @start..to - @start] } else { [] }
 }
 
+pub spec fn Feed.shows(self, text: [u8], at: Int) -> Bool { appears_at(@bytes, text, at - @start) }
+
 pub spec fn Feed.followed_by(self, more: [u8]) -> Feed {
   Feed { start: @start, bytes: @bytes + more }
 }

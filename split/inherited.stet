@@ -4,7 +4,7 @@
 import ../xml/grammar
 import ../xml/lexer
 import ../xml/namespaces { Declaration }
-import ../xml/tags { Attribute }
+import ../xml/tags { Attribute, Name }
 import ./options { Options }
 
 pub type Tag = List<u8>
@@ -34,8 +34,13 @@ pub spec fn end_tags(around: [Tag]) -> [u8] {
 }
 
 pub spec fn name_in(tag: Tag) -> [u8] {
-  name = lexer.tag_name(tag) else return []
+  name = read_name(tag) else return []
   name.whole
+}
+
+// A proof's lists may be longer than any that code can read.
+spec fn read_name(tag: Tag) -> Name? {
+  if tag.size <= Size.max_items() { lexer.tag_name(tag) } else { none }
 }
 
 pub spec fn declarations(around: [Tag]) -> [Declaration] {
@@ -44,6 +49,7 @@ pub spec fn declarations(around: [Tag]) -> [Declaration] {
 }
 
 pub spec fn declarations_in(tag: Tag) -> [Declaration] {
+  if tag.size > Size.max_items() { return [] }
   attributes = attributes_in(tag) else return []
   namespaces.declarations(attributes)
 }
@@ -54,7 +60,7 @@ fn attributes_in(tag: [u8]) -> List<Attribute>? {
 
 // The tag has another name than the listings, or is in another namespace.
 pub spec fn is_no_listing(around: [Tag], tag: Tag, options: Options) -> Bool {
-  name = lexer.tag_name(tag) else return true
+  name = read_name(tag) else return true
   if name.local != options.listing.bytes { return true }
   wanted = options.namespace else return false
   namespaces.meaning(name.prefix, declarations(around) + declarations_in(tag)) != wanted.bytes

@@ -3,6 +3,8 @@
 // A listing that's sound and wholly in memory is checked and wrapped in one pass. Any other is
 // first followed to its end by a Boundary, and then checked.
 
+part reader_trail
+
 import ../xml/chars { spaces }
 import ../xml/fault { Fault, Problem }
 import ../xml/lexer { Lexer, Token }
@@ -13,6 +15,7 @@ import ./checkpoint { Checkpoint, Mark, ResumeError, max_overlap }
 import ./feed { Feed }
 import ./listing { Document, Listing, Reject }
 import ./options { Options }
+import ./trail { Place, Trail }
 import ./window { Window }
 
 // How much of a rejected listing's tag is quoted.
@@ -39,11 +42,16 @@ pub type Reader {
   // There's no use in reading again until the window reaches this offset.
   retry_at: Int = 0,
   pub readonly is_finished: Bool = false,
+  pub readonly trail: ProofOnly<Trail>,
 }
+  // No listing is passed over, and each document has the ancestors that are open in the feed.
+  claim @trail.accounts_for(@window.feed, @options)
+  claim @has_root or @ancestors.is_empty()
   claim @mark.at <= @at
   claim if @pending is some(pending) {
     @unsettled is none
       and @mark.at <= pending.start <= @at
+      and @window.feed.has(pending.start, @at)
       and pending.boundary.is_within(pending.start, @at)
   }
 
@@ -77,8 +85,9 @@ fn starting_at(take mark: Mark, take open: Ancestors, options: Options) -> Reade
     window: Window(mark.at - mark.overlap.size),
     at: mark.at,
     lexer: Lexer(),
+    trail: proof_only(trail.starting_at(mark.at, open.tags())),
+    has_root: mark.at > 0 or not open.is_empty(),
     ancestors: open,
-    has_root: mark.at > 0,
     mark,
   }
 }
@@ -102,6 +111,7 @@ fn Reader.move_mark(edit self) {
 pub fn Reader.offset(self) -> Int { @window.end() }
 
 pub fn Reader.push(edit self, bytes: [u8]) {
+  proof trail.stays_true(@trail, @feed(), bytes, @options)
   @window.push(bytes, max(@needed_from() - max_overlap, @window.start))
 }
 
@@ -120,6 +130,13 @@ fn Reader.room(self) -> Int { @options.max_document_bytes - @ancestors.wrapping_
 // Returns the next listing, or none if more bytes are needed or the feed is done. Don't call it
 // again after a failure.
 pub fn Reader.next(edit self) -> Listing? fails Fault {
+  proved require @is_on_trail()
+  claim @is_mark_on_trail() and (fails or @is_on_trail())
+
+  // Each listing on the trail is returned, and the feed isn't done until the trail is at its end.
+  claim @trail.continues(old @trail, if succeeds { result } else { none })
+  claim if succeeds and result is none and @is_finished { @trail.passes(@feed().end(), []) }
+
   claim if succeeds and result is some(:document(document)) {
     document.xml.size <= @options.max_document_bytes
   }
@@ -145,7 +162,10 @@ pub fn Reader.next(edit self) -> Listing? fails Fault {
   if not @verify() or (@window.end() < @retry_at and not @is_finished) { return none }
 
   while @next_token() is some(token) {
-    found = if @pending is none { @read_between(token) } else { @read_inside(token) }
+    invariant @is_on_trail() and @unsettled is none and (old self).reached() <= @mark.at
+    invariant @trail.continues(old @trail, none)
+
+    found = @read_token(token)
     if found is not none { return found }
   }
 
@@ -155,7 +175,9 @@ pub fn Reader.next(edit self) -> Listing? fails Fault {
   if not @is_finished or @is_complete() { return none }
 
   if @pending is some(pending) and pending.boundary.at_end_of_feed() is some(ending) {
-    return @end_listing(ending)
+    found = @end_listing(ending)
+    @extend_trail(proof_only(found))
+    return found
   }
 
   fail Fault { problem: :truncated, at: @window.end() }
@@ -174,6 +196,11 @@ fn Reader.verify(edit self) -> Bool {
 }
 
 fn Reader.next_token(edit self) -> Token? {
+  proved require @is_on_trail() and @unsettled is none
+  claim if succeeds {
+    if result is some(token) { @is_next(token) } else { @is_on_trail() }
+  }
+
   bytes = @window.rest(@at)
   max_size = @options.max_document_bytes
   if not @has_root and @lexer.section is none {
@@ -197,11 +224,25 @@ fn Reader.is_complete(self) -> Bool {
   is_idle and @has_root and @ancestors.is_empty()
 }
 
+fn Reader.read_token(edit self, token: Token) -> Listing? {
+  proved require @is_next(token) and @is_mark_on_trail() and @unsettled is none
+  claim @is_mark_on_trail() and (fails or @is_on_trail()) and old @mark.at <= @mark.at
+  claim @trail.continues(old @trail, if succeeds { result } else { none })
+  claim if succeeds { @has_just_read(result) } else { @unsettled is none }
+
+  found = if @pending is none { @read_between(token) } else { @read_inside(token) }
+  @extend_trail(proof_only(found))
+  found
+}
+
 // Handles a token that's in no listing.
 fn Reader.read_between(edit self, token: Token) -> Listing? {
   proved require @pending is none and @unsettled is none
   proved require @window.has(@at, @at + token.size)
-  proved require token.kind is :hidden or token.describes(@window.slice(@at, @at + token.size))
+  proved require token.kind is :hidden
+    or (@lexer.section is none and token.describes(@window.slice(@at, @at + token.size)))
+  claim if succeeds and token.kind is not :hidden { @follows(old self, result) }
+  claim if succeeds { @has_just_read(result) } else { @unsettled is none }
 
   start = @at
   bytes = @window.slice(start, start + token.size)
@@ -237,7 +278,9 @@ fn Reader.read_between(edit self, token: Token) -> Listing? {
 }
 
 fn Reader.read_end_tag(edit self, token: Token) -> Listing? {
-  proved require @pending is none and @unsettled is none
+  proved require @pending is none and @unsettled is none and @lexer.section is none
+  proved require trail.end_tag_name(@feed().slice(@at, @at + token.size)) is not none
+  claim if succeeds { @follows(old self, result) }
 
   (start, end) = (@at, @at + token.size)
   name = lexer.tag_name(@window.slice(start, end)) else panic("the lexer's tags have names")
@@ -285,6 +328,9 @@ fn Reader.quote(self, tag: Token) -> Text {
 
 // Handles a token of the pending listing.
 fn Reader.read_inside(edit self, token: Token) -> Listing? {
+  proved require @window.has(@at, @at + token.size)
+  claim @follows(old self, result) and @has_just_read(result)
+
   start = @at
   @at += token.size
   edit pending = @pending else panic("a listing is pending")
@@ -293,7 +339,8 @@ fn Reader.read_inside(edit self, token: Token) -> Listing? {
 }
 
 fn Reader.end_listing(edit self, ending: Ending) -> Listing {
-  proved require @pending is some(open) and open.start <= ending.at
+  proved require @pending is some(open) and open.start <= ending.at <= @at
+  claim @follows(old self, result) and @has_just_read(result)
 
   pending = @pending.take() else panic("a listing is pending")
 

@@ -25,10 +25,12 @@ pub spec fn Token.describes(self, bytes: [u8]) -> Bool {
   }
 }
 
-pub spec fn is_markup(bytes: [u8]) -> Bool { bytes.starts_with("<") and not bytes[1..].has('<') }
+pub spec fn is_markup(bytes: [u8]) -> Bool {
+  bytes.size <= Size.max_items() and bytes.starts_with("<") and not bytes[1..].has('<')
+}
 
 pub spec fn is_whole_start_tag(bytes: [u8]) -> Bool {
-  2 <= bytes.size <= 1 << 48
+  2 <= bytes.size <= Size.max_items()
     and bytes[0] == '<'
     and bytes[1] != '/'
     and tag_name(bytes) is not none
@@ -54,7 +56,7 @@ const tag_marks = ascii_set("<>\"'")
 // then moves on by the token's size. Tags come out the same however the stream is cut up.
 pub fn Lexer.next(edit self, bytes: [u8], max_tag_size: Size) -> Token? {
   require max_tag_size > 0
-  claim if result is some(token) { 0 < token.size <= bytes.size }
+  claim if result is some(token) { 0 < token.size <= bytes.size } else { @section == old @section }
 
   // A comment or a CDATA section begins at its opening.
   claim if old @section is none and bytes.starts_with("<!--") {

@@ -15,11 +15,17 @@ const before_value = ascii_set(" \t\r\n=\"'")
 const quotes = ascii_set("\"'")
 const doctype_marks = ascii_set("<>\"'")
 
+pub spec fn is_piece(bytes: [u8]) -> Bool {
+  bytes == byte_order_mark.bytes or bytes.starts_with("<?xml") or bytes.starts_with("<!DOCTYPE")
+}
+
 // Reads the piece at the start of `bytes`. `is_first` says that they begin the feed.
 pub fn read(bytes: [u8], is_first: Bool) -> Piece fails Fault {
   claim if succeeds {
     if result is :passed(size) { 0 < size <= bytes.size }
   }
+
+  claim if succeeds and result is :passed(size) { is_piece(bytes[..size]) }
 
   if is_first {
     if bytes.size < byte_order_mark.size { return :incomplete }
