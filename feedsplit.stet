@@ -11,6 +11,7 @@ import ./split/feed
 import ./split/listing
 import ./split/options
 import ./split/reader { Reader }
+import ./split/trail
 import ./xml/fault
 
 pub type Limit = options.Limit
@@ -22,7 +23,18 @@ pub type Problem = fault.Problem
 pub type Fault = fault.Fault
 pub type ResumeError = checkpoint.ResumeError
 
-pub type Splitter { reader: Reader, draft: Draft, failure: Fault? = none }
+pub type Splitter {
+  reader: Reader,
+  draft: Draft,
+  failure: Fault? = none,
+  delivered: ProofOnly<List<Batch>> = proof_only([]),
+}
+  // Each listing that was read is in exactly one batch, or is waiting for the next.
+  claim listing.documents(@reader.trail.listings())
+    == @delivered.flat_map(each => each.documents) + @draft.documents
+  claim listing.rejects(@reader.trail.listings())
+    == @delivered.flat_map(each => each.rejects) + @draft.rejects
+
   claim @draft.max_bytes == @reader.options.max_batch_bytes
   claim @draft.max_listings == @reader.options.max_batch_listings
   claim every document in @draft.documents { document.end <= @reader.reached() }
@@ -31,12 +43,16 @@ pub type Splitter { reader: Reader, draft: Draft, failure: Fault? = none }
   claim @failure is none or @reader.mark.at == @reader.reached()
   claim @reader.is_mark_on_trail() and (@failure is not none or @reader.is_on_trail())
   claim every pub method { @reader.options == old @reader.options }
+  claim every pub method except [next_batch] {
+    @delivered == old @delivered and @reader.trail == old @reader.trail
+  }
   claim every pub method except [push] { @reader.feed() == (old @reader).feed() }
 
 // Returns a splitter for a feed's first byte.
 export fn Splitter.new(options: Options) -> Splitter {
   claim result.reader.options == options
   claim result.reader.feed().start == 0 and result.reader.feed().bytes.is_empty()
+  claim result.reader.trail == trail.starting_at(0, [])
 
   with_reader(Reader(options))
 }
@@ -50,6 +66,7 @@ export fn Splitter.resume(options: Options, saved: [u8]) -> Splitter fails Resum
 
   claim if succeeds { checkpoint.resumes_at(saved, result.reader.reached()) }
   claim if succeeds { checkpoint.holds(saved, result.reader.ancestors, options) }
+  claim if succeeds { result.reader.is_at_start() }
   claim succeeds == checkpoint.suits(saved, options)
 
   with_reader(Reader.resume(options, saved))
@@ -81,7 +98,11 @@ export fn Splitter.push(edit self, bytes: [u8]) fails Fault {
 }
 
 // Says that no more bytes will come, which releases the last batch even though it isn't full.
-export fn Splitter.finish(edit self) { @reader.finish() }
+export fn Splitter.finish(edit self) {
+  claim @reader.is_finished
+
+  @reader.finish()
+}
 
 // Returns the next batch, or none if more bytes are needed or the whole feed has been returned.
 // If the feed can't be read any further, the listings before that point are returned first, and
@@ -107,12 +128,22 @@ export fn Splitter.next_batch(edit self) -> Batch? fails Fault {
       and @draft.rejects.all(reject => reject.start >= @reader.mark.at)
   }
 
+  // Nothing is skipped: the trail accounts for every byte up to the checkpoint, and to the end of
+  // the feed once the caller is told that it's whole.
+  claim @delivered
+    == if succeeds and result is some(found) { old @delivered + [found] } else { old @delivered }
+  claim (old @reader.trail).places.is_prefix_of(@reader.trail.places)
+  claim if succeeds and result is none and @reader.is_finished {
+    @reader.trail.passes(@reader.feed().end(), [])
+  }
+
   // No listing that was read is still waiting when the caller is told that the feed is over.
   claim if fails or (result is none and @reader.is_finished) { @draft.is_empty() }
 
-  while @next_listing() is some(listing) {
+  while next_listing(edit @reader, edit @failure) is some(listing) {
     if not @draft.has_room(listing) {
       full = @draft.close(@reader.checkpoint())
+      @delivered = proof_only(@delivered + [full])
       @draft.add(listing)
       return full
     }
@@ -121,16 +152,23 @@ export fn Splitter.next_batch(edit self) -> Batch? fails Fault {
   }
 
   is_over = @reader.is_finished or @failure is not none
-  if is_over and not @draft.is_empty() { return @draft.close(@reader.checkpoint()) }
+  if is_over and not @draft.is_empty() {
+    last = @draft.close(@reader.checkpoint())
+    @delivered = proof_only(@delivered + [last])
+    return last
+  }
+
   if @failure is some(failure) { fail failure }
   none
 }
 
-fn Splitter.next_listing(edit self) -> listing.Listing? {
-  if @failure is not none { return none }
+fn next_listing(edit source: Reader, edit failure: Fault?) -> listing.Listing? {
+  proved require failure is not none or source.is_on_trail()
 
-  @reader.next() catch failure {
-    @failure = failure
+  if failure is not none { return none }
+
+  source.next() catch found {
+    failure = found
     none
   }
 }

@@ -22,3 +22,11 @@ pub spec fn Listing.end(self) -> Int {
     :reject(reject) => reject.end
   }
 }
+
+pub spec fn documents(listings: [Listing]) -> [Document] {
+  listings.filter_map(each => if each is :document(document) { some(document) } else { none })
+}
+
+pub spec fn rejects(listings: [Listing]) -> [Reject] {
+  listings.filter_map(each => if each is :reject(reject) { some(reject) } else { none })
+}

@@ -27,7 +27,7 @@ pub spec fn Reader.is_on_trail(self) -> Bool {
 pub spec fn Reader.is_mark_on_trail(self) -> Bool { @trail.passes(@mark.at, @ancestors.tags()) }
 
 pub spec fn Reader.is_at_start(self) -> Bool {
-  @trail == trail.starting_at(@mark.at, @ancestors.tags())
+  @unsettled is none and @trail == trail.starting_at(@mark.at, @ancestors.tags())
 }
 
 // The lexer has read this token, and nothing else has moved past it.

@@ -22,6 +22,12 @@ pub fn read_name(bytes: [u8], from: Size) -> Name? {
     name.whole == bytes[from..from + name.whole.size] and grammar.is_name(name.whole)
   }
 
+  claim if result is some(name) {
+    grammar.is_local_name(name.local)
+      and name.whole
+        == if name.prefix.is_empty() { name.local } else { name.prefix + ":".bytes + name.local }
+  }
+
   colon = chars.skip_name(bytes, from)
   if colon == from { return none }
 
