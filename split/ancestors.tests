@@ -1,4 +1,6 @@
 fn inside(open_tags: [Str]) -> Ancestors {
+  require open_tags.all(tag => lexer.is_start_tag(tag))
+
   var ancestors = Ancestors()
   for tag in open_tags { ancestors.enter(tag, 100) }
   ancestors

@@ -99,6 +99,24 @@ test "an endless listing or comment isn't kept in memory" {
   }
 }
 
+const scraps: List<Text> = [
+  "<h>", "</h>", "<h/>", "<c>", "</c>", "<a>", "</a>", "<", "<a b='", "<!--", "-->", "text",
+]
+
+type Pattern = List<u8> where it.size <= 10
+
+test "nor is any damage that repeats without end" (pattern: Pattern) {
+  var reader = Reader(limited(100))
+  reader.push("<f><c><h>")
+  for _ in 0..300 {
+    for choice in pattern {
+      reader.push(scraps[Int(choice) % scraps.size])
+      while (reader.next() catch _ { return }) is not none {}
+      expect reader.window.end() - reader.window.start <= 1000
+    }
+  }
+}
+
 test "a listing that has lost its end tag ends at the next one" {
   bad = each("<h>a", "<h><name>a", "<h><c>a", "<h><a b='", "<h>a</", "<h", "<h><n><h/><h>b</h></n>")
   found = read("<f><c>{bad}<h>b</h><h/></c></f>")

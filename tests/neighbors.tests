@@ -1,8 +1,9 @@
 // Damages a hotel in feeds of many shapes. Each of the other hotels has to come out exactly as it
 // was written, or else be inside a reject, and the tests say which.
 
-import feedsplit { Document, Fault }
+import feedsplit { Document, Fault, Options }
 import ./helpers { split }
+import ./resume { expect_resumable }
 
 // Its own <country> and <city> can be mistaken for the feed's.
 const hotel = `<hotel id="0"><name>Hôtel &amp; Spa</name><country><city>Nice</city></country>`
@@ -187,6 +188,15 @@ test "wherever any hotel breaks off, no other gets the wrong ancestors, and the 
     unfinished_hotel(own) + last_scraps[Int(last) % last_scraps.size],
   )
   expect marks.starts_with("+".repeat(before.count(step => step is :hotel)))
+}
+
+test "a checkpoint keeps the doubts that a broken hotel leaves" {
+  start = hotel[..hotel.find_bytes(each("</name>", "<city>", "</city>")) else panic("it has those")]
+  expect_resumable(
+    sample_of(each(Shape.all).outline, start).feed,
+    Options { max_batch_listings: 1 },
+    7,
+  )
 }
 
 const own_end = hotel.size - "</hotel>".size

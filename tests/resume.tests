@@ -8,7 +8,7 @@ fn resume(checkpoint: [u8], feed: [u8], options: Options, step: Size = 5) -> Run
 }
 
 // Expects each batch's checkpoint to give exactly the batches after it.
-fn expect_resumable(feed: [u8], options: Options, step: Size) {
+pub fn expect_resumable(feed: [u8], options: Options, step: Size) {
   whole = split(feed, options, feed.size)
   expect split(feed, options, step) == whole
   for i, batch in whole.batches {
