@@ -29,9 +29,9 @@ type Cut {
 }
 
 // Takes an end tag that has to be an ancestor's if the listing ended at the cut. Returns false if
-// it shows that the listing went on.
+// no such ancestor is left.
 fn Cut.follow(edit self, name: [u8], taken: Size, ancestors: Ancestors) -> Bool {
-  height = ancestors.height_of(name, @ended) else return not @has_closed_own
+  height = ancestors.height_of(name, @ended) else return false
 
   // The end tags that should have come first are missing, so it seems that the listing took them.
   if height > @ended and taken > 0 { @ending.doubt.unsure = max(@ending.doubt.unsure, height) }

@@ -269,3 +269,49 @@ test "so does an element that's left open between two listings that lost their e
   expect read("<f><h><h/><a><b><h></f>")
     == ["missing_end_tag: <h>", "<f><h/></f>", "missing_end_tag: <h>", "mismatched_tag at 19"]
 }
+
+test "and so does a stray end tag that the broken listing can't have left" {
+  expect read("<f><h>&</h></x></f>") == ["bad_reference: <h>&</h>", "mismatched_tag at 11"]
+  expect read("<f><c><h>a<h/></c></c></f>")
+    == ["missing_end_tag: <h>a", "<f><c><h/></c></f>", "mismatched_tag at 18"]
+}
+
+test "or a missing one that it can't have taken" {
+  expect read("<f><k><c><h><c>a</c></f>")
+    == ["missing_end_tag: <h><c>a</c>", "mismatched_tag at 20"]
+}
+
+test "a broken listing is one reject, whichever of its elements are left open" {
+  (bad, rest) = each(
+    ("<h><h/><a><b></a>", "</c></k>"),
+    ("<h><c><h/></c><c><</c>", "</k>"),
+    ("<h><k><c>a</c><n></n></k>", ""),
+  )
+  found = read("<f><k><c>{bad}{rest}</f>")
+  expect found.size == 1 and found[0].ends_with(": {bad}")
+}
+
+test "damage that says nothing about a broken listing doesn't lengthen it" {
+  sound = "<f><c><h/></c></f>"
+  expect read("<f><c><h>a<h/></f>") == ["missing_end_tag: <h>a", sound]
+  expect read("<f><c><h>a<h/><h id='1</c></f>")
+    == ["missing_end_tag: <h>a", sound, "bad_tag: <h id='1"]
+  expect read("<f><c><h><c><h/></c><a><h/><</c></f>")
+    == ["missing_end_tag: <h><c><h/></c><a>", sound, "bad_tag: <"]
+}
+
+test "an end tag counts if it's exactly as far from the cut as the limit" {
+  bad = "<h>a<h/>{" ".repeat(52)}"
+  expect read("<f>{bad}</h></f>", limited(60)) == ["too_large: {bad}</h>"]
+  expect read("<f>{bad} </h></f>", limited(60))
+    == ["missing_end_tag: <h>a", "<f><h/></f>", "stray_end_tag: </h>"]
+}
+
+test "the root's end tag doesn't end a listing if the download broke after it went on" {
+  expect read("<f><h>a</f><b>") == ["truncated at 14"]
+}
+
+test "an ancestor's first fault is the one that's reported" {
+  expect read("<f><c n='&'><h><c>a</c><c><h/></c></f>")
+    == ["broken_ancestor: <h><c>a</c><c>", "broken_ancestor: <h/>"]
+}
