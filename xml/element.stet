@@ -101,6 +101,9 @@ fn check_tree(bytes: [u8], edit scope: Scope, max_nesting: Int) -> Size {
       0 <= from < at and grammar.is_node(bytes[from..at]) and leaves_open(bytes, open, from)
     }
 
+    // Only an element can be the outermost node, since a name follows the first <.
+    prove if open.is_empty() { node == 0 and bytes[1] is not ('!' | '?') }
+    proof if open.is_empty() { grammar.node_is_element(bytes[..at]) }
     if open.is_empty() { return at }
 
     spec text = at

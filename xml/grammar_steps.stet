@@ -167,3 +167,8 @@ pub proof fn enclose(tag: [u8], name: [u8], inner: [u8]) {
   prove whole[tag.size + inner.size..] == end_tag
   make_element(whole, 0, tag.size, tag.size + inner.size, whole.size, name)
 }
+
+pub proof fn node_is_element(node: [u8]) {
+  require is_node(node), node.get(1) != '!', node.get(1) != '?'
+  claim is_element(node)
+}
