@@ -45,6 +45,8 @@ Damage in a listing:
 - The end tag counts as lost if it isn't within `MaxDocumentBytes` of that place, or if more than
   `MaxNesting` listings are open. So a sound hotel that goes past those limits is rejected, and the
   hotels inside it may come out as listings of their own.
+- So may the hotels inside one that breaks off. If one of those is in a `<city>` of the hotel's own,
+  that hotel's later city tags can be taken for the feed's.
 - End tags that a broken listing leaves behind are reported as rejects, and the feed goes on. But
   if damage leaves a sound hotel that ends early, as in `<hotel n="1"/></rooms></hotel>`, that hotel is
   delivered, and the `</rooms>` is an unpaired tag outside the hotels.
@@ -65,6 +67,7 @@ Damage elsewhere:
   anything but comments and instructions outside the root.
 - When the feed stops, the listings before that place are delivered.
 - A lost `</city>` shows only when its country ends, so the hotels until then are inside both cities.
+  After a hotel that has lost its end tag, they may be rejected instead.
 
 Batches:
 - A batch is released when the next listing doesn't fit, or at the end. A feed with no listings gives

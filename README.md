@@ -61,31 +61,50 @@ splitter.
 | `MaxNesting` | 8 | How many listings may be open inside one another |
 
 [NOTES.md](NOTES.md) says how damage is handled, and [xml/fault.stet](xml/fault.stet) lists the
-problems. On one core it read 250 to 900 MB a second, and a 5 GB feed took 30 MB of memory.
+problems. On one core it read 150 to 900 MB a second, depending on the feed and the machine, and a
+5 GB feed took 30 MB of memory.
 
 ## How sure it is
-**Proved,** for calls that return:
+**Proved,** for any bytes, however they're cut up. The proofs cover calls that return, and stop at
+the Stet source, so they don't reach go/.
+- **Each document follows XML's grammar:** its characters, names, references and tags are valid, and
+  its end tags match. [That grammar](xml/grammar.stet) shares none of the checker's code, apart from
+  the standard library's reading of UTF-8 and of digits.
+- **A document is exactly** an XML declaration, the start tags that are open at that place in the feed,
+  the bytes that you pushed between its offsets, and the end tags. Those bytes are one whole element.
+  Tags inside a reject don't count as open, and that a reject ends in the right place is only tested.
+- **No tag inside a comment, a CDATA section or an instruction** starts a listing or ends a document.
+  For the end of a reject, it's proved that the scanner sees no tag there, and only tested that the
+  search uses the scanner rightly.
+- **No hotel is passed over.** Up to each checkpoint, and to the end of a feed that's reported whole,
+  [every byte](split/trail.stet) is in a document, a reject, text, a comment or the like, the prolog,
+  an end tag, or a tag of another name or namespace. Each document and reject is in exactly one batch.
+  That rule shares with the code how a tag's name and declarations are read, and it doesn't say where
+  a DOCTYPE or the XML declaration ends. Those are only tested.
+- **Resuming neither repeats nor skips.** A checkpoint is after its batch's listings, before the next
+  one and outside any comment. A splitter for the same listings accepts it, and goes on from that
+  byte with the same ancestors' tags, and the same doubts about them. It forgets no ancestor's fault,
+  and that it finds no new one is only tested.
+- The namespaces that a hotel is checked against are just those that its ancestors' tags declare.
 - No document or batch is over its limits, and no batch is empty.
-- A document is exactly an XML declaration, the open elements' start tags, the listing's bytes and
-  the end tags that match. That those are the right elements and bytes is only tested.
-- Listings are read in order, and never overlap. A batch's checkpoint is after each of its listings
-  and before the next one, and a splitter that resumes from it returns nothing from before that
-  place. That nothing is skipped is only tested.
-- The scanner that looks for listings, and for the ends of broken ones, sees no tag from the opening
-  of a comment or CDATA section to its first ending. The checker, which finds the end of a sound
-  listing, is only tested on this.
 - No input puts an index out of range in the code that reads XML (xml/). Elsewhere, indexes are
   checked at run time, and Go gets a failed check as an error.
 
-**Checked on every listing:** it and its ancestors' tags are well formed, namespaces included, or it
-isn't emitted. The checker itself is tested against expat, on 30,000 randomly damaged feeds.
+No proof says that a sound hotel is accepted. A splitter that rejected it, or stopped the feed there,
+would meet them all, so that's left to the tests.
+
+**Checked on every listing:** its prefixes and its ancestors' are declared, and no tag has an
+attribute twice, or it isn't emitted. That check is tested against expat, on 60,000 damaged feeds.
 
 **Only tested:**
-- Every hotel is found, with its own namespaces and ancestors, however the bytes are cut up. This is
-  compared with a plain model and with expat.
-- Resuming gives exactly the remaining listings, from every checkpoint of generated feeds, and after
-  a break at every byte of a sample.
-- A broken hotel doesn't cost its neighbors, apart from the cases in NOTES.md.
+- Every hotel of a sound feed becomes a document, and nothing else does. This is compared with a plain
+  model and with expat.
+- Resuming gives exactly the batches of an unbroken run, from every checkpoint of generated and damaged
+  feeds. A download of a sample may break at any byte.
+- A broken hotel doesn't cost its neighbors or change their ancestors, apart from the cases in NOTES.md
+  and its open question. One hotel is cut off or added to at every byte, in 15 shapes of feed, and has
+  every stretch lost, repeated or overwritten in four. Drawn hotels break off in drawn shapes, and the
+  neighbors of 22,000 broken hotels are compared with expat's reading of the sound feed.
 - Time and memory, on a 5 GB feed and on hostile ones, and the Go package and the importer.
 - The Go calls don't crash the program, and imports don't affect one another. Drawn sequences of calls
   are made from new goroutines, side by side, with the collector running and with bad pointers left on
