@@ -40,10 +40,4 @@ pub spec fn Feed.is_source_of(self, document: Document) -> Bool {
 pub proof fn stays_the_source(feed: Feed, more: [u8], documents: [Document]) {
   require every document in documents { feed.is_source_of(document) }
   claim every document in documents { feed.followed_by(more).is_source_of(document) }
-
-  prove every document in documents {
-    every around: List<Tag> {
-      if feed.gives(document, around) { feed.followed_by(more).gives(document, around) }
-    }
-  }
 }

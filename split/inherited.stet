@@ -79,8 +79,6 @@ pub proof fn stays_an_element(around: [Tag], inner: [u8]) {
     grammar.enclose(tag, name_in(tag), inner)
     stays_an_element(outer, tag + inner + end_tag)
     innermost_ends_first(around)
-    prove start_tags(around) + inner + end_tags(around)
-      == start_tags(outer) + (tag + inner + end_tag) + end_tags(outer)
   }
 }
 

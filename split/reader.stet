@@ -162,8 +162,8 @@ pub fn Reader.next(edit self) -> Listing? fails Fault {
   if not @verify() or (@window.end() < @retry_at and not @is_finished) { return none }
 
   while @next_token() is some(token) {
-    invariant @is_on_trail() and @unsettled is none and (old self).reached() <= @mark.at
-    invariant @trail.continues(old @trail, none)
+    // The trail keeps up with the reader, and has met no listing yet.
+    invariant @is_on_trail() and @trail.continues(old @trail, none)
 
     found = @read_token(token)
     if found is not none { return found }

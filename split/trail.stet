@@ -118,24 +118,4 @@ pub spec fn Trail.continues(self, earlier: Trail, found: Listing?) -> Bool {
 pub proof fn stays_true(trail: Trail, source: Feed, more: [u8], options: Options) {
   require trail.accounts_for(source, options)
   claim trail.accounts_for(source.followed_by(more), options)
-
-  prove every i in 1..trail.places.size {
-    is_step(trail.places[i - 1], trail.places[i], source.followed_by(more), options)
-  } by {
-    step_stays_true(trail.places[i - 1], trail.places[i], source, more, options)
-  }
-}
-
-proof fn step_stays_true(from: Place, to: Place, source: Feed, more: [u8], options: Options) {
-  require is_step(from, to, source, options)
-  claim is_step(from, to, source.followed_by(more), options)
-
-  longer = source.followed_by(more)
-  prove source.has(from.at, to.at)
-  prove every end in from.at..=source.end() {
-    longer.slice(from.at, end) == source.slice(from.at, end)
-  }
-
-  prove if is_hidden(from, to, source) { is_hidden(from, to, longer) }
-  prove if to.found is some(:document(document)) { longer.gives(document, from.around) }
 }

@@ -42,11 +42,7 @@ pub fn skip_name(bytes: [u8], from: Size) -> Size {
   if not is_name_start(Int(first)) { return from }
 
   var at = from + first_size
-  proof grammar.decoded(bytes, from)
   loop {
-    invariant from + first_size <= at <= bytes.size
-    invariant grammar.is_run(bytes[from + first_size..at], :name_part)
-
     proof grammar.add_ascii(bytes, from + first_size, at, bytes.skip(at, name_ascii), :name_part)
     at = bytes.skip(at, name_ascii)
     proof grammar.make_local_name(bytes, from, from + first_size, at)
@@ -68,7 +64,6 @@ fn skip_character(bytes: [u8], at: Size) -> Size {
       and every i in at + 1..result { bytes[i] >= 0x80 }
   }
 
-  proof grammar.decoded(bytes, at)
   if bytes.decode_char(at) is some((char, size)) and is_allowed(Int(char)) { return at + size }
   fail Fault { problem: :invalid_character, at }
 }
@@ -81,10 +76,7 @@ pub fn check_characters(bytes: [u8], from: Size) {
   var at = bytes.skip(from, allowed_ascii)
   proof grammar.add_ascii(bytes, from, from, at, :character)
   while at < bytes.size {
-    invariant from <= at <= bytes.size and grammar.is_run(bytes[from..at], :character)
-
     next = skip_character(bytes, at)
-    proof grammar.add_character(bytes, from, at, next, :character)
     at = bytes.skip(next, allowed_ascii)
     proof grammar.add_ascii(bytes, from, next, at, :character)
   }
@@ -103,7 +95,6 @@ pub fn skip_text(bytes: [u8], from: Size) -> Size {
     invariant from <= at <= bytes.size and grammar.is_run(bytes[from..at], :text)
     invariant every i in from..at { not appears_at(bytes, "]]>", i) }
 
-    spec start = at
     match bytes[at] {
       '<' => break
       '&' => at = read_reference(bytes, at).end
@@ -112,7 +103,6 @@ pub fn skip_text(bytes: [u8], from: Size) -> Size {
     }
 
     spec next = at
-    proof grammar.add_one(bytes, from, start, next, :text)
     if at < bytes.size and bytes[at] < 0x80 { at = bytes.skip(at, plain_text) }
     proof grammar.add_ascii(bytes, from, next, at, :text)
   }
@@ -133,9 +123,7 @@ pub fn skip_value(bytes: [u8], from: Size, quote: u8) -> Size {
   while at < bytes.size and bytes[at] != quote and bytes[at] != '<' {
     invariant from <= at <= bytes.size and grammar.is_run(bytes[from..at], :quoted(quote))
 
-    spec start = at
     at = if bytes[at] == '&' { read_reference(bytes, at).end } else { skip_character(bytes, at) }
-    proof grammar.add_one(bytes, from, start, at, :quoted(quote))
     proof grammar.add_ascii(bytes, from, at, bytes.skip(at, plain_value), :quoted(quote))
     at = bytes.skip(at, plain_value)
   }

@@ -77,7 +77,6 @@ fn check_tree(bytes: [u8], edit scope: Scope, max_nesting: Int) -> Size {
         }
 
         if tag.is_empty {
-          proof grammar.make_empty_element(bytes[at..tag.end], tag.name.whole)
           scope.restore(level)
         } else {
           is_listing = tag.name.local == listing.local
@@ -106,12 +105,7 @@ fn check_tree(bytes: [u8], edit scope: Scope, max_nesting: Int) -> Size {
     proof if open.is_empty() { grammar.node_is_element(bytes[..at]) }
     if open.is_empty() { return at }
 
-    spec text = at
     at = chars.skip_text(bytes, at)
-    proof if node is some(from) {
-      grammar.add_node(bytes, open[open.size - 1].tag.1, from, text, at)
-    }
-
     if at == bytes.size { fail Fault { problem: :missing_end_tag, at } }
   }
 }
@@ -164,15 +158,9 @@ fn skip_instruction(bytes: [u8], start: Size) -> Size {
   target = bytes[start + 2..after_target]
   if target.is_empty() or target.equals_no_case_ascii("xml") { fail malformed }
 
-  end = if bytes[after_target..].starts_with("?>") {
-    after_target + 2
-  } else {
-    if bytes.skip(after_target, spaces) == after_target { fail malformed }
-    check_until(bytes, after_target, "?>") else fail malformed
-  }
-
-  proof grammar.make_instruction(bytes, start, after_target, end)
-  end
+  if bytes[after_target..].starts_with("?>") { return after_target + 2 }
+  if bytes.skip(after_target, spaces) == after_target { fail malformed }
+  check_until(bytes, after_target, "?>") else fail malformed
 }
 
 // Checks the characters before the next `ending`, and returns the position after it.

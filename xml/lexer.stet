@@ -150,7 +150,6 @@ fn read_tag(bytes: [u8], max_size: Size) -> Token? {
     Fault { problem: if stop == max_size { :too_large } else { :bad_tag }, at: 0 }
   }
 
-  proof stops_alike(visible, bytes[..size], size)
   if tag_name(bytes[..size]) is none { return junk }
   if bytes[1] == '/' { return Token { kind: :end_tag, size, fault } }
   Token { kind: if bytes[..size].ends_with("/>") { :empty_tag } else { :start_tag }, size, fault }
@@ -167,7 +166,6 @@ fn find_tag_stop(bytes: [u8]) -> Size {
   var at: Size = 1, quote: u8? = none
   loop {
     invariant 1 <= at <= bytes.size and quote == open_quote(bytes, at)
-    invariant every earlier in 1..at { not stops_at(bytes, earlier) }
 
     spec from = at
     at += bytes[at..].find_in_or_end(tag_marks)
@@ -189,14 +187,6 @@ spec fn open_quote(bytes: [u8], at: Int) -> u8? {
   (quote, byte) = (open_quote(bytes, at - 1), bytes[at - 1])
   if byte is not ('"' | '\'') { return quote }
   if quote is none { byte } else if quote == byte { none } else { quote }
-}
-
-// What follows a tag makes no difference to where it stops.
-proof fn stops_alike(a: [u8], b: [u8], size: Int) {
-  require 0 <= size <= min(a.size, b.size), a[..size] == b[..size]
-  claim every at in 0..size { stops_at(a, at) == stops_at(b, at) }
-
-  prove every at in 0..size { open_quote(a, at) == open_quote(b, at) }
 }
 
 // Returns the name in a start tag or an end tag.

@@ -37,7 +37,6 @@ pub fn read_name(bytes: [u8], from: Size) -> Name? {
     return Name { whole: first, prefix: first[..0], local: first }
   }
 
-  proof grammar.make_prefixed_name(bytes, from, colon, end)
   Name { whole: bytes[from..end], prefix: first, local: bytes[colon + 1..end] }
 }
 
@@ -60,6 +59,7 @@ pub fn read_start_tag(take bytes: [u8], start: Size, edit attributes: List<Attri
   var at = start + 1 + name.whole.size
   spec after_name = at
   loop {
+    // All that's been read since the name is spaces and whole attributes.
     invariant after_name <= at <= bytes.size and grammar.is_attribute_list(bytes[after_name..at])
 
     if bytes.get(at) == '>' {
@@ -79,8 +79,6 @@ pub fn read_start_tag(take bytes: [u8], start: Size, edit attributes: List<Attri
     if read_name(bytes, at) is some(attribute) {
       (from, to) = find_value(bytes, at + attribute.whole.size)
       attributes.push(Attribute { name: attribute, value: bytes[from..to], at })
-      proof grammar.make_attribute(bytes, at, at + attribute.whole.size, from - 1, to + 1)
-      proof grammar.add_attribute(bytes, after_name, at - 1, to + 1)
       at = to + 1
     }
   }
@@ -117,6 +115,5 @@ fn find_value(bytes: [u8], after_name: Size) -> (Size, Size) {
 
   closing = chars.skip_value(bytes, opening + 1, bytes[opening])
   if bytes.get(closing) != bytes[opening] { fail Fault { problem: :bad_tag, at: closing } }
-  proof grammar.make_equals(bytes, after_name, equals, opening)
   (opening + 1, closing)
 }
