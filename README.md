@@ -72,7 +72,8 @@ the Stet source, so they don't reach go/.
   the standard library's reading of UTF-8 and of digits.
 - **A document is exactly** an XML declaration, the start tags that are open at that place in the feed,
   the bytes that you pushed between its offsets, and the end tags. Those bytes are one whole element.
-  Tags inside a reject don't count as open, and that a reject ends in the right place is only tested.
+  In a damaged feed, the tags inside a reject don't count, and an element may end at another's end
+  tag. That those choices are right is only tested.
 - **No tag inside a comment, a CDATA section or an instruction** starts a listing or ends a document.
   For the end of a reject, it's proved that the scanner sees no tag there, and only tested that the
   search uses the scanner rightly.
