@@ -315,3 +315,13 @@ test "an ancestor's first fault is the one that's reported" {
   expect read("<f><c n='&'><h><c>a</c><c><h/></c></f>")
     == ["broken_ancestor: <h><c>a</c><c>", "broken_ancestor: <h/>"]
 }
+
+test "a listing isn't lost without a word in a malformed tag" {
+  expect read("<f><hid='1'/><h/></f>") == ["bad_tag: <hid='1'/>", "<f><h/></f>"]
+  expect read("<f><name>a</name h id='1'/><h/></f>") == ["bad_tag at 10"]
+}
+
+test "nor is the start of its city" {
+  expect read("<f><c id='1'></c id='2'><h/></c></f>") == ["bad_tag at 13"]
+  expect read("<f><c></c \n><h/></f>") == ["<f><h/></f>"]
+}
