@@ -3,6 +3,7 @@
 // A trail is the places that a reader has been, in order. Every byte from one place to the next has
 // to be accounted for, as a listing that was returned or as something that can't be one.
 
+import ../xml/grammar
 import ../xml/lexer { Section }
 import ../xml/prolog
 import ./feed { Feed }
@@ -63,17 +64,18 @@ pub spec fn is_hidden(from: Place, to: Place, source: Feed) -> Bool {
     }
 }
 
-// Text, an empty element that isn't a listing, or the XML declaration or the DOCTYPE.
+// Text, an empty element that isn't a listing, or the XML declaration or the DOCTYPE. A tag has to
+// be well formed, here and in `closes`, since a malformed one may be what's left of a listing.
 pub spec fn can_pass_over(bytes: [u8], around: [Tag], options: Options) -> Bool {
   not bytes.has('<')
-    or (lexer.is_markup(bytes) and bytes.ends_with("/>") and is_no_listing(around, bytes, options))
+    or (grammar.is_tag(bytes, name_in(bytes), "/>") and is_no_listing(around, bytes, options))
     or (around.is_empty() and prolog.is_piece(bytes))
 }
 
 // An element ends with its own end tag. In a damaged feed, it may also end just before another's.
 pub spec fn closes(parent: Tag, from: Int, to: Int, source: Feed) -> Bool {
   if from < to {
-    return end_tag_name(source.slice(from, to)) == name_in(parent)
+    return grammar.is_end_tag(source.slice(from, to), name_in(parent))
   }
 
   any end in from..=source.end() {
