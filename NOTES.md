@@ -63,6 +63,8 @@ Damage elsewhere:
 - Text between listings isn't checked, since it's never emitted.
 - Unreadable or unpaired tags outside the hotels stop the feed, since each later hotel's country and
   city would be a guess. A hotel whose opening `<hotel` is itself damaged counts as one of these.
+- A malformed tag that ends in `/>`, such as `<hotelid="1"/>`, opens nothing. So it's rejected, and the
+  feed goes on.
 - The feed also stops at a tag that's over `MaxDocumentBytes`, at a comment that opens twice, and at
   anything but comments and instructions outside the root.
 - When the feed stops, the listings before that place are delivered.

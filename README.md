@@ -79,7 +79,8 @@ the Stet source, so they don't reach go/.
   search uses the scanner rightly.
 - **No hotel is passed over.** Up to each checkpoint, and to the end of a feed that's reported whole,
   [every byte](split/trail.stet) is in a document, a reject, text, a comment or the like, the prolog,
-  an end tag, or a tag of another name or namespace. Each document and reject is in exactly one batch.
+  an end tag, or a tag of another name or namespace. Those end tags and empty tags are well formed.
+  Each document and reject is in exactly one batch.
   That rule shares with the code how a tag's name and declarations are read, and it doesn't say where
   a DOCTYPE or the XML declaration ends. Those are only tested.
 - **Resuming neither repeats nor skips.** A checkpoint is after its batch's listings, before the next

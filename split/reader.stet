@@ -6,9 +6,11 @@
 part reader_trail
 
 import ../xml/chars { spaces }
+import ../xml/element
 import ../xml/fault { Fault, Problem }
 import ../xml/lexer { Lexer, Token }
 import ../xml/prolog
+import ../xml/tags
 import ./ancestors { Ancestors, Doubt }
 import ./boundary { Boundary, Ending }
 import ./checkpoint { Checkpoint, Mark, ResumeError, max_overlap }
@@ -265,6 +267,8 @@ fn Reader.read_between(edit self, token: Token) -> Listing? {
       }
     }
     :end_tag => return @read_end_tag(token)
+    // It may be what's left of a listing, as in `<hotelid="1"/>`.
+    :empty_tag if not tags.is_empty_tag(bytes) => return @reject_leftover(token, :bad_tag)
     :text if @ancestors.is_empty() => {
       blank = bytes.skip(0, spaces)
       if blank < bytes.size { fail Fault { problem: :outside_root, at: start + blank } }
@@ -283,10 +287,13 @@ fn Reader.read_end_tag(edit self, token: Token) -> Listing? {
   claim if succeeds { @follows(old self, result) }
 
   (start, end) = (@at, @at + token.size)
-  name = lexer.tag_name(@window.slice(start, end)) else panic("the lexer's tags have names")
+  tag = @window.slice(start, end)
+  name = lexer.tag_name(tag) else panic("the lexer's tags have names")
 
   match @ancestors.closing(name, @options) {
     :parent => {
+      // Anything after the name may be the rest of another tag, as in `</city name="Nice">`.
+      if not element.is_end_tag(tag, name.whole) { fail Fault { problem: :bad_tag, at: start } }
       @ancestors.leave()
       @at = end
     }

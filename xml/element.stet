@@ -110,6 +110,15 @@ fn check_tree(bytes: [u8], edit scope: Scope, max_nesting: Int) -> Size {
   }
 }
 
+// Tells whether `bytes` are one well-formed end tag with this name.
+pub fn is_end_tag(bytes: [u8], name: [u8]) -> Bool {
+  claim if result { grammar.is_end_tag(bytes, name) }
+
+  if not bytes.starts_with("</") { return false }
+  end = skip_end_tag(bytes, 0, name) catch _ { return false }
+  end == bytes.size
+}
+
 // Each of the functions below is given the position of a <, and returns the position after the >.
 
 fn skip_end_tag(bytes: [u8], start: Size, name: [u8]) -> Size {

@@ -19,7 +19,7 @@ pub spec fn Token.describes(self, bytes: [u8]) -> Bool {
     :text => not bytes.has('<')
     :hidden => false
     :start_tag => is_markup(bytes) and (@fault is not none or is_whole_start_tag(bytes))
-    :empty_tag => is_markup(bytes) and bytes.ends_with("/>")
+    :empty_tag => is_markup(bytes) and bytes.ends_with("/>") and not bytes.starts_with("</")
     :end_tag => is_markup(bytes) and bytes.starts_with("</")
     :junk => is_markup(bytes) and @fault is not none
   }

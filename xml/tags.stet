@@ -92,10 +92,25 @@ pub fn read_lone_tag(bytes: [u8]) -> (StartTag, List<Attribute>) {
     grammar.is_tag(bytes, result.0.name.whole, ">")
   }
 
+  claim if succeeds and bytes[0] == '<' and result.0.is_empty {
+    grammar.is_tag(bytes, result.0.name.whole, "/>")
+  }
+
   var attributes = List<Attribute>()
   tag = read_start_tag(bytes, 0, edit attributes)
   if tag.end < bytes.size { fail Fault { problem: :bad_tag, at: tag.end } }
   (tag, attributes)
+}
+
+// Tells whether `bytes` are one well-formed empty tag.
+pub fn is_empty_tag(bytes: [u8]) -> Bool {
+  require bytes.starts_with("<")
+  claim if result {
+    read_name(bytes, 1) is some(name) and grammar.is_tag(bytes, name.whole, "/>")
+  }
+
+  (tag, _) = read_lone_tag(bytes) catch _ { return false }
+  tag.is_empty
 }
 
 // Checks the `="…"` after an attribute's name, and returns the range between the quotes.
