@@ -17,6 +17,8 @@ import ./options { Options }
 // `taken` is how many ancestors may have ended inside it.
 type Open { name: List<u8>, is_namesake: Bool, taken: Size = 0 }
 
+fn Open.size(self) -> Int { @name.size + "<>".size }
+
 pub data Ending { at: Int, doubt: Doubt }
 
 type Cut {
@@ -94,6 +96,7 @@ pub fn Boundary.step(
 
   end = start + token.size
   if @cut is some(cut) and end - cut.ending.at > options.max_document_bytes { return cut.ending }
+  if @spare is none { @forget_beyond(options.max_document_bytes) }
   if token.kind is :junk { @note_damage(@open.size - 1) }
   if token.kind is :text | :hidden | :junk { return none }
 
@@ -136,14 +139,28 @@ fn Boundary.replaced_ancestors(self, ancestors: Ancestors) -> Size {
 }
 
 fn Boundary.push(edit self, name: Name, options: Options) {
-  // Only a listing that's too large anyway can have this much open, and it mustn't fill the memory.
-  // After a cut, the search's own limit sees to that.
-  if @spare is none and @open_bytes > options.max_document_bytes { return }
+  open = Open { name: name.whole, is_namesake: name.local == options.listing }
+  @open_bytes += open.size()
+  @namesakes += Int(open.is_namesake)
+  @open.push(open)
+}
 
-  is_namesake = name.local == options.listing
-  @open.push(Open { name: name.whole, is_namesake })
-  @open_bytes += name.whole.size + "<>".size
-  @namesakes += Int(is_namesake)
+// Keeps only the outermost `depth` of the open elements.
+fn Boundary.truncate(edit self, depth: Size) {
+  for open in @open[depth..] {
+    @open_bytes -= open.size()
+    @namesakes -= Int(open.is_namesake)
+  }
+
+  @open.truncate(depth)
+}
+
+// Only a listing that's too large anyway can have this much open, and it mustn't fill the memory.
+// While there's a spare cut, the search's own limit sees to that.
+fn Boundary.forget_beyond(edit self, max_bytes: Size) {
+  while @open.last() is some(last) and @open_bytes - last.size() > max_bytes {
+    @truncate(@open.size - 1)
+  }
 }
 
 fn Boundary.close(edit self, name: Name, start: Int, ancestors: Ancestors, options: Options) {
@@ -162,13 +179,8 @@ fn Boundary.close(edit self, name: Name, start: Int, ancestors: Ancestors, optio
   if depth < @open.size - 1 { @note_damage(@open.size - 1) }
 
   var taken: Size = 0
-  for open in @open[depth..] {
-    taken = max(taken, open.taken)
-    @open_bytes -= open.name.size + "<>".size
-    @namesakes -= Int(open.is_namesake)
-  }
-
-  @open.truncate(depth)
+  for open in @open[depth..] { taken = max(taken, open.taken) }
+  @truncate(depth)
   @count_taken(name.whole, taken, ancestors)
 
   // If an element from before a cut has closed, the listing went on past it. But an end tag with an
