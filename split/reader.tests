@@ -325,3 +325,9 @@ test "nor is the start of its city" {
   expect read("<f><c id='1'></c id='2'><h/></c></f>") == ["bad_tag at 13"]
   expect read("<f><c></c \n><h/></f>") == ["<f><h/></f>"]
 }
+
+test "a listing that's one overlong tag ends with that tag" {
+  large = "<h photo='{"x".repeat(100)}'/>"
+  expect read("<f>{large} <c><h/>{" ".repeat(each(0, 100))}</c></f>", limited(60))
+    == ["too_large: {large}", "<f><c><h/></c></f>"]
+}
