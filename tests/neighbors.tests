@@ -68,9 +68,9 @@ fn sample_of(outline: Str, damaged: [u8]) -> Sample {
 }
 
 // Returns a + for each of the other hotels that came out right, and a - for each that was rejected.
-fn fates(outline: Str, damaged: [u8]) -> Text {
+fn fates(outline: Str, damaged: [u8], options: Options = Options {}) -> Text {
   sample = sample_of(outline, damaged)
-  run = split(sample.feed, step: 61)
+  run = split(sample.feed, options, 61)
   (documents, rejects) = (run.documents(), run.rejects())
   expect run.failure is none
 
@@ -188,6 +188,35 @@ test "wherever any hotel breaks off, no other gets the wrong ancestors, and the 
     unfinished_hotel(own) + last_scraps[Int(last) % last_scraps.size],
   )
   expect marks.starts_with("+".repeat(before.count(step => step is :hotel)))
+}
+
+// The * is where a hotel's bulk is.
+const large_hotels: List<Text> = [
+  "<hotel n='*'/>",
+  `<hotel m="'" n='*' />`,
+  "<hotel n='*'><hotel/></hotel>",
+  "<hotel><city n='*'/></hotel>",
+  "<hotel><city n='*'></city></hotel>",
+  "<hotel><city>*</city></hotel>",
+  "<hotel><![CDATA[*]]></hotel>",
+  "<hotel><near><hotel/></near>*</hotel>",
+]
+
+test "a sound hotel that's too large costs no neighbor, wherever its bulk is" (
+  before: Steps,
+  after: Steps,
+  extra: u8,
+) {
+  options = Options { max_document_bytes: 1200 + Int(extra) }
+  outline = outline_of(before, after)
+  for form in large_hotels {
+    large = form.replace("*", `/>"`.repeat(500))
+    expect not fates(outline, large, options).contains("-")
+
+    sample = sample_of(outline, large)
+    expect split(sample.feed, options).rejects().map(each => (each.start, each.end))
+      == [(sample.start, sample.end)]
+  }
 }
 
 test "a checkpoint keeps the doubts that a broken hotel leaves" {
