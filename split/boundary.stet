@@ -8,7 +8,7 @@
 // The tags on the way test the cut. If the listing did end there, they're sound and they close the
 // ancestors in order. If they don't, the cut gives way to a later one, or leaves more in doubt.
 
-import ../xml/lexer { Token }
+import ../xml/lexer { LongTag, Token }
 import ../xml/tags { Name }
 import ./ancestors { Ancestors, Doubt, max_search_depth }
 import ./options { Options }
@@ -50,6 +50,8 @@ pub type Boundary {
   open: List<Open> = [],
   open_bytes: Int = 0,
   namesakes: Int = 0,
+  // A start tag whose end hasn't come yet, and its element's depth.
+  long_tag: (LongTag, Size)? = none,
   // The first cut that hasn't been ruled out.
   cut: Cut? = none,
   // What replaces it if it is: the first cut whose open elements are all still open.
@@ -87,6 +89,7 @@ pub fn Boundary.step(
   edit ancestors: Ancestors,
   options: Options,
 ) -> Ending? {
+  proved require bytes.size == token.size
   claim every from: Int {
     if from <= start and (old self).is_within(from, start) {
       @is_within(from, start)
@@ -96,9 +99,13 @@ pub fn Boundary.step(
 
   end = start + token.size
   if @cut is some(cut) and end - cut.ending.at > options.max_document_bytes { return cut.ending }
-  if @spare is none { @forget_beyond(options.max_document_bytes) }
+  if @follow_long_tag(token, bytes) is some(size) and @open.is_empty() {
+    return Ending { at: start + size, doubt: Doubt { ragged: 1 } }
+  }
+
   if token.kind is :junk { @note_damage(@open.size - 1) }
   if token.kind is :text | :hidden | :junk { return none }
+  if @spare is none { @forget_beyond(options.max_document_bytes) }
 
   name = lexer.tag_name(bytes) else panic("the lexer's tags have names")
   is_ragged = @open.size > 1 or token.fault is not none
@@ -111,7 +118,13 @@ pub fn Boundary.step(
       @cut_at(start, unsure: @replaced_ancestors(ancestors))
     }
 
-    if token.kind is :start_tag { @push(name, options) }
+    if token.fault?.problem == :too_large {
+      var tag = LongTag()
+      _ = tag.read(bytes)
+      @long_tag = (tag, @open.size)
+    }
+
+    if token.kind is :start_tag or @long_tag is not none { @push(name, options) }
   }
 
   if @open.is_empty() {
@@ -119,6 +132,23 @@ pub fn Boundary.step(
   }
 
   if @namesakes > options.max_nesting { @fallback() } else { none }
+}
+
+// An overlong tag is taken to open an element, until it turns out to end in />. If it does so in
+// this token, returns how many of the token's bytes were its own.
+fn Boundary.follow_long_tag(edit self, token: Token, bytes: [u8]) -> Size? {
+  claim if result is some(size) { size <= bytes.size }
+
+  var (tag, depth) = try @long_tag.take()
+  if token.kind is not :text { return none }
+  rest = tag.read(bytes) else {
+    @long_tag = (tag, depth)
+    return none
+  }
+
+  if rest.kind is not :empty_tag { return none }
+  @truncate(depth)
+  rest.size
 }
 
 fn Boundary.cut_at(edit self, at: Int, unsure: Size = 0, ended: Size = 0) {

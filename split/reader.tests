@@ -331,3 +331,9 @@ test "a listing that's one overlong tag ends with that tag" {
   expect read("<f>{large} <c><h/>{" ".repeat(each(0, 100))}</c></f>", limited(60))
     == ["too_large: {large}", "<f><c><h/></c></f>"]
 }
+
+// The search gives up at the limit, so it never sees that the outer listing is sound.
+test "an overlong tag after a listing's own listing is taken for the feed's" {
+  expect read("<f><h><h/><a b='{"x".repeat(100)}'/></h><h/></f>", limited(60))
+    == ["missing_end_tag: <h>", "<f><h/></f>", "too_large at 10"]
+}

@@ -189,6 +189,26 @@ spec fn open_quote(bytes: [u8], at: Int) -> u8? {
   if quote is none { byte } else if quote == byte { none } else { quote }
 }
 
+// Looks for the end of a start tag that's too long for one token. The rest of it comes as text.
+pub type LongTag { quote: u8? = none, last: u8 = '<' }
+
+pub fn LongTag.new() -> LongTag { LongTag {} }
+
+// Takes the tag's next bytes. If it ends in them, returns its kind and how many of them are its
+// own.
+pub fn LongTag.read(edit self, bytes: [u8]) -> Token? {
+  for at, byte in bytes {
+    if @quote is none and byte == '>' {
+      return Token { kind: if @last == '/' { :empty_tag } else { :start_tag }, size: at + 1 }
+    }
+
+    if @quote == byte { @quote = none } else if byte is '"' | '\'' { @quote = @quote else byte }
+    @last = byte
+  }
+
+  none
+}
+
 // Returns the name in a start tag or an end tag.
 pub fn tag_name(tag: [u8]) -> Name? {
   tags.read_name(tag, if (try tag.get(1)) == '/' { 2 } else { 1 })
