@@ -337,3 +337,7 @@ test "an overlong tag after a listing's own listing is taken for the feed's" {
   expect read("<f><h><h/><a b='{"x".repeat(100)}'/></h><h/></f>", limited(60))
     == ["missing_end_tag: <h>", "<f><h/></f>", "too_large at 10"]
 }
+
+test "a listing with a stray end of the root is undecided if the download breaks inside a tag" {
+  expect read("<f><h>a</f></h") == ["truncated at 14"]
+}
