@@ -67,6 +67,25 @@ test "a download may break at any byte" {
   }
 }
 
+type FewChoices = List<u8> where it.size <= 12
+
+test "so may that of a damaged feed, if it's reported as truncated" (choices: FewChoices, n: u8) {
+  middle = choices.map(choice => scraps[Int(choice) % scraps.size]).join("")
+  parent = if n % 2 == 0 { "c" } else { "f" }
+  feed = "<f><{parent}><h>{middle}</h><h/></{parent}></f>"
+  options = Options { listing: "h" }
+  whole = split(feed, options)
+
+  for size in 0..feed.size {
+    first = split(feed[..size], options)
+    if first.failure?.problem == :truncated and first.batches.last() is some(last) {
+      rest = resume(last.checkpoint, feed, options, feed.size)
+      expect first.documents() + rest.documents() == whole.documents()
+      expect first.rejects() + rest.rejects() == whole.rejects() and rest.failure == whole.failure
+    }
+  }
+}
+
 fn second_checkpoint() -> List<u8> {
   split(sample, Options { max_batch_listings: 1 }).batches[1].checkpoint
 }
