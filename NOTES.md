@@ -75,5 +75,6 @@ Batches:
 - A batch is released when the next listing doesn't fit, or at the end. A feed with no listings gives
   no batch.
 - A listing that the download broke off in is neither emitted nor rejected, since resuming may
-  complete it.
+  complete it. The exception is a break in the text just after a stray end tag of the root, which
+  looks like the end of the feed.
 - After the Go handler returns an error, that splitter gives no more batches.

@@ -99,9 +99,9 @@ export fn Splitter.push(edit self, bytes: [u8]) fails Fault {
 
 // Says that no more bytes will come, which releases the last batch even though it isn't full.
 export fn Splitter.finish(edit self) {
-  claim @reader.is_finished
+  claim @reader.is_finished or @failure is not none
 
-  @reader.finish()
+  if @failure is none { @reader.finish() }
 }
 
 // Returns the next batch, or none if more bytes are needed or the whole feed has been returned.

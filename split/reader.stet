@@ -44,6 +44,7 @@ pub type Reader {
   // There's no use in reading again until the window reaches this offset.
   retry_at: Int = 0,
   pub readonly is_finished: Bool = false,
+  is_truncated: Bool = false,
   pub readonly trail: ProofOnly<Trail>,
 }
   // No listing is passed over, and each document has the ancestors that are open in the feed.
@@ -117,7 +118,28 @@ pub fn Reader.push(edit self, bytes: [u8]) {
   @window.push(bytes, max(@needed_from() - max_overlap, @window.start))
 }
 
-pub fn Reader.finish(edit self) { @is_finished = true }
+// Says that no more bytes will come. Don't call it after a failure.
+pub fn Reader.finish(edit self) {
+  proved require @is_on_trail()
+
+  @is_finished = true
+
+  // The end of the feed ends a pending listing, but a break in the download mustn't, since the
+  // checkpoint would then be past it. So a copy reads on first, to see which this is.
+  @is_truncated = read_to_end(self)?.problem == :truncated
+}
+
+// Returns the failure that a finished reader ends with, if any.
+fn read_to_end(take reader: Reader) -> Fault? {
+  proved require reader.is_on_trail()
+
+  loop {
+    invariant reader.is_on_trail()
+
+    found = reader.next() catch fault { return fault }
+    if found is none { return none }
+  }
+}
 
 // A listing's bytes are let go as soon as it's known to be too large.
 fn Reader.needed_from(self) -> Int {
@@ -176,7 +198,7 @@ pub fn Reader.next(edit self) -> Listing? fails Fault {
   @retry_at = @window.end() + (@window.end() - @at)
   if not @is_finished or @is_complete() { return none }
 
-  if @pending is some(pending) and pending.boundary.at_end_of_feed() is some(ending) {
+  if not @is_truncated and @pending?.boundary.at_end_of_feed() is some(ending) {
     found = @end_listing(ending)
     @extend_trail(proof_only(found))
     return found

@@ -341,3 +341,8 @@ test "an overlong tag after a listing's own listing is taken for the feed's" {
 test "a listing with a stray end of the root is undecided if the download breaks inside a tag" {
   expect read("<f><h>a</f></h") == ["truncated at 14"]
 }
+
+test "or after an end tag that only has the root's name" {
+  start = each("<f><f><h></f>", "<f><f><h><h></f></h></f>")
+  expect read(start) == ["truncated at {start.size}"]
+}
