@@ -346,3 +346,9 @@ test "or after an end tag that only has the root's name" {
   start = each("<f><f><h></f>", "<f><f><h><h></f></h></f>")
   expect read(start) == ["truncated at {start.size}"]
 }
+
+test "a declaration or a DOCTYPE that has lost its end doesn't swallow the root" {
+  expect read("<?xml version='1.0'><f><h/><?p?><h/></f>") == ["bad_instruction at 0"]
+  expect read("<!DOCTYPE f <f><h/> -> <h/></f>") == ["bad_tag at 12"]
+  expect read("<!DOCTYPE f <f><h/></f>") == ["bad_tag at 12"]
+}
