@@ -50,3 +50,21 @@ test "a hotel that has a byte changed or lost costs none of its neighbors" {
     expect others(damaged, place) == expected
   }
 }
+
+// Damage to the opening can make it a start tag or an instruction, which have rules of their own.
+test "a prolog that has lost any stretch changes no hotel, or stops the feed before the first" {
+  (opening, rest) = each(
+    ("<?xml ", `version="1.0" encoding="UTF-8"?>`),
+    ("<!DOCTYPE", " f [<!ELEMENT f ANY><!ATTLIST f id CDATA #IMPLIED>]>"),
+  )
+  root = `<f xmlns='urn:h'><hotel id='1'/><?p?> -> -> <hotel id='2'/></f>`
+  from = each(0..rest.size)
+  for to in from + 1..=rest.size {
+    run = split(concat([opening, rest[..from], rest[to..], root]), step: 5)
+    if run.failure is some(failure) {
+      expect run.batches.is_empty() and failure.at <= opening.size + rest.size - (to - from)
+    } else {
+      expect run.texts() == split(root).texts()
+    }
+  }
+}
