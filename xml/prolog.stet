@@ -43,7 +43,15 @@ pub fn read(bytes: [u8], is_first: Bool) -> Piece fails Fault {
 }
 
 fn read_declaration(bytes: [u8]) -> Piece {
-  end = bytes.find_bytes("?>") else return :incomplete
+  require bytes.size > 0
+
+  // It can't hold a <, so one that has lost its end doesn't swallow the root.
+  limit = 1 + bytes[1..].find_or_end('<')
+  end = bytes[..limit].find_bytes("?>") else {
+    if limit == bytes.size { return :incomplete }
+    fail Fault { problem: :bad_instruction, at: 0 }
+  }
+
   if bytes[..end].cut_bytes("encoding").1 is some(rest) {
     (name, _) = rest.trim_start_chars(before_value).cut_in(quotes)
     if not utf8_names.any(known => name.equals_no_case_ascii(known)) {
@@ -55,7 +63,7 @@ fn read_declaration(bytes: [u8]) -> Piece {
 }
 
 // An entity could stand for whole listings, and an attribute's default could be a namespace.
-// Nothing else in a DOCTYPE changes what a parser reads, and no external file is fetched.
+// An attribute's type only changes the spaces in its value, and no external file is fetched.
 fn read_doctype(bytes: [u8]) -> Piece {
   var at: Size = 0, depth = 0, is_in_attribute_list = false
   loop {
@@ -65,6 +73,9 @@ fn read_doctype(bytes: [u8]) -> Piece {
     if rest.starts_with("<!ENTITY") or (is_quote and is_in_attribute_list) {
       fail Fault { problem: :unsupported_doctype, at }
     }
+
+    // It can't hold a tag, so one that has lost its end doesn't swallow the root.
+    if rest is ['<', next, ..] and next is not ('!' | '?') { fail Fault { problem: :bad_tag, at } }
 
     size = if is_quote {
       size_through(rest, 1, rest[..1])
