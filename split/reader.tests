@@ -352,3 +352,13 @@ test "a declaration or a DOCTYPE that has lost its end doesn't swallow the root"
   expect read("<!DOCTYPE f <f><h/> -> <h/></f>") == ["bad_tag at 12"]
   expect read("<!DOCTYPE f <f><h/></f>") == ["bad_tag at 12"]
 }
+
+test "an extra end tag in a later city doesn't stand in for one that was lost" {
+  expect read("<f><c id='1'><h>a<h/></c><c id='2'><h></h></h><h/></c></f>") == [
+    "missing_end_tag: <h>a",
+    "<f><c id='1'><h/></c></f>",
+    "<f><c id='2'><h></h></c></f>",
+    "stray_end_tag: </h>",
+    "<f><c id='2'><h/></c></f>",
+  ]
+}
