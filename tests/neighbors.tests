@@ -129,6 +129,17 @@ test "a hotel that breaks off costs only the neighbors whose ancestors are in do
   }
 }
 
+test "a second broken hotel in a later city changes nothing for the others" {
+  before = each("country city # @ # .", "country city # @ .", "country city hotels @ # . .")
+  later = each("city", "city # . city", ". country city")
+  second = each("<hotel>&</hotel></hotel>", "<hotel><rooms></hotel></rooms></hotel>", "<hotel>")
+  for size in "<hotel".size..hotel.size {
+    start = hotel.bytes[..size]
+    expect fates("{before} {later} # {second} # . .", start)
+      == fates("{before} {later} # # . .", start)
+  }
+}
+
 // With so few names, a hotel's own elements and its ancestors often share them.
 type Word = country | city | district
 type Step = open(Word) | close | hotel
