@@ -47,6 +47,9 @@ Damage in a listing:
   hotels inside it may come out as listings of their own.
 - So may the hotels inside one that breaks off. If one of those is in a `<city>` of the hotel's own,
   that hotel's later city tags can be taken for the feed's.
+- An extra `</hotel>` within that distance stands in for a lost one, and the hotels between become part
+  of the first. It doesn't if their city or country has ended since, and another with attributes has
+  begun.
 - End tags that a broken listing leaves behind are reported as rejects, and the feed goes on. But
   if damage leaves a sound hotel that ends early, as in `<hotel n="1"/></rooms></hotel>`, that hotel is
   delivered, and the `</rooms>` is an unpaired tag outside the hotels.

@@ -14,8 +14,8 @@ import ./ancestors { Ancestors, Doubt, max_search_depth }
 import ./options { Options }
 
 // An open element. A namesake has the listings' local name, as the first one does.
-// `taken` is how many ancestors may have ended inside it.
-type Open { name: List<u8>, is_namesake: Bool, taken: Size = 0 }
+// `taken` is how many ancestors may have ended inside it. A bare one has no attributes.
+type Open { name: List<u8>, is_namesake: Bool, is_bare: Bool, taken: Size = 0 }
 
 fn Open.size(self) -> Int { @name.size + "<>".size }
 
@@ -112,7 +112,13 @@ pub fn Boundary.step(
   @has_closed_root = false
   if token.fault is not none and name.local != options.listing { @note_damage(@open.size) }
   if token.kind is :end_tag {
-    @close(name, start, ancestors, options)
+    if @find_closed(name, options) is some(depth) {
+      if @is_in_later_parent(depth, ancestors) { return @fallback() }
+      @close(name, depth, ancestors)
+    } else {
+      @close_ancestor(name.whole, start, ancestors)
+      @has_closed_root = ancestors.root_is(name.whole)
+    }
   } else {
     if not @open.is_empty() and @spare is none and ancestors.is_listing(bytes, options) {
       @cut_at(start, unsure: @replaced_ancestors(ancestors))
@@ -124,7 +130,7 @@ pub fn Boundary.step(
       @long_tag = (tag, @open.size)
     }
 
-    if token.kind is :start_tag or @long_tag is not none { @push(name, options) }
+    if token.kind is :start_tag or @long_tag is not none { @push(name, bytes, options) }
   }
 
   if @open.is_empty() {
@@ -168,8 +174,13 @@ fn Boundary.replaced_ancestors(self, ancestors: Ancestors) -> Size {
   0
 }
 
-fn Boundary.push(edit self, name: Name, options: Options) {
-  open = Open { name: name.whole, is_namesake: name.local == options.listing }
+fn Boundary.push(edit self, name: Name, tag: [u8], options: Options) {
+  open = Open {
+    name: name.whole,
+    is_namesake: name.local == options.listing,
+    is_bare: not tag.has('='),
+  }
+
   @open_bytes += open.size()
   @namesakes += Int(open.is_namesake)
   @open.push(open)
@@ -193,19 +204,35 @@ fn Boundary.forget_beyond(edit self, max_bytes: Size) {
   }
 }
 
-fn Boundary.close(edit self, name: Name, start: Int, ancestors: Ancestors, options: Options) {
-  found = if name.local == options.listing {
+// Returns the depth of the element that an end tag closes, if it's in the listing.
+fn Boundary.find_closed(self, name: Name, options: Options) -> Size? {
+  if name.local == options.listing {
     @open.find_last_where(open => open.is_namesake)
   } else {
     @find_open(name.whole)
   }
+}
 
-  depth = found else {
-    @close_ancestor(name.whole, start, ancestors)
-    @has_closed_root = ancestors.root_is(name.whole)
-    return
+// Tells whether an end tag for the element at this depth is really a later listing's. It is if it
+// would reach back past the cut, out of an element that has taken an ancestor's place, as in
+// `<hotel></city><city id="2"><hotel/></hotel>`. A bare <city> is taken for the listing's own. If
+// it's the feed's, it says nothing that would tell it from the city before.
+fn Boundary.is_in_later_parent(self, depth: Size, ancestors: Ancestors) -> Bool {
+  cut = @cut else return false
+  (gone, from) = if cut.ended > 0 {
+    (cut.ended, cut.depth)
+  } else {
+    (cut.ending.doubt.unsure, depth + 1)
   }
 
+  if depth >= cut.depth or gone == 0 { return false }
+
+  inside = @open[from..]
+  later = inside.find_where(open => ancestors.name(gone - 1) == open.name[..]) else return false
+  inside[later..].any(open => not open.is_bare)
+}
+
+fn Boundary.close(edit self, name: Name, depth: Size, ancestors: Ancestors) {
   if depth < @open.size - 1 { @note_damage(@open.size - 1) }
 
   var taken: Size = 0
@@ -251,7 +278,7 @@ fn Boundary.count_taken(edit self, name: [u8], earlier: Size, ancestors: Ancesto
   @taken = max(@taken, taken)
 }
 
-// Returns the depth of the element that an end tag closes. It can't reach out of the innermost
+// Returns the depth of the innermost element with this name. It can't reach out of the innermost
 // listing, or one stray tag could join two broken listings and all the sound ones between them.
 fn Boundary.find_open(self, name: [u8]) -> Size? {
   for depth in reverse max(@open.size - max_search_depth, 0)..@open.size {

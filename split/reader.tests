@@ -362,3 +362,8 @@ test "an extra end tag in a later city doesn't stand in for one that was lost" {
     "<f><c id='2'><h/></c></f>",
   ]
 }
+
+test "but a listing keeps its end tag if the cities in it seem to be its own" {
+  bad = each("<h><h/><c></c><c n='1'></h>", "<h></c><c><h/></h>", "<h><c n='1'><c><h/></c></h>")
+  expect read("<f><c>{bad}<h/></c></f>") == ["mismatched_tag: {bad}", "<f><c><h/></c></f>"]
+}
