@@ -367,3 +367,12 @@ test "but a listing keeps its end tag if the cities in it seem to be its own" {
   bad = each("<h><h/><c></c><c n='1'></h>", "<h></c><c><h/></h>", "<h><c n='1'><c><h/></c></h>")
   expect read("<f><c>{bad}<h/></c></f>") == ["mismatched_tag: {bad}", "<f><c><h/></c></f>"]
 }
+
+test "an end tag that a broken listing leaves behind doesn't close its parent" {
+  bad = each("<h><c>Nice</h></c>", "<h><c>Ni</h>ce</c></h>")
+  expect read("<f><c>{bad}<h/></c></f>") == ["mismatched_tag: {bad}", "<f><c><h/></c></f>"]
+}
+
+test "nor does a listing's own end tag that's misspelled as its parent's" {
+  expect read("<hs><h>a</hs><h/></hs>") == ["mismatched_tag: <h>a</hs>", "<hs><h/></hs>"]
+}
