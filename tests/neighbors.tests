@@ -241,6 +241,15 @@ test "a checkpoint keeps the doubts that a broken hotel leaves" {
 
 const own_end = hotel.size - "</hotel>".size
 
+test "an end tag that's misspelled costs no more than one that's lost" {
+  shape = each(Shape.all)
+  at = each(own_end + "</".size..hotel.size)
+  for letter in "abcdefghijklmnopqrstuvwxyz".chars {
+    expect fates(shape.outline, "{hotel[..at]}{letter}{hotel[at..]}")
+      == fates(shape.outline, hotel[..own_end])
+  }
+}
+
 test "nothing that's added to a hotel costs a neighbor" {
   shape = each(Shape.all)
   scrap = each(
@@ -267,6 +276,19 @@ test "nothing that's added to a hotel costs a neighbor" {
   for at in "<hotel ".size..=own_end {
     damaged = concat([hotel.bytes[..at], scrap, hotel.bytes[at..]])
     expect fates(shape.outline, damaged) == all_kept(shape)
+  }
+}
+
+test "nor does an end tag that comes too soon, whether or not it comes again" (
+  before: Steps,
+  after: Steps,
+) {
+  outline = outline_of(before, after)
+  for at in 1..=own_end {
+    if hotel[at] != '<' { continue }
+    for rest in [hotel[at..], hotel[at..own_end]] {
+      expect not fates(outline, "{hotel[..at]}</hotel>{rest}").contains("-")
+    }
   }
 }
 
