@@ -53,6 +53,9 @@ Damage in a listing:
 - End tags that a broken listing leaves behind are reported as rejects, and the feed goes on. But
   if damage leaves a sound hotel that ends early, as in `<hotel n="1"/></rooms></hotel>`, that hotel is
   delivered, and the `</rooms>` is an unpaired tag outside the hotels.
+- The last tag of `<hotel><city></hotel></city>` or `<hotel></hotels>` may be the hotel's or its
+  parent's, and the later end tags decide. If none does within `MaxDocumentBytes` and before the next
+  unpaired tag, the hotels that directly follow it are rejected up to that parent's end.
 - If a hotel breaks off inside a `<city>` of its own, and it's the last in its city or that's its
   second `<city>`, nothing tells whether the real city ended. The hotels up to the next `</city>` are
   then rejected, and not put in the wrong city. If that `<city>` is inside a `<country>` of the

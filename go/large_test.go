@@ -108,6 +108,7 @@ func TestHostileFeeds(t *testing.T) {
 		{"no end tags", "", many("<hotel><a>b", 1000), 200, "", 0, 200_000},
 		{"endless nesting past listings", "<hotel>", many(many("<feed>", 1000)+"<hotel/><</feed>", 100), 100, "</hotel>", 0, 1},
 		{"endless nesting past damage", "<hotel>", many("<hotel/>"+many("<a>", 1000)+"< ", 100), 100, "</hotel>", 0, 1},
+		{"end tags in doubt", "", many("<city><hotel><city></hotel></city>", 1000), 200, "", 0, 200_000},
 		{"many attributes", "", "<hotel" + attributes.String() + "/>", 20, "", 20, 0},
 		{"many prefixes", "", "<hotel" + prefixes.String() + "/>", 20, "", 20, 0},
 		{"deep ancestors", many("<a>", 100_000), "<hotel/>", 100, many("</a>", 100_000), 100, 0},

@@ -21,6 +21,9 @@ pub type Aftermath = no_listings | clean | ragged | unsure
 // How many of the innermost ancestors a listing leaves ragged, and how many it leaves unsure.
 pub data Doubt { ragged: Size = 0, unsure: Size = 0 }
 
+// Where a listing ends, and what it leaves behind.
+pub data Ending { at: Int, doubt: Doubt }
+
 type Ancestor {
   tag: List<u8>,
   name: List<u8>,
@@ -126,7 +129,7 @@ pub fn Ancestors.root_is(self, name: [u8]) -> Bool {
   @open.first() is some(root) and root.name == name
 }
 
-fn Ancestors.has(self, name: [u8]) -> Bool { @height_of(name, 0) is not none }
+pub fn Ancestors.has(self, name: [u8]) -> Bool { @height_of(name, 0) is not none }
 
 // Returns the reason that a listing here can't be wrapped, if there is one.
 pub fn Ancestors.fault(self) -> Fault? { (try @open.last()).fault }

@@ -10,7 +10,8 @@
 
 import ../xml/lexer { LongTag, Token }
 import ../xml/tags { Name }
-import ./ancestors { Ancestors, Doubt, max_search_depth }
+import ./ancestors { Ancestors, Doubt, Ending, max_search_depth }
+import ./leftovers { Leftovers }
 import ./options { Options }
 
 // An open element. A namesake has the listings' local name, as the first one does.
@@ -18,8 +19,6 @@ import ./options { Options }
 type Open { name: List<u8>, is_namesake: Bool, is_bare: Bool, taken: Size = 0 }
 
 fn Open.size(self) -> Int { @name.size + "<>".size }
-
-pub data Ending { at: Int, doubt: Doubt }
 
 type Cut {
   ending: Ending,
@@ -60,23 +59,27 @@ pub type Boundary {
   taken: Size = 0,
   // Whether the latest tag could be the feed's last.
   has_closed_root: Bool = false,
+  // What takes over if the listing has ended, but may have left end tags with its ancestors' names.
+  leftovers: Leftovers? = none,
 }
 
 pub fn Boundary.new() -> Boundary { Boundary {} }
 
 // Returns the ending that the search may yet fall back on.
-pub fn Boundary.fallback(self) -> Ending? { @cut?.ending }
+pub fn Boundary.fallback(self) -> Ending? { @leftovers?.ending else @cut?.ending }
 
 // Every ending that the search may yet fall back on is between these offsets.
 pub spec fn Boundary.is_within(self, from: Int, to: Int) -> Bool {
   (if @cut is some(cut) { from <= cut.ending.at <= to })
     and (if @spare is some(spare) { from <= spare.ending.at <= to })
+    and (if @leftovers is some(rest) { rest.is_within(from, to) })
 }
 
 // Returns where the listing ended, given that the feed has no more bytes. That's none if it's the
 // download that broke, since the listing may then turn out to be sound.
-pub fn Boundary.at_end_of_feed(self) -> Ending? {
-  if @has_closed_root { @fallback() } else { none }
+pub fn Boundary.at_end_of_feed(self, ancestors: Ancestors) -> Ending? {
+  has_closed_root = @leftovers?.has_closed_root(ancestors) else @has_closed_root
+  if has_closed_root { @fallback() } else { none }
 }
 
 // Takes the next token, from the listing's own start tag on. Returns the listing's ending once
@@ -92,12 +95,13 @@ pub fn Boundary.step(
   proved require bytes.size == token.size
   claim every from: Int {
     if from <= start and (old self).is_within(from, start) {
-      @is_within(from, start)
+      @is_within(from, start + token.size)
         and (if result is some(ending) { from <= ending.at <= start + token.size })
     }
   }
 
   end = start + token.size
+  if edit @leftovers is some(rest) { return rest.step(token, bytes, end, edit ancestors, options) }
   if @cut is some(cut) and end - cut.ending.at > options.max_document_bytes { return cut.ending }
   if @follow_long_tag(token, bytes) is some(size) and @open.is_empty() {
     return Ending { at: start + size, doubt: Doubt { ragged: 1 } }
@@ -114,7 +118,18 @@ pub fn Boundary.step(
   if token.kind is :end_tag {
     if @find_closed(name, options) is some(depth) {
       if @is_in_later_parent(depth, ancestors) { return @fallback() }
+      if depth == 0 and @open[1..].any(open => ancestors.has(open.name)) {
+        @leftovers = Leftovers(Ending { at: end, doubt: Doubt { ragged: 1 } }, @names(), options)
+        return none
+      }
+
       @close(name, depth, ancestors)
+    } else if @may_be_misspelled(name, ancestors, options) {
+      ending = Ending { at: start, doubt: Doubt { ragged: max(@taken, 1) } }
+      var rest = Leftovers(ending, @names() + [copy name.whole], options)
+      found = rest.step(token, bytes, end, edit ancestors, options)
+      @leftovers = rest
+      return found
     } else {
       @close_ancestor(name.whole, start, ancestors)
       @has_closed_root = ancestors.root_is(name.whole)
@@ -138,6 +153,14 @@ pub fn Boundary.step(
   }
 
   if @namesakes > options.max_nesting { @fallback() } else { none }
+}
+
+fn Boundary.names(self) -> List<List<u8>> { @open.map(open => open.name) }
+
+// Tells whether an ancestor's end tag could be a slip for the listing's own, as </hotels> could.
+fn Boundary.may_be_misspelled(self, name: Name, ancestors: Ancestors, options: Options) -> Bool {
+  is_due = @open.size == 1 and @cut is none
+  is_due and name.local.starts_with(options.listing) and ancestors.has(name.whole)
 }
 
 // An overlong tag is taken to open an element, until it turns out to end in />. If it does so in

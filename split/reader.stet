@@ -11,8 +11,8 @@ import ../xml/fault { Fault, Problem }
 import ../xml/lexer { Lexer, Token }
 import ../xml/prolog
 import ../xml/tags
-import ./ancestors { Ancestors, Doubt }
-import ./boundary { Boundary, Ending }
+import ./ancestors { Ancestors, Doubt, Ending }
+import ./boundary { Boundary }
 import ./checkpoint { Checkpoint, Mark, ResumeError, max_overlap }
 import ./feed { Feed }
 import ./listing { Document, Listing, Reject }
@@ -198,7 +198,7 @@ pub fn Reader.next(edit self) -> Listing? fails Fault {
   @retry_at = @window.end() + (@window.end() - @at)
   if not @is_finished or @is_complete() { return none }
 
-  if not @is_truncated and @pending?.boundary.at_end_of_feed() is some(ending) {
+  if not @is_truncated and @pending?.boundary.at_end_of_feed(@ancestors) is some(ending) {
     found = @end_listing(ending)
     @extend_trail(proof_only(found))
     return found
