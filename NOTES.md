@@ -12,6 +12,19 @@
     `</district>` is reported later. That falls short of rule 2. Rejecting them would also cost the
     rest of any large city in which a hotel broke off. The same goes for hotels in no city that follow
     one which broke off in its own `<city>`, and a second broken hotel can hide the end tag that tells.
+- **Can a hotel hold other hotels?** Today it can, and that falls short of rules 2 and 5 in two ways.
+  If it can't, each `<hotel` could end the hotel before it.
+  - A lost `</hotel>` pairs up with an extra one in the same city. The hotels between become part of
+    the first, and if the result is well formed, nothing is reported.
+  - If a hotel that holds others is too large, or its end tag is damaged, the rest of it can be taken
+    for the feed's. That can stop the feed, or give later hotels the wrong ancestors.
+- **Should a CDATA section with `<![CDATA[` inside it stop the feed?** A hotel that breaks off in one
+  section runs on to the end of a later hotel's. The two can come out as one sound hotel, with nothing
+  reported, and the hotels after them in the earlier city. Stopping would catch that, but would refuse
+  some well-formed feeds, so today it goes on.
+- **Is the importer meant for real use?** It doesn't sync its files before its checkpoint, so a power
+  cut can lose hotels. It waits for ever on a stalled download. And for a file, or a server with no
+  ETag, only the checkpoint's 64 bytes can tell it that the feed was replaced.
 
 ## What must always hold
 1. Every document that I'm given is well-formed XML on its own.
@@ -28,11 +41,14 @@
 Feeds:
 - Only UTF-8 is read. A feed in another encoding, or one that declares entities or an attribute's
   default, is refused at its start.
+- Documents are XML 1.0 with no DOCTYPE. So an external DTD's defaults, the trimming of attributes
+  that a DTD gives a type, and XML 1.1's extra line endings don't carry over.
 
 Listings:
 - A document carries its ancestors' start tags, and not their other children, such as a city's
   `<name>`.
-- A hotel inside a hotel is part of the outer one.
+- A hotel inside a hotel is part of the outer one. `MaxNesting` counts the open elements with the
+  listings' name, whatever their namespace.
 - A rejected listing is never repaired. Its report has its offsets, its first fault and up to 200
   bytes of its first tag.
 - Names follow the fifth edition of XML 1.0. Older parsers, Go's among them, refuse a few of those,
@@ -72,7 +88,7 @@ Damage elsewhere:
 - A malformed tag that ends in `/>`, such as `<hotelid="1"/>`, opens nothing. So it's rejected, and the
   feed goes on.
 - The feed also stops at a tag that's over `MaxDocumentBytes`, at a comment that opens twice, and at
-  anything but comments and instructions outside the root.
+  text or an element outside the root. So it does at a tag inside the XML declaration or the DOCTYPE.
 - When the feed stops, the listings before that place are delivered.
 - A lost `</city>` shows only when its country ends, so the hotels until then are inside both cities.
   After a hotel that has lost its end tag, they may be rejected instead.

@@ -102,11 +102,12 @@ attribute twice, or it isn't emitted. That check is tested against expat, on 60,
 - Every hotel of a sound feed becomes a document, and nothing else does. This is compared with a plain
   model and with expat.
 - Resuming gives exactly the batches of an unbroken run, from every checkpoint of generated and damaged
-  feeds. A download of a sample may break at any byte.
+  feeds. A download of a damaged feed may break at any byte, apart from one case in NOTES.md.
 - A broken hotel doesn't cost its neighbors or change their ancestors, apart from the cases in NOTES.md
-  and its open question. One hotel is cut off or added to at every byte, in 15 shapes of feed, and has
+  and its open questions. One hotel is cut off or added to at every byte, in 15 shapes of feed, and has
   every stretch lost, repeated or overwritten in four. Drawn hotels break off in drawn shapes, and the
-  neighbors of 22,000 broken hotels are compared with expat's reading of the sound feed.
+  neighbors of 22,000 broken hotels are compared with expat's reading of the sound feed. Other tests
+  move or misspell its end tag, make it too large, or break a second hotel in a later city.
 - Time and memory, on a 5 GB feed and on hostile ones, and the Go package and the importer.
 - The Go calls don't crash the program, and imports don't affect one another. Drawn sequences of calls
   are made from new goroutines, side by side, with the collector running and with bad pointers left on

@@ -7,6 +7,8 @@
 //
 // The tags on the way test the cut. If the listing did end there, they're sound and they close the
 // ancestors in order. If they don't, the cut gives way to a later one, or leaves more in doubt.
+//
+// If a listing may have left behind end tags that look like its ancestors', Leftovers takes over.
 
 import ../xml/lexer { LongTag, Token }
 import ../xml/tags { Name }
