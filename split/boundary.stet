@@ -141,12 +141,7 @@ pub fn Boundary.step(
       @cut_at(start, unsure: @replaced_ancestors(ancestors))
     }
 
-    if token.fault?.problem == :too_large {
-      var tag = LongTag()
-      _ = tag.read(bytes)
-      @long_tag = (tag, @open.size)
-    }
-
+    if token.fault?.problem == :too_large { @long_tag = (LongTag(bytes), @open.size) }
     if token.kind is :start_tag or @long_tag is not none { @push(name, bytes, options) }
   }
 

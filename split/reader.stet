@@ -134,8 +134,6 @@ fn read_to_end(take reader: Reader) -> Fault? {
   proved require reader.is_on_trail()
 
   loop {
-    invariant reader.is_on_trail()
-
     found = reader.next() catch fault { return fault }
     if found is none { return none }
   }

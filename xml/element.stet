@@ -50,6 +50,8 @@ fn check_tree(bytes: [u8], edit scope: Scope, max_nesting: Int) -> Size {
   var open = List<OpenElement>(), attributes = List<Attribute>(), nesting = 0, at: Size = 0
   loop {
     invariant at < bytes.size and bytes[at] == '<' and leaves_open(bytes, open, at)
+
+    // The proof only just manages without this.
     invariant (old scope.declared).is_prefix_of(scope.declared)
     invariant (open.first()?.level else scope.declared.size) == (old scope.declared).size
     invariant every each in open { each.level >= (old scope.declared).size }

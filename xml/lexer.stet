@@ -192,7 +192,11 @@ spec fn open_quote(bytes: [u8], at: Int) -> u8? {
 // Looks for the end of a start tag that's too long for one token. The rest of it comes as text.
 pub type LongTag { quote: u8? = none, last: u8 = '<' }
 
-pub fn LongTag.new() -> LongTag { LongTag {} }
+pub fn LongTag.new(beginning: [u8]) -> LongTag {
+  var tag = LongTag {}
+  _ = tag.read(beginning)
+  tag
+}
 
 // Takes the tag's next bytes. If it ends in them, returns its kind and how many of them are its
 // own.

@@ -43,7 +43,8 @@ pub fn read(bytes: [u8], is_first: Bool) -> Piece fails Fault {
 }
 
 fn read_declaration(bytes: [u8]) -> Piece {
-  require bytes.size > 0
+  require bytes.starts_with("<?xml")
+  claim if succeeds and result is :passed(size) { "<?xml".size <= size <= bytes.size }
 
   // It can't hold a <, so one that has lost its end doesn't swallow the root.
   limit = 1 + bytes[1..].find_or_end('<')
