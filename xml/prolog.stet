@@ -66,7 +66,10 @@ fn read_declaration(bytes: [u8]) -> Piece {
 // An entity could stand for whole listings, and an attribute's default could be a namespace.
 // An attribute's type only changes the spaces in its value, and no external file is fetched.
 fn read_doctype(bytes: [u8]) -> Piece {
-  var at: Size = 0, depth = 0, is_in_attribute_list = false
+  require bytes.starts_with("<!DOCTYPE")
+  claim if succeeds and result is :passed(size) { "<!DOCTYPE".size <= size <= bytes.size }
+
+  var at: Size = "<!DOCTYPE".size, depth = 1, is_in_attribute_list = false
   loop {
     at += bytes[at..].find_in(doctype_marks) else return :incomplete
     rest = bytes[at..]
