@@ -29,3 +29,16 @@ pub fn split(feed: [u8], options: Options = Options {}, step: Size = 4096) -> Ru
   var splitter = Splitter(options)
   run(edit splitter, feed, step)
 }
+
+// Describes what a whole feed gives, in order. A document is shown without its XML declaration.
+pub fn outcome(feed: [u8], options: Options = Options {}) -> List<Text> {
+  whole = split(feed, options)
+  expect whole.failure is none and split(feed, options, 1) == whole
+
+  documents = whole.documents().map(each => (each.start, each.xml[38..].utf8_lossy()))
+  rejects = whole.rejects().map(each => {
+    (each.start, "{each.start}..{each.end}: {each.fault.problem} at {each.fault.at}")
+  })
+
+  (documents + rejects).sorted().map(each => each.1)
+}
