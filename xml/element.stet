@@ -143,7 +143,7 @@ fn skip_cdata(bytes: [u8], start: Size) -> Size {
   require start + 9 <= bytes.size
   proved require appears_at(bytes, "<![CDATA[", start)
   claim if succeeds { start < result <= bytes.size }
-  claim if succeeds { grammar.is_cdata(bytes[start..result]) }
+  claim if succeeds { grammar.is_literal(bytes[start..result]) }
 
   check_until(bytes, start + 9, "]]>") else fail Fault { problem: :bad_cdata, at: start }
 }

@@ -1,6 +1,6 @@
 // XML 1.0's grammar for an element, for claims to use. It follows the standard's productions, whose
 // numbers are in brackets, and shares no code with the checker. The rules that prefixes are
-// declared and that attributes differ aren't here.
+// declared and that attributes differ aren't here, and `is_literal` asks more than XML does.
 
 part grammar_steps
 
@@ -38,7 +38,7 @@ pub spec fn is_content(bytes: [u8]) -> Bool {
 pub spec fn is_node(bytes: [u8]) -> Bool {
   decreases (bytes.size, 1)
 
-  is_element(bytes) or is_comment(bytes) or is_cdata(bytes) or is_instruction(bytes)
+  is_element(bytes) or is_comment(bytes) or is_literal(bytes) or is_instruction(bytes)
 }
 
 // [14] with references.
@@ -56,6 +56,25 @@ pub spec fn is_comment(bytes: [u8]) -> Bool {
     and appears_at(bytes, "<!--", 0)
     and runs_to_first(bytes[4..bytes.size - 1], "--")
     and bytes[bytes.size - 1] == '>'
+}
+
+// CDATA sections of which none has run over. One may hold an opening only if another follows it.
+pub spec fn is_literal(bytes: [u8]) -> Bool {
+  opaque
+
+  appears_at(bytes, "<![CDATA[", 0) and any last in 0..bytes.size {
+    is_cdata_run(bytes[..last]) and is_cdata(bytes[last..]) and opens_once(bytes[last..])
+  }
+}
+
+pub spec fn opens_once(section: [u8]) -> Bool {
+  every at in 9..section.size { not appears_at(section, "<![CDATA[", at) }
+}
+
+pub spec fn is_cdata_run(bytes: [u8]) -> Bool {
+  decreases bytes.size
+
+  bytes.size == 0 or any at in 0..bytes.size { is_cdata_run(bytes[..at]) and is_cdata(bytes[at..]) }
 }
 
 // [18]
