@@ -145,7 +145,45 @@ fn skip_cdata(bytes: [u8], start: Size) -> Size {
   claim if succeeds { start < result <= bytes.size }
   claim if succeeds { grammar.is_literal(bytes[start..result]) }
 
-  check_until(bytes, start + 9, "]]>") else fail Fault { problem: :bad_cdata, at: start }
+  var at = start
+  loop {
+    invariant start <= at and appears_at(bytes, "<![CDATA[", at)
+    invariant grammar.is_cdata_run(bytes[start..at])
+
+    (end, has_reopened) = skip_one_cdata(bytes, at)
+    if not has_reopened { return end }
+    at = end
+  }
+}
+
+// This also tells whether the section holds a second opening. Unless another section follows it
+// directly, that means that it lost its ending, and has run over into a later listing's.
+fn skip_one_cdata(bytes: [u8], start: Size) -> (Size, Bool) {
+  require start + 9 <= bytes.size
+  proved require appears_at(bytes, "<![CDATA[", start)
+  claim if succeeds {
+    start < result.0 <= bytes.size and grammar.is_cdata(bytes[start..result.0])
+  }
+
+  claim if succeeds {
+    (end, has_reopened) = result
+    if has_reopened {
+      appears_at(bytes, "<![CDATA[", end)
+    } else {
+      grammar.opens_once(bytes[start..end])
+    }
+  }
+
+  (from, unended) = (start + 9, Fault { problem: :bad_cdata, at: start })
+  end = from + (bytes[from..].find_bytes("]]>") else fail unended) + 3
+  reopening = bytes[from..end].find_bytes("<![CDATA[")
+  if reopening is some(inner) and not bytes[end..].starts_with("<![CDATA[") {
+    chars.check_characters(bytes[..from + inner], from)
+    fail Fault { problem: :bad_cdata, at: from + inner }
+  }
+
+  chars.check_characters(bytes[..end - 3], from)
+  (end, reopening is not none)
 }
 
 fn skip_comment(bytes: [u8], start: Size) -> Size {

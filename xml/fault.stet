@@ -12,7 +12,7 @@ pub table Problem      | message: Str {
   unbound_prefix       | "a prefix has no namespace"
   bad_declaration      | "a namespace declaration is empty, or misuses a reserved name"
   bad_comment          | "a comment has -- inside it, or doesn't end"
-  bad_cdata            | "a CDATA section doesn't end"
+  bad_cdata            | "a CDATA section doesn't end, or has run over into another"
   bad_instruction      | "a processing instruction is malformed"
   mismatched_tag       | "an end tag doesn't match the open element"
   missing_end_tag      | "an element doesn't end"

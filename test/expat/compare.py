@@ -1,8 +1,9 @@
 """Damages a feed at random, and compares the splitter with expat, which is someone else's parser.
 
 Every document has to be one that expat accepts. If expat accepts the whole feed, the documents have
-to be exactly its hotels, with the same names, namespaces, attributes, text and ancestors. If it
-doesn't, the hotels that the damage shouldn't reach have to be as expat reads them in the sound feed.
+to be exactly its hotels, with the same names, namespaces, attributes, text and ancestors, apart from
+those in which a CDATA section has run over. If it doesn't, the hotels that the damage shouldn't reach
+have to be as expat reads them in the sound feed.
 """
 
 import itertools
@@ -36,6 +37,9 @@ SCRAPS = [scrap.encode() for scrap in [
     " xmlns:q='urn:g'", " q:id='4'", " xmlns:g=''", " xmlns='urn:g'", " xmlns:xml='urn:g'",
 ]] + [b"\xff", b"\xc3", b"\xed\xa0\x80"]
 
+# The event for a CDATA section that has run over.
+RAN_OVER = (None,)
+
 
 def hotels_in(xml):
     """Returns each outermost hotel's ancestors and events, or None if expat refuses the XML."""
@@ -60,11 +64,17 @@ def hotels_in(xml):
         if hotel_depth == len(open_elements):
             hotel_depth = None
 
+    def start_cdata():
+        contents, _, rest = xml[parser.CurrentByteIndex + 1:].partition(b"]]>")
+        if b"<![CDATA[" in contents and not rest.startswith(b"<![CDATA["):
+            record(*RAN_OVER)
+
     parser = expat.ParserCreate(namespace_separator="|")
     parser.buffer_text = True
     parser.StartElementHandler, parser.EndElementHandler = start, end
     parser.CharacterDataHandler = parser.CommentHandler = record
     parser.ProcessingInstructionHandler = record
+    parser.StartCdataSectionHandler = start_cdata
     try:
         parser.Parse(xml, True)
     except expat.ExpatError:
@@ -102,8 +112,10 @@ def compare(rng, feed):
     """Returns what `split` does, and whether expat accepts the feed."""
     documents, rejects, has_failed = split(feed, rng.choice([50, 4096]))
     if (expected := hotels_in(feed)) is not None:
-        assert not rejects and not has_failed, feed
-        assert list(documents.values()) == [[hotel] for hotel in expected], feed
+        problems = [feedsplit.problem_name(reject.fault.problem) for reject in rejects.values()]
+        assert problems == ["bad_cdata" for hotel in expected if RAN_OVER in hotel], feed
+        assert list(documents.values()) == [[h] for h in expected if RAN_OVER not in h], feed
+        assert not has_failed, feed
 
     # No damage costs a hotel that's before it.
     for place, hotel in SOUND:
