@@ -8,6 +8,17 @@ test "a hotel that breaks off in its description doesn't get the next one's pric
   expect outcome(feed) == ["6..104: bad_cdata at 55", `<feed><hotel id="3"/></feed>`]
 }
 
+test "the hotels after a hidden end of their city aren't put in that city" {
+  (opening, ending, first, second) = each(
+    ("<![CDATA[", "]]>", "21..124: bad_cdata at 92", "124..139: unsure_ancestor at 124"),
+    ("<!--", "-->", "21..114: bad_comment at 38", "114..129: unsure_ancestor at 114"),
+  )
+  feed = `<feed><city n="Nice"><hotel id="1"><d>[Sea vi</city><city n="Lyon"><hotel id="2">`
+    + `<d>[Old town]</d></hotel><hotel id="3"/></city><city n="Pau"><hotel id="4"/></city></feed>`
+  expect outcome(feed.replace("[", opening).replace("]", ending))
+    == [first, second, `<feed><city n="Pau"><hotel id="4"/></city></feed>`]
+}
+
 test "a hidden hotel's own city puts no other in doubt" {
   feed = `<feed><city n="Nice"><hotel id="1"><d><![CDATA[Sea vi<hotel id="2"><city>Nice</city>`
     + `<d><![CDATA[Old town]]></d></hotel><hotel id="3"/></city></feed>`
