@@ -9,8 +9,10 @@ import ./resume { expect_resumable }
 const hotel = `<hotel id="0"><name>Hôtel &amp; Spa</name><country><city>Nice</city></country>`
   + `<rooms><room n='1'/></rooms></hotel>`
 
+const description = "<city>Nice</city><d><![CDATA[<p>Sea<br> view</p>]]><!-- new --></d><price/>"
+
 // In an outline, a word opens an element, a . closes one, # is a sound hotel and @ is the damaged
-// one. A word that begins with < is copied.
+// one. % is a sound hotel with a description. A word that begins with < is copied.
 table Shape       | outline: Str {
   among_hotels    | "country city # @ # . city # . ."
   among_others    | "country city name . # @ name . <!--<hotel>--> <map/> rooms . # name . . city # . ."
@@ -43,8 +45,8 @@ fn sample_of(outline: Str, damaged: [u8]) -> Sample {
         sample.start = start
         sample.end = sample.feed.size
       }
-      "#" => {
-        other = "<hotel id='{id}'><p:a/></hotel>"
+      "#" | "%" => {
+        other = "<hotel id='{id}'><p:a/>{if word == "%" { description } else { "" }}</hotel>"
         sample.feed.extend(other)
         declaration = `<?xml version="1.0" encoding="UTF-8"?>`
         xml = concat([declaration, start_tags.join(""), other, end_tags.reversed().join("")])
@@ -199,6 +201,52 @@ test "wherever any hotel breaks off, no other gets the wrong ancestors, and the 
     unfinished_hotel(own) + last_scraps[Int(last) % last_scraps.size],
   )
   expect marks.starts_with("+".repeat(before.count(step => step is :hotel)))
+}
+
+test "a hotel that breaks off in a section costs only those that it hides or puts in doubt" {
+  (outline, expected) = each(
+    ("country city % @ # % % . city % . .", "+--++"),
+    ("country city % @ . city % % . city % . .", "+--+"),
+    ("country city @ . city # . city % % . % .", "---+"),
+    ("country city @ . . country city % % . city % . . country city % . .", "---+"),
+    ("country city item @ . item % . item % . . .", "-+"),
+    ("country city @ . % % . %", "--+"),
+    ("group group @ . group % % . group % . .", "--+"),
+    ("group group @ . . group group % . % . %", "--+"),
+  )
+  for section in ["<![CDATA[<p>Sea<br> view</p>]]", "<!-- very new --"] {
+    for size in "<![CDATA[".size..=section.size {
+      expect fates(outline, "<hotel><d>{section[..size]}") == expected
+    }
+  }
+}
+
+// Returns the names of the elements that are open at the first `hotel_word`.
+fn path_to(hotel_word: Str, outline: Str) -> Text {
+  var names = List<Text>()
+  for word in outline.words() {
+    if word == hotel_word { break }
+    if word == "." { _ = names.pop() } else if word.size > 1 { names.push("/{word}") }
+  }
+
+  names.join("")
+}
+
+test "wherever one does, the feed goes on, and no hidden end tag gives a hotel the wrong ancestors" (
+  before: Steps,
+  after: Steps,
+) {
+  (head, tail) = outline_of(before, after + [:hotel, :close, :hotel, :close, :hotel]).cut('@')
+  outline = "{head}@{(tail else panic("it has an @")).replace("#", "%")}"
+  for damaged in ["<hotel><d><![CDATA[<p>Sea vi", "<hotel><!-- ne"] {
+    // An element that begins in the section, and replaces no ancestor, is one of README.md's
+    // limits.
+    if path_to("@", outline).starts_with(path_to("%", outline)) {
+      expect fates(outline, damaged).starts_with("+".repeat(head.count("#")) + "-")
+    } else {
+      expect split(sample_of(outline, damaged).feed).failure is none
+    }
+  }
 }
 
 // The * is where a hotel's bulk is.

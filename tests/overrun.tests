@@ -1,6 +1,8 @@
 // A hotel that breaks off in a CDATA section or a comment runs over into a later hotel's.
 
-import ./helpers { outcome }
+import feedsplit { Options }
+import ./helpers { outcome, split }
+import ./resume { expect_resumable }
 
 test "a hotel that breaks off in its description doesn't get the next one's price" {
   feed = `<feed><hotel id="1"><d><![CDATA[Sea vi<hotel id="2"><d><![CDATA[Old town]]></d>`
@@ -44,4 +46,64 @@ test verdict {
   "<![CDATA[\u{1}<![CDATA[]]>"                 => "0..37: invalid_character at 16"
   "&<![CDATA[<![CDATA[]]>"                     => "0..37: bad_reference at 7"
   "<!--<!-- -->"                               => "0..27: bad_comment at 7"
+}
+
+// What a section may hide. `height` is that of the ancestor with the tag's name.
+table Scrap    | text: Str                  | height: Size | opens: Int {
+  city         | "<city n='/>'>"            | 0            | 1
+  city_end     | "</city >"                 | 0            | -1
+  country      | "<country>"                | 1            | 1
+  country_end  | "</country>"               | 1            | -1
+  feed_end     | "</feed>"                  | 2            | -1
+  empty_city   | "<city n='>'/>"            | 0            | 0
+  other_ends   | "</cityscape></p></hotel>" | 0            | 0
+  other_starts | "<p><hotel><p:city>"       | 0            | 0
+  words        | "1 < 2 <?pi it's ] "       | 0            | 0
+}
+
+type Scraps = List<Scrap> where it.size <= 12
+
+// The ticket's rule, for a section that has run over.
+fn ancestors_in_doubt(scraps: [Scrap]) -> Int {
+  var unclosed = [0, 0, 0], count = 0
+  for scrap in scraps {
+    unclosed[scrap.height] += scrap.opens
+    if unclosed[scrap.height] < 0 { count = max(count, scrap.height + 1) }
+  }
+
+  count
+}
+
+// Returns how many hotels are in doubt, of one in each of this one's three ancestors.
+fn unsure_after(hotel: Str, options: Options = Options {}, step: Size = 1) -> Int {
+  feed = "<feed><country><city>{hotel}<hotel/></city><hotel/></country><hotel/></feed>"
+  expect_resumable(feed, Options { ..options, max_batch_listings: 1 }, step)
+
+  run = split(feed, options)
+  unsure = run.rejects().count(each => each.fault.problem == :unsure_ancestor)
+  expect run.failure is none and run.texts().count(text => text.contains("<hotel/>")) == 3 - unsure
+  unsure
+}
+
+test "the outermost unpaired end tag counts, however large the hotel and however it's cut up" (
+  first: Scraps,
+  second: Scraps,
+  step: u8,
+  spare: u8,
+) {
+  options = Options { max_document_bytes: 100 + Int(spare) }
+  (a, b) = (first.map(scrap => scrap.text).join(""), second.map(scrap => scrap.text).join(""))
+  together = ancestors_in_doubt(first + second)
+  apart = max(ancestors_in_doubt(first), ancestors_in_doubt(second))
+
+  for (sections, expected) in [
+    ("<![CDATA[{a}<![CDATA[{b}]]>", together),
+    ("<![CDATA[{a}<![CDATA[{b}]]><!---->", together),
+    ("<!--{a}<!-- {b}--><!----><![CDATA[]]>", together),
+    ("<!--{a}<!-- --><![CDATA[<![CDATA[{b}]]>", apart),
+    ("<![CDATA[{a}<![CDATA[{b}]]><![CDATA[]]>", 0),
+    ("<![CDATA[{a}<!--]]><!--{b}<![CDATA[<!-->", 0),
+  ] {
+    expect unsure_after("<hotel>{sections}</hotel>", options, 1 + step % 40) == expected
+  }
 }
