@@ -103,6 +103,9 @@ func TestHostileFeeds(t *testing.T) {
 		{"endless text", "<hotel>", many("a", 1<<20), 500, "</hotel>", 0, 1},
 		{"endless attribute", "<hotel a='", many("a>", 1<<19), 500, "'></hotel>", 0, 1},
 		{"endless comment", "<!--", many("<hotel>", 1<<17), 500, "-->", 0, 0},
+		{"endless overrun", "<hotel><![CDATA[</feed>", many("<feed><a><![CDATA[", 1<<16), 250, "]]></hotel><hotel/>", 0, 2},
+		{"endless tag in an overrun", "<hotel><!--<!--<feed a='", many("a>", 1<<19), 250, "'></feed>--></hotel><hotel/>", 1, 1},
+		{"endless overruns", "<hotel>", many("<!--</feed><!-- -->", 1<<16), 100, "</hotel><hotel/>", 0, 2},
 		{"endless nesting", "<hotel>", many("<a>", 1<<18), 40, "</hotel>", 0, 1},
 		{"stray end tags", "<hotel>" + many("<a>", 1<<18), many("</b>", 1<<18), 10, "</hotel>", 0, 1},
 		{"no end tags", "", many("<hotel><a>b", 1000), 200, "", 0, 200_000},
@@ -111,6 +114,7 @@ func TestHostileFeeds(t *testing.T) {
 		{"end tags in doubt", "", many("<city><hotel><city></hotel></city>", 1000), 200, "", 0, 200_000},
 		{"many attributes", "", "<hotel" + attributes.String() + "/>", 20, "", 20, 0},
 		{"many prefixes", "", "<hotel" + prefixes.String() + "/>", 20, "", 20, 0},
+		{"overruns in deep ancestors", many("<a>", 100_000) + "<hotel>", many("<!--</a></b><!-- -->", 1<<16), 10, "</hotel><hotel/>" + many("</a>", 100_000), 0, 2},
 		{"deep ancestors", many("<a>", 100_000), "<hotel/>", 100, many("</a>", 100_000), 100, 0},
 	} {
 		t.Run(each.name, func(t *testing.T) {

@@ -21,6 +21,10 @@ pub type Aftermath = no_listings | clean | ragged | unsure
 // How many of the innermost ancestors a listing leaves ragged, and how many it leaves unsure.
 pub data Doubt { ragged: Size = 0, unsure: Size = 0 }
 
+pub fn Doubt.join(self, other: Doubt) -> Doubt {
+  Doubt { ragged: max(@ragged, other.ragged), unsure: max(@unsure, other.unsure) }
+}
+
 // Where a listing ends, and what it leaves behind.
 pub data Ending { at: Int, doubt: Doubt }
 
@@ -111,6 +115,8 @@ pub fn restore(saved: [SavedAncestor]) -> Ancestors? {
 
 pub fn Ancestors.is_empty(self) -> Bool { @open.is_empty() }
 
+pub fn Ancestors.size(self) -> Size { @open.size }
+
 // Returns the name of the ancestor that's `height` above the parent.
 pub fn Ancestors.name(self, height: Size) -> [u8]? {
   (try @open.get(@open.size - 1 - height)).name[..]
@@ -123,6 +129,16 @@ pub fn Ancestors.height_of(self, name: [u8], from: Size) -> Size? {
   }
 
   none
+}
+
+// Returns the heights of the ancestors with each name, from the innermost out.
+pub fn Ancestors.heights(self) -> Map<List<u8>, List<Size>> {
+  var heights = Map<List<u8>, List<Size>>()
+  for depth, each in reverse @open {
+    heights.get_or_insert(each.name, []).push(@open.size - 1 - depth)
+  }
+
+  heights
 }
 
 pub fn Ancestors.root_is(self, name: [u8]) -> Bool {

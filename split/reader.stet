@@ -17,6 +17,7 @@ import ./checkpoint { Checkpoint, Mark, ResumeError, max_overlap }
 import ./feed { Feed }
 import ./listing { Document, Listing, Reject }
 import ./options { Options }
+import ./overruns { Overruns }
 import ./trail { Place, Trail }
 import ./window { Window }
 
@@ -24,7 +25,7 @@ import ./window { Window }
 const max_quoted_bytes = 200
 
 // A listing whose end hasn't been found yet.
-type Pending { start: Int, tag: Text, boundary: Boundary }
+type Pending { start: Int, tag: Text, boundary: Boundary, overruns: Overruns }
 
 pub type Reader {
   pub readonly options: Options,
@@ -341,7 +342,7 @@ fn Reader.begin_listing(edit self, tag: Token) -> Listing? {
   start = @at
   found = @wrap(start, min(@window.end(), start + @room())) catch _ {
     // It may only be that the rest hasn't arrived, so the verdict waits until its end is found.
-    @pending = Pending { start, tag: @quote(tag), boundary: Boundary() }
+    @pending = Pending { start, tag: @quote(tag), boundary: Boundary(), overruns: Overruns() }
     return none
   }
 
@@ -362,6 +363,7 @@ fn Reader.read_inside(edit self, token: Token) -> Listing? {
   @at += token.size
   edit pending = @pending else panic("a listing is pending")
   bytes = @window.slice(start, @at)
+  pending.overruns.step(bytes, start, @lexer.section, @ancestors, @options)
   @end_listing(try pending.boundary.step(token, bytes, start, edit @ancestors, @options))
 }
 
@@ -374,11 +376,12 @@ fn Reader.end_listing(edit self, ending: Ending) -> Listing {
   // The search may have looked past the end, so reading starts afresh from there.
   @at = ending.at
   @lexer = Lexer()
-  @unsettled = ending.doubt
+  doubt = ending.doubt.join(pending.overruns.doubt_at(ending.at))
+  @unsettled = doubt
 
   @wrap(pending.start, ending.at) catch fault {
     // A malformed tag may have swallowed others, as in `<hotel id="1oom/></rooms></hotel>`.
-    if fault.problem is :bad_tag and ending.doubt.ragged == 0 { @unsettled = Doubt { ragged: 1 } }
+    if fault.problem is :bad_tag { @unsettled = doubt.join(Doubt { ragged: 1 }) }
     :reject(Reject { start: pending.start, end: ending.at, tag: pending.tag, fault })
   }
 }

@@ -107,3 +107,37 @@ test "the outermost unpaired end tag counts, however large the hotel and however
     expect unsure_after("<hotel>{sections}</hotel>", options, 1 + step % 40) == expected
   }
 }
+
+test "a hidden start tag pairs however long it is, unless it's empty or cut short" {
+  (ending, expected) = each((">", 0), ("/>", 1), ("", 1))
+  tag = "<city n='{"/>".repeat(each(1, 200))}'{ending}"
+  expect unsure_after("<hotel><!--{tag}</city><!-- --></hotel>", Options {
+    max_document_bytes: 101,
+  }) == expected
+}
+
+test "a hidden end tag counts however far out its ancestor is" {
+  inside = "{"<a>".repeat(100)}<hotel><!--</city><city><!-- --></hotel>{"</a>".repeat(100)}"
+  found = outcome("<feed><city>{inside}<hotel/></city><hotel/></feed>")
+  expect found[1..] == ["752..760: unsure_ancestor at 352", "<feed><hotel/></feed>"]
+}
+
+test "a section counts against its own hotel, even if that or an earlier one has lost its end tag" {
+  feed = "<f><c><hotel>a<hotel/><hotel><!--</c><c><!-- --><hotel/></c></f>"
+  expect outcome(feed) == [
+    "6..14: missing_end_tag at 14",
+    "<f><c><hotel/></c></f>",
+    "22..48: bad_comment at 29",
+    "48..56: unsure_ancestor at 48",
+  ]
+}
+
+test "once the city in doubt has ended, an unpaired tag stops the feed again" {
+  feed = "<f><c><hotel><!--</c><n>a</n><c><hotel><!-- --></hotel></c></x><hotel/></f>"
+  expect split(feed).failure?.problem == :mismatched_tag
+}
+
+test "the feed goes on if the hidden start tags have the ancestors' names in another order" {
+  hotel = "<hotel><!--</c></d></c><c><c><d><hotel><!-- --></hotel>"
+  expect outcome("<f><c><d><c>{hotel}</d></c></c><hotel/></f>").last() == "<f><hotel/></f>"
+}

@@ -1,0 +1,90 @@
+// Pairs up the tags that one comment or CDATA section hides, to see what they do to the ancestors.
+//
+// Tags pair by name alone, since a description's <p> and <br> needn't nest. Only the ancestors'
+// names are counted, so a section may be of any size.
+
+import ../xml/lexer { LongTag, Token }
+import ./ancestors { Ancestors, Doubt }
+
+pub type HiddenTags {
+  // The heights of the ancestors with each name, in order. It's filled in at the first tag.
+  heights: Map<List<u8>, List<Size>> = Map(),
+  // How many ancestors have ended, and how many elements with each one's name are open.
+  ended: Size = 0,
+  open: Map<List<u8>, Int> = Map(),
+  // How many elements of any name are open since the last ancestor ended, and how many of those,
+  // from the outermost in, have taken the place of an ancestor with their name.
+  depth: Size = 0,
+  replaced: Size = 0,
+  // A start tag whose end hasn't come yet, and its name.
+  long_tag: (LongTag, List<u8>)? = none,
+}
+
+pub fn HiddenTags.new() -> HiddenTags { HiddenTags {} }
+
+// Starts on another section of the same listing.
+pub fn HiddenTags.clear(edit self) { self = HiddenTags { heights: replace(edit @heights, Map()) } }
+
+pub fn HiddenTags.step(edit self, token: Token, bytes: [u8], ancestors: Ancestors) {
+  if token.kind is :text { return @follow_long_tag(bytes, ancestors) }
+  @long_tag = none
+  if token.kind is :hidden | :junk { return }
+  if @heights.is_empty() { @heights = ancestors.heights() }
+
+  name = (lexer.tag_name(bytes) else panic("the lexer's tags have names")).whole
+  if token.kind is :end_tag {
+    @leave(name)
+  } else if token.fault?.problem == :too_large {
+    @long_tag = (LongTag(bytes), copy name)
+  } else if token.kind is :start_tag and token.fault is none {
+    @enter(name, ancestors)
+  }
+}
+
+fn HiddenTags.follow_long_tag(edit self, text: [u8], ancestors: Ancestors) {
+  var (tag, name) = @long_tag.take() else return
+  match tag.read(text) {
+    some(rest) => if rest.kind is :start_tag { @enter(name, ancestors) }
+    none => @long_tag = (tag, name)
+  }
+}
+
+fn HiddenTags.enter(edit self, name: [u8], ancestors: Ancestors) {
+  if @replaced == @depth and @depth < @ended and ancestors.name(@ended - 1 - @depth) == name {
+    @replaced += 1
+  }
+
+  @depth += 1
+  if @heights.has(name) { @open.increment(name) }
+}
+
+fn HiddenTags.leave(edit self, name: [u8]) {
+  if @depth > 0 { @depth -= 1 }
+  if edit @open.get(name) is some(count) and count > 0 {
+    count -= 1
+  } else if @heights.get(name)?.get(@count_ended(name)) is some(height) {
+    @ended = height + 1
+    @depth = 0
+  }
+
+  @replaced = min(@replaced, @depth)
+}
+
+// Returns how many of the ancestors that have ended have this name.
+fn HiddenTags.count_ended(self, name: [u8]) -> Int {
+  @heights.get(name)?.partition_point(height => height < @ended) else 0
+}
+
+// Returns what this section leaves behind if it has run over, together with the earlier ones.
+pub fn HiddenTags.doubt(self, earlier: Doubt, ancestors: Ancestors) -> Doubt {
+  // If the inner of `<g><g>` has ended and isn't replaced, the outer one's end tag will go to it.
+  var unsure = max(earlier.unsure, @ended)
+  while ancestors.name(unsure) is some(name) and @count_ended(name) > (@open.get(name) else 0) {
+    unsure += 1
+  }
+
+  // The end tags of the elements that began here are still to come. One of them may end an ancestor
+  // early, as after `</city><region><city>`, and the rest then turn up further out.
+  may_end_early = @open.values().sum() > @replaced
+  Doubt { ragged: max(earlier.ragged, if may_end_early { ancestors.size() } else { 1 }), unsure }
+}
