@@ -103,6 +103,7 @@ func TestHostileFeeds(t *testing.T) {
 		{"endless text", "<hotel>", many("a", 1<<20), 500, "</hotel>", 0, 1},
 		{"endless attribute", "<hotel a='", many("a>", 1<<19), 500, "'></hotel>", 0, 1},
 		{"endless comment", "<!--", many("<hotel>", 1<<17), 500, "-->", 0, 0},
+		{"endless instruction name", "<?", many("a", 1<<20), 250, ":b/><hotel/>", 1, 0},
 		{"endless overrun", "<hotel><![CDATA[</feed>", many("<feed><a><![CDATA[", 1<<16), 250, "]]></hotel><hotel/>", 0, 2},
 		{"endless tag in an overrun", "<hotel><!--<!--<feed a='", many("a>", 1<<19), 250, "'></feed>--></hotel><hotel/>", 1, 1},
 		{"endless overruns", "<hotel>", many("<!--</feed><!-- -->", 1<<16), 100, "</hotel><hotel/>", 0, 2},

@@ -41,3 +41,8 @@ pub proof fn stays_the_source(feed: Feed, more: [u8], documents: [Document]) {
   require every document in documents { feed.is_source_of(document) }
   claim every document in documents { feed.followed_by(more).is_source_of(document) }
 }
+
+pub proof fn shows_the_same(feed: Feed, from: Int, rest: [u8], text: [u8]) {
+  require feed.has(from, feed.end()), rest == feed.slice(from, feed.end())
+  claim every at in from..=feed.end() { feed.shows(text, at) == appears_at(rest, text, at - from) }
+}

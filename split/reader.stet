@@ -239,7 +239,9 @@ fn Reader.next_token(edit self) -> Token? {
     }
   }
 
-  @lexer.next(bytes, max_size)
+  // This steadies the proof that a section ends at its first ending in the feed.
+  proof feed.shows_the_same(@feed(), @at, bytes, @lexer.section?.ending else "")
+  @lexer.next(bytes, max_size, is_in_root: @pending is not none or not @ancestors.is_empty())
 }
 
 fn Reader.is_complete(self) -> Bool {

@@ -49,11 +49,26 @@ pub spec fn is_step(from: Place, to: Place, source: Feed, options: Options) -> B
   from.around == to.around + [parent] and closes(parent, from.at, to.at, source)
 }
 
-// A comment, a CDATA section or an instruction runs from its opening to its first ending.
+// A comment, a CDATA section or an instruction runs from its opening to its first ending. Inside
+// the root, that's a plain > for an instruction whose name has a colon.
 pub spec fn is_hidden(from: Place, to: Place, source: Feed) -> Bool {
+  bytes = source.slice(from.at, to.at)
   section = from.section
-    else return to.section is some(opened) and source.slice(from.at, to.at) == opened.opening.bytes
+    else return to.section is some(opened)
+      and bytes == opened.opening.bytes
+      and opened.can_begin(not from.around.is_empty())
 
+  if section != :target { return runs_on(section, from, to, source) }
+  if to.section == :unsound { return bytes == ":".bytes }
+  if to.section == :target {
+    return every byte in bytes { grammar.may_be_in_name(byte) }
+  }
+
+  next = bytes.first() else return false
+  next != ':' and not grammar.may_be_in_name(next) and runs_on(:instruction, from, to, source)
+}
+
+pub spec fn runs_on(section: Section, from: Place, to: Place, source: Feed) -> Bool {
   end = if to.section is none { to.at - section.ending.size } else { to.at }
   (every at in from.at..end { not source.shows(section.ending, at) })
     and if to.section is none {

@@ -248,6 +248,9 @@ pub spec fn is_in(code: Int, class: Class) -> Bool {
   }
 }
 
+// Any byte of a character beyond ASCII counts. The colon doesn't.
+pub spec fn may_be_in_name(byte: u8) -> Bool { byte >= 0x80 or is_in(byte, :name_part) }
+
 // [2]
 pub spec fn is_character(code: Int) -> Bool {
   code is 0x9 | 0xA | 0xD | 0x20..=0xD7FF | 0xE000..=0xFFFD | 0x10000..=0x10FFFF

@@ -4,6 +4,7 @@
 must only panic explicitly
 
 import ./fault { Fault }
+import ./grammar
 import ./tags { Name }
 
 // `hidden` is a piece of a comment, a CDATA section or an instruction. `junk` is a < that begins
@@ -40,10 +41,18 @@ pub spec fn is_whole_start_tag(bytes: [u8]) -> Bool {
     and every at in 1..bytes.size - 1 { not stops_at(bytes, at) }
 }
 
+// Inside the root, an instruction begins as a `target`, until its name shows how it ends. From a
+// colon in that name on, it's `unsound`, as Word's `<?xml:namespace … />` is.
 pub table Section | opening: Str | ending: Str {
   comment         | "<!--"       | "-->"
   cdata           | "<![CDATA["  | "]]>"
   instruction     | "<?"         | "?>"
+  target          | "<?"         | "?>"
+  unsound         | ":"          | ">"
+}
+
+pub spec fn Section.can_begin(self, is_in_root: Bool) -> Bool {
+  self is :comment | :cdata or self == if is_in_root { :target } else { :instruction }
 }
 
 pub type Lexer { pub readonly section: Section? = none }
@@ -54,7 +63,7 @@ const tag_marks = ascii_set("<>\"'")
 
 // Returns the token at the start of `bytes`, or none if it takes more bytes to tell. The caller
 // then moves on by the token's size. Tags come out the same however the stream is cut up.
-pub fn Lexer.next(edit self, bytes: [u8], max_tag_size: Size) -> Token? {
+pub fn Lexer.next(edit self, bytes: [u8], max_tag_size: Size, is_in_root: Bool = true) -> Token? {
   require max_tag_size > 0
   claim if result is some(token) { 0 < token.size <= bytes.size } else { @section == old @section }
 
@@ -67,23 +76,43 @@ pub fn Lexer.next(edit self, bytes: [u8], max_tag_size: Size) -> Token? {
     @section == :cdata and result is some(token) and token.kind == :hidden and token.size == 9
   }
 
-  // Nothing inside one is a tag. It ends at its first ending and nowhere else, and until then the
-  // last two bytes are kept, since they may begin that ending.
-  claim if old @section is some(section) {
+  // An instruction's name is read up to its end or its first colon.
+  spec is_in_name = old @section == :target
+    and bytes.size > 0
+    and (bytes[0] == ':' or grammar.may_be_in_name(bytes[0]))
+  claim if is_in_name {
+    result is some(token)
+      and token.kind == :hidden
+      and if bytes[0] == ':' {
+        @section == :unsound and token.size == 1
+      } else {
+        @section == :target and every at in 0..token.size { grammar.may_be_in_name(bytes[at]) }
+      }
+  }
+
+  // Nothing inside a section is a tag. It ends at its first ending and nowhere else, and until then
+  // the last two bytes are kept, since they may begin that ending.
+  claim if not is_in_name and old @section is some(section) {
     (result is none or result?.kind == :hidden) and match bytes.find_bytes(section.ending) {
       some(end) => @section is none and result?.size == end + section.ending.size
-      none => @section == section and (if result is some(token) { token.size <= bytes.size - 2 })
+      none => if result is some(token) {
+        token.size <= bytes.size - 2
+          and @section == if section == :target { :instruction } else { section }
+      }
     }
   }
 
   // Anywhere else, each < begins a token, so that no tag is passed over inside another token.
   claim if old @section is none and result is some(token) {
     match @section {
-      some(section) => token.kind == :hidden and bytes[..token.size] == section.opening.bytes
+      some(section) => token.kind == :hidden
+        and bytes[..token.size] == section.opening.bytes
+        and section.can_begin(is_in_root)
       none => token.describes(bytes[..token.size])
     }
   }
 
+  if @section == :target { return @read_target(bytes) }
   if @section is some(section) { return @read_section(section, bytes) }
   if (try bytes.first()) != '<' { return Token { kind: :text, size: bytes.find_or_end('<') } }
 
@@ -99,7 +128,9 @@ pub fn Lexer.next(edit self, bytes: [u8], max_tag_size: Size) -> Token? {
     '?' => {
       // A stray <? in a description mustn't hide the rest of the feed.
       first = try bytes.get(2)
-      if first.is_letter() or first == '_' or first >= 0x80 { @open(:instruction) } else { junk }
+      has_name = first.is_letter() or first == '_' or first >= 0x80 or (is_in_root and first == ':')
+      if not has_name { return junk }
+      @open(if is_in_root { :target } else { :instruction })
     }
     else => read_tag(bytes, max_tag_size)
   }
@@ -110,6 +141,16 @@ const junk = Token { kind: :junk, size: 1, fault: Fault { problem: :bad_tag, at:
 fn Lexer.open(edit self, section: Section) -> Token {
   @section = section
   Token { kind: :hidden, size: section.opening.size }
+}
+
+fn Lexer.read_target(edit self, bytes: [u8]) -> Token? {
+  size = bytes.find_where(byte => not is_name_byte(byte)) else bytes.size
+  if size > 0 { return Token { kind: :hidden, size } }
+  if bytes.first() == ':' { @open(:unsound) } else { @read_section(:instruction, bytes) }
+}
+
+fn is_name_byte(byte: u8) -> Bool {
+  byte.is_letter() or byte.is_digit() or byte is '_' | '-' | '.' or byte >= 0x80
 }
 
 // Enough bytes to hold a comment's opening and most of its ending, which the next piece may finish.
@@ -123,6 +164,7 @@ fn Lexer.read_section(edit self, section: Section, bytes: [u8]) -> Token? {
   }
 
   if bytes.size <= held_back { return none }
+  @section = section
   fault = find_reopening(section, bytes[..bytes.size - 2])
   Token { kind: :hidden, size: bytes.size - held_back, fault }
 }

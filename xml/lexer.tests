@@ -45,7 +45,7 @@ test "a comment that opens twice has a fault, wherever the stream is cut" {
 
 const pieces: List<Text> = [
   "<", ">", "/", "'", "\"", "a", "é", " ", "<a", "</a>", "<!--", "-->", "-", "<![CDATA[", "]]>",
-  "]", "<?", "?>",
+  "]", "<?", "?>", ":",
 ]
 
 test "the tags don't depend on how the stream is cut up" (choices: List<u8>, step: u8) {

@@ -26,7 +26,8 @@ FEED = """<?xml version="1.0"?><!DOCTYPE feed [<!ELEMENT feed ANY>]>
 HOTELS = list(re.finditer(rb"(?<!<!-- )<((?:h:)?hotel)[ >](.*?)(?<=>)</\1 ?>|<hotel/>", FEED, re.S))
 
 SECTION = re.compile(
-    rb"<!--.*?(-->|\Z)|<!\[CDATA\[.*?(]]>|\Z)|<\?[A-Za-z_\x80-\xff].*?(\?>|\Z)", re.S)
+    rb"<!--.*?(-->|\Z)|<!\[CDATA\[.*?(]]>|\Z)"
+    rb"|<\?(?=[A-Za-z_:\x80-\xff])(?:[\w.\x80-\xff-]*:.*?(>|\Z)|.*?(\?>|\Z))", re.S)
 HOTEL_TAG = re.compile(
     rb"""</?(?:[^<>:\s]+:)?hotel(?![\w.-])(?:"[^<"]*"?|'[^<']*'?|[^<>"'])*>?""")
 
@@ -34,7 +35,7 @@ SCRAPS = [scrap.encode() for scrap in [
     *"<>/&;#'\"=:-?![] \t\r\nxé1\0\x7f\x85\ufffe", "<hotel>", "</hotel>", "<hotel/>", "<city>",
     "</city>", "<a>", "</a>", "<!--", "-->", "--", "<![CDATA[", "]]>", "<?p ", "<?xml ", "?>",
     "&amp;", "&#x41;", "&#1;", "g:", "q:", "xml:", "xmlns:", " id='3'", " g:id='3'", " xmlns=''",
-    " xmlns:q='urn:g'", " q:id='4'", " xmlns:g=''", " xmlns='urn:g'", " xmlns:xml='urn:g'",
+    " xmlns:q='urn:g'", " q:id='4'", " xmlns:g=''", " xmlns='urn:g'", " xmlns:xml='urn:g'", "<?o:p ",
 ]] + [b"\xff", b"\xc3", b"\xed\xa0\x80"]
 
 # The event for a CDATA section that has run over.
