@@ -1,41 +1,22 @@
 # Notes
 
 ## Open questions
-- **Can a hotel stand beside an element that holds other hotels, and if so, what's that element
-  called?** Say that a hotel loses its end tag just before a `<district>` of hotels. The bytes are the
-  same as if the district were the hotel's own, like a `<near>` list or an unclosed `<rooms>`, so rules
-  2 and 5 can't both be kept. An option that names the elements around hotels would settle it. Today:
-  - If an end tag within `MaxDocumentBytes` shows that the district closed, its hotels are part of the
-    broken one's reject. So are those of the next districts, up to a hotel outside them or the end of
-    their parent. That falls short of rule 5.
-  - If no end tag in that distance shows it, its hotels come out without the district, and the
-    `</district>` is reported later. That falls short of rule 2. Rejecting them would also cost the
-    rest of any large city in which a hotel broke off. The same goes for hotels in no city that follow
-    one which broke off in its own `<city>`, and a second broken hotel can hide the end tag that tells.
-- **Can a hotel hold other hotels?** Today it can, and that falls short of rules 2 and 5 in two ways.
-  If it can't, each `<hotel` could end the hotel before it.
-  - A lost `</hotel>` pairs up with an extra one in the same city. The hotels between become part of
-    the first, and if the result is well formed, nothing is reported.
-  - If a hotel that holds others is too large, or its end tag is damaged, the rest of it can be taken
-    for the feed's. That can stop the feed, or give later hotels the wrong ancestors.
-- **Should a CDATA section with `<![CDATA[` inside it stop the feed?** A hotel that breaks off in one
-  section runs on to the end of a later hotel's. The two can come out as one sound hotel, with nothing
-  reported, and the hotels after them in the earlier city. Stopping would catch that, but would refuse
-  some well-formed feeds, so today it goes on.
-- **Is the importer meant for real use?** It doesn't sync its files before its checkpoint, so a power
-  cut can lose hotels. It waits for ever on a stalled download. And for a file, or a server with no
-  ETag, only the checkpoint's 64 bytes can tell it that the feed was replaced.
+None.
 
 ## What must always hold
+README.md gives the limits that the owner has accepted to rules 2 and 5.
+
 1. Every document that I'm given is well-formed XML on its own.
 2. A hotel means what it meant in the feed: the same bytes, namespaces, language and ancestors.
 3. A tag inside a comment or a CDATA section never starts or ends a hotel.
-4. Resuming from a checkpoint neither repeats nor skips a hotel, however the bytes are cut up.
+4. Resuming from a checkpoint neither repeats nor skips a hotel. The answers are the same however the
+   bytes are cut up, and wherever I resume.
 5. A broken hotel is reported, and doesn't cost me its neighbors.
 6. No batch is over my limits, and memory doesn't grow with the feed.
 7. Using the splitter as documented never crashes my program or harms its memory. Each call works from
    any goroutine, however often it's made and whatever ran before it.
 8. Imports that run side by side, or one after another, each give what they would give alone.
+9. No document holds a section that has run over, and no hotel that one puts in doubt is delivered.
 
 ## Other rules
 Feeds:
@@ -78,7 +59,13 @@ Damage in a listing:
   hotel's own, the same goes for the country. If no `</city>` comes, they're rejected up to the end of
   the country.
 - A comment, CDATA section or instruction that isn't closed hides everything up to the next ending, as
-  XML says. That includes other hotels and the boundaries between cities.
+  XML says. README.md says when that's reported, and which instructions end sooner.
+- All the tags in a section that has run over count, even those in a comment or section inside it.
+  They pair by name, in that section alone. An end tag counts without its `>`, and a start tag doesn't.
+- After such a section, an unpaired end tag in the listing's parent is a reject, and the feed goes on.
+  If it hid an extra start tag with an ancestor's name, that goes for all the ancestors.
+- An instruction's name runs to the first ASCII character that no name can have, and may begin with
+  its colon.
 
 Damage elsewhere:
 - A malformed attribute on an ancestor, as in `<city name="A & B">`, rejects the listings inside it.

@@ -22,6 +22,8 @@ go run ./cmd/importer ../examples/feed.xml ../tmp/hotels
 
 It writes two hotels to tmp/hotels, and reports two broken ones. [The importer](go/cmd/importer/main.go)
 also takes a URL. If the download breaks, run it again, and it carries on from its last checkpoint.
+It's only an example. A real one has to sync its files before it saves a checkpoint, time out a stalled
+download, and notice a file that was replaced.
 
 ## Call it from Go
 Run `go mod edit -require feedsplit@v0.0.0 -replace feedsplit=PATH/go` in your module, where PATH is
@@ -64,12 +66,61 @@ splitter.
 problems. On one core it read 150 to 900 MB a second, depending on the feed and the machine, and a
 5 GB feed took 30 MB of memory.
 
+## Descriptions that are cut off, or pasted from Word
+A hotel that breaks off in a CDATA section or a comment runs on to the end of a later one.
+- A CDATA section in a listing has *run over* if it holds `<![CDATA[`, unless another section follows
+  it directly, as in `]]]]><![CDATA[>`. So has a comment in a listing that holds `<!--`.
+- That listing is rejected, with the hotels that it hides. Unless it has an earlier fault, that's
+  `bad_cdata` at the inner `<![CDATA[`, or `bad_comment`.
+- If the section hides an ancestor's end tag, and no start tag in it pairs with that, the listings up to
+  that ancestor's next end tag are rejected as `unsure_ancestor`. Of several, the outermost counts. The
+  feed goes on.
+
+Inside the root, an instruction whose name has a colon, such as Word's `<?xml:namespace … />`, ends at
+its first `>`. In a listing, it rejects that listing as `bad_instruction`. Between listings it's passed
+over.
+
+## Limits
+The bytes can't always show what a broken feed meant.
+
+**A section that runs over:**
+- A well-formed hotel is rejected if its last section in a row only quotes `<![CDATA[`.
+- Two hotels still come out as one, with no report, if another section directly follows the one that
+  the first ran into. So they may if it ran into a stray ending, or broke off in an ordinary instruction.
+  A city's end that's hidden there goes unnoticed. If no ending comes at all, the feed is `truncated`.
+- A hidden start tag is lost. If a `<district>` began in the section, and isn't inside an ancestor in
+  doubt, its hotels come out without it, and its end tag is a reject. If it has an ancestor's name, that
+  end tag ends the ancestor early, and the rest of that one's hotels come out without it.
+- If a city ended in the section and no other began there, the doubt lasts to the end of the country.
+  If the two have one name, as nested groups do, it spreads to the outer one. If 64 or more ancestors
+  ended like that, it may last to the end of the feed, which is then `truncated`.
+
+**An instruction with a colon that has lost its `>`** ends at the next tag's, and so hides that tag.
+
+**A hotel may stand beside a district of hotels.** If it loses its end tag just before one, the
+district looks like its own. If an end tag within `MaxDocumentBytes` shows that the district closed,
+its hotels are part of the reject. So are those of the next districts, up to a hotel outside them or
+the end of their parent. If none does, or a second broken hotel hides it, they come out without the
+district, and the `</district>` is reported later. Hotels in no city can get the wrong ancestors in the
+same way, after one that broke off in its own `<city>`.
+
+**A hotel may hold hotels.** So a lost `</hotel>` can pair with an extra one in the same city, and the
+hotels between become part of the first, with no report if that's well formed. And if a hotel that holds
+others is too large, or its end tag is damaged, the rest of it can be taken for the feed's, which can
+stop the feed or give later hotels the wrong ancestors.
+
+If a supplier's hotels never hold hotels, set `MaxNesting` to 1. A hotel that has lost its end tag is
+then rejected as soon as the next `<hotel>` opens, and can't swallow it. An empty `<hotel/>` doesn't
+count. Nothing further is looked at, so the hotels of a district just after it come out without the
+district.
+
 ## How sure it is
 **Proved,** for any bytes, however they're cut up. The proofs cover calls that return, and stop at
 the Stet source, so they don't reach go/.
 - **Each document follows XML's grammar:** its characters, names, references and tags are valid, and
   its end tags match. [That grammar](xml/grammar.stet) shares none of the checker's code, apart from
   the standard library's reading of UTF-8 and of digits.
+- **No document holds a CDATA section or a comment that has run over.**
 - **A document is exactly** an XML declaration, the start tags that are open at that place in the feed,
   the bytes that you pushed between its offsets, and the end tags. Those bytes are one whole element.
   In a damaged feed, the tags inside a reject don't count, and an element may end at another's end
@@ -77,6 +128,7 @@ the Stet source, so they don't reach go/.
 - **No tag inside a comment, a CDATA section or an instruction** starts a listing or ends a document.
   For the end of a reject, it's proved that the scanner sees no tag there, and only tested that the
   search uses the scanner rightly.
+- Between listings, an instruction whose name has a colon hides nothing past its first `>`.
 - **No hotel is passed over.** Up to each checkpoint, and to the end of a feed that's reported whole,
   [every byte](split/trail.stet) is in a document, a reject, text, a comment or the like, the prolog,
   an end tag, or a tag of another name or namespace. Those end tags and empty tags are well formed.
@@ -104,10 +156,13 @@ attribute twice, or it isn't emitted. That check is tested against expat, on 60,
 - Resuming gives exactly the batches of an unbroken run, from every checkpoint of generated and damaged
   feeds. A download of a damaged feed may break at any byte, apart from one case in NOTES.md.
 - A broken hotel doesn't cost its neighbors or change their ancestors, apart from the cases in NOTES.md
-  and its open questions. One hotel is cut off or added to at every byte, in 15 shapes of feed, and has
+  and under Limits. One hotel is cut off or added to at every byte, in 15 shapes of feed, and has
   every stretch lost, repeated or overwritten in four. Drawn hotels break off in drawn shapes, and the
   neighbors of 22,000 broken hotels are compared with expat's reading of the sound feed. Other tests
   move or misspell its end tag, make it too large, or break a second hotel in a later city.
+- The hotels that a section which has run over puts in doubt are rejected, and the feed goes on. This is
+  compared with a plain count of drawn tags, and tried in drawn shapes of feed.
+- An instruction whose name has a colon costs only the listing that it's in.
 - Time and memory, on a 5 GB feed and on hostile ones, and the Go package and the importer.
 - The Go calls don't crash the program, and imports don't affect one another. Drawn sequences of calls
   are made from new goroutines, side by side, with the collector running and with bad pointers left on

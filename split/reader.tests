@@ -238,7 +238,7 @@ test "but not if a second broken listing accounts for it" {
     == ["missing_end_tag: <h><c>Nice</c>", "<f><c><h/></c></f>", "missing_end_tag: <h><c>Par</c>"]
 }
 
-// This is NOTES.md's open question. The <x> may be the broken listing's own, or the next one's
+// This is one of README.md's limits. The <x> may be the broken listing's own, or the next one's
 // parent.
 test "an element that's open for the whole search is taken for the broken listing's own" {
   start = "<f><h><x><h/>{" ".repeat(60)}"

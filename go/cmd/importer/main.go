@@ -1,5 +1,6 @@
 // Importer is a small caller of feedsplit. It downloads a feed, and has workers write each listing
 // to a file in a folder. If the download breaks, run it again, and it carries on from there.
+// It's only an example: README.md says what a real one has to add.
 package main
 
 import (
