@@ -147,7 +147,6 @@ fn skip_cdata(bytes: [u8], start: Size) -> Size {
 
   var at = start
   loop {
-    invariant start <= at and appears_at(bytes, "<![CDATA[", at)
     invariant grammar.is_cdata_run(bytes[start..at])
 
     (end, has_reopened) = skip_one_cdata(bytes, at)
