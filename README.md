@@ -84,7 +84,7 @@ over.
 The bytes can't always show what a broken feed meant.
 
 **A section that runs over:**
-- A well-formed hotel is rejected if its last section in a row only quotes `<![CDATA[`.
+- Even a well-formed hotel is rejected, if a section just quotes `<![CDATA[` and none follows directly.
 - Two hotels still come out as one, with no report, if another section directly follows the one that
   the first ran into. So they may if it ran into a stray ending, or broke off in an ordinary instruction.
   A city's end that's hidden there goes unnoticed. If no ending comes at all, the feed is `truncated`.
@@ -151,8 +151,8 @@ would meet them all, so that's left to the tests.
 attribute twice, or it isn't emitted. That check is tested against expat, on 60,000 damaged feeds.
 
 **Only tested:**
-- Every hotel of a sound feed becomes a document, and nothing else does. This is compared with a plain
-  model and with expat.
+- Every hotel of a sound feed becomes a document, unless a section in it has run over, and nothing else
+  does. This is compared with a plain model and with expat.
 - Resuming gives exactly the batches of an unbroken run, from every checkpoint of generated and damaged
   feeds. A download of a damaged feed may break at any byte, apart from one case in NOTES.md.
 - A broken hotel doesn't cost its neighbors or change their ancestors, apart from the cases in NOTES.md
