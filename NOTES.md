@@ -12,11 +12,15 @@ README.md gives the limits that the owner has accepted to rules 2 and 5.
 4. Resuming from a checkpoint neither repeats nor skips a hotel. The answers are the same however the
    bytes are cut up, and wherever I resume.
 5. A broken hotel is reported, and doesn't cost me its neighbors.
-6. No batch is over my limits, and memory doesn't grow with the feed.
+6. No batch is over my limits, and neither memory nor a checkpoint grows with the feed.
 7. Using the splitter as documented never crashes my program or harms its memory. Each call works from
    any goroutine, however often it's made and whatever ran before it.
 8. Imports that run side by side, or one after another, each give what they would give alone.
 9. No document holds a section that has run over, and no hotel that one puts in doubt is delivered.
+10. A delivered hotel has exactly the details that the rules of `Carry` give it, with the bytes,
+    namespaces and language that they had in the feed. It never has one from an element that isn't its
+    ancestor, and is never delivered without one that it should carry.
+11. `Carry` never changes where a listing or a reject begins and ends, or where and why a feed stops.
 
 ## Other rules
 Feeds:
@@ -26,8 +30,8 @@ Feeds:
   that a DTD gives a type, and XML 1.1's extra line endings don't carry over.
 
 Listings:
-- A document carries its ancestors' start tags, and not their other children, such as a city's
-  `<name>`.
+- A document carries its ancestors' start tags, and of their other children only the details that
+  `Carry` names.
 - A hotel inside a hotel is part of the outer one. `MaxNesting` counts the open elements with the
   listings' name, whatever their namespace.
 - A rejected listing is never repaired. Its report has its offsets, its first fault and up to 200
@@ -79,6 +83,15 @@ Damage elsewhere:
 - When the feed stops, the listings before that place are delivered.
 - A lost `</city>` shows only when its country ends, so the hotels until then are inside both cities.
   After a hotel that has lost its end tag, they may be rejected instead.
+
+Details:
+- A reject that's only a stray end tag, a stray `<` or a malformed tag such as `<br a=1/>` or
+  `<hotelid="1"/>` isn't a listing. So details add up across it, and an element around it can still be
+  a detail, which is then broken. A `<name a=1/>` is such a reject, and so is no detail.
+- A detail is broken if more than `MaxNesting` elements of its name are open in it, as a listing is.
+- A hotel that's too large with its details has its fault at its own start.
+- A broken detail's reject has `broken_ancestor`'s usual message, which speaks of a start tag.
+- The importer takes `-carry ""` for no names.
 
 Batches:
 - A batch is released when the next listing doesn't fit, or at the end. A feed with no listings gives
