@@ -179,3 +179,8 @@ export fn problem_name(problem: Problem) -> Str { problem.name }
 export fn problem_message(problem: Problem) -> Str { problem.message }
 
 export fn default_options() -> Options { Options {} }
+
+// Tells whether `Options.carry` may have a name, so that a caller can say which one is at fault.
+export fn can_carry(name: [u8], listing_name: [u8]) -> Bool {
+  options.can_carry(name, listing_name)
+}

@@ -24,6 +24,9 @@ type Options struct {
 	// MaxNesting is how many listings may be open inside one another before the outermost is taken
 	// to have lost its end tag.
 	MaxNesting int64
+	// Carry is the names, without prefixes, of the ancestors' children that go into each document,
+	// such as a city's name. Their order and repeats don't matter.
+	Carry []string
 }
 
 // A Batch belongs to whoever receives it. Both of its lists are in the feed's order.

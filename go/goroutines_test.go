@@ -117,7 +117,7 @@ func TestDefaultsAreTheCallersOwnCopy(t *testing.T) {
 	}
 	inGoroutines(t, 2, func() error {
 		options := DefaultOptions()
-		if options != wanted {
+		if !reflect.DeepEqual(options, wanted) {
 			return fmt.Errorf("got %+v", options)
 		}
 		options.Listing, options.Namespace, options.MaxNesting = "city", new(string), 1

@@ -11,6 +11,7 @@ import (
 	"bytes"
 	_ "embed"
 	"errors"
+	"fmt"
 	"runtime"
 	"unsafe"
 )
@@ -87,6 +88,9 @@ func resumeNative(options Options, checkpoint []byte) (*native, error) {
 
 // build allocates a native, and has fill make its splitter.
 func build(options Options, fill func(*native, *C.feedsplit_Options) error) (*native, error) {
+	if err := checkCarry(options); err != nil {
+		return nil, err
+	}
 	n := &native{
 		heap:     (*C.feedsplit_Heap)(C.calloc(1, C.sizeof_feedsplit_Heap)),
 		splitter: (*C.feedsplit_Splitter)(C.calloc(1, C.sizeof_feedsplit_Splitter)),
@@ -100,6 +104,17 @@ func build(options Options, fill func(*native, *C.feedsplit_Options) error) (*na
 		return nil, err
 	}
 	return n, nil
+}
+
+// The library refuses these names too, but wouldn't say which one, or call the option by Go's name.
+func checkCarry(options Options) error {
+	for _, name := range options.Carry {
+		if !C.feedsplit_can_carry(lendBytes([]byte(name)), lendBytes([]byte(options.Listing))) {
+			return fmt.Errorf("feedsplit: Carry has %q, but each name in it must be an XML name "+
+				"without a prefix, and not the listings' own", name)
+		}
+	}
+	return nil
 }
 
 func (n *native) free() {
@@ -168,7 +183,19 @@ func lendOptions(options Options, pinner *runtime.Pinner) C.feedsplit_Options {
 		lent.namespace_.is_some = true
 		lent.namespace_.value = lendText(*options.Namespace, pinner)
 	}
+	if len(options.Carry) > 0 {
+		lent.carry = lendTexts(options.Carry, pinner)
+	}
 	return lent
+}
+
+func lendTexts(texts []string, pinner *runtime.Pinner) C.feedsplit_TextList {
+	lent := make([]C.feedsplit_Text, len(texts))
+	for i, text := range texts {
+		lent[i] = lendText(text, pinner)
+	}
+	pinner.Pin(&lent[0])
+	return C.feedsplit_TextList{data: &lent[0], size: C.size_t(len(lent))}
 }
 
 func lendText(text string, pinner *runtime.Pinner) C.feedsplit_Text {

@@ -16,10 +16,16 @@ pub data Options {
   // How many listings may be open inside one another before the outermost is taken to have lost
   // its end tag. A feed that has lost them all is read this many times over.
   max_nesting: Limit = 8,
+  // The names, without prefixes, of the ancestors' children that go into each document.
+  carry: List<Text> = [],
 }
   where is_local_name(listing), "the listing's name must be an XML name without a prefix",
-    max_document_bytes <= max_batch_bytes, "a document must fit in a batch"
+    max_document_bytes <= max_batch_bytes, "a document must fit in a batch",
+    carry.all(name => can_carry(name, listing)),
+    "each name in Carry must be an XML name without a prefix, and not the listings' own"
 
-fn is_local_name(name: Str) -> Bool {
+pub fn can_carry(name: [u8], listing: [u8]) -> Bool { is_local_name(name) and name != listing }
+
+fn is_local_name(name: [u8]) -> Bool {
   not name.is_empty() and chars.skip_name(name, 0) == name.size
 }

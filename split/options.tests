@@ -1,0 +1,10 @@
+test can_carry {
+  "name", "hotel"   => true
+  "région", "hotel" => true
+  "hotel", "flat"   => true
+  "hotel", "hotel"  => false
+  "g:name", "hotel" => false
+  "", "hotel"       => false
+  "1st", "hotel"    => false
+  " name", "hotel"  => false
+}
