@@ -1,4 +1,4 @@
-// The elements that are open around a listing, which are all that it inherits.
+// The elements that are open around a listing, whose tags and namespaces it inherits.
 
 import ../xml/element
 import ../xml/fault { Fault }
@@ -41,7 +41,7 @@ type Ancestor {
 pub type Ancestors {
   open: List<Ancestor> = [],
   scope: Scope,
-  // How many bytes `wrap` adds to a listing.
+  // How many bytes `wrap` adds to a listing and its details.
   pub readonly wrapping_size: Int = declaration.size,
 }
   claim @wrapping_size == declaration.size + @open.sum(each => each.tag.size + each.name.size + 3)
@@ -268,7 +268,8 @@ pub fn Ancestors.check(edit self, bytes: [u8], options: Options) -> Size fails F
 }
 
 // Returns a document in which a checked listing has the same ancestors as it had in the feed.
-pub fn Ancestors.wrap(self, listing: [u8]) -> List<u8> {
+// `details` has what follows each one's start tag, from the root in.
+pub fn Ancestors.wrap(self, listing: [u8], details: [List<u8>]) -> List<u8> {
   require @fault() is none
   claim result == inherited.document(@tags(), listing)
   claim if grammar.is_element(listing) { inherited.is_well_formed(result) } by {
@@ -281,12 +282,13 @@ pub fn Ancestors.wrap(self, listing: [u8]) -> List<u8> {
   claim result.size == @wrapping_size + listing.size
 
   var document = List<u8>()
-  document.reserve_exact(@wrapping_size + listing.size)
+  document.reserve_exact(@wrapping_size + details.sum(each => each.size) + listing.size)
   document.extend(declaration)
   for depth, ancestor in @open {
     invariant document == declaration.bytes + start_tags(@tags()[..depth])
 
     document.extend(ancestor.tag)
+    if details.get(depth) is some(own) { document.extend(own) }
   }
 
   document.extend(listing)

@@ -13,6 +13,7 @@ import ../xml/prolog
 import ../xml/tags
 import ./ancestors { Ancestors, Doubt, Ending }
 import ./boundary { Boundary }
+import ./carrier { Carrier }
 import ./checkpoint { Checkpoint, Mark, ResumeError, max_overlap }
 import ./feed { Feed }
 import ./listing { Document, Listing, Reject }
@@ -34,6 +35,8 @@ pub type Reader {
   at: Int = 0,
   lexer: Lexer,
   pub readonly ancestors: Ancestors,
+  // This is none unless there are names to carry.
+  carrier: Carrier?,
   pending: Pending? = none,
   has_root: Bool = false,
   // The latest place to resume from. It moves whenever the ancestors change, so they always agree.
@@ -92,6 +95,7 @@ fn starting_at(take mark: Mark, take open: Ancestors, options: Options) -> Reade
     trail: proof_only(trail.starting_at(mark.at, open.tags())),
     has_root: mark.at > 0 or not open.is_empty(),
     ancestors: open,
+    carrier: if options.carry.is_empty() { none } else { Carrier() },
     mark,
   }
 }
@@ -292,11 +296,12 @@ fn Reader.read_between(edit self, token: Token) -> Listing? {
     :end_tag => return @read_end_tag(token)
     // It may be what's left of a listing, as in `<hotelid="1"/>`.
     :empty_tag if not tags.is_empty_tag(bytes) => return @reject_leftover(token, :bad_tag)
+    :empty_tag => @carrier?.note_empty_tag(bytes, start, edit @ancestors, @options)
     :text if @ancestors.is_empty() => {
       blank = bytes.skip(0, spaces)
       if blank < bytes.size { fail Fault { problem: :outside_root, at: start + blank } }
     }
-    :text | :hidden | :empty_tag | :junk => {}
+    :text | :hidden | :junk => {}
   }
 
   @at += token.size
@@ -326,13 +331,14 @@ fn Reader.read_end_tag(edit self, token: Token) -> Listing? {
   }
 
   @move_mark()
+  @carrier?.leave(@ancestors)
   none
 }
 
 fn Reader.reject_leftover(edit self, token: Token, problem: Problem) -> Listing {
   proved require @pending is none and @unsettled is none
 
-  (start, tag) = (@at, @quote(token))
+  (start, tag) = (@at, @quote(@at, token))
   @at += token.size
   @unsettled = Doubt {}
   :reject(Reject { start, end: @at, tag, fault: Fault { problem, at: start } })
@@ -342,18 +348,27 @@ fn Reader.begin_listing(edit self, tag: Token) -> Listing? {
   proved require @pending is none and @unsettled is none
 
   start = @at
-  found = @wrap(start, min(@window.end(), start + @room())) catch _ {
+  @carrier?.note_listing(start)
+  end = @check(start, min(@window.end(), start + @room())) catch _ {
     // It may only be that the rest hasn't arrived, so the verdict waits until its end is found.
-    @pending = Pending { start, tag: @quote(tag), boundary: Boundary(), overruns: Overruns() }
+    @pending = Pending {
+      start,
+      tag: @quote(start, tag),
+      boundary: Boundary(),
+      overruns: Overruns(),
+    }
+
     return none
   }
 
   @unsettled = Doubt {}
-  found
+  @wrap(start, end) catch fault {
+    :reject(Reject { start, end, tag: @quote(start, tag), fault })
+  }
 }
 
-fn Reader.quote(self, tag: Token) -> Text {
-  @window.slice(@at, @at + tag.size).first_items(max_quoted_bytes).trim_partial_char().utf8_lossy()
+fn Reader.quote(self, at: Int, tag: Token) -> Text {
+  @window.slice(at, at + tag.size).first_items(max_quoted_bytes).trim_partial_char().utf8_lossy()
 }
 
 // Handles a token of the pending listing.
@@ -381,25 +396,33 @@ fn Reader.end_listing(edit self, ending: Ending) -> Listing {
   doubt = ending.doubt.join(pending.overruns.doubt_at(ending.at))
   @unsettled = doubt
 
-  @wrap(pending.start, ending.at) catch fault {
+  @wrap(pending.start, @check(pending.start, ending.at)) catch fault {
     // A malformed tag may have swallowed others, as in `<hotel id="1oom/></rooms></hotel>`.
     if fault.problem is :bad_tag { @unsettled = doubt.join(Doubt { ragged: 1 }) }
-    :reject(Reject { start: pending.start, end: ending.at, tag: pending.tag, fault })
+    :reject(Reject { start: pending.start, end: @at, tag: pending.tag, fault })
   }
 }
 
-// Checks and wraps the listing that begins at `start` and ends by `limit`, and moves past it.
-fn Reader.wrap(edit self, start: Int, limit: Int) -> Listing fails Fault {
-  proved require @pending is none and @mark.at <= start
-  claim if succeeds {
-    result is :document(document) and @feed().gives(document, @ancestors.tags())
-  }
-
+// Checks the listing that begins at `start` and ends by `limit`, and returns its end. Details play
+// no part in that, so they can't change where a listing ends, or hide a fault of its own.
+fn Reader.check(edit self, start: Int, limit: Int) -> Int fails Fault {
   if @ancestors.fault() is some(fault) { fail fault }
   if @room() <= 0 or limit - start > @room() { fail Fault { problem: :too_large, at: start } }
 
   bytes = @window.slice(start, limit)
   size = @ancestors.check(bytes, @options) catch fault { fail fault.shifted(start) }
-  @at = start + size
-  :document(Document { start, end: @at, xml: @ancestors.wrap(bytes[..size]) })
+  start + size
+}
+
+// Moves past a checked listing, and wraps it unless its details are too large or broken.
+fn Reader.wrap(edit self, start: Int, end: Int) -> Listing fails Fault {
+  proved require @pending is none and @mark.at <= start
+  claim if succeeds {
+    result is :document(document) and @feed().gives(document, @ancestors.tags())
+  }
+
+  @at = end
+  if @carrier?.details.fault(start, @room() - (end - start)) is some(fault) { fail fault }
+  details = @carrier?.details.by_depth() else []
+  :document(Document { start, end, xml: @ancestors.wrap(@window.slice(start, end), details) })
 }

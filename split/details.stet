@@ -1,0 +1,121 @@
+// The open ancestors' details, which are their children with a name that's carried.
+
+import ../xml/fault { Fault, Problem }
+import ./ancestors { Ancestors }
+import ./options { Options }
+
+// `depth` is its parent's, which is 0 for the root.
+data Detail { start: Int, depth: Size, xml: List<u8> }
+
+// One ancestor's details of one name, which add up and are replaced together. A group that has a
+// fault can't be carried, so it keeps only its size.
+data Group {
+  name: List<u8>,
+  depth: Size,
+  start: Int,
+  size: Size,
+  kept: List<Detail> = [],
+  fault: Fault? = none,
+}
+
+// Checks one more detail as a listing would be in its place, and keeps it if it's sound.
+fn Group.keep(edit self, xml: [u8], start: Int, edit ancestors: Ancestors, options: Options) {
+  if @fault is not none { return }
+  size = ancestors.check(xml, options) catch fault {
+    return @spoil(:broken_ancestor, start + fault.at)
+  }
+
+  @kept.push(Detail { start, depth: @depth, xml: xml[..size] })
+}
+
+fn Group.spoil(edit self, problem: Problem, at: Int) {
+  @fault = @fault else Fault { problem, at }
+  @kept = []
+}
+
+pub type Details {
+  // From the root in. Only the innermost ancestor's can change.
+  groups: List<Group> = [],
+  size: Size = 0,
+  // Where the latest listing began. It was inside the ancestor of each group from before it.
+  listing_at: Int = 0,
+}
+
+pub fn Details.new() -> Details { Details {} }
+
+// Adds a detail to the innermost ancestor. `xml` is none if it was too large to hold.
+pub fn Details.add(
+  edit self,
+  name: [u8],
+  start: Int,
+  size: Size,
+  xml: [u8]?,
+  edit ancestors: Ancestors,
+  options: Options,
+) {
+  depth = ancestors.size() - 1
+  var group = @take_group(name, depth) else Group { name, depth, start, size: 0 }
+  if group.start < @listing_at { group = Group { name, depth, start, size: 0 } }
+  group.size += size
+
+  // The ancestor's other groups may yet be replaced by smaller ones, so they don't count here.
+  outer_size = @size - @groups[@first_at(depth)..].sum(each => each.size)
+  if xml is some(bytes) and outer_size + group.size <= options.max_document_bytes {
+    group.keep(bytes, start, edit ancestors, options)
+  } else {
+    group.spoil(:too_large, start)
+  }
+
+  @push(group)
+}
+
+// Returns where the groups from this depth in begin.
+fn Details.first_at(self, depth: Size) -> Size {
+  (@groups.find_last_where(group => group.depth < depth) else -1) + 1
+}
+
+fn Details.take_group(edit self, name: [u8], depth: Size) -> Group? {
+  first = @first_at(depth)
+  group = @groups.remove(first + try @groups[first..].find_where(each => each.name == name))
+  @size -= group.size
+  group
+}
+
+fn Details.take_groups(edit self, depth: Size) -> List<Group> {
+  taken = @groups.split_off(@first_at(depth))
+  @size -= taken.sum(group => group.size)
+  taken
+}
+
+fn Details.push(edit self, take group: Group) {
+  @size += group.size
+  @groups.push(group)
+}
+
+// Forgets the details of the ancestor at this depth, which has ended.
+pub fn Details.leave(edit self, depth: Size) { _ = @take_groups(depth) }
+
+pub fn Details.note_listing(edit self, start: Int) { @listing_at = start }
+
+// Returns why the listing at `start` can't carry these details in `room` bytes, if it can't.
+pub fn Details.fault(self, start: Int, room: Int) -> Fault? {
+  too_large = Fault { problem: :too_large, at: start }
+  if @size > room { return too_large }
+
+  // A group that was let go may fit by now, if the feed was resumed with a higher limit.
+  faults = @groups.filter_map(group => group.fault)
+  first = try faults.min_by(each => each.at)
+  if first.problem is :too_large { too_large } else { first }
+}
+
+// Returns the bytes that follow each ancestor's start tag, up to the last that has any.
+pub fn Details.by_depth(self) -> List<List<u8>> {
+  var all = @groups.flat_map(group => group.kept), joined = List<List<u8>>()
+  all.sort_by(detail => detail.start)
+  for detail in all {
+    joined.grow_to(detail.depth + 1, [])
+    joined[detail.depth].extend(detail.xml)
+  }
+
+  joined
+}
