@@ -113,6 +113,7 @@ fn Reader.move_mark(edit self) {
   proved require @pending is none
 
   @mark = Mark { at: @at, overlap: @window.slice(max(@at - max_overlap, 0), @at) }
+  @carrier?.record(@window, @at, @options)
 }
 
 // Returns the offset of the next byte to push.
@@ -146,7 +147,7 @@ fn read_to_end(take reader: Reader) -> Fault? {
 
 // A listing's bytes are let go as soon as it's known to be too large.
 fn Reader.needed_from(self) -> Int {
-  pending = @pending else return @at
+  pending = @pending else return @carrier?.needed_from(@at, @options) else @at
   earliest_end = pending.boundary.fallback()?.at else @at
   if earliest_end - pending.start <= @room() { pending.start } else { earliest_end }
 }
@@ -292,6 +293,8 @@ fn Reader.read_between(edit self, token: Token) -> Listing? {
         @ancestors.leave()  // The last checkpoint has to be good for a retry with a higher limit.
         fail Fault { problem: :too_large, at: start }
       }
+
+      @carrier?.enter(bytes, start, @ancestors, @options)
     }
     :end_tag => return @read_end_tag(token)
     // It may be what's left of a listing, as in `<hotelid="1"/>`.
@@ -331,7 +334,7 @@ fn Reader.read_end_tag(edit self, token: Token) -> Listing? {
   }
 
   @move_mark()
-  @carrier?.leave(@ancestors)
+  @carrier?.leave(edit @ancestors, @options)
   none
 }
 

@@ -384,3 +384,13 @@ test "if nothing shows whose such a tag is, only a listing that directly follows
   expect read("<f><c>{bad}</c><c><h/>{gap}</c></f>", limited(100))
     == ["mismatched_tag: {bad}", "<f><c><h/></c></f>"]
 }
+
+test "an endless detail isn't kept in the window" {
+  var reader = Reader(Options { ..limited(100), carry: ["n"] })
+  reader.push(each("<f><n>", "<f><n><!--", "<f><n><n><![CDATA["))
+  piece = each("0123456789", "<a>012</a>")
+  for _ in 0..1000 {
+    reader.push(piece)
+    expect reader.next() is none and reader.window.end() - reader.window.start <= 500
+  }
+}

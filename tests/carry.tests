@@ -1,5 +1,5 @@
 import feedsplit { Options }
-import ./helpers { outcome }
+import ./helpers { outcome, split }
 
 fn carrying(carry: List<Text> = ["name", "currency"]) -> Options { Options { carry } }
 
@@ -24,4 +24,102 @@ test "a hotel's own fault comes first, then its size, and then its details' firs
   expect outcome(feed, limited(82))
     == ["32..40: broken_ancestor at 11", "40..56: bad_reference at 47"]
   expect outcome(feed, limited(81)) == ["32..40: too_large at 32", "40..56: bad_reference at 47"]
+}
+
+test "each ancestor's start tag is followed by its own details from before the hotel" {
+  start = `<feed xmlns:g="urn:g"><country><currency>EUR</currency><city>`
+  ritz = `<hotels><hotel id="1"><name>Ritz</name></hotel></hotels></city>`
+  feed = "{start} <name>Nice</name> <pop>9</pop><g:name>Nizza</g:name>"
+    + "<airport><name>NCE</name></airport>{ritz}"
+    + `<city><hotel id="2"/><name>Pau</name></city></country></feed>`
+  expect outcome(feed, carrying()) == [
+    "{start}<name>Nice</name><g:name>Nizza</g:name>{ritz}</country></feed>",
+    start + `<hotel id="2"/></city></country></feed>`,
+  ]
+}
+
+const two_cities = `<feed><name>Nice</name><name>Nizza</name><currency/><hotel id="1"/>`
+  + `<name>Lyon</name><name>Lione</name><hotel id="2"/></feed>`
+
+test "details of one name add up, and start afresh after a listing" {
+  expect outcome(two_cities, carrying()) == [
+    `<feed><name>Nice</name><name>Nizza</name><currency/><hotel id="1"/></feed>`,
+    `<feed><currency/><name>Lyon</name><name>Lione</name><hotel id="2"/></feed>`,
+  ]
+}
+
+test "an element that holds a listing is never a detail" {
+  feed = `<feed><region><name>Alps</name><hotel id="1"/></region>`
+    + `<region><name>Sud</name></region><hotel id="2"/></feed>`
+  expect outcome(feed, carrying(["region", "name"])) == [
+    `<feed><region><name>Alps</name><hotel id="1"/></region></feed>`,
+    `<feed><region><name>Sud</name></region><hotel id="2"/></feed>`,
+  ]
+}
+
+test "nor is the root" {
+  expect outcome(each("<name/>", "<name><name/></name>"), carrying()).is_empty()
+}
+
+test "a broken detail costs the hotels that would carry it" {
+  feed = `<feed><city><name>A & B</name><hotel id="1"/><hotel id="2">&nbsp;</hotel>`
+    + `<name>Pau</name><hotel id="3"/></city></feed>`
+  expect outcome(feed, carrying()) == [
+    "30..45: broken_ancestor at 20",
+    "45..73: unknown_entity at 59",
+    `<feed><city><name>Pau</name><hotel id="3"/></city></feed>`,
+  ]
+}
+
+test "so does one that makes their documents too large" {
+  feed = `<feed><name>Nice</name><hotel id="1"/><name>Paris</name><hotel id="2"/>`
+    + "<name>{"x".repeat(500)}</name>"
+    + `<hotel id="3"/><name>Pau</name><hotel id="4"/></feed>`
+  expect split(feed, limited(83)).documents()[0].xml.size == 83
+  expect outcome(feed, limited(83)) == [
+    `<feed><name>Nice</name><hotel id="1"/></feed>`,
+    "56..71: too_large at 56",
+    "584..599: too_large at 584",
+    `<feed><name>Pau</name><hotel id="4"/></feed>`,
+  ]
+}
+
+test "details count toward a batch's bytes" {
+  feed = "<f><name/><hotel/><hotel/></f>"
+  expect split(feed, Options { ..limited(60), max_batch_bytes: 120 }).batches.size == 1
+  expect split(feed, Options { ..limited(60), max_batch_bytes: 119 }).batches.size == 2
+}
+
+test "an element that's too large for a detail still has details of its own" {
+  gap = " ".repeat(500)
+  expect outcome("<f><name>{gap}<name>a</name>{gap}<hotel/></name></f>", limited(80))
+    == ["<f><name><name>a</name><hotel/></name></f>"]
+}
+
+test "tags in a comment or a CDATA section neither start nor end a detail" {
+  rest = `<name><![CDATA[</name><hotel>]]></name><hotel id="1"/></feed>`
+  expect outcome("<feed><!-- <name>Old</name> -->{rest}", carrying()) == ["<feed>{rest}"]
+}
+
+test "a detail is broken by a section that has run over, or by too much nesting" {
+  expect outcome("<f><name><![CDATA[a<name><![CDATA[b]]></name><hotel/></f>", carrying())
+    == ["45..53: broken_ancestor at 25"]
+  expect outcome("<f><name><name></name></name><hotel/></f>", Options {
+    ..carrying(),
+    max_nesting: 1,
+  }) == ["29..37: broken_ancestor at 9"]
+}
+
+test "a malformed empty tag breaks the detail that it's in, and is no detail or listing itself" {
+  expect outcome("<f><name><br a=1/></name><hotel/></f>", carrying())
+    == ["9..18: bad_tag at 9", "25..33: broken_ancestor at 15"]
+  expect outcome("<f><name/><name a=1/><name>b</name><hotel/></f>", carrying())
+    == ["10..21: bad_tag at 10", "<f><name/><name>b</name><hotel/></f>"]
+}
+
+test "tags that stop the feed do so inside a detail too" {
+  inside = each("<b>", "</b>", "a < b", "<!-- <!-- -->", "<b a='{"x".repeat(100)}'/>")
+  feed = "<f><hotel/><name>{inside}</name><hotel/></f>"
+  failure = split(feed, limited(100)).failure
+  expect failure is not none and failure == split(feed, Options { max_document_bytes: 100 }).failure
 }
