@@ -63,6 +63,11 @@ pub fn Carrier.note_listing(edit self, start: Int) {
   @details.note_listing(start)
 }
 
+// A stray end tag may follow details that are really a broken listing's children.
+pub fn Carrier.note_stray_end_tag(edit self, ancestors: Ancestors) {
+  @details.drop_recent(ancestors.size() - 1)
+}
+
 // Returns the first offset that `record` needs, if it's to go up to `end`.
 pub fn Carrier.needed_from(self, end: Int, options: Options) -> Int {
   if @candidates.is_empty() { end } else { max(@tape.end(), end - options.max_document_bytes) }

@@ -39,6 +39,8 @@ pub type Details {
   size: Size = 0,
   // Where the latest listing began. It was inside the ancestor of each group from before it.
   listing_at: Int = 0,
+  // The groups that have been replaced since then, which are all one ancestor's.
+  replaced: List<Group> = [],
 }
 
 pub fn Details.new() -> Details { Details {} }
@@ -55,7 +57,11 @@ pub fn Details.add(
 ) {
   depth = ancestors.size() - 1
   var group = @take_group(name, depth) else Group { name, depth, start, size: 0 }
-  if group.start < @listing_at { group = Group { name, depth, start, size: 0 } }
+  if group.start < @listing_at {
+    @replaced.push(group)
+    group = Group { name, depth, start, size: 0 }
+  }
+
   group.size += size
 
   // The ancestor's other groups may yet be replaced by smaller ones, so they don't count here.
@@ -93,9 +99,23 @@ fn Details.push(edit self, take group: Group) {
 }
 
 // Forgets the details of the ancestor at this depth, which has ended.
-pub fn Details.leave(edit self, depth: Size) { _ = @take_groups(depth) }
+pub fn Details.leave(edit self, depth: Size) {
+  _ = @take_groups(depth)
+  @replaced.retain(group => group.depth < depth)
+}
 
-pub fn Details.note_listing(edit self, start: Int) { @listing_at = start }
+pub fn Details.note_listing(edit self, start: Int) {
+  @listing_at = start
+  @replaced.clear()
+}
+
+// Puts the details of the ancestor at this depth back as they were at its last listing.
+pub fn Details.drop_recent(edit self, depth: Size) {
+  var own = @take_groups(depth)
+  own.retain(group => group.start < @listing_at)
+  if @replaced.first()?.depth == depth { own.append(@replaced.take()) }
+  for group in take own { @push(group) }
+}
 
 // Returns why the listing at `start` can't carry these details in `room` bytes, if it can't.
 pub fn Details.fault(self, start: Int, room: Int) -> Fault? {

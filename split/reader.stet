@@ -329,7 +329,10 @@ fn Reader.read_end_tag(edit self, token: Token) -> Listing? {
       @at = end
     }
     :parent_and_more => @ancestors.leave()  // The tag is then read again.
-    :stray => return @reject_leftover(token, :stray_end_tag)
+    :stray => {
+      @carrier?.note_stray_end_tag(@ancestors)
+      return @reject_leftover(token, :stray_end_tag)
+    }
     :mismatch => fail Fault { problem: :mismatched_tag, at: start }
   }
 

@@ -123,3 +123,19 @@ test "tags that stop the feed do so inside a detail too" {
   failure = split(feed, limited(100)).failure
   expect failure is not none and failure == split(feed, Options { max_document_bytes: 100 }).failure
 }
+
+test "a stray end tag drops the details since the last listing, and those they replaced count again" {
+  feed = `<feed><city><name>Nice</name><hotel id="1"/><name>Savoy</name></hotel>`
+    + `<hotel id="2"><name>Ritz</name><hotel id="3"/></city></feed>`
+  expect outcome(feed, carrying()) == [
+    `<feed><city><name>Nice</name><hotel id="1"/></city></feed>`,
+    "62..70: stray_end_tag at 62",
+    "70..101: missing_end_tag at 101",
+    `<feed><city><name>Nice</name><hotel id="3"/></city></feed>`,
+  ]
+}
+
+test "it leaves those of the outer ancestors alone" {
+  feed = "<f><name>a</name><hotel/><name>b</name><c><hotel/><currency/></hotel><hotel/></c></f>"
+  expect outcome(feed, carrying()).last() == "<f><name>b</name><c><hotel/></c></f>"
+}
