@@ -58,7 +58,8 @@ export fn Splitter.new(options: Options) -> Splitter {
 }
 
 // Returns a splitter for the listings after a batch, given that batch's checkpoint. Push the feed
-// from `offset` on. The limits may differ from before, but the listings' name and namespace can't.
+// from `offset` on. The limits may differ from before, but the listings' name and namespace can't,
+// and nor can the set of names to carry.
 export fn Splitter.resume(options: Options, saved: [u8]) -> Splitter fails ResumeError {
   claim if succeeds {
     result.reader.options == options and result.reader.feed().bytes.is_empty()

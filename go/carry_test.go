@@ -1,6 +1,7 @@
 package feedsplit
 
 import (
+	"errors"
 	"strings"
 	"testing"
 )
@@ -22,6 +23,27 @@ func TestBadNamesToCarry(t *testing.T) {
 			if err == nil || !strings.Contains(err.Error(), "Carry") {
 				t.Errorf("got %v for %q", err, name)
 			}
+		}
+	}
+}
+
+func TestResumeWithDetails(t *testing.T) {
+	const feed = `<feed><name>Nice</name><name>Nizza</name><currency/><hotel id="1"/>` +
+		`<name>Lyon</name><name>Lione</name><hotel id="2"/></feed>`
+	first := document(52, 67, `<feed><name>Nice</name><name>Nizza</name><currency/><hotel id="1"/></feed>`)
+	second := document(102, 117, `<feed><currency/><name>Lyon</name><name>Lione</name><hotel id="2"/></feed>`)
+
+	options := carrying("name", "currency")
+	options.MaxBatchListings = 1
+	whole, err := importFeed(options, nil, feed)
+	must(t, errors.Join(err, isOneBatch(whole[:1], []Document{first})))
+
+	rest, err := importFeed(carrying("currency", "name", "name"), whole[0].Checkpoint, feed)
+	must(t, errors.Join(err, isOneBatch(rest, []Document{second})))
+
+	for _, other := range []Options{carrying("name"), carrying()} {
+		if _, err := Resume(other, whole[0].Checkpoint, nil); err != ErrOtherCarry {
+			t.Errorf("got %v for %q", err, other.Carry)
 		}
 	}
 }

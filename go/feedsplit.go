@@ -38,7 +38,7 @@ type Batch struct {
 	Checkpoint []byte
 }
 
-// A Document is one listing inside copies of its ancestors' tags.
+// A Document is one listing inside copies of its ancestors' tags, with the details that Carry names.
 type Document struct {
 	Start, End int64 // The listing's offsets in the feed.
 	XML        []byte
@@ -64,6 +64,7 @@ var (
 	ErrClosed            = errors.New("feedsplit: the splitter is closed")
 	ErrDamagedCheckpoint = errors.New("feedsplit: the checkpoint is damaged")
 	ErrOtherListings     = errors.New("feedsplit: the checkpoint is for listings of another name or namespace")
+	ErrOtherCarry        = errors.New("feedsplit: the checkpoint is for another set of names in Carry")
 )
 
 // The library copies what it's pushed, so a larger write is passed on in pieces of this size.
@@ -88,7 +89,8 @@ func New(options Options, handle func(Batch) error) (*Splitter, error) {
 }
 
 // Resume is like New, but for the listings after a batch. Write the feed from Offset on. The limits
-// may differ from before, but the listings' name and namespace can't.
+// may differ from before, but the listings' name and namespace can't, and nor can the set of names
+// in Carry.
 func Resume(options Options, checkpoint []byte, handle func(Batch) error) (*Splitter, error) {
 	native, err := resumeNative(options, checkpoint)
 	if err != nil {

@@ -17,7 +17,8 @@ import (
 func play(seed uint64, run func(call func())) (answers []any) {
 	random := rand.New(rand.NewPCG(seed, 0))
 	note := func(values ...any) { answers = append(answers, values...) }
-	feed := pick(random, twoHotels, sample, "<feed/>", "<feed><hotel>&</hotel></feed>", "<a><hotel/></b>")
+	feed := pick(random, twoHotels, sample, "<feed/>", "<feed><hotel>&</hotel></feed>", "<a><hotel/></b>",
+		"<feed><name>Nice</name><hotel/><name>Pau</name><hotel/></feed>")
 
 	var (
 		options    Options
@@ -59,6 +60,7 @@ func play(seed uint64, run func(call func())) (answers []any) {
 		func() {
 			namespace := pick(random, "", "urn:feed")
 			options.Namespace = pick(random, nil, &namespace)
+			options.Carry = pick(random, nil, []string{"name", "lat"}, []string{"name"}, []string{""})
 			options.MaxBatchListings = random.Int64N(3) // The library refuses 0.
 		},
 	}

@@ -80,6 +80,8 @@ func resumeNative(options Options, checkpoint []byte) (*native, error) {
 			return nil
 		case *(*C.feedsplit_ResumeError)(value) == C.feedsplit_ResumeError_damaged:
 			return ErrDamagedCheckpoint
+		case *(*C.feedsplit_ResumeError)(value) == C.feedsplit_ResumeError_other_carry:
+			return ErrOtherCarry
 		default:
 			return ErrOtherListings
 		}

@@ -5,11 +5,11 @@
 
 import ../xml/lexer
 import ./ancestors { Ancestors }
-import ./details { Details }
+import ./details { Details, SavedDetails }
 import ./options { Options }
 import ./window { Window }
 
-data Candidate { name: List<u8>, depth: Size, start: Size }
+pub data Candidate { name: List<u8>, depth: Size, start: Size }
 
 pub type Carrier {
   pub readonly details: Details,
@@ -20,6 +20,38 @@ pub type Carrier {
 }
 
 pub fn Carrier.new() -> Carrier { Carrier { details: Details(), tape: Window(0) } }
+
+// `recorded` is the candidates' bytes up to the checkpoint.
+pub data SavedCarrier {
+  names: List<Text>,
+  details: SavedDetails,
+  candidates: List<Candidate>,
+  recorded: List<u8>,
+}
+
+// Tells whether this could have been saved at an offset, inside that many ancestors.
+pub fn SavedCarrier.fits(self, at: Int, ancestor_count: Int) -> Bool {
+  @details.fits(ancestor_count)
+    and @recorded.size <= at
+    and @candidates.all(each => each.start < at)
+}
+
+pub fn Carrier.save(self, options: Options) -> SavedCarrier {
+  recorded =
+    @candidates.filter_map(each => recorded_from(@tape, each.start, options)).first() else []
+  SavedCarrier {
+    names: options.carried_names(),
+    details: @details.save(),
+    candidates: @candidates,
+    recorded,
+  }
+}
+
+pub fn SavedCarrier.restore(self, at: Int, ancestors: Ancestors, options: Options) -> Carrier {
+  var tape = Window(at - @recorded.size)
+  tape.push(@recorded, tape.start)
+  Carrier { details: details.restore(@details, ancestors, options), candidates: @candidates, tape }
+}
 
 // Returns a tag's name without its prefix, if that's one to carry.
 fn carried_name(tag: [u8], options: Options) -> [u8]? {

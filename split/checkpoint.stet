@@ -3,6 +3,7 @@
 import bytes { Bytes }
 import crc
 import ./ancestors { Ancestors, SavedAncestor }
+import ./carrier { SavedCarrier }
 import ./options { Options }
 
 // A resumed download starts this far before the checkpoint, and has to repeat these bytes. That
@@ -18,15 +19,26 @@ pub data Checkpoint is Bytes {
   // Other listings would begin and end in other places, so these can't change.
   listing: Text,
   namespace: Text?,
+  // This is none unless there are names to carry.
+  carrier: SavedCarrier? = none,
+} where carrier?.fits(mark.at, ancestors.size) else true
+
+pub fn Checkpoint.carries_the_same(self, options: Options) -> Bool {
+  if @carrier is some(saved) {
+    saved.names == options.carried_names() and not options.carry.is_empty()
+  } else {
+    options.carry.is_empty()
+  }
 }
 
-pub type ResumeError = damaged | other_listings
+pub type ResumeError = damaged | other_listings | other_carry
 
 pub ResumeError is Shown {
   fn text(self) -> Text {
     match self {
       :damaged => "the checkpoint is damaged"
       :other_listings => "the checkpoint is for listings of another name or namespace"
+      :other_carry => "the checkpoint is for another set of names in Carry"
     }
   }
 }
@@ -55,6 +67,7 @@ pub spec fn suits(saved: [u8], options: Options) -> Bool {
     and ancestors.can_restore(place.ancestors)
     and place.listing == options.listing
     and place.namespace == options.namespace
+    and place.carries_the_same(options)
 }
 
 pub proof fn reads_back(checkpoint: Checkpoint) { claim decode(checkpoint.encode()) == checkpoint }

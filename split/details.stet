@@ -5,11 +5,11 @@ import ./ancestors { Ancestors }
 import ./options { Options }
 
 // `depth` is its parent's, which is 0 for the root.
-data Detail { start: Int, depth: Size, xml: List<u8> }
+pub data Detail { start: Int, depth: Size, xml: List<u8> } where xml.starts_with("<")
 
 // One ancestor's details of one name, which add up and are replaced together. A group that has a
 // fault can't be carried, so it keeps only its size.
-data Group {
+pub data Group {
   name: List<u8>,
   depth: Size,
   start: Int,
@@ -19,13 +19,15 @@ data Group {
 }
 
 // Checks one more detail as a listing would be in its place, and keeps it if it's sound.
-fn Group.keep(edit self, xml: [u8], start: Int, edit ancestors: Ancestors, options: Options) {
+fn Group.add(edit self, xml: [u8], start: Int, edit ancestors: Ancestors, options: Options) {
+  @size += xml.size
   if @fault is not none { return }
   size = ancestors.check(xml, options) catch fault {
     return @spoil(:broken_ancestor, start + fault.at)
   }
 
-  @kept.push(Detail { start, depth: @depth, xml: xml[..size] })
+  if size < xml.size { return @spoil(:broken_ancestor, start + size) }
+  @kept.push(Detail { start, depth: @depth, xml })
 }
 
 fn Group.spoil(edit self, problem: Problem, at: Int) {
@@ -45,6 +47,41 @@ pub type Details {
 
 pub fn Details.new() -> Details { Details {} }
 
+pub data SavedDetails { groups: List<Group>, listing_at: Int, replaced: List<Group> }
+
+// Tells whether these could be the details of that many ancestors.
+pub fn SavedDetails.fits(self, ancestor_count: Int) -> Bool {
+  @groups.map(group => group.depth).is_sorted()
+    and @groups.all(group => group.depth < ancestor_count)
+    and @replaced.all(
+      group => group.depth < ancestor_count and @replaced.first()?.depth == group.depth
+    )
+}
+
+pub fn Details.save(self) -> SavedDetails {
+  SavedDetails { groups: @groups, listing_at: @listing_at, replaced: @replaced }
+}
+
+pub fn restore(saved: SavedDetails, ancestors: Ancestors, options: Options) -> Details {
+  groups = check_again(saved.groups, ancestors, options)
+  replaced = check_again(saved.replaced, ancestors, options)
+  Details { groups, size: groups.sum(group => group.size), listing_at: saved.listing_at, replaced }
+}
+
+// As with the ancestors' tags, not even a forged checkpoint can lead to a malformed document.
+fn check_again(saved: [Group], take ancestors: Ancestors, options: Options) -> List<Group> {
+  var checked = List<Group>()
+  for each in reverse saved {
+    while ancestors.size() > each.depth + 1 { ancestors.leave() }
+    var group = Group { ..each, size: if each.fault is none { 0 } else { each.size }, kept: [] }
+    for detail in each.kept { group.add(detail.xml, detail.start, edit ancestors, options) }
+    checked.push(group)
+  }
+
+  checked.reverse()
+  checked
+}
+
 // Adds a detail to the innermost ancestor. `xml` is none if it was too large to hold.
 pub fn Details.add(
   edit self,
@@ -62,14 +99,13 @@ pub fn Details.add(
     group = Group { name, depth, start, size: 0 }
   }
 
-  group.size += size
-
   // The ancestor's other groups may yet be replaced by smaller ones, so they don't count here.
   outer_size = @size - @groups[@first_at(depth)..].sum(each => each.size)
-  if xml is some(bytes) and outer_size + group.size <= options.max_document_bytes {
-    group.keep(bytes, start, edit ancestors, options)
+  if xml is some(bytes) and outer_size + group.size + size <= options.max_document_bytes {
+    group.add(bytes, start, edit ancestors, options)
   } else {
     group.spoil(:too_large, start)
+    group.size += size
   }
 
   @push(group)

@@ -24,6 +24,13 @@ pub data Options {
     carry.all(name => can_carry(name, listing)),
     "each name in Carry must be an XML name without a prefix, and not the listings' own"
 
+// Returns the same list for any two options that carry the same set of names.
+pub fn Options.carried_names(self) -> List<Text> {
+  var names = @carry.sorted()
+  names.dedup()
+  names
+}
+
 pub fn can_carry(name: [u8], listing: [u8]) -> Bool { is_local_name(name) and name != listing }
 
 fn is_local_name(name: [u8]) -> Bool {

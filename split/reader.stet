@@ -70,7 +70,8 @@ pub spec fn Reader.reached(self) -> Int {
 pub spec fn Reader.feed(self) -> Feed { @window.feed }
 
 pub fn Reader.new(options: Options) -> Reader {
-  starting_at(Mark { at: 0, overlap: [] }, Ancestors(), options)
+  carried: Carrier? = if options.carry.is_empty() { none } else { Carrier() }
+  starting_at(Mark { at: 0, overlap: [] }, Ancestors(), carried, options)
 }
 
 pub fn Reader.resume(options: Options, saved: [u8]) -> Reader fails ResumeError {
@@ -83,10 +84,19 @@ pub fn Reader.resume(options: Options, saved: [u8]) -> Reader fails ResumeError 
     fail :other_listings
   }
 
-  starting_at(place.mark, ancestors.restore(place.ancestors) else fail :damaged, options)
+  if not place.carries_the_same(options) { fail :other_carry }
+
+  open = ancestors.restore(place.ancestors) else fail :damaged
+  carried = place.carrier?.restore(place.mark.at, open, options)
+  starting_at(place.mark, open, carried, options)
 }
 
-fn starting_at(take mark: Mark, take open: Ancestors, options: Options) -> Reader {
+fn starting_at(
+  take mark: Mark,
+  take open: Ancestors,
+  take carried: Carrier?,
+  options: Options,
+) -> Reader {
   Reader {
     options,
     window: Window(mark.at - mark.overlap.size),
@@ -95,7 +105,7 @@ fn starting_at(take mark: Mark, take open: Ancestors, options: Options) -> Reade
     trail: proof_only(trail.starting_at(mark.at, open.tags())),
     has_root: mark.at > 0 or not open.is_empty(),
     ancestors: open,
-    carrier: if options.carry.is_empty() { none } else { Carrier() },
+    carrier: carried,
     mark,
   }
 }
@@ -106,7 +116,13 @@ pub fn Reader.checkpoint(self) -> List<u8> {
   claim checkpoint.resumes_at(result, @mark.at) and checkpoint.holds(result, @ancestors, @options)
 
   Options { listing, namespace, .. } = @options
-  Checkpoint { mark: @mark, ancestors: @ancestors.save(), listing, namespace }.encode()
+  Checkpoint {
+    mark: @mark,
+    ancestors: @ancestors.save(),
+    listing,
+    namespace,
+    carrier: @carrier?.save(@options),
+  }.encode()
 }
 
 fn Reader.move_mark(edit self) {

@@ -1,5 +1,6 @@
-import feedsplit { Options }
+import feedsplit { Options, Splitter }
 import ./helpers { outcome, split }
+import ./resume { expect_resumable, resume }
 
 fn carrying(carry: List<Text> = ["name", "currency"]) -> Options { Options { carry } }
 
@@ -138,4 +139,56 @@ test "a stray end tag drops the details since the last listing, and those they r
 test "it leaves those of the outer ancestors alone" {
   feed = "<f><name>a</name><hotel/><name>b</name><c><hotel/><currency/></hotel><hotel/></c></f>"
   expect outcome(feed, carrying()).last() == "<f><name>b</name><c><hotel/></c></f>"
+}
+
+fn first_checkpoint(feed: Str, options: Options) -> List<u8> {
+  split(feed, Options { ..options, max_batch_listings: 1 }).batches[0].checkpoint
+}
+
+test "a checkpoint is for one set of names" {
+  saved = first_checkpoint(two_cities, carrying())
+  rest = resume(saved, two_cities, carrying(["currency", "name", "name"]))
+  expect rest.failure is none and rest.documents() == split(two_cities, carrying()).documents()[1..]
+
+  expect Splitter.resume(carrying(["name"]), saved) fails :other_carry
+  expect Splitter.resume(carrying(["name", "currency", "pop"]), saved) fails :other_carry
+  expect Splitter.resume(Options {}, saved) fails :other_carry
+  expect Splitter.resume(carrying(), first_checkpoint(two_cities, Options {})) fails :other_carry
+}
+
+// Expects a download that breaks after `size` bytes, and is resumed, to give what a whole one does.
+pub fn expect_to_survive_break(feed: [u8], size: Size, options: Options) {
+  (whole, first) = (split(feed, options), split(feed[..size], options))
+  last = first.batches.last() else return
+  rest = resume(last.checkpoint, feed, options)
+  expect first.documents() + rest.documents() == whole.documents()
+  expect first.rejects() + rest.rejects() == whole.rejects() and rest.failure == whole.failure
+}
+
+test "a download may break at any byte of a detail" {
+  gap = " ".repeat(70)
+  feed = `<f xmlns:g="urn:g"><name>a</name><hotel/><name>Savoy</name><x/></hotel><hotel/>`
+    + "<g:name>{gap}<name>b</name><!-- c --><i>d</i></g:name><hotel/>"
+    + "<currency><name>e</name>{gap}<x/><hotel/></currency>"
+    + `<name><br a=1/></name><hotel/><name/><q:name/><c xmlns:q="urn:q"><hotel/></c></f>`
+  options = Options { ..limited(each(100, 1000)), max_batch_listings: 1 }
+  expect_resumable(feed, options, 1)
+  for size in 0..feed.size { expect_to_survive_break(feed, size, options) }
+}
+
+test "after a change of limit, a hotel has all of its details or is rejected" {
+  feed = "<f><hotel/><name>{"x".repeat(100)}</name><hotel/></f>"
+  (before, after) = each((100, 1000), (1000, 100))
+  rest = resume(first_checkpoint(feed, limited(before)), feed, limited(after))
+  expect rest.documents().is_empty() and rest.rejects()[0].fault.problem == :too_large
+
+  // This limit is too low for the hotel, but the detail alone is within it, and so was kept.
+  expect resume(first_checkpoint(feed, limited(120)), feed, limited(1000)).documents().size == 1
+}
+
+test "a checkpoint doesn't grow with the feed" {
+  piece = each("<name>a</name>", "<name/><hotel/>", "<c><name/></c>", "<name>&</name>", "a<b/>")
+  start = each("<f><hotel/>", "<f><hotel/><name>")
+  batches = split(start + piece.repeat(2000), limited(100)).batches
+  expect not batches.is_empty() and batches.all(batch => batch.checkpoint.size < 600)
 }

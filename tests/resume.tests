@@ -2,7 +2,7 @@ import feedsplit { Fault, Options, Splitter }
 import ./helpers { Run, run, split }
 import ./model { Step, model_of, model_options }
 
-fn resume(checkpoint: [u8], feed: [u8], options: Options, step: Size = 5) -> Run {
+pub fn resume(checkpoint: [u8], feed: [u8], options: Options, step: Size = 5) -> Run {
   var splitter = Splitter.resume(options, checkpoint)
   run(edit splitter, feed, step)
 }
