@@ -1,0 +1,200 @@
+// A plain model of Carry. It writes a feed from generated steps, keeps all that has happened in
+// each open element, and works out a hotel's details from that history, without reading any XML.
+
+import feedsplit { Options }
+import ./carry { expect_to_survive_break }
+import ./helpers { outcome, split }
+import ./resume { expect_resumable }
+
+// `fault` is the offset of the first thing that's wrong in it.
+data Child { name: Text, xml: Text, fault: Int? }
+
+type Event = detail(Child) | listing
+
+data Element {
+  tag: Text,
+  name: Text,
+  start: Int,
+  fault: Int? = none,
+  history: List<Event> = [],
+  is_hotels_parent: Bool = false,
+}
+
+// A detail counts unless a listing follows it, and then another detail of its name.
+fn Element.details(self) -> List<Child> {
+  var found = List<Child>()
+  for at, event in @history {
+    :detail(child) = event else continue
+    later = @history[at..]
+    after_listing = later[(later.find(:listing) else later.size)..]
+    if not after_listing.any(each => each is :detail(other) and other.name == child.name) {
+      found.push(child)
+    }
+  }
+
+  found
+}
+
+data Model { options: Options, feed: Text = "", open: List<Element> = [], outcome: List<Text> = [] }
+
+fn Model.open_element(edit self, name: Str, ending: Str = ">") {
+  tag = "<{name}{ending}"
+  @open.push(Element { tag, name, start: @feed.size })
+  @feed.add(tag)
+}
+
+fn Model.close_element(edit self) {
+  element = @open.pop() else panic("an element is open")
+  if not element.tag.ends_with("/>") { @feed.add("</{element.name}>") }
+  name: Text = element.name.trim_prefix("g:")
+  is_detail = @options.carry.has(name) and not element.history.has(:listing)
+  if is_detail and edit @open.last() is some(parent) {
+    parent.history.push(:detail(Child { name, xml: @feed[element.start..], fault: element.fault }))
+  }
+}
+
+// Its offset tells it from the others.
+fn Model.add_child(edit self, name: Str) {
+  @open_element(name)
+  @feed.add("{@feed.size}")
+  @close_element()
+}
+
+fn Model.add_hotel(edit self, hotel: Str) {
+  var xml: Text = hotel, faults = List<Int>()
+  for element in reverse @open {
+    details = element.details()
+    xml = "{element.tag}{details.map(each => each.xml).join("")}{xml}</{element.name}>"
+    faults.append(details.filter_map(each => each.fault))
+  }
+
+  start = @feed.size
+  span = "{start}..{start + hotel.size}"
+  @outcome.push(
+    if hotel.find('&') is some(at) {
+      "{span}: bad_reference at {start + at}"
+    } else if 38 + xml.size > @options.max_document_bytes {
+      "{span}: too_large at {start}"
+    } else if faults.min() is some(at) {
+      "{span}: broken_ancestor at {at}"
+    } else {
+      xml
+    }
+  )
+
+  @feed.add(hotel)
+  @open[@open.size - 1].is_hotels_parent = true
+  for edit element in @open { element.history.push(:listing) }
+}
+
+// Anywhere but in a hotel's own parent, this tag would stop the feed.
+fn Model.add_stray_end_tag(edit self) {
+  edit parent = @open[@open.size - 1]
+  if not parent.is_hotels_parent { return }
+  while parent.history.last() is some(:detail(_)) { _ = parent.history.pop() }
+  @outcome.push("{@feed.size}..{@feed.size + 8}: stray_end_tag at {@feed.size}")
+  @feed.add("</hotel>")
+}
+
+type Step =
+  | open_city
+  | open_region
+  | close
+  | name
+  | prefixed_name
+  | empty_currency
+  | other_child
+  | hotel
+  | broken_hotel
+  | stray_end_tag
+  | ampersand
+  | comment
+
+// With no more open than this, every hotel fits in the lowest limit without its details.
+const max_depth = 5
+const lowest_limit = 150
+
+fn Model.take_step(edit self, step: Step) {
+  match step {
+    :open_city => if @open.size < max_depth { @open_element("city") }
+    :open_region => if @open.size < max_depth { @open_element("region") }
+    :close => if @open.size > 1 { @close_element() }
+    :name => @add_child("name")
+    :prefixed_name => @add_child("g:name")
+    :empty_currency => {
+      @open_element("currency", " n='{@feed.size}'/>")
+      @close_element()
+    }
+    :other_child => @add_child("pop")
+    :hotel => @add_hotel("<hotel><name/></hotel>")
+    :broken_hotel => @add_hotel("<hotel>&</hotel>")
+    :stray_end_tag => @add_stray_end_tag()
+    :ampersand => {
+      for edit element in @open { element.fault = element.fault else @feed.size }
+      @feed.add("& ")
+    }
+    :comment => @feed.add("<!-- <name>Old</name></region><hotel/>{" ".repeat(40)}-->")
+  }
+}
+
+type Choices = List<u8> where it.size <= 80
+
+test "hotels carry what the model says, wherever the feed is cut or resumed" (
+  choices: Choices,
+  spare: u8,
+  cut: u16,
+) {
+  options = Options {
+    carry: ["name", "currency", "region"],
+    max_document_bytes: lowest_limit + Int(spare),
+    max_batch_listings: 1,
+  }
+
+  var model = Model { options }
+  model.open_element("f", " xmlns:g='g'>")
+  for choice in choices { model.take_step(Step.all[Int(choice) % Step.all.size]) }
+  while not model.open.is_empty() { model.close_element() }
+
+  expect outcome(model.feed, options) == model.outcome
+  expect_resumable(model.feed, options, 1 + cut % 9)
+  for size in Int(cut % 40)..model.feed.size by 40 {
+    expect_to_survive_break(model.feed, size, options)
+  }
+}
+
+const scraps: List<Text> = [
+  "<h>", "</h>", "<h/>", "<h>sound</h>", "<c>", "</c>", "<n>", "</n>", "<n>a</n>", "<n>&</n>",
+  "<n/>", "<p:n/>", "<a b/>", "<", "<![CDATA[", "]]>", "<!-- -->",
+  "0123456789012345678901234567890123456789",
+]
+
+test "in a feed with any damage, Carry moves no listing and changes no report" (
+  choices: Choices,
+  spare: u8,
+  step: u8,
+) {
+  middle = choices.map(choice => scraps[Int(choice) % scraps.size]).join("")
+  feed = "<f><n>b</n><c><h>{middle}</c><c><h/></c></f>"
+  plain = Options {
+    listing: "h",
+    max_document_bytes: 60 + Int(spare),
+    max_batch_listings: 1,
+    max_nesting: 2,
+  }
+
+  carrying = Options { ..plain, carry: ["n", "c"] }
+  (without, found) = (split(feed, plain), split(feed, carrying))
+  expect found.failure == without.failure and found.batches.size == without.batches.size
+
+  for at, batch in found.batches {
+    if without.batches[at].documents.first() is some(sound) {
+      expect batch.documents.all(each => each.start == sound.start and each.end == sound.end)
+      expect batch.rejects.all(each => each.start == sound.start and each.end == sound.end)
+      expect batch.rejects.all(each => each.fault.problem is :too_large | :broken_ancestor)
+    } else {
+      expect batch.rejects == without.batches[at].rejects
+    }
+  }
+
+  expect_resumable(feed, carrying, 1 + step % 9)
+}
