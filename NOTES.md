@@ -91,7 +91,7 @@ Details:
 - A detail is broken if more than `MaxNesting` elements of its name are open in it, as a listing is.
 - A hotel that's too large with its details has its fault at its own start.
 - A broken detail's reject has `broken_ancestor`'s usual message, which speaks of a start tag.
-- The importer takes `-carry ""` for no names.
+- The importer takes `-carry ""` for no names, and the names of several `-carry` flags add up.
 
 Batches:
 - A batch is released when the next listing doesn't fit, or at the end. A feed with no listings gives

@@ -37,10 +37,10 @@ type importer struct {
 func main() {
 	log.SetFlags(0)
 	options := feedsplit.DefaultOptions()
-	flag.StringVar(&options.Listing, "listing", options.Listing, "the listings' element name")
+	defineFlags(flag.CommandLine, &options)
 	flag.Parse()
 	if flag.NArg() != 2 {
-		log.Fatal("usage: importer [-listing NAME] URL|FILE FOLDER")
+		log.Fatal("usage: importer [-listing NAME] [-carry NAME,...] URL|FILE FOLDER")
 	}
 
 	im := &importer{folder: flag.Arg(1)}
@@ -49,6 +49,17 @@ func main() {
 	if err != nil {
 		log.Fatal(err)
 	}
+}
+
+func defineFlags(flags *flag.FlagSet, options *feedsplit.Options) {
+	flags.StringVar(&options.Listing, "listing", options.Listing, "the listings' element name")
+	flags.Func("carry", "the `names` of the ancestors' children to carry, with commas between",
+		func(names string) error {
+			if names != "" {
+				options.Carry = append(options.Carry, strings.Split(names, ",")...)
+			}
+			return nil
+		})
 }
 
 func (im *importer) run(source string, options feedsplit.Options) error {

@@ -1,6 +1,7 @@
 package main
 
 import (
+	"flag"
 	"fmt"
 	"net/http"
 	"net/http/httptest"
@@ -17,9 +18,9 @@ const hotels = 300
 
 func feed() string {
 	var text strings.Builder
-	text.WriteString("<feed>")
+	text.WriteString("<feed><currency>EUR</currency>")
 	for i := range hotels {
-		fmt.Fprintf(&text, `<city id="%d"><hotel id="%d"/><hotel>B&B</hotel></city>`, i, i)
+		fmt.Fprintf(&text, `<city id="%d"><name>%d</name><hotel id="%d"/><hotel>B&B</hotel></city>`, i, i, i)
 	}
 	return text.String() + "</feed>"
 }
@@ -76,6 +77,31 @@ func TestBrokenDownloads(t *testing.T) {
 	for i, file := range files {
 		got, _ := os.ReadFile(file)
 		want := fmt.Sprintf(`<feed><city id="%d"><hotel id="%d"/></city></feed>`, i, i)
+		if !strings.HasSuffix(string(got), want) {
+			t.Errorf("got %s", got)
+		}
+	}
+}
+
+func TestBrokenDownloadsWithDetails(t *testing.T) {
+	options, flags := feedsplit.DefaultOptions(), flag.NewFlagSet("importer", flag.PanicOnError)
+	defineFlags(flags, &options)
+	flags.Parse([]string{"-carry", "name,currency"})
+
+	url, folder := serve(t, func(http.ResponseWriter, *http.Request) {}), t.TempDir()
+	failures := 0
+	for failures < 20 && (&importer{folder: folder}).run(url, options) != nil {
+		failures++
+	}
+
+	files, _ := filepath.Glob(filepath.Join(folder, "*.xml"))
+	if failures < 5 || failures == 20 || len(files) != hotels {
+		t.Fatalf("got %d files after %d failures", len(files), failures)
+	}
+	for i, file := range files {
+		got, _ := os.ReadFile(file)
+		want := fmt.Sprintf(`<feed><currency>EUR</currency><city id="%d"><name>%d</name>`+
+			`<hotel id="%d"/></city></feed>`, i, i, i)
 		if !strings.HasSuffix(string(got), want) {
 			t.Errorf("got %s", got)
 		}
