@@ -85,6 +85,43 @@ func TestFeedOfFiveGigabytes(t *testing.T) {
 	}
 }
 
+// No number or size of details may fill the memory or a checkpoint, or take quadratic time.
+func TestHostileDetails(t *testing.T) {
+	many := strings.Repeat
+	large := "<name>" + many("a", 1_000_000) + "</name>"
+
+	for _, each := range []struct {
+		name, start, middle string
+		copies              int
+		end                 string
+		documents, rejects  int
+	}{
+		{"endless text", "<name>", many("a", 1<<20), 500, "</name><hotel/><name/><hotel/>", 1, 1},
+		{"endless section", "<name><![CDATA[", many("</name>", 1<<17), 500, "]]></name><hotel/>", 0, 1},
+		{"endless children", "<name>", many("<a>b</a>", 1<<17), 20, "<hotel/></name>", 1, 0},
+		{"endless details", "", many("<name/>", 1<<17), 20, "<hotel/><name/><hotel/>", 1, 1},
+		{"endless replacements", "", large + "<hotel/>", 250, "", 250, 0},
+		{"large details at each depth", "", "<a>" + large, 500, "<hotel/>" + many("</a>", 500), 0, 1},
+		{"nested details", "", many("<name>", 70_000) + many("</name>", 70_000) + "<hotel/>", 10, "", 0, 10},
+		{"strays after many details", many("<currency/>", 90_000) + "<hotel/>", many("<name/></hotel>", 1000), 100, "<hotel/>", 2, 100_000},
+	} {
+		t.Run(each.name, func(t *testing.T) {
+			var documents, rejects, largest int
+			splitter, err := New(carrying("name", "currency"), func(batch Batch) error {
+				documents, rejects = documents+len(batch.Documents), rejects+len(batch.Rejects)
+				largest = max(largest, len(batch.Checkpoint))
+				return nil
+			})
+			must(t, err)
+			defer splitter.Close()
+			must(t, stream(t, splitter, "<feed>"+each.start, each.middle, each.copies, each.end+"</feed>"))
+			if documents != each.documents || rejects != each.rejects || largest > 2<<20 {
+				t.Errorf("got %d documents, %d rejects and a checkpoint of %d bytes", documents, rejects, largest)
+			}
+		})
+	}
+}
+
 // Each of these would take hours, or all the memory, if it met quadratic or unbounded code.
 func TestHostileFeeds(t *testing.T) {
 	var attributes, prefixes strings.Builder
