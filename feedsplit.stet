@@ -38,7 +38,9 @@ pub type Splitter {
   claim @draft.max_bytes == @reader.options.max_batch_bytes
   claim @draft.max_listings == @reader.options.max_batch_listings
   claim every document in @draft.documents { document.end <= @reader.reached() }
-  claim every document in @draft.documents { @reader.feed().is_source_of(document) }
+  claim every document in @draft.documents {
+    @reader.feed().is_source_of(document, @reader.options)
+  }
   claim every reject in @draft.rejects { reject.end <= @reader.reached() }
   claim @failure is none or @reader.mark.at == @reader.reached()
   claim @reader.is_mark_on_trail() and (@failure is not none or @reader.is_on_trail())
@@ -94,7 +96,7 @@ export fn Splitter.push(edit self, bytes: [u8]) fails Fault {
 
   if @failure is some(failure) { fail failure }
   if @reader.is_finished { fail Fault { problem: :already_finished, at: @offset() } }
-  proof feed.stays_the_source(@reader.feed(), bytes, @draft.documents)
+  proof feed.stays_the_source(@reader.feed(), bytes, @draft.documents, @reader.options)
   @reader.push(bytes)
 }
 
@@ -116,7 +118,7 @@ export fn Splitter.next_batch(edit self) -> Batch? fails Fault {
 
   // Each document is well formed, and holds the bytes that were pushed between its offsets.
   claim if succeeds and result is some(found) {
-    every document in found.documents { @reader.feed().is_source_of(document) }
+    every document in found.documents { @reader.feed().is_source_of(document, @reader.options) }
   }
 
   // The checkpoint is after each of the batch's listings, and before any that's kept for the next.

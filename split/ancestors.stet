@@ -6,7 +6,7 @@ import ../xml/grammar
 import ../xml/lexer
 import ../xml/namespaces { Scope }
 import ../xml/tags { Name }
-import ./inherited { Tag, declaration, end_tags, start_tags }
+import ./inherited { Tag, declaration, end_tags, opening }
 import ./options { Options }
 
 // How many open elements an end tag is compared with. It only matters to where damage is taken to
@@ -270,22 +270,23 @@ pub fn Ancestors.check(edit self, bytes: [u8], options: Options) -> Size fails F
 // Returns a document in which a checked listing has the same ancestors as it had in the feed.
 // `details` has what follows each one's start tag, from the root in.
 pub fn Ancestors.wrap(self, listing: [u8], details: [List<u8>]) -> List<u8> {
-  require @fault() is none
-  claim result == inherited.document(@tags(), listing)
+  require @fault() is none, details.size <= @size()
+  proved require every each in details { grammar.are_elements(each) }
+  claim result == inherited.document(@tags(), details, listing)
   claim if grammar.is_element(listing) { inherited.is_well_formed(result) } by {
     prove every height in 0..@open.size { @open[@open.size - 1 - height].fault is none }
     prove every each in @open { each.fault is none }
-    inherited.stays_an_element(@tags(), listing)
-    prove result[38..] == start_tags(@tags()) + listing + end_tags(@tags())
+    inherited.stays_an_element(@tags(), details, listing)
+    prove result[38..] == opening(@tags(), details) + listing + end_tags(@tags())
   }
 
-  claim result.size == @wrapping_size + listing.size
+  claim result.size == @wrapping_size + details.sum(each => each.size) + listing.size
 
   var document = List<u8>()
   document.reserve_exact(@wrapping_size + details.sum(each => each.size) + listing.size)
   document.extend(declaration)
   for depth, ancestor in @open {
-    invariant document == declaration.bytes + start_tags(@tags()[..depth])
+    invariant document == declaration.bytes + opening(@tags()[..depth], details)
 
     document.extend(ancestor.tag)
     if details.get(depth) is some(own) { document.extend(own) }
@@ -294,7 +295,7 @@ pub fn Ancestors.wrap(self, listing: [u8], details: [List<u8>]) -> List<u8> {
   document.extend(listing)
   for depth, ancestor in reverse @open {
     invariant document
-      == declaration.bytes + start_tags(@tags()) + listing + end_tags(@tags()[depth..])
+      == declaration.bytes + opening(@tags(), details) + listing + end_tags(@tags()[depth..])
 
     document.extend("</")
     document.extend(ancestor.name)

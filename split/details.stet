@@ -1,6 +1,7 @@
 // The open ancestors' details, which are their children with a name that's carried.
 
 import ../xml/fault { Fault, Problem }
+import ../xml/grammar
 import ./ancestors { Ancestors }
 import ./options { Options }
 
@@ -18,8 +19,17 @@ pub data Group {
   fault: Fault? = none,
 }
 
+// Only well-formed details are kept, and none is missing unless there's a fault to report.
+spec fn Group.is_sound(self) -> Bool {
+  (every detail in @kept { grammar.is_element(detail.xml) })
+    and (@fault is not none or @size == @kept.sum(detail => detail.xml.size))
+}
+
 // Checks one more detail as a listing would be in its place, and keeps it if it's sound.
 fn Group.add(edit self, xml: [u8], start: Int, edit ancestors: Ancestors, options: Options) {
+  proved require @is_sound()
+  claim @is_sound() and ancestors.tags() == (old ancestors).tags()
+
   @size += xml.size
   if @fault is not none { return }
   size = ancestors.check(xml, options) catch fault {
@@ -38,12 +48,15 @@ fn Group.spoil(edit self, problem: Problem, at: Int) {
 pub type Details {
   // From the root in. Only the innermost ancestor's can change.
   groups: List<Group> = [],
-  size: Size = 0,
+  pub readonly size: Size = 0,
   // Where the latest listing began. It was inside the ancestor of each group from before it.
   listing_at: Int = 0,
   // The groups that have been replaced since then, which are all one ancestor's.
   replaced: List<Group> = [],
 }
+  claim @size == @groups.sum(group => group.size)
+  claim every group in @groups { group.is_sound() }
+  claim every group in @replaced { group.is_sound() }
 
 pub fn Details.new() -> Details { Details {} }
 
@@ -70,6 +83,8 @@ pub fn restore(saved: SavedDetails, ancestors: Ancestors, options: Options) -> D
 
 // As with the ancestors' tags, not even a forged checkpoint can lead to a malformed document.
 fn check_again(saved: [Group], take ancestors: Ancestors, options: Options) -> List<Group> {
+  claim every group in result { group.is_sound() }
+
   var checked = List<Group>()
   for each in reverse saved {
     while ancestors.size() > each.depth + 1 { ancestors.leave() }
@@ -92,6 +107,8 @@ pub fn Details.add(
   edit ancestors: Ancestors,
   options: Options,
 ) {
+  claim ancestors.tags() == (old ancestors).tags()
+
   depth = ancestors.size() - 1
   var group = @take_group(name, depth) else Group { name, depth, start, size: 0 }
   if group.start < @listing_at {
@@ -130,6 +147,8 @@ fn Details.take_groups(edit self, depth: Size) -> List<Group> {
 }
 
 fn Details.push(edit self, take group: Group) {
+  proved require group.is_sound()
+
   @size += group.size
   @groups.push(group)
 }
@@ -153,8 +172,14 @@ pub fn Details.drop_recent(edit self, depth: Size) {
   for group in take own { @push(group) }
 }
 
+pub spec fn Details.are_whole(self) -> Bool {
+  every group in @groups { group.fault is none }
+}
+
 // Returns why the listing at `start` can't carry these details in `room` bytes, if it can't.
 pub fn Details.fault(self, start: Int, room: Int) -> Fault? {
+  claim (result is none) == (@size <= room and @are_whole())
+
   too_large = Fault { problem: :too_large, at: start }
   if @size > room { return too_large }
 
@@ -166,12 +191,31 @@ pub fn Details.fault(self, start: Int, room: Int) -> Fault? {
 
 // Returns the bytes that follow each ancestor's start tag, up to the last that has any.
 pub fn Details.by_depth(self) -> List<List<u8>> {
+  proved require @are_whole()
+  claim every each in result { grammar.are_elements(each) }
+  claim result.sum(each => each.size) == @size
+
   var all = @groups.flat_map(group => group.kept), joined = List<List<u8>>()
+  proof none_is_missing(@groups)
+  prove all.sum(each => each.xml.size) == @size
   all.sort_by(detail => detail.start)
-  for detail in all {
+  prove all.sum(each => each.xml.size) == @size
+  for done, detail in all {
+    invariant every each in joined { grammar.are_elements(each) }
+    invariant joined.sum(each => each.size) == all[..done].sum(each => each.xml.size)
+
     joined.grow_to(detail.depth + 1, [])
+    proof grammar.add_element(joined[detail.depth], detail.xml)
     joined[detail.depth].extend(detail.xml)
   }
 
   joined
+}
+
+proof fn none_is_missing(groups: [Group]) {
+  require every group in groups { group.is_sound() and group.fault is none }
+  claim groups.flat_map(group => group.kept).sum(each => each.xml.size)
+    == groups.sum(group => group.size)
+
+  if groups.size > 0 { none_is_missing(groups[..groups.size - 1]) }
 }

@@ -3,6 +3,7 @@
 import ../xml/grammar
 import ./inherited { Tag }
 import ./listing { Document }
+import ./options { Options }
 
 // `start` is the first byte's offset, which is 0 unless the splitter resumed.
 pub spec data Feed { start: Int, bytes: List<u8> }
@@ -23,23 +24,23 @@ pub spec fn Feed.followed_by(self, more: [u8]) -> Feed {
 
 // The feed's bytes between the document's offsets are one well-formed element, and the document is
 // those bytes inside these tags.
-pub spec fn Feed.gives(self, document: Document, around: [Tag]) -> Bool {
+pub spec fn Feed.gives(self, document: Document, around: [Tag], options: Options) -> Bool {
   opaque
 
   own = @slice(document.start, document.end)
   @has(document.start, document.end)
     and grammar.is_element(own)
-    and document.xml == inherited.document(around, own)
+    and inherited.wraps(document.xml, around, own, options)
     and inherited.is_well_formed(document.xml)
 }
 
-pub spec fn Feed.is_source_of(self, document: Document) -> Bool {
-  any around: List<Tag> { @gives(document, around) }
+pub spec fn Feed.is_source_of(self, document: Document, options: Options) -> Bool {
+  any around: List<Tag> { @gives(document, around, options) }
 }
 
-pub proof fn stays_the_source(feed: Feed, more: [u8], documents: [Document]) {
-  require every document in documents { feed.is_source_of(document) }
-  claim every document in documents { feed.followed_by(more).is_source_of(document) }
+pub proof fn stays_the_source(feed: Feed, more: [u8], documents: [Document], options: Options) {
+  require every document in documents { feed.is_source_of(document, options) }
+  claim every document in documents { feed.followed_by(more).is_source_of(document, options) }
 }
 
 pub proof fn shows_the_same(feed: Feed, from: Int, rest: [u8], text: [u8]) {

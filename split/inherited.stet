@@ -11,19 +11,37 @@ pub type Tag = List<u8>
 
 pub const declaration = `<?xml version="1.0" encoding="UTF-8"?>`
 
-pub spec fn document(around: [Tag], listing: [u8]) -> [u8] {
-  declaration.bytes + start_tags(around) + listing + end_tags(around)
+// `details` has the bytes that follow each tag, and may stop short of the innermost.
+pub spec fn document(around: [Tag], details: [List<u8>], listing: [u8]) -> [u8] {
+  declaration.bytes + opening(around, details) + listing + end_tags(around)
+}
+
+// Nothing but whole elements may follow a start tag, and only if there are names to carry.
+pub spec fn wraps(xml: [u8], around: [Tag], listing: [u8], options: Options) -> Bool {
+  opaque
+
+  any details: List<List<u8>> {
+    xml == document(around, details, listing)
+      and (details.is_empty() or not options.carry.is_empty())
+      and every each in details { grammar.are_elements(each) }
+  }
 }
 
 pub spec fn is_well_formed(xml: [u8]) -> Bool {
   appears_at(xml, `<?xml version="1.0" encoding="UTF-8"?>`, 0) and grammar.is_element(xml[38..])
 }
 
-pub spec fn start_tags(around: [Tag]) -> [u8] {
-  claim result.size == around.sum(tag => tag.size)
+pub spec fn opening(around: [Tag], details: [List<u8>]) -> [u8] {
+  claim result.size
+    == around.sum(tag => tag.size)
+      + details[..min(around.size, details.size)].sum(each => each.size)
 
   innermost = around.last() else return []
-  start_tags(around[..around.size - 1]) + innermost
+  opening(around[..around.size - 1], details) + innermost + details_at(details, around.size - 1)
+}
+
+pub spec fn details_at(details: [List<u8>], depth: Int) -> [u8] {
+  if 0 <= depth < details.size { details[depth] } else { [] }
 }
 
 pub spec fn end_tags(around: [Tag]) -> [u8] {
@@ -67,17 +85,21 @@ pub spec fn is_no_listing(around: [Tag], tag: Tag, options: Options) -> Bool {
 }
 
 // An element inside well-formed tags is still one.
-pub proof fn stays_an_element(around: [Tag], inner: [u8]) {
+pub proof fn stays_an_element(around: [Tag], details: [List<u8>], inner: [u8]) {
   require every tag in around { grammar.is_tag(tag, name_in(tag), ">") }
+  require every each in details { grammar.are_elements(each) }
   require grammar.is_element(inner)
-  claim grammar.is_element(start_tags(around) + inner + end_tags(around))
+  claim grammar.is_element(opening(around, details) + inner + end_tags(around))
   decreases around.size
 
   if around.last() is some(tag) {
     outer = around[..around.size - 1]
     end_tag = "</".bytes + name_in(tag) + ">".bytes
-    grammar.enclose(tag, name_in(tag), inner)
-    stays_an_element(outer, tag + inner + end_tag)
+    own = details_at(details, outer.size)
+    grammar.add_element(own, inner)
+    grammar.elements_are_content(own + inner)
+    grammar.enclose(tag, name_in(tag), own + inner)
+    stays_an_element(outer, details, tag + (own + inner) + end_tag)
     innermost_ends_first(around)
   }
 }

@@ -21,6 +21,7 @@ import ./options { Options }
 import ./overruns { Overruns }
 import ./trail { Place, Trail }
 import ./window { Window }
+import ../xml/grammar
 
 // How much of a rejected listing's tag is quoted.
 const max_quoted_bytes = 200
@@ -54,6 +55,7 @@ pub type Reader {
   // No listing is passed over, and each document has the ancestors that are open in the feed.
   claim @trail.accounts_for(@window.feed, @options)
   claim @has_root or @ancestors.is_empty()
+  claim (@carrier is none) == @options.carry.is_empty()
   claim @mark.at <= @at
   claim if @pending is some(pending) {
     @unsettled is none
@@ -97,6 +99,8 @@ fn starting_at(
   take carried: Carrier?,
   options: Options,
 ) -> Reader {
+  proved require (carried is none) == options.carry.is_empty()
+
   Reader {
     options,
     window: Window(mark.at - mark.overlap.size),
@@ -187,7 +191,7 @@ pub fn Reader.next(edit self) -> Listing? fails Fault {
 
   claim @feed() == (old self).feed()
   claim if succeeds and result is some(:document(document)) {
-    @feed().gives(document, @ancestors.tags())
+    @feed().gives(document, @ancestors.tags(), @options)
   }
 
   // The mark is after every earlier listing and before this one, so resuming can't repeat any.
@@ -439,8 +443,10 @@ fn Reader.check(edit self, start: Int, limit: Int) -> Int fails Fault {
 // Moves past a checked listing, and wraps it unless its details are too large or broken.
 fn Reader.wrap(edit self, start: Int, end: Int) -> Listing fails Fault {
   proved require @pending is none and @mark.at <= start
+  proved require @window.has(start, end) and end - start <= @room()
+  proved require grammar.is_element(@feed().slice(start, end))
   claim if succeeds {
-    result is :document(document) and @feed().gives(document, @ancestors.tags())
+    result is :document(document) and @feed().gives(document, @ancestors.tags(), @options)
   }
 
   @at = end

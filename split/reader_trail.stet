@@ -54,7 +54,7 @@ spec fn Reader.has_just_read(self, listing: Listing?) -> Bool {
     and found.end() == @at
     and if found is :document(document) {
       document.xml.size <= @options.max_document_bytes
-        and @feed().gives(document, @ancestors.tags())
+        and @feed().gives(document, @ancestors.tags(), @options)
     }
 }
 

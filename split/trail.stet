@@ -34,7 +34,7 @@ pub spec fn is_step(from: Place, to: Place, source: Feed, options: Options) -> B
     return found.start() == from.at
       and found.end() == to.at
       and to.around == from.around
-      and (if found is :document(document) { source.gives(document, from.around) })
+      and (if found is :document(document) { source.gives(document, from.around, options) })
   }
 
   bytes = source.slice(from.at, to.at)

@@ -35,6 +35,14 @@ pub spec fn is_content(bytes: [u8]) -> Bool {
   }
 }
 
+// Any number of elements, with nothing between them.
+pub spec fn are_elements(bytes: [u8]) -> Bool {
+  decreases bytes.size
+
+  bytes.size == 0
+    or any at in 0..bytes.size { are_elements(bytes[..at]) and is_element(bytes[at..]) }
+}
+
 pub spec fn is_node(bytes: [u8]) -> Bool {
   decreases (bytes.size, 1)
 

@@ -55,8 +55,28 @@ pub proof fn make_element(bytes: [u8], from: Int, inside: Int, closing: Int, to:
   claim is_element(bytes[from..to])
 }
 
+pub proof fn add_element(earlier: [u8], last: [u8]) {
+  require are_elements(earlier), is_element(last)
+  claim are_elements(earlier + last)
+
+  prove (earlier + last)[..earlier.size] == earlier and (earlier + last)[earlier.size..] == last
+}
+
+pub proof fn elements_are_content(bytes: [u8]) {
+  require are_elements(bytes)
+  claim is_content(bytes)
+  decreases bytes.size
+
+  prove is_text(bytes[bytes.size..])
+  prove every at in 0..bytes.size {
+    if are_elements(bytes[..at]) { is_content(bytes[..at]) }
+  } by {
+    elements_are_content(bytes[..at])
+  }
+}
+
 pub proof fn enclose(tag: [u8], name: [u8], inner: [u8]) {
-  require is_tag(tag, name, ">"), is_element(inner)
+  require is_tag(tag, name, ">"), is_content(inner)
   claim is_element(tag + inner + ("</".bytes + name + ">".bytes))
 
   end_tag = "</".bytes + name + ">".bytes
