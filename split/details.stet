@@ -197,9 +197,7 @@ pub fn Details.by_depth(self) -> List<List<u8>> {
 
   var all = @groups.flat_map(group => group.kept), joined = List<List<u8>>()
   proof none_is_missing(@groups)
-  prove all.sum(each => each.xml.size) == @size
   all.sort_by(detail => detail.start)
-  prove all.sum(each => each.xml.size) == @size
   for done, detail in all {
     invariant every each in joined { grammar.are_elements(each) }
     invariant joined.sum(each => each.size) == all[..done].sum(each => each.xml.size)

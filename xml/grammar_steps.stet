@@ -67,7 +67,6 @@ pub proof fn elements_are_content(bytes: [u8]) {
   claim is_content(bytes)
   decreases bytes.size
 
-  prove is_text(bytes[bytes.size..])
   prove every at in 0..bytes.size {
     if are_elements(bytes[..at]) { is_content(bytes[..at]) }
   } by {
