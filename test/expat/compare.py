@@ -186,4 +186,5 @@ def main(rounds):
 
 
 SOUND = list(zip(HOTELS, hotels_in(FEED), strict=True))
-main(int(sys.argv[1]))
+if __name__ == "__main__":
+    main(int(sys.argv[1]))
