@@ -1,10 +1,13 @@
 # Notes
 
 ## Open questions
-None.
+- Should a section that runs over in a detail put the ancestors whose end it hides in doubt, as one in a
+  listing does? It doesn't now, since a broken detail that no hotel carries is to cost nothing. So if a
+  city's `<name>` runs over into the next country, that country's later cities come out under the first
+  one, as they do without `Carry`, and now with its currency too.
 
 ## What must always hold
-README.md gives the limits that the owner has accepted to rules 2 and 5.
+README.md gives the limits that the owner has accepted to rules 2 and 5. It gives rule 10's too.
 
 1. Every document that I'm given is well-formed XML on its own.
 2. A hotel means what it meant in the feed: the same bytes, namespaces, language and ancestors.

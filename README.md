@@ -61,10 +61,47 @@ splitter.
 | `MaxBatchBytes` | 4 MiB | The most that a batch's documents add up to |
 | `MaxBatchListings` | 1,000 | The most listings in a batch, counting rejected ones |
 | `MaxNesting` | 8 | How many listings may be open inside one another |
+| `Carry` | none | The names of the ancestors' children that go into each document |
 
 [NOTES.md](NOTES.md) says how damage is handled, and [xml/fault.stet](xml/fault.stet) lists the
 problems. On one core it read 150 to 900 MB a second, depending on the feed and the machine, and a
 5 GB feed took 30 MB of memory.
+
+## Carry a city's name or a country's currency
+Set `options.Carry = []string{"name", "currency"}`, or give the importer `-carry name,currency`. The
+first line below then gives the second, after its XML declaration.
+
+```xml
+<country><currency>EUR</currency><city> <name>Nice</name> <pop>9</pop><hotel id="1"/></city></country>
+<country><currency>EUR</currency><city><name>Nice</name><hotel id="1"/></city></country>
+```
+
+A name is refused if it isn't an XML name, has a prefix or is the listings' own.
+- A *detail* of an ancestor is a direct child with one of those names, in any namespace, with all that's
+  inside it. An element that holds a listing is never one, and nor is anything in a listing or a reject.
+- Each ancestor's start tag is followed by its details that ended before the hotel began, byte for byte
+  and in the feed's order. They end with their ancestor.
+- Details of one name add up, whatever their prefixes. But after each listing anywhere in the ancestor,
+  delivered or rejected, the next one replaces all the earlier ones of its name, and they add up afresh.
+- A `stray_end_tag` reject drops the innermost ancestor's details since its last listing, as they may be
+  a broken hotel's. Any that they replaced count again.
+
+A hotel is never delivered without a detail that it should carry. A listing that's rejected without
+`Carry` keeps its report. Any other is rejected as `too_large` if its document would be over
+`MaxDocumentBytes` with its details. Otherwise, if one of them would be rejected as a listing in that
+place, the hotel is a `broken_ancestor`, at the first such fault. A detail of any size is read past,
+and one that no hotel carries costs nothing. Tags that stop the feed do so inside a detail too.
+
+**A checkpoint holds the details,** so they aren't downloaded again. For another set of names it's
+refused, with `ErrOtherCarry`. One from before `Carry` existed resumes with no names, but a version from
+then can't read today's.
+
+Without `Carry`, a checkpoint is about 100 bytes and the open ancestors' start tags, with 5 to 25 more
+for each. `Carry` adds its names, about 50 bytes for each name in use in each open element, and the
+details, with up to 16 more for each. That's usually a few hundred bytes. At worst, with *n* names, the
+details come to (2*n* + 1) × `MaxDocumentBytes`: each name's own, those that they've just replaced, and
+one that the download broke off in. For two names and the default limit that's 5 MiB, or 8 MiB with the
+bytes for each, if they're all as small as `<name/>`.
 
 ## Descriptions that are cut off, or pasted from Word
 A hotel that breaks off in a CDATA section or a comment runs on to the end of a later one.
@@ -82,6 +119,19 @@ over.
 
 ## Limits
 The bytes can't always show what a broken feed meant.
+
+**Details:**
+- One that comes after a hotel isn't in that hotel's document, so a city that gives its name last has
+  none to carry. Where a flat feed gives a new `<name>` and no new `<currency>`, the old currency stays.
+- A `<name>` that a broken hotel leaves behind is taken for its parent's, unless a stray end tag follows
+  before the next listing. And a stray end tag drops the parent's real details since its last listing.
+- A hotel that has lost its end tag may take the next details into its reject. The later hotels then
+  carry the earlier ones.
+- A section that runs over in a detail costs just the hotels that would carry that detail. As without
+  `Carry`, the hotels and the ancestors' tags that it hides go unnoticed. If it hides the end of a
+  country, later cities' hotels get the earlier country, with its details.
+- Details that add up to more than `MaxDocumentBytes` aren't kept. So their hotels are still `too_large`
+  if you resume from a later place with a higher limit.
 
 **A section that runs over:**
 - Even a well-formed hotel is rejected, if a section just quotes `<![CDATA[` and none follows directly.
@@ -123,6 +173,8 @@ the Stet source, so they don't reach go/.
 - **No document holds a CDATA section or a comment that has run over.**
 - **A document is exactly** an XML declaration, the start tags that are open at that place in the feed,
   the bytes that you pushed between its offsets, and the end tags. Those bytes are one whole element.
+  With `Carry`, whole elements may also follow each start tag. That they're the right details is only
+  tested.
   In a damaged feed, the tags inside a reject don't count, and an element may end at another's end
   tag. That those choices are right is only tested.
 - **No tag inside a comment, a CDATA section or an instruction** starts a listing or ends a document.
@@ -136,9 +188,10 @@ the Stet source, so they don't reach go/.
   That rule shares with the code how a tag's name and declarations are read, and it doesn't say where
   a DOCTYPE or the XML declaration ends. Those are only tested.
 - **Resuming neither repeats nor skips.** A checkpoint is after its batch's listings, before the next
-  one and outside any comment. A splitter for the same listings accepts it, and goes on from that
-  byte with the same ancestors' tags, and the same doubts about them. It forgets no ancestor's fault,
-  and that it finds no new one is only tested.
+  one and outside any comment. A splitter accepts it just if it's for the same listings and names to
+  carry, and goes on from that byte with the same ancestors' tags, and the same doubts about them. It
+  forgets no ancestor's fault. That it finds no new one and has the same details is only tested, and so
+  is how the sets of names are compared.
 - The namespaces that a hotel is checked against are just those that its ancestors' tags declare.
 - No document or batch is over its limits, and no batch is empty.
 - No input puts an index out of range in the code that reads XML (xml/). Elsewhere, indexes are
@@ -147,12 +200,15 @@ the Stet source, so they don't reach go/.
 No proof says that a sound hotel is accepted. A splitter that rejected it, or stopped the feed there,
 would meet them all, so that's left to the tests.
 
-**Checked on every listing:** its prefixes and its ancestors' are declared, and no tag has an
-attribute twice, or it isn't emitted. That check is tested against expat, on 60,000 damaged feeds.
+**Checked on every listing:** its prefixes, its ancestors' and its details' are declared, and no tag has
+an attribute twice, or it isn't emitted. That check is tested against expat, on 80,000 damaged feeds.
 
 **Only tested:**
-- Every hotel of a sound feed becomes a document, unless a section in it has run over, and nothing else
-  does. This is compared with a plain model and with expat.
+- Every hotel of a sound feed becomes a document, unless a section in it or its details has run over, and
+  nothing else does. This is compared with a plain model and with expat.
+- A hotel has exactly the details that the rules give it, with their bytes and namespaces, or is rejected
+  as they say. This is compared with another plain model, wherever the feed is cut or resumed, and with
+  expat. On drawn damaged feeds, `Carry` moves no listing, and changes no report or failure.
 - Resuming gives exactly the batches of an unbroken run, from every checkpoint of generated and damaged
   feeds. A download of a damaged feed may break at any byte, apart from one case in NOTES.md.
 - A broken hotel doesn't cost its neighbors or change their ancestors, apart from the cases in NOTES.md
@@ -163,7 +219,8 @@ attribute twice, or it isn't emitted. That check is tested against expat, on 60,
 - The hotels that a section which has run over puts in doubt are rejected, and the feed goes on. This is
   compared with a plain count of drawn tags, and tried in drawn shapes of feed.
 - An instruction whose name has a colon costs only the listing that it's in.
-- Time and memory, on a 5 GB feed and on hostile ones, and the Go package and the importer.
+- Time and memory, on a 5 GB feed and on hostile ones, a checkpoint's size, and the Go package and the
+  importer.
 - The Go calls don't crash the program, and imports don't affect one another. Drawn sequences of calls
   are made from new goroutines, side by side, with the collector running and with bad pointers left on
   C's stack, and have to answer as they do alone.
