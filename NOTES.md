@@ -1,19 +1,21 @@
 # Notes
 
 ## Open questions
-- Should a section that runs over in a detail put the ancestors whose end it hides in doubt, as one in a
-  listing does? It doesn't now, since a broken detail that no hotel carries is to cost nothing. So if a
-  city's `<name>` runs over into the next country, that country's later cities come out under the first
-  one, as they do without `Carry`, and now with its currency too.
+- Should a wrapper stay if its hotel gets a namespace or its language from it? It does now, although
+  `Omit` names it, since leaving it out would break rules 1, 2 and 10. So those hotels keep the longer
+  path. Moving its `xmlns` or `xml:lang` to another tag would change a hotel's or an ancestor's bytes.
+- Should `xml:base` and `xml:space` keep a wrapper too? Rule 2 doesn't name them, so they go with it like
+  any other attribute. A hotel's relative links then lose that base.
 
 ## What must always hold
 README.md gives the limits that the owner has accepted to rules 2 and 5. It gives rule 10's too.
 
 1. Every document that I'm given is well-formed XML on its own.
-2. A hotel means what it meant in the feed: the same bytes, namespaces, language and ancestors.
+2. A hotel means what it meant in the feed: the same bytes, namespaces, language and ancestors, apart
+   from the wrappers that `Omit` leaves out.
 3. A tag inside a comment or a CDATA section never starts or ends a hotel.
 4. Resuming from a checkpoint neither repeats nor skips a hotel. The answers are the same however the
-   bytes are cut up, and wherever I resume.
+   bytes are cut up, and wherever I resume with the same `Omit`.
 5. A broken hotel is reported, and doesn't cost me its neighbors.
 6. No batch is over my limits, and neither memory nor a checkpoint grows with the feed.
 7. Using the splitter as documented never crashes my program or harms its memory. Each call works from
@@ -24,6 +26,8 @@ README.md gives the limits that the owner has accepted to rules 2 and 5. It give
     namespaces and language that they had in the feed. It never has one from an element that isn't its
     ancestor, and is never delivered without one that it should carry.
 11. `Carry` never changes where a listing or a reject begins and ends, or where and why a feed stops.
+12. `Omit` never changes which hotels are delivered, their offsets, any reject, or where and why a feed
+    stops.
 
 ## Other rules
 Feeds:
@@ -33,8 +37,8 @@ Feeds:
   that a DTD gives a type, and XML 1.1's extra line endings don't carry over.
 
 Listings:
-- A document carries its ancestors' start tags, and of their other children only the details that
-  `Carry` names.
+- A document carries its ancestors' start tags, unless `Omit` leaves them out, and of their other
+  children only the details that `Carry` names.
 - A hotel inside a hotel is part of the outer one. `MaxNesting` counts the open elements with the
   listings' name, whatever their namespace.
 - A rejected listing is never repaired. Its report has its offsets, its first fault and up to 200
@@ -95,6 +99,14 @@ Details:
 - A hotel that's too large with its details has its fault at its own start.
 - A broken detail's reject has `broken_ancestor`'s usual message, which speaks of a start tag.
 - The importer takes `-carry ""` for no names, and the names of several `-carry` flags add up.
+
+Wrappers:
+- Namespaces and languages are compared exactly, once their references are read, so `fr` isn't `FR`. An
+  empty `xmlns` or `xml:lang` is the same as none.
+- If several wrappers give a hotel the same namespace or language, the innermost stays for it.
+- A wrapper that's left out only because it repeats what's in force still counts as using its own
+  prefixes, default namespace and language. So an outer wrapper may stay for those.
+- The importer takes `-omit ""` for no names, and the names of several `-omit` flags add up.
 
 Batches:
 - A batch is released when the next listing doesn't fit, or at the end. A feed with no listings gives
