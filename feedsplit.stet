@@ -60,8 +60,8 @@ export fn Splitter.new(options: Options) -> Splitter {
 }
 
 // Returns a splitter for the listings after a batch, given that batch's checkpoint. Push the feed
-// from `offset` on. The limits may differ from before, but the listings' name and namespace can't,
-// and nor can the set of names to carry.
+// from `offset` on. The limits and the names to omit may differ from before, but the listings' name
+// and namespace can't, and nor can the set of names to carry.
 export fn Splitter.resume(options: Options, saved: [u8]) -> Splitter fails ResumeError {
   claim if succeeds {
     result.reader.options == options and result.reader.feed().bytes.is_empty()
@@ -184,6 +184,7 @@ export fn problem_message(problem: Problem) -> Str { problem.message }
 export fn default_options() -> Options { Options {} }
 
 // Tells whether `Options.carry` may have a name, so that a caller can say which one is at fault.
+// `Options.omit` may have the same names.
 export fn can_carry(name: [u8], listing_name: [u8]) -> Bool {
   options.can_carry(name, listing_name)
 }

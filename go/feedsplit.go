@@ -27,6 +27,10 @@ type Options struct {
 	// Carry is the names, without prefixes, of the ancestors' children that go into each document,
 	// such as a city's name. Their order and repeats don't matter.
 	Carry []string
+	// Omit is the names, without prefixes, of the ancestors to leave out of each document, such as
+	// hotels. The root stays, and so does one that gives the document a detail, or a namespace or a
+	// language that it needs.
+	Omit []string
 }
 
 // A Batch belongs to whoever receives it. Both of its lists are in the feed's order.
@@ -38,7 +42,8 @@ type Batch struct {
 	Checkpoint []byte
 }
 
-// A Document is one listing inside copies of its ancestors' tags, with the details that Carry names.
+// A Document is one listing inside copies of its ancestors' tags, with the details that Carry names
+// and without the wrappers that Omit does.
 type Document struct {
 	Start, End int64 // The listing's offsets in the feed.
 	XML        []byte
@@ -89,8 +94,8 @@ func New(options Options, handle func(Batch) error) (*Splitter, error) {
 }
 
 // Resume is like New, but for the listings after a batch. Write the feed from Offset on. The limits
-// may differ from before, but the listings' name and namespace can't, and nor can the set of names
-// in Carry.
+// and Omit may differ from before, but the listings' name and namespace can't, and nor can the set
+// of names in Carry.
 func Resume(options Options, checkpoint []byte, handle func(Batch) error) (*Splitter, error) {
 	native, err := resumeNative(options, checkpoint)
 	if err != nil {

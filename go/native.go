@@ -90,7 +90,10 @@ func resumeNative(options Options, checkpoint []byte) (*native, error) {
 
 // build allocates a native, and has fill make its splitter.
 func build(options Options, fill func(*native, *C.feedsplit_Options) error) (*native, error) {
-	if err := checkCarry(options); err != nil {
+	if err := errors.Join(
+		checkNames("Carry", options.Carry, options.Listing),
+		checkNames("Omit", options.Omit, options.Listing),
+	); err != nil {
 		return nil, err
 	}
 	n := &native{
@@ -109,11 +112,11 @@ func build(options Options, fill func(*native, *C.feedsplit_Options) error) (*na
 }
 
 // The library refuses these names too, but wouldn't say which one, or call the option by Go's name.
-func checkCarry(options Options) error {
-	for _, name := range options.Carry {
-		if !C.feedsplit_can_carry(lendBytes([]byte(name)), lendBytes([]byte(options.Listing))) {
-			return fmt.Errorf("feedsplit: Carry has %q, but each name in it must be an XML name "+
-				"without a prefix, and not the listings' own", name)
+func checkNames(option string, names []string, listing string) error {
+	for _, name := range names {
+		if !C.feedsplit_can_carry(lendBytes([]byte(name)), lendBytes([]byte(listing))) {
+			return fmt.Errorf("feedsplit: %s has %q, but each name in it must be an XML name "+
+				"without a prefix, and not the listings' own", option, name)
 		}
 	}
 	return nil
@@ -187,6 +190,9 @@ func lendOptions(options Options, pinner *runtime.Pinner) C.feedsplit_Options {
 	}
 	if len(options.Carry) > 0 {
 		lent.carry = lendTexts(options.Carry, pinner)
+	}
+	if len(options.Omit) > 0 {
+		lent.omit = lendTexts(options.Omit, pinner)
 	}
 	return lent
 }

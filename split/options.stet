@@ -18,11 +18,15 @@ pub data Options {
   max_nesting: Limit = 8,
   // The names, without prefixes, of the ancestors' children that go into each document.
   carry: List<Text> = [],
+  // The names, without prefixes, of the ancestors to leave out of each document.
+  omit: List<Text> = [],
 }
   where is_local_name(listing), "the listing's name must be an XML name without a prefix",
     max_document_bytes <= max_batch_bytes, "a document must fit in a batch",
     carry.all(name => can_carry(name, listing)),
-    "each name in Carry must be an XML name without a prefix, and not the listings' own"
+    "each name in Carry must be an XML name without a prefix, and not the listings' own",
+    omit.all(name => can_carry(name, listing)),
+    "each name in Omit must be an XML name without a prefix, and not the listings' own"
 
 // Returns the same list for any two options that carry the same set of names.
 pub fn Options.carried_names(self) -> List<Text> {
