@@ -8,6 +8,7 @@ import ../xml/namespaces { Scope }
 import ../xml/tags { Name }
 import ./inherited { Tag, declaration, end_tags, opening }
 import ./options { Options }
+import ./wrappers
 
 // How many open elements an end tag is compared with. It only matters to where damage is taken to
 // end, and it keeps a mass of stray tags from taking quadratic time.
@@ -41,7 +42,7 @@ type Ancestor {
 pub type Ancestors {
   open: List<Ancestor> = [],
   scope: Scope,
-  // How many bytes `wrap` adds to a listing and its details.
+  // How many bytes `wrap` adds to a listing and its details, if it leaves nothing out.
   pub readonly wrapping_size: Int = declaration.size,
 }
   claim @wrapping_size == declaration.size + @open.sum(each => each.tag.size + each.name.size + 3)
@@ -267,9 +268,9 @@ pub fn Ancestors.check(edit self, bytes: [u8], options: Options) -> Size fails F
   element.check(bytes, edit @scope, options.max_nesting)
 }
 
-// Returns a document in which a checked listing has the same ancestors as it had in the feed.
-// `details` has what follows each one's start tag, from the root in.
-pub fn Ancestors.wrap(self, listing: [u8], details: [List<u8>]) -> List<u8> {
+// Returns a document in which a checked listing has the same ancestors as it had in the feed, less
+// the wrappers to omit. `details` has what follows each one's start tag, from the root in.
+pub fn Ancestors.wrap(self, listing: [u8], details: [List<u8>], options: Options) -> List<u8> {
   require @fault() is none, details.size <= @size()
   proved require every each in details { grammar.are_elements(each) }
   claim result == inherited.document(@tags(), details, listing)
@@ -282,13 +283,25 @@ pub fn Ancestors.wrap(self, listing: [u8], details: [List<u8>]) -> List<u8> {
 
   claim result.size == @wrapping_size + details.sum(each => each.size) + listing.size
 
+  omitted: List<Bool> = if options.omit.is_empty() {
+    []
+  } else {
+    wrappers.to_omit(@open.map(each => each.tag[..]), details, options)
+  }
+
+  // A batch's limit counts only the bytes that are written, so no more than those are reserved.
+  var size = @wrapping_size + details.sum(each => each.size) + listing.size
+  for depth, is_omitted in omitted {
+    if is_omitted { size -= @open[depth].size() }
+  }
+
   var document = List<u8>()
-  document.reserve_exact(@wrapping_size + details.sum(each => each.size) + listing.size)
+  document.reserve_exact(size)
   document.extend(declaration)
   for depth, ancestor in @open {
     invariant document == declaration.bytes + opening(@tags()[..depth], details)
 
-    document.extend(ancestor.tag)
+    if omitted.get(depth) != true { document.extend(ancestor.tag) }
     if details.get(depth) is some(own) { document.extend(own) }
   }
 
@@ -297,6 +310,7 @@ pub fn Ancestors.wrap(self, listing: [u8], details: [List<u8>]) -> List<u8> {
     invariant document
       == declaration.bytes + opening(@tags(), details) + listing + end_tags(@tags()[depth..])
 
+    if omitted.get(depth) == true { continue }
     document.extend("</")
     document.extend(ancestor.name)
     document.push('>')

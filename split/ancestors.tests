@@ -11,7 +11,7 @@ test "a listing is wrapped in the elements that are open" {
   ancestors.leave()
   ancestors.enter("<city\nid='2' >", 0)
 
-  document = ancestors.wrap("<hotel/>", [])
+  document = ancestors.wrap("<hotel/>", [], Options {})
   expect document.utf8_lossy()
     == declaration + "<f:feed xmlns:f='one' xml:lang='fr'><city\nid='2' ><hotel/></city></f:feed>"
   expect document.size == ancestors.wrapping_size + 8

@@ -452,5 +452,6 @@ fn Reader.wrap(edit self, start: Int, end: Int) -> Listing fails Fault {
   @at = end
   if @carrier?.details.fault(start, @room() - (end - start)) is some(fault) { fail fault }
   details = @carrier?.details.by_depth() else []
-  :document(Document { start, end, xml: @ancestors.wrap(@window.slice(start, end), details) })
+  xml = @ancestors.wrap(@window.slice(start, end), details, @options)
+  :document(Document { start, end, xml })
 }

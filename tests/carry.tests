@@ -141,7 +141,7 @@ test "it leaves those of the outer ancestors alone" {
   expect outcome(feed, carrying()).last() == "<f><name>b</name><c><hotel/></c></f>"
 }
 
-fn first_checkpoint(feed: Str, options: Options) -> List<u8> {
+pub fn first_checkpoint(feed: Str, options: Options) -> List<u8> {
   split(feed, Options { ..options, max_batch_listings: 1 }).batches[0].checkpoint
 }
 

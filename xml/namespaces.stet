@@ -115,7 +115,7 @@ pub fn Scope.enter(edit self, tag: StartTag, attributes: [Attribute]) {
   }
 }
 
-fn declared_prefix(name: Name) -> [u8]? {
+pub fn declared_prefix(name: Name) -> [u8]? {
   if name.prefix == "xmlns" {
     name.local
   } else if name.whole == "xmlns" {
