@@ -286,7 +286,7 @@ pub fn Ancestors.wrap(self, listing: [u8], details: [List<u8>], options: Options
   omitted: List<Bool> = if options.omit.is_empty() {
     []
   } else {
-    wrappers.to_omit(@open.map(each => each.tag[..]), details, options)
+    wrappers.to_omit(@open.map(each => each.tag[..]), details, listing, options)
   }
 
   // A batch's limit counts only the bytes that are written, so no more than those are reserved.

@@ -1,30 +1,71 @@
-// Chooses the ancestors to leave out of a listing's document.
+// Chooses the ancestors to leave out of a listing's document. A wrapper has to stay if what's
+// inside it would otherwise lose or change a namespace or its language.
 
+import ../xml/context { Setting }
 import ../xml/lexer
-import ../xml/namespaces
-import ../xml/tags
 import ./options { Options }
 
 // Tells for each ancestor's start tag, from the root in, whether it's left out. `details` has what
-// follows each one. The tags have to be well formed.
-pub fn to_omit(around: [[u8]], details: [List<u8>], options: Options) -> List<Bool> {
-  List.filled_by(around.size, depth => {
-    has_details = details.get(depth) is some(own) and not own.is_empty()
-    depth > 0
-      and not has_details
-      and is_wrapper(around[depth], options)
-      and not has_settings(around[depth])
+// follows each one. The tags and the listing have to be well formed.
+pub fn to_omit(around: [[u8]], details: [List<u8>], listing: [u8], options: Options) -> List<Bool> {
+  var may_go = List<Bool>(), may_lose_setting = false
+  for depth, tag in around {
+    may_go.push(depth > 0 and details_of(details, depth).is_empty() and is_wrapper(tag, options))
+    if may_go[depth] and tag.contains("xml") { may_lose_setting = true }
+  }
+
+  // Most wrappers plainly have no xmlns or xml:lang, and then the listing needn't be read again.
+  if not may_lose_setting { return may_go }
+
+  layers = List.filled_by(around.size, depth => Layer {
+    may_go: may_go[depth],
+    sets: context.set_by(around[depth]),
+    uses: context.used_in(concat([around[depth], details_of(details, depth)])),
   })
+
+  var needed = context.used_in(listing)
+  for setting, _ in context.set_by(listing) { needed.swap_remove(setting) }
+  dispensable(layers, supplied_by(layers, needed))
 }
+
+fn details_of(details: [List<u8>], depth: Size) -> [u8] { details.get(depth) else [] }
 
 fn is_wrapper(tag: [u8], options: Options) -> Bool {
   lexer.tag_name(tag) is some(name) and options.omit.any(each => each.bytes == name.local)
 }
 
-// Tells whether a tag declares a namespace or a language, which what's inside it may need.
-fn has_settings(tag: [u8]) -> Bool {
-  (_, attributes) = tags.read_lone_tag(tag) catch _ { panic("the tag was checked") }
-  attributes.any(each => {
-    each.name.whole == "xml:lang" or namespaces.declared_prefix(each.name) is not none
-  })
+// An ancestor's start tag and its details.
+data Layer { may_go: Bool, sets: Map<Setting, List<u8>>, uses: Set<Setting> }
+
+// Returns the settings that something inside each layer gets from it, given those that the listing
+// needs.
+fn supplied_by(layers: [Layer], take needed: Set<Setting>) -> List<List<Setting>> {
+  var supplied = List.filled(layers.size, List<Setting>())
+  for depth, layer in reverse layers {
+    supplied[depth] = layer.sets.keys().filter(setting => needed.has(setting))
+    if layer.may_go and supplied[depth].is_empty() { continue }
+    needed.add_all(layer.uses)
+    for setting, _ in layer.sets { needed.swap_remove(setting) }
+  }
+
+  supplied
+}
+
+// A layer that may go does, if those that stay around it already have the values that it supplies.
+fn dispensable(layers: [Layer], supplied: [List<Setting>]) -> List<Bool> {
+  var in_force = Map<Setting, List<u8>>(), omitted = List<Bool>()
+  for depth, layer in layers {
+    goes = layer.may_go
+      and supplied[depth].all(each => value_of(each, layer.sets) == value_of(each, in_force))
+    omitted.push(goes)
+    if goes { continue }
+    for setting, value in layer.sets { in_force[setting] = value }
+  }
+
+  omitted
+}
+
+// An empty namespace or language is the same as none.
+fn value_of(setting: Setting, values: Map<Setting, List<u8>>) -> [u8] {
+  values.get(setting) else []
 }

@@ -94,3 +94,32 @@ test "a wrapper stays if something in the document gets its namespace or languag
 
   expect outcome(feed, omitting(carry: ["name"])) == [feed]
 }
+
+test "it goes if what it declares is unused, declared again inside it, or already in force" {
+  (root, attributes, hotel) = each(
+    ("<f>", `xmlns:g="a" g:count="1"`, "<hotel><big:lat xmlns:big='b'/></hotel>"),
+    ("<f>", `xmlns:g="a"`, `<g:hotel xmlns:g="b"/>`),
+    ("<f>", `xmlns="a" xml:lang="fr"`, `<city xmlns="b" xml:lang="de"><hotel/></city>`),
+    ("<f>", `xmlns="" xml:lang=""`, "<hotel/>"),
+    (`<f xmlns="a" xml:lang="fr">`, `xmlns='&#97;' xml:lang="fr" xmlns:g="b"`, "<hotel/>"),
+    (`<f xmlns:g="a">`, `xmlns:g="a"`, "<g:hotel/>"),
+    ("<f>", `xml:base="a/" xml:space="preserve" lang="fr"`, "<hotel/>"),
+  )
+
+  expect outcome("{root}<hotels {attributes}>{hotel}</hotels></f>", omitting())
+    == ["{root}{hotel}</f>"]
+}
+
+test "it stays only for the hotels that need it, and the other wrappers still go" {
+  feed =
+    `<f><cities><g:hotels xmlns:g="a"><hotels><g:hotel/><hotel/></hotels></g:hotels></cities></f>`
+  expect outcome(feed, omitting())
+    == [`<f><g:hotels xmlns:g="a"><g:hotel/></g:hotels></f>`, "<f><hotel/></f>"]
+}
+
+test "of two wrappers with a language, the inner one stays, unless it brings back the root's" {
+  inner = `<hotels xml:lang="fr"><hotel/></hotels>`
+  both = "<cities xml:lang='{each("fr", "de")}'>{inner}</cities>"
+  expect outcome("<f>{both}</f>", omitting()) == ["<f>{inner}</f>"]
+  expect outcome("<f xml:lang='fr'>{both}</f>", omitting()) == ["<f xml:lang='fr'><hotel/></f>"]
+}

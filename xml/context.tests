@@ -1,0 +1,18 @@
+fn settings(tag: Str) -> List<Text> {
+  set_by(tag).map((setting, value) => "{setting.utf8_lossy()}={value.utf8_lossy()}")
+}
+
+test settings {
+  "<a xmlns='one' xmlns:p='tw&#111;' xml:lang = 'fr'/>"  => ["=one", "p=two", "xml:lang=fr"]
+  "<a><b xmlns='one'/></a>"                              => []
+  `<a lang="fr" p:lang="fr" p:xmlns="one" xmlnsp="one" note="xmlns='one'">` => []
+  "<a xmlns:xml='http://www.w3.org/XML/1998/namespace'>" => []
+}
+
+fn prefixes(xml: Str) -> List<Text> { used_in(xml).keys()[2..].map(each => each.utf8_lossy()) }
+
+test prefixes {
+  "<a/>"                          => []
+  "<p:a\né-1.b:c='r:d'>s:e</p:a>" => ["p", "é-1.b", "r", "s"]
+  "<a>p : q::</a>"                => ["q"]
+}
