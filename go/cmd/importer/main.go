@@ -40,7 +40,7 @@ func main() {
 	defineFlags(flag.CommandLine, &options)
 	flag.Parse()
 	if flag.NArg() != 2 {
-		log.Fatal("usage: importer [-listing NAME] [-carry NAME,...] URL|FILE FOLDER")
+		log.Fatal("usage: importer [-listing NAME] [-carry NAME,...] [-omit NAME,...] URL|FILE FOLDER")
 	}
 
 	im := &importer{folder: flag.Arg(1)}
@@ -54,12 +54,18 @@ func main() {
 func defineFlags(flags *flag.FlagSet, options *feedsplit.Options) {
 	flags.StringVar(&options.Listing, "listing", options.Listing, "the listings' element name")
 	flags.Func("carry", "the `names` of the ancestors' children to carry, with commas between",
-		func(names string) error {
-			if names != "" {
-				options.Carry = append(options.Carry, strings.Split(names, ",")...)
-			}
-			return nil
-		})
+		addNamesTo(&options.Carry))
+	flags.Func("omit", "the `names` of the ancestors to leave out, with commas between",
+		addNamesTo(&options.Omit))
+}
+
+func addNamesTo(list *[]string) func(string) error {
+	return func(names string) error {
+		if names != "" {
+			*list = append(*list, strings.Split(names, ",")...)
+		}
+		return nil
+	}
 }
 
 func (im *importer) run(source string, options feedsplit.Options) error {

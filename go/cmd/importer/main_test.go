@@ -108,6 +108,34 @@ func TestBrokenDownloadsWithDetails(t *testing.T) {
 	}
 }
 
+func TestOmitAfterBrokenDownload(t *testing.T) {
+	options, flags := feedsplit.DefaultOptions(), flag.NewFlagSet("importer", flag.PanicOnError)
+	defineFlags(flags, &options)
+	flags.Parse([]string{"-omit", "cities,city", "-omit", "", "-omit", "hotels"})
+
+	url, folder := serve(t, func(http.ResponseWriter, *http.Request) {}), t.TempDir()
+	first, _ := attempt(url, folder)
+	failures := 0
+	for failures < 20 && (&importer{folder: folder}).run(url, options) != nil {
+		failures++
+	}
+
+	files, _ := filepath.Glob(filepath.Join(folder, "*.xml"))
+	if first.Imported == 0 || failures == 0 || failures == 20 || len(files) != hotels {
+		t.Fatalf("got %d and then %d files after %d failures", first.Imported, len(files), failures)
+	}
+	for i, file := range files {
+		got, _ := os.ReadFile(file)
+		want := fmt.Sprintf(`<hotel id="%d"/>`, i)
+		if i < first.Imported {
+			want = fmt.Sprintf(`<city id="%d">%s</city>`, i, want)
+		}
+		if !strings.HasSuffix(string(got), "<feed>"+want+"</feed>") {
+			t.Errorf("got %s", got)
+		}
+	}
+}
+
 func TestServerThatCannotResume(t *testing.T) {
 	for mention, prepare := range map[string]func(http.ResponseWriter, *http.Request){
 		"200 OK":   func(_ http.ResponseWriter, r *http.Request) { r.Header.Del("Range") },
