@@ -1,5 +1,6 @@
-// A plain model of Carry. It writes a feed from generated steps, keeps all that has happened in
-// each open element, and works out a hotel's details from that history, without reading any XML.
+// A plain model of Carry and Omit. It writes a feed from generated steps, keeps all that has
+// happened in each open element, and works out a hotel's details from that history, without reading
+// any XML.
 
 import feedsplit { Options }
 import ./carry { expect_to_survive_break }
@@ -62,8 +63,14 @@ fn Model.add_child(edit self, name: Str) {
 
 fn Model.add_hotel(edit self, hotel: Str) {
   var xml: Text = hotel, faults = List<Int>()
-  for element in reverse @open {
+  var omitted_size = 0
+  for depth, element in reverse @open {
     details = element.details()
+    if @options.omit.has(element.name) and depth > 0 and details.is_empty() {
+      omitted_size += "{element.tag}</{element.name}>".size
+      continue
+    }
+
     xml = "{element.tag}{details.map(each => each.xml).join("")}{xml}</{element.name}>"
     faults.append(details.filter_map(each => each.fault))
   }
@@ -73,7 +80,7 @@ fn Model.add_hotel(edit self, hotel: Str) {
   @outcome.push(
     if hotel.find('&') is some(at) {
       "{span}: bad_reference at {start + at}"
-    } else if 38 + xml.size > @options.max_document_bytes {
+    } else if 38 + xml.size + omitted_size > @options.max_document_bytes {
       "{span}: too_large at {start}"
     } else if faults.min() is some(at) {
       "{span}: broken_ancestor at {at}"
@@ -146,6 +153,7 @@ test "hotels carry what the model says, wherever the feed is cut or resumed" (
 ) {
   options = Options {
     carry: ["name", "currency", "region"],
+    omit: each([], ["city"], ["f", "city", "region"]),
     max_document_bytes: lowest_limit + Int(spare),
     max_batch_listings: 1,
   }
@@ -197,4 +205,30 @@ test "in a feed with any damage, Carry moves no listing and changes no report" (
   }
 
   expect_resumable(feed, carrying, 1 + step % 9)
+}
+
+test "in a feed with any damage, Omit changes nothing but the documents' tags" (
+  choices: Choices,
+  spare: u8,
+  step: u8,
+) {
+  pieces =
+    scraps + ["<c xmlns:p='a'>", "<p:c>", "</p:c>", "<c xml:lang='fr'>", "<c a='&'>", "<p:h/>"]
+  middle = choices.map(choice => pieces[Int(choice) % pieces.size]).join("")
+  feed = "<f><c>{each("", "<h>")}{middle}</c><c><h/></c></f>"
+  plain = Options {
+    listing: "h",
+    max_document_bytes: 60 + Int(spare),
+    max_batch_listings: 1,
+    max_nesting: 2,
+    carry: each([], ["n", "c"]),
+  }
+
+  omitting = Options { ..plain, omit: ["f", "c"] }
+  (without, found) = (split(feed, plain), split(feed, omitting))
+  expect found.failure == without.failure and found.rejects() == without.rejects()
+  expect found.documents().map(each => (each.start, each.end))
+    == without.documents().map(each => (each.start, each.end))
+  expect found.batches.map(each => each.checkpoint) == without.batches.map(each => each.checkpoint)
+  expect_resumable(feed, omitting, 1 + step % 9)
 }
