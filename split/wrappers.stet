@@ -11,10 +11,10 @@ pub fn to_omit(around: [[u8]], details: [List<u8>], listing: [u8], options: Opti
   var may_go = List<Bool>(), may_lose_setting = false
   for depth, tag in around {
     may_go.push(depth > 0 and details_of(details, depth).is_empty() and is_wrapper(tag, options))
-    if may_go[depth] and tag.contains("xml") { may_lose_setting = true }
+    if may_go[depth] and context.may_set(tag) { may_lose_setting = true }
   }
 
-  // Most wrappers plainly have no xmlns or xml:lang, and then the listing needn't be read again.
+  // Most wrappers plainly set nothing, and then the listing needn't be read again.
   if not may_lose_setting { return may_go }
 
   layers = List.filled_by(around.size, depth => Layer {

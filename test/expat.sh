@@ -7,3 +7,4 @@ stet build --lib python feedsplit.stet -o dist/python
 python3 -m zipfile -e dist/python/*.whl dist/site-packages
 PYTHONPATH=dist/site-packages python3 -B test/expat/compare.py 30000
 PYTHONPATH=dist/site-packages python3 -B test/expat/details.py 20000
+PYTHONPATH=dist/site-packages python3 -B test/expat/wrappers.py 10000

@@ -100,6 +100,7 @@ test "it goes if what it declares is unused, declared again inside it, or alread
     ("<f>", `xmlns:g="a" g:count="1"`, "<hotel><big:lat xmlns:big='b'/></hotel>"),
     ("<f>", `xmlns:g="a"`, `<g:hotel xmlns:g="b"/>`),
     ("<f>", `xmlns="a" xml:lang="fr"`, `<city xmlns="b" xml:lang="de"><hotel/></city>`),
+    ("<f>", `xmlns:g="a"`, `<hotel><g:lat xmlns:g="b">g:1</g:lat></hotel>`),
     ("<f>", `xmlns="" xml:lang=""`, "<hotel/>"),
     (`<f xmlns="a" xml:lang="fr">`, `xmlns='&#97;' xml:lang="fr" xmlns:g="b"`, "<hotel/>"),
     (`<f xmlns:g="a">`, `xmlns:g="a"`, "<g:hotel/>"),

@@ -3,7 +3,7 @@
 must only panic explicitly
 
 import ./chars
-import ./lexer
+import ./lexer { Lexer }
 import ./namespaces
 import ./tags { Attribute, Name }
 
@@ -13,11 +13,15 @@ pub type Setting = List<u8>
 pub const default_namespace = ""
 pub const language = "xml:lang"
 
+// A quick test, which most tags fail, for an xmlns or an xml:lang.
+pub fn may_set(tag: [u8]) -> Bool { tag.contains("xml") }
+
 // Returns what the checked start tag at the beginning of `xml` sets, with each value.
 pub fn set_by(xml: [u8]) -> Map<Setting, List<u8>> {
   require xml.size > 0
 
   var attributes = List<Attribute>(), values = Map<Setting, List<u8>>()
+  if not may_set(xml) { return values }
   _ = tags.read_start_tag(xml, 0, edit attributes) catch _ { panic("the tag was checked") }
   for attribute in attributes {
     setting = setting_for(attribute.name) else continue
@@ -33,17 +37,44 @@ fn setting_for(name: Name) -> [u8]? {
   if name.whole == "xmlns:xml" { none } else { namespaces.declared_prefix(name) }
 }
 
-// Returns the settings that `xml` may depend on. A value or a text can hold a name, as in
-// `type="g:Inn"`, so any word before a colon counts as a prefix.
+// Returns the settings that checked XML may take from outside it.
 pub fn used_in(xml: [u8]) -> Set<Setting> {
-  var used = Set<Setting>(), rest = xml
+  var used = Set<Setting>()
   used.add(default_namespace.bytes)
   used.add(language.bytes)
-  while rest.find(':') is some(colon) {
-    start = (rest[..colon].find_last_where(byte => not lexer.is_name_byte(byte)) else -1) + 1
-    used.add(rest[start..colon])
-    rest = rest[colon + 1..]
+
+  // What the open elements of `xml` itself have set, and which of those each was the first to set.
+  var own = Set<Setting>(), open = List<List<Setting>>(), scanner = Lexer(), rest = xml
+  while not rest.is_empty() {
+    token = scanner.next(rest, rest.size) else panic("checked XML ends with a whole tag")
+    piece = rest[..token.size]
+    if token.kind is :start_tag | :empty_tag {
+      added = set_by(piece).keys().filter(setting => not own.has(setting))
+      own.extend(added)
+      open.push(added)
+    }
+
+    each_prefix(piece, prefix => {
+      if not own.has(prefix) { used.add(prefix) }
+    })
+
+    if token.kind is :end_tag | :empty_tag {
+      closed = open.pop() else panic("checked tags are paired")
+      for setting in closed { own.swap_remove(setting) }
+    }
+
+    rest = rest[token.size..]
   }
 
   used
+}
+
+// A value or a text can hold a name, as in `type="g:Inn"`, so any word before a colon counts.
+fn each_prefix(text: [u8], visit: fn([u8])) {
+  var rest = text
+  while rest.find(':') is some(colon) {
+    start = (rest[..colon].find_last_where(byte => not lexer.is_name_byte(byte)) else -1) + 1
+    visit(rest[start..colon])
+    rest = rest[colon + 1..]
+  }
 }

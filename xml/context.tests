@@ -12,7 +12,10 @@ test settings {
 fn prefixes(xml: Str) -> List<Text> { used_in(xml).keys()[2..].map(each => each.utf8_lossy()) }
 
 test prefixes {
-  "<a/>"                          => []
-  "<p:a\né-1.b:c='r:d'>s:e</p:a>" => ["p", "é-1.b", "r", "s"]
-  "<a>p : q::</a>"                => ["q"]
+  "<a/>"                                  => []
+  "<p:a\né-1.b:c='r:d'>s:e</p:a>"         => ["p", "é-1.b", "r", "s"]
+  "<a>p : q::</a>"                        => ["q"]
+  "<p:a xmlns:p='1'><b xmlns:p='2'/><p:c/></p:a>" => ["xmlns"]
+  "<a><b xmlns:p='1'/><c xmlns:q='1'></c><p:d q:e=''/></a>" => ["xmlns", "p", "q"]
+  "<a><!-- <b xmlns:p='1'> --><p:c/></a>" => ["xmlns", "p"]
 }

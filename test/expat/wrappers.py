@@ -1,0 +1,109 @@
+"""Draws feeds that set namespaces and languages anywhere, and has expat read what Omit leaves.
+
+Each element of a document has to mean what it does without Omit. Only wrappers may be missing, and
+taking out one that stayed has to change what another element means.
+"""
+
+import random
+import re
+import sys
+from xml.parsers import expat
+
+import stet_feedsplit as feedsplit
+
+OMIT = ["cities", "hotels"]
+SETTINGS = {
+    "xmlns": ["", "a", "&#97;", "b"], "xmlns:p": ["a", "b"], "xmlns:é": ["a", "b"],
+    "xml:lang": ["", "fr", "de"],
+}
+
+
+def draw_feed(rng):
+    ids = iter(range(1000))
+
+    def element(name, inside=""):
+        name = rng.choice(["", "", "", "", "p:", "é:"]) + name
+        settings = [f' {key}="{rng.choice(SETTINGS[key])}"' for key in SETTINGS if rng.random() < 0.3]
+        use = rng.choice([""] * 8 + [' p:n="1"', ' type="é:Inn"'])
+        return f'<{name} id="{next(ids)}"{"".join(settings)}{use}>{inside}</{name}>'
+
+    def group(depth):
+        if depth == 0:
+            return element("hotel", rng.choice(["", element("hotels")]))
+        detail = element("name") if rng.random() < 0.15 else ""
+        return element(rng.choice(OMIT + ["city"]), group(0) + detail + group(depth - 1))
+
+    return group(rng.randint(1, 5)).encode()
+
+
+def split(feed, omit):
+    with feedsplit.Splitter(feedsplit.Options(carry=["name"], omit=omit)) as splitter:
+        splitter.push(feed)
+        splitter.finish()
+        return [bytes(each.xml) for each in splitter.next_batch().documents]
+
+
+def read(xml):
+    """Returns by id what each element means, and for each wrapper with no detail, the XML without it."""
+    meanings, without, open_elements = {}, {}, []
+    declared = {None: [None], "p": [None], "é": [None]}
+
+    def start(name, attributes):
+        language = attributes.get("http://www.w3.org/XML/1998/namespace|lang",
+                                  open_elements[-1]["language"] if open_elements else "")
+        type_namespace = declared["é"][-1] if "type" in attributes else None
+        meanings[attributes["id"]] = name, attributes, language, declared[None][-1], type_namespace
+        if open_elements:
+            open_elements[-1]["children"] += 1
+        open_elements.append(dict(id=attributes["id"], local=name.split("|")[-1], language=language,
+                                  start=parser.CurrentByteIndex, children=0))
+
+    def end(_):
+        closed = open_elements.pop()
+        if open_elements and closed["local"] in OMIT and closed["children"] == 1:
+            without[closed["id"]] = cut_tag(cut_tag(xml, parser.CurrentByteIndex), closed["start"])
+
+    parser = expat.ParserCreate(namespace_separator="|")
+    parser.StartElementHandler, parser.EndElementHandler = start, end
+    parser.StartNamespaceDeclHandler = lambda prefix, uri: declared[prefix].append(uri)
+    parser.EndNamespaceDeclHandler = lambda prefix: declared[prefix].pop()
+    parser.Parse(xml, True)
+    return meanings, without
+
+
+def cut_tag(xml, at):
+    return xml[:at] + xml[xml.index(b">", at) + 1:]
+
+
+def keeps_meanings(xml, meanings):
+    try:
+        return read(xml)[0].items() <= meanings.items()
+    except expat.ExpatError:
+        return False
+
+
+def compare(whole, short):
+    """Returns how many wrappers went, and how many were shown to be needed."""
+    (meanings, wrappers), (kept, stayed) = read(whole), read(short)
+    gone = meanings.keys() - kept.keys()
+    assert kept.items() <= meanings.items() and gone <= wrappers.keys(), whole
+
+    # As NOTES.md says, a wrapper may stay for an inner one that repeats a setting. That has a lower id.
+    repeaters = [int(each) for each in gone if re.search(rf'id="{each}" xml'.encode(), whole)]
+    needless = [int(each) for each, xml in stayed.items() if keeps_meanings(xml, meanings)]
+    assert all(any(inner < each for inner in repeaters) for each in needless), whole
+    return len(gone), len(stayed) - len(needless)
+
+
+def main(rounds):
+    rng, counts = random.Random(1), []
+    for _ in range(rounds):
+        feed = draw_feed(rng)
+        counts += [compare(*pair) for pair in zip(split(feed, []), split(feed, OMIT), strict=True)]
+
+    gone, needed = map(sum, zip(*counts))
+    assert gone > rounds // 4 and needed > rounds // 4
+    print(f"{len(counts)} documents agree with expat, with {gone} wrappers gone and {needed} needed")
+
+
+main(int(sys.argv[1]))
