@@ -122,6 +122,56 @@ func TestHostileDetails(t *testing.T) {
 	}
 }
 
+// Choosing wrappers mustn't take quadratic time, and those left out mustn't fill a batch's memory.
+func TestHostileWrappers(t *testing.T) {
+	var declarations, uses, chain strings.Builder
+	for i := range 15_000 {
+		fmt.Fprintf(&declarations, ` xmlns:p%d="u"`, i)
+		fmt.Fprintf(&uses, `<p%d:a/>`, i)
+		fmt.Fprintf(&chain, `<hotels p%d:a="" xmlns:p%d="u">`, i, i+1)
+	}
+	many := strings.Repeat
+
+	for _, each := range []struct {
+		name, start, hotel string
+		copies, depth      int
+		stay               bool
+	}{
+		{"large wrapper", "<hotels a='" + many("a", 1_000_000) + "'>", "<hotel/>", 3000, 1, false},
+		{"deep wrappers", many("<hotels>", 60_000), "<hotel/>", 100, 60_000, false},
+		{"deep repeats", many(`<hotels xmlns:p0="u">`, 34_000), "<p0:hotel/>", 20, 34_000, false},
+		{"chain of prefixes", chain.String(), "<p15000:hotel/>", 20, 15_000, true},
+		{"many prefixes", "<hotels" + declarations.String() + ">", "<hotel>" + many(uses.String(), 4) + "</hotel>", 20, 1, true},
+		{"deep hotel", `<hotels xmlns:q="u">`, "<hotel>" + many(`<q:a xmlns:q="v">`, 45_000) + many("</q:a>", 45_000) + "</hotel>", 20, 1, false},
+		{"many colons", `<hotels xmlns:q="u">`, "<hotel>" + many("a", 500_000) + many(":", 500_000) + "</hotel>", 20, 1, false},
+	} {
+		t.Run(each.name, func(t *testing.T) {
+			const root = `<feed xmlns:p0="u">`
+			start, end := root+each.start, many("</hotels>", each.depth)+"</feed>"
+			want := root + each.hotel + "</feed>"
+			if each.stay {
+				want = start + each.hotel + end
+			}
+
+			right := 0
+			splitter, err := New(omitting("hotels"), func(batch Batch) error {
+				for _, document := range batch.Documents {
+					if string(document.XML[38:]) == want {
+						right++
+					}
+				}
+				return nil
+			})
+			must(t, err)
+			defer splitter.Close()
+			must(t, stream(t, splitter, start, each.hotel, each.copies, end))
+			if right != each.copies {
+				t.Errorf("got %d right documents", right)
+			}
+		})
+	}
+}
+
 // Each of these would take hours, or all the memory, if it met quadratic or unbounded code.
 func TestHostileFeeds(t *testing.T) {
 	var attributes, prefixes strings.Builder
