@@ -273,20 +273,35 @@ pub fn Ancestors.check(edit self, bytes: [u8], options: Options) -> Size fails F
 pub fn Ancestors.wrap(self, listing: [u8], details: [List<u8>], options: Options) -> List<u8> {
   require @fault() is none, details.size <= @size()
   proved require every each in details { grammar.are_elements(each) }
-  claim result == inherited.document(@tags(), details, listing)
-  claim if grammar.is_element(listing) { inherited.is_well_formed(result) } by {
-    prove every height in 0..@open.size { @open[@open.size - 1 - height].fault is none }
-    prove every each in @open { each.fault is none }
-    inherited.stays_an_element(@tags(), details, listing)
-    prove result[38..] == opening(@tags(), details) + listing + end_tags(@tags())
-  }
-
-  claim result.size == @wrapping_size + details.sum(each => each.size) + listing.size
+  proved require details.is_empty() or not options.carry.is_empty()
+  claim inherited.wraps(result, @tags(), listing, options)
+  claim if grammar.is_element(listing) { inherited.is_well_formed(result) }
+  claim result.size <= @wrapping_size + details.sum(each => each.size) + listing.size
 
   omitted: List<Bool> = if options.omit.is_empty() {
     []
   } else {
     wrappers.to_omit(@open.map(each => each.tag[..]), details, listing, options)
+  }
+
+  @write(listing, details, omitted)
+}
+
+fn Ancestors.write(self, listing: [u8], details: [List<u8>], omitted: [Bool]) -> List<u8> {
+  proved require @fault() is none, details.size <= @size()
+  proved require every each in details { grammar.are_elements(each) }
+  proved require every depth, each in details { each.is_empty() or omitted.get(depth) != true }
+  spec shown = inherited.without(omitted, @tags())
+  claim result == inherited.document(shown, details, listing)
+  claim if grammar.is_element(listing) { inherited.is_well_formed(result) } by {
+    prove every height in 0..@open.size { @open[@open.size - 1 - height].fault is none }
+    prove every each in @open { each.fault is none }
+    inherited.stays_an_element(shown, details, listing)
+    prove result[38..] == opening(shown, details) + listing + end_tags(shown)
+  }
+
+  claim result.size <= @wrapping_size + details.sum(each => each.size) + listing.size by {
+    inherited.omitting_adds_nothing(omitted, @tags())
   }
 
   // A batch's limit counts only the bytes that are written, so no more than those are reserved.
@@ -299,7 +314,7 @@ pub fn Ancestors.wrap(self, listing: [u8], details: [List<u8>], options: Options
   document.reserve_exact(size)
   document.extend(declaration)
   for depth, ancestor in @open {
-    invariant document == declaration.bytes + opening(@tags()[..depth], details)
+    invariant document == declaration.bytes + opening(shown[..depth], details)
 
     if omitted.get(depth) != true { document.extend(ancestor.tag) }
     if details.get(depth) is some(own) { document.extend(own) }
@@ -308,7 +323,7 @@ pub fn Ancestors.wrap(self, listing: [u8], details: [List<u8>], options: Options
   document.extend(listing)
   for depth, ancestor in reverse @open {
     invariant document
-      == declaration.bytes + opening(@tags(), details) + listing + end_tags(@tags()[depth..])
+      == declaration.bytes + opening(shown, details) + listing + end_tags(shown[depth..])
 
     if omitted.get(depth) == true { continue }
     document.extend("</")

@@ -11,7 +11,8 @@ pub type Tag = List<u8>
 
 pub const declaration = `<?xml version="1.0" encoding="UTF-8"?>`
 
-// `details` has the bytes that follow each tag, and may stop short of the innermost.
+// `details` has the bytes that follow each tag, and may stop short of the innermost. An empty tag
+// stands for an ancestor that's left out.
 pub spec fn document(around: [Tag], details: [List<u8>], listing: [u8]) -> [u8] {
   declaration.bytes + opening(around, details) + listing + end_tags(around)
 }
@@ -21,10 +22,37 @@ pub spec fn wraps(xml: [u8], around: [Tag], listing: [u8], options: Options) -> 
   opaque
 
   any details: List<List<u8>> {
-    xml == document(around, details, listing)
-      and (details.is_empty() or not options.carry.is_empty())
-      and every each in details { grammar.are_elements(each) }
+    any omitted: List<Bool> {
+      xml == document(without(omitted, around), details, listing)
+        and obeys_omit(omitted, around, details, options)
+        and (details.is_empty() or not options.carry.is_empty())
+        and every each in details { grammar.are_elements(each) }
+    }
   }
+}
+
+pub spec fn without(omitted: [Bool], around: [Tag]) -> [Tag] {
+  range_list(0, around.size)
+    .map(depth => if omitted.get(depth) == true { [] } else { around[depth] })
+}
+
+// One that may be left out can stay only if its tag has the letters that begin xmlns and xml:lang.
+pub spec fn obeys_omit(
+  omitted: [Bool],
+  around: [Tag],
+  details: [List<u8>],
+  options: Options,
+) -> Bool {
+  every depth, tag in around {
+    may_go = may_omit(tag, depth, details, options)
+    if omitted.get(depth) == true { may_go } else { not may_go or tag.contains("xml") }
+  }
+}
+
+pub spec fn may_omit(tag: Tag, depth: Int, details: [List<u8>], options: Options) -> Bool {
+  depth > 0
+    and details_at(details, depth).is_empty()
+    and any name in options.omit { read_name(tag)?.local == name.bytes }
 }
 
 pub spec fn is_well_formed(xml: [u8]) -> Bool {
@@ -45,10 +73,14 @@ pub spec fn details_at(details: [List<u8>], depth: Int) -> [u8] {
 }
 
 pub spec fn end_tags(around: [Tag]) -> [u8] {
-  claim result.size == around.sum(tag => name_in(tag).size + 3)
+  claim result.size == around.sum(tag => end_tag_of(tag).size)
 
   outermost = around.first() else return []
-  end_tags(around[1..]) + "</".bytes + name_in(outermost) + ">".bytes
+  end_tags(around[1..]) + end_tag_of(outermost)
+}
+
+pub spec fn end_tag_of(tag: Tag) -> [u8] {
+  if tag.is_empty() { [] } else { "</".bytes + name_in(tag) + ">".bytes }
 }
 
 pub spec fn name_in(tag: Tag) -> [u8] {
@@ -86,20 +118,20 @@ pub spec fn is_no_listing(around: [Tag], tag: Tag, options: Options) -> Bool {
 
 // An element inside well-formed tags is still one.
 pub proof fn stays_an_element(around: [Tag], details: [List<u8>], inner: [u8]) {
-  require every tag in around { grammar.is_tag(tag, name_in(tag), ">") }
+  require every tag in around { tag.is_empty() or grammar.is_tag(tag, name_in(tag), ">") }
   require every each in details { grammar.are_elements(each) }
+  require every depth, tag in around { not tag.is_empty() or details_at(details, depth).is_empty() }
   require grammar.is_element(inner)
   claim grammar.is_element(opening(around, details) + inner + end_tags(around))
   decreases around.size
 
   if around.last() is some(tag) {
     outer = around[..around.size - 1]
-    end_tag = "</".bytes + name_in(tag) + ">".bytes
     own = details_at(details, outer.size)
     grammar.add_element(own, inner)
     grammar.elements_are_content(own + inner)
-    grammar.enclose(tag, name_in(tag), own + inner)
-    stays_an_element(outer, details, tag + (own + inner) + end_tag)
+    if not tag.is_empty() { grammar.enclose(tag, name_in(tag), own + inner) }
+    stays_an_element(outer, details, tag + (own + inner) + end_tag_of(tag))
     innermost_ends_first(around)
   }
 }
@@ -107,10 +139,18 @@ pub proof fn stays_an_element(around: [Tag], details: [List<u8>], inner: [u8]) {
 proof fn innermost_ends_first(around: [Tag]) {
   require around.size > 0
   claim end_tags(around)
-    == "</".bytes
-      + name_in(around[around.size - 1])
-      + ">".bytes
-      + end_tags(around[..around.size - 1])
+    == end_tag_of(around[around.size - 1]) + end_tags(around[..around.size - 1])
 
   if around.size > 1 { innermost_ends_first(around[1..]) }
+}
+
+pub proof fn omitting_adds_nothing(omitted: [Bool], around: [Tag]) {
+  claim without(omitted, around).sum(tag => tag.size) <= around.sum(tag => tag.size)
+  claim without(omitted, around).sum(tag => end_tag_of(tag).size)
+    <= around.sum(tag => name_in(tag).size + 3)
+
+  if around.size > 0 {
+    omitting_adds_nothing(omitted, around[..around.size - 1])
+    prove without(omitted, around)[..around.size - 1] == without(omitted, around[..around.size - 1])
+  }
 }

@@ -3,13 +3,21 @@
 
 import ../xml/context { Setting }
 import ../xml/lexer
+import ./inherited
 import ./options { Options }
 
 // Tells for each ancestor's start tag, from the root in, whether it's left out. `details` has what
 // follows each one. The tags and the listing have to be well formed.
 pub fn to_omit(around: [[u8]], details: [List<u8>], listing: [u8], options: Options) -> List<Bool> {
+  claim inherited.obeys_omit(result, around, details, options)
+
   var may_go = List<Bool>(), may_lose_setting = false
   for depth, tag in around {
+    invariant may_go.size == depth and every done in 0..depth {
+      may_go[done] == inherited.may_omit(around[done], done, details, options)
+        and (may_lose_setting or not may_go[done] or not context.may_set(around[done]))
+    }
+
     may_go.push(depth > 0 and details_of(details, depth).is_empty() and is_wrapper(tag, options))
     if may_go[depth] and context.may_set(tag) { may_lose_setting = true }
   }
@@ -40,6 +48,11 @@ data Layer { may_go: Bool, sets: Map<Setting, List<u8>>, uses: Set<Setting> }
 // Returns the settings that something inside each layer gets from it, given those that the listing
 // needs.
 fn supplied_by(layers: [Layer], take needed: Set<Setting>) -> List<List<Setting>> {
+  claim result.size == layers.size
+  claim every depth, layer in layers {
+    every each in result[depth] { layer.sets.has(each) }
+  }
+
   var supplied = List.filled(layers.size, List<Setting>())
   for depth, layer in reverse layers {
     supplied[depth] = layer.sets.keys().filter(setting => needed.has(setting))
@@ -53,6 +66,12 @@ fn supplied_by(layers: [Layer], take needed: Set<Setting>) -> List<List<Setting>
 
 // A layer that may go does, if those that stay around it already have the values that it supplies.
 fn dispensable(layers: [Layer], supplied: [List<Setting>]) -> List<Bool> {
+  require supplied.size == layers.size
+  claim result.size == layers.size
+  claim every depth, layer in layers {
+    if result[depth] { layer.may_go } else { not layer.may_go or not supplied[depth].is_empty() }
+  }
+
   var in_force = Map<Setting, List<u8>>(), omitted = List<Bool>()
   for depth, layer in layers {
     goes = layer.may_go

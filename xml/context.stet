@@ -19,6 +19,7 @@ pub fn may_set(tag: [u8]) -> Bool { tag.contains("xml") }
 // Returns what the checked start tag at the beginning of `xml` sets, with each value.
 pub fn set_by(xml: [u8]) -> Map<Setting, List<u8>> {
   require xml.size > 0
+  claim may_set(xml) or result.is_empty()
 
   var attributes = List<Attribute>(), values = Map<Setting, List<u8>>()
   if not may_set(xml) { return values }
