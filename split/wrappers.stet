@@ -1,6 +1,8 @@
 // Chooses the ancestors to leave out of a listing's document. A wrapper has to stay if what's
 // inside it would otherwise lose or change a namespace or its language.
 
+part wrappers_meaning
+
 import ../xml/context { Setting }
 import ../xml/lexer
 import ./inherited
@@ -33,7 +35,7 @@ pub fn to_omit(around: [[u8]], details: [List<u8>], listing: [u8], options: Opti
 
   var needed = context.used_in(listing)
   for setting, _ in context.set_by(listing) { needed.swap_remove(setting) }
-  dispensable(layers, supplied_by(layers, needed))
+  choose(layers, needed)
 }
 
 fn details_of(details: [List<u8>], depth: Size) -> [u8] { details.get(depth) else [] }
@@ -45,16 +47,42 @@ fn is_wrapper(tag: [u8], options: Options) -> Bool {
 // An ancestor's start tag and its details.
 data Layer { may_go: Bool, sets: Map<Setting, List<u8>>, uses: Set<Setting> }
 
-// Returns the settings that something inside each layer gets from it, given those that the listing
-// needs.
+// Tells which layers are left out, given the settings that the listing needs from them.
+fn choose(layers: [Layer], take needed: Set<Setting>) -> List<Bool> {
+  claim result.size == layers.size and every depth, layer in layers {
+    if result[depth] { layer.may_go } else { not layer.may_go or not layer.sets.is_empty() }
+  }
+
+  // Nothing changes for the listing, or for a layer that stays.
+  claim every setting in old needed { is_unchanged(setting, layers, result, layers.size) } by {
+    needs_are_met(setting, layers, old needed, result, layers.size)
+  }
+
+  claim every depth, layer in layers {
+    every setting in layer.uses {
+      result[depth] or is_unchanged(setting, layers, result, depth + 1)
+    }
+  } by {
+    needs_are_met(setting, layers, old needed, result, depth)
+  }
+
+  dispensable(layers, supplied_by(layers, needed))
+}
+
+// Returns the settings that something inside each layer gets from it.
 fn supplied_by(layers: [Layer], take needed: Set<Setting>) -> List<List<Setting>> {
   claim result.size == layers.size
-  claim every depth, layer in layers {
-    every each in result[depth] { layer.sets.has(each) }
-  }
+  claim every depth in 0..layers.size { result[depth] == supplies(layers, old needed, depth) }
 
   var supplied = List.filled(layers.size, List<Setting>())
   for depth, layer in reverse layers {
+    invariant every each: Setting {
+      needed.has(each) == is_needed(each, layers, old needed, depth)
+    }
+
+    invariant supplied.size == layers.size
+      and every done in depth..layers.size { supplied[done] == supplies(layers, old needed, done) }
+
     supplied[depth] = layer.sets.keys().filter(setting => needed.has(setting))
     if layer.may_go and supplied[depth].is_empty() { continue }
     needed.add_all(layer.uses)
@@ -72,8 +100,19 @@ fn dispensable(layers: [Layer], supplied: [List<Setting>]) -> List<Bool> {
     if result[depth] { layer.may_go } else { not layer.may_go or not supplied[depth].is_empty() }
   }
 
+  claim every depth, layer in layers {
+    every each in supplied[depth] {
+      not result[depth] or value_of(each, layer.sets) == value_inside(each, layers, result[..depth])
+    }
+  }
+
   var in_force = Map<Setting, List<u8>>(), omitted = List<Bool>()
   for depth, layer in layers {
+    invariant omitted.size == depth
+    invariant every each: Setting {
+      (in_force.get(each) else []) == value_inside(each, layers, omitted)
+    }
+
     goes = layer.may_go
       and supplied[depth].all(each => value_of(each, layer.sets) == value_of(each, in_force))
     omitted.push(goes)
