@@ -62,6 +62,7 @@ splitter.
 | `MaxBatchListings` | 1,000 | The most listings in a batch, counting rejected ones |
 | `MaxNesting` | 8 | How many listings may be open inside one another |
 | `Carry` | none | The names of the ancestors' children that go into each document |
+| `Omit` | none | The names of the ancestors to leave out of each document |
 
 [NOTES.md](NOTES.md) says how damage is handled, and [xml/fault.stet](xml/fault.stet) lists the
 problems. On one core it read 150 to 900 MB a second, depending on the feed and the machine, and a
@@ -102,6 +103,33 @@ details, with up to 16 more for each. That's usually a few hundred bytes. At wor
 details come to (2*n* + 1) × `MaxDocumentBytes`: each name's own, those that they've just replaced, and
 one that the download broke off in. For two names and the default limit that's 5 MiB, or 8 MiB with the
 bytes for each, if they're all as small as `<name/>`.
+
+## Leave out grouping elements such as `<hotels>`
+Set `options.Omit = []string{"cities", "hotels"}`, or give the importer `-omit cities,hotels`. The first
+line below then gives the second, after its XML declaration.
+
+```xml
+<country><cities><city name="Nice"><hotels count="1"><hotel id="1"/></hotels></city></cities></country>
+<country><city name="Nice"><hotel id="1"/></city></country>
+```
+
+`Omit` refuses the same names as `Carry`, and a name may be in both.
+- A *wrapper* is a hotel's ancestor with one of those names, whatever its prefix. Each is left out, with
+  its attributes. Nothing is taken out of a hotel or a detail.
+- The root stays. So does a wrapper that gives this hotel a detail.
+- The same hotels are delivered, with the same offsets, rejects and failure. So a malformed wrapper still
+  rejects its hotels, and wrappers count toward `MaxDocumentBytes`. `MaxBatchBytes` counts the documents
+  as you get them.
+- A checkpoint resumes with any `Omit`, and the later documents follow the new one.
+
+**A wrapper also stays if the document needs its namespace or its language,** as in
+`<feed><hotels xml:lang="fr"><hotel/></hotels></feed>`. That's when leaving it out would change one of
+these for the hotel, a detail or an ancestor that stays:
+- its language or its default namespace
+- a prefix that it uses. Any word before a colon counts, since a value such as `type="g:Inn"` can use one.
+
+So it still goes if it only repeats what's in force, if the next element sets the same thing again, or
+if nothing inside it uses its prefix. NOTES.md has one exception, for wrappers inside wrappers.
 
 ## Descriptions that are cut off, or pasted from Word
 A hotel that breaks off in a CDATA section or a comment runs on to the end of a later one.
@@ -175,6 +203,8 @@ the Stet source, so they don't reach go/.
   the bytes that you pushed between its offsets, and the end tags. Those bytes are one whole element.
   With `Carry`, whole elements may also follow each start tag. That they're the right details is only
   tested.
+  With `Omit`, the tags of wrappers may be missing, but never the root's or those of one with a detail.
+  Any other wrapper is missing, unless its tag has the letters `xml`.
   In a damaged feed, the tags inside a reject don't count, and an element may end at another's end
   tag. That those choices are right is only tested.
 - **No tag inside a comment, a CDATA section or an instruction** starts a listing or ends a document.
@@ -193,6 +223,8 @@ the Stet source, so they don't reach go/.
   forgets no ancestor's fault. That it finds no new one and has the same details is only tested, and so
   is how the sets of names are compared.
 - The namespaces that a hotel is checked against are just those that its ancestors' tags declare.
+- The choice of wrappers to leave out changes no namespace or language that the rest was found to use.
+  Finding what each part of the document sets and uses is only tested.
 - No document or batch is over its limits, and no batch is empty.
 - No input puts an index out of range in the code that reads XML (xml/). Elsewhere, indexes are
   checked at run time, and Go gets a failed check as an error.
@@ -201,7 +233,8 @@ No proof says that a sound hotel is accepted. A splitter that rejected it, or st
 would meet them all, so that's left to the tests.
 
 **Checked on every listing:** its prefixes, its ancestors' and its details' are declared, and no tag has
-an attribute twice, or it isn't emitted. That check is tested against expat, on 80,000 damaged feeds.
+an attribute twice, or it isn't emitted. That check is tested against expat, on 80,000 damaged feeds. It's
+made before any wrapper is left out.
 
 **Only tested:**
 - Every hotel of a sound feed becomes a document, unless a section in it or its details has run over, and
@@ -209,6 +242,10 @@ an attribute twice, or it isn't emitted. That check is tested against expat, on 
 - A hotel has exactly the details that the rules give it, with their bytes and namespaces, or is rejected
   as they say. This is compared with another plain model, wherever the feed is cut or resumed, and with
   expat. On drawn damaged feeds, `Carry` moves no listing, and changes no report or failure.
+- `Omit` changes no offset, reject or failure, on drawn damaged feeds. Its documents are compared with a
+  plain model, wherever the feed is cut or resumed. In 10,000 drawn feeds, expat finds the same namespaces
+  and languages with it as without, and that the wrappers which stay are needed, apart from the one case
+  in NOTES.md.
 - Resuming gives exactly the batches of an unbroken run, from every checkpoint of generated and damaged
   feeds. A download of a damaged feed may break at any byte, apart from one case in NOTES.md.
 - A broken hotel doesn't cost its neighbors or change their ancestors, apart from the cases in NOTES.md
