@@ -1,7 +1,8 @@
 """Draws feeds that set namespaces and languages anywhere, and has expat read what Omit leaves.
 
 Each element of a document has to mean what it does without Omit. Only wrappers may be missing, and
-taking out one that stayed has to change what another element means.
+taking out one that stayed has to change what another element means. The hotels of a damaged feed
+have to be the same with Omit as without it.
 """
 
 import random
@@ -10,6 +11,7 @@ import sys
 from xml.parsers import expat
 
 import stet_feedsplit as feedsplit
+from compare import FEED, damaged, hotels_in
 
 OMIT = ["cities", "hotels"]
 SETTINGS = {
@@ -37,10 +39,16 @@ def draw_feed(rng):
 
 
 def split(feed, omit):
+    documents = []
     with feedsplit.Splitter(feedsplit.Options(carry=["name"], omit=omit)) as splitter:
-        splitter.push(feed)
-        splitter.finish()
-        return [bytes(each.xml) for each in splitter.next_batch().documents]
+        try:
+            splitter.push(feed)
+            splitter.finish()
+            while (batch := splitter.next_batch()) is not None:
+                documents += [bytes(each.xml) for each in batch.documents]
+        except feedsplit.Fault:
+            pass
+    return documents
 
 
 def read(xml):
@@ -95,11 +103,19 @@ def compare(whole, short):
     return len(gone), len(stayed) - len(needless)
 
 
+def compare_damaged(rng):
+    feed = damaged(rng, FEED.replace(b"<country", b"<country xmlns:g='urn:c' xmlns:q='urn:q'"), [0, 1, 5])
+    for whole, short in zip(split(feed, []), split(feed, ["country", "city"]), strict=True):
+        [(_, *expected)], [(_, *found)] = hotels_in(whole), hotels_in(short)
+        assert found == expected, feed
+
+
 def main(rounds):
     rng, counts = random.Random(1), []
     for _ in range(rounds):
         feed = draw_feed(rng)
         counts += [compare(*pair) for pair in zip(split(feed, []), split(feed, OMIT), strict=True)]
+        compare_damaged(rng)
 
     gone, needed = map(sum, zip(*counts))
     assert gone > rounds // 4 and needed > rounds // 4
