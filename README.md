@@ -129,7 +129,9 @@ these for the hotel, a detail or an ancestor that stays:
 - a prefix that it uses. Any word before a colon counts, since a value such as `type="g:Inn"` can use one.
 
 So it still goes if it only repeats what's in force, if the next element sets the same thing again, or
-if nothing inside it uses its prefix. NOTES.md has one exception, for wrappers inside wrappers.
+if nothing inside it uses its prefix. NOTES.md has one exception, for wrappers inside wrappers. The
+hotels in a wrapper that declares any of these are read again to decide, which took three times as long
+for hotels of 1 KB, and up to ten times for the smallest.
 
 ## Descriptions that are cut off, or pasted from Word
 A hotel that breaks off in a CDATA section or a comment runs on to the end of a later one.
