@@ -203,36 +203,37 @@ the Stet source, so they don't reach go/.
 - **No document holds a CDATA section or a comment that has run over.**
 - **A document is exactly** an XML declaration, the start tags that are open at that place in the feed,
   the bytes that you pushed between its offsets, and the end tags. Those bytes are one whole element.
-  With `Carry`, whole elements may also follow each start tag. That they're the right details is only
-  tested.
-  With `Omit`, the tags of wrappers may be missing, but never the root's or those of one with a detail.
-  Any other wrapper is missing, unless its tag has the letters `xml`.
-  In a damaged feed, the tags inside a reject don't count, and an element may end at another's end
-  tag. That those choices are right is only tested.
+  - With `Carry`, whole elements may also follow each start tag. That they're the right details is only
+    tested.
+  - With `Omit`, only wrappers are left out, and never the root or one with a detail. Any other wrapper
+    always goes, unless its tag contains `xml`, as `xmlns` and `xml:lang` do. That the document keeps the
+    namespaces and language that it needs is only tested, though one step of that choice is proved.
+  - In a damaged feed, the splitter has to guess which tags are still open. That guess is only tested,
+    and it can be wrong (see Limits).
 - **No tag inside a comment, a CDATA section or an instruction** starts a listing or ends a document.
-  For the end of a reject, it's proved that the scanner sees no tag there, and only tested that the
-  search uses the scanner rightly.
+  That none ends a reject is only tested.
 - Between listings, an instruction whose name has a colon hides nothing past its first `>`.
 - **No hotel is passed over.** Up to each checkpoint, and to the end of a feed that's reported whole,
-  [every byte](split/trail.stet) is in a document, a reject, text, a comment or the like, the prolog,
-  an end tag, or a tag of another name or namespace. Those end tags and empty tags are well formed.
-  Each document and reject is in exactly one batch.
-  That rule shares with the code how a tag's name and declarations are read, and it doesn't say where
-  a DOCTYPE or the XML declaration ends. Those are only tested.
+  [every hotel's start tag](split/trail.stet) is in a document or a reject, and each of those is in
+  exactly one batch.
+  - That covers only what still reads as a hotel's tag. A hotel can be lost with no report if its `<` or
+    its name is damaged, or if an unclosed comment, CDATA section or instruction hides it.
+  - Reading a tag's name and namespace is only tested, and so is finding the end of a DOCTYPE or the XML
+    declaration.
 - **Resuming neither repeats nor skips.** A checkpoint is after its batch's listings, before the next
-  one and outside any comment. A splitter accepts it just if it's for the same listings and names to
-  carry, and goes on from that byte with the same ancestors' tags, and the same doubts about them. It
-  forgets no ancestor's fault. That it finds no new one and has the same details is only tested, and so
-  is how the sets of names are compared.
+  one and outside any comment. It's accepted just if it's intact, and for the same listings and names to
+  carry. Reading goes on from that byte, inside the same ancestors, and any that was broken or in doubt
+  still is.
+  - That you then get the same documents and rejects as from an unbroken run is only tested, and so is
+    comparing the names to carry. If the download breaks soon after a stray end tag of the root, the
+    later hotels can be lost ([REVIEWS.md](REVIEWS.md)).
 - The namespaces that a hotel is checked against are just those that its ancestors' tags declare.
-- The choice of wrappers to leave out changes no namespace or language that the rest was found to use.
-  Finding what each part of the document sets and uses is only tested.
 - No document or batch is over its limits, and no batch is empty.
 - No input puts an index out of range in the code that reads XML (xml/). Elsewhere, indexes are
   checked at run time, and Go gets a failed check as an error.
 
-No proof says that a sound hotel is accepted. A splitter that rejected it, or stopped the feed there,
-would meet them all, so that's left to the tests.
+No proof says that a sound hotel is accepted. A splitter that rejected it, made it part of a neighbor's
+reject or stopped the feed there would meet them all, so that's left to the tests.
 
 **Checked on every listing:** its prefixes, its ancestors' and its details' are declared, and no tag has
 an attribute twice, or it isn't emitted. That check is tested against expat, on 80,000 damaged feeds. It's
