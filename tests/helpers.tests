@@ -30,15 +30,25 @@ pub fn split(feed: [u8], options: Options = Options {}, step: Size = 4096) -> Ru
   run(edit splitter, feed, step)
 }
 
-// Describes what a whole feed gives, in order. A document is shown without its XML declaration.
-pub fn outcome(feed: [u8], options: Options = Options {}) -> List<Text> {
+// Describes what a feed gives, in order, and then why it stops, if it does. A document is shown
+// without its XML declaration.
+pub fn answers(feed: [u8], options: Options = Options {}) -> List<Text> {
   whole = split(feed, options)
-  expect whole.failure is none and split(feed, options, 1) == whole
+  expect split(feed, options, 1) == whole
 
   documents = whole.documents().map(each => (each.start, each.xml[38..].utf8_lossy()))
   rejects = whole.rejects().map(each => {
     (each.start, "{each.start}..{each.end}: {each.fault.problem} at {each.fault.at}")
   })
 
-  (documents + rejects).sorted().map(each => each.1)
+  var found = (documents + rejects).sorted().map(each => each.1)
+  if whole.failure is some(fault) { found.push("stops: {fault.problem} at {fault.at}") }
+  found
+}
+
+// Does the same for a feed that has to finish as whole.
+pub fn outcome(feed: [u8], options: Options = Options {}) -> List<Text> {
+  found = answers(feed, options)
+  expect not found.any(each => each.starts_with("stops"))
+  found
 }
