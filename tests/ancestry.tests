@@ -1,7 +1,48 @@
 // Damage that could put a sound hotel in the wrong city, country or envelope.
 
-import feedsplit { Options }
-import ./helpers { outcome }
+import feedsplit { Document, Fault, Options, Reject }
+import ./helpers { outcome, split }
+
+// Each step ends with a hotel. A town is a city by another name.
+type Step = same_city | next_city | next_town | next_country
+type Grouping = ungrouped | list | hotels
+data Plan { steps: List<Step>, has_attributes: Bool, grouping: Grouping } where steps.size <= 5
+
+const sound_hotel = "<hotel>{" ".repeat(40)}</hotel>"
+
+// Returns a sound feed in pieces, each of which is a tag, a detail or a hotel.
+fn Plan.pieces(self) -> List<Text> {
+  var pieces: List<Text> = ["<feed>"], open: List<Text> = ["feed"]
+  for id, step in [Step.next_country] + @steps {
+    var path: List<Text> = ["feed", "country", if step is :next_town { "town" } else { "city" }]
+    if @grouping is not :ungrouped { path.push(@grouping.name) }
+    kept = if step is :same_city { open.size } else if step is :next_country { 1 } else { 2 }
+    for name in open.split_off(kept).reversed() { pieces.push("</{name}>") }
+    for name in path[kept..] {
+      pieces.push(if @has_attributes { "<{name} id='{id}'>" } else { "<{name}>" })
+      pieces.push("<name>{id}</name>")
+      open.push(name)
+    }
+
+    pieces.push(sound_hotel)
+  }
+
+  pieces + open.reversed().map(name => "</{name}>")
+}
+
+// Expects that breaking the hotel at this place changes nothing for the others, or for the feed.
+fn expect_no_harm(pieces: [Text], place: Size, broken: Str) {
+  (before, after) = (pieces[..place].join(""), pieces[place + 1..].join(""))
+  expect apart_from(before.size, before + broken.pad_end(sound_hotel.size) + after)
+    == apart_from(before.size, before + sound_hotel + after)
+}
+
+// Returns all that a feed gives, but for the hotel at `start`.
+fn apart_from(start: Int, feed: Str) -> (List<Document>, List<Reject>, Fault?) {
+  (run, end) = (split(feed, Options { carry: ["name"] }, 23), start + sound_hotel.size)
+  documents = run.documents().filter(each => each.start < start or each.end > end)
+  (documents, run.rejects().filter(each => each.start < start or each.end > end), run.failure)
+}
 
 test "a lost end tag doesn't pair with an extra one in a later city that holds a hotel" {
   japan = "<country><currency>JPY</currency><city>"
@@ -19,4 +60,71 @@ test "a lost end tag doesn't pair with an extra one in a later city that holds a
     "<feed>{japan}<name>Osaka</name><hotel id=\"4\"/></city></country></feed>",
   ]
   expect outcome(feed).filter(each => not each.starts_with("<")) == [lost, extra]
+}
+
+test "wherever the extra one is after that, the others fare as if none had been lost" (plan: Plan) {
+  pieces = plan.pieces()
+  broken = each("<hotel>", "<hotel><rooms><room n='")
+  for place, piece in pieces {
+    if piece != sound_hotel { continue }
+
+    var has_left = false, has_moved_on = false
+    for at in place + 1..pieces.size {
+      if pieces[at] is "</city>" | "</town>" { has_left = true }
+      if pieces[at] == sound_hotel { has_moved_on = has_left }
+
+      // A town that has ended could be the first hotel's own list of neighbors.
+      if has_moved_on and (pieces[at] == sound_hotel or not plan.steps.has(:next_town)) {
+        var with_extra = copy pieces
+        with_extra.insert(at + 1, "</hotel>")
+        expect_no_harm(with_extra, place, broken)
+      }
+    }
+  }
+}
+
+test "a city with attributes keeps them apart too, even if it's empty" {
+  pieces: List<Text> = [
+    "<f><city>",
+    sound_hotel,
+    "</city>",
+    each("<city n='1'/>", "<city n='1'></city>"),
+    "<city></hotel><hotel/></city></f>",
+  ]
+  expect_no_harm(pieces, 1, "<hotel>")
+}
+
+test "two lost end tags don't pair with two extra ones" {
+  rest = "<hotel></city><city><name/><hotel/></hotel><hotel/></hotel><hotel/></city></f>"
+  expect_no_harm(["<f><city>", sound_hotel, rest], 1, "<hotel>")
+}
+
+test "nor does that of a hotel that broke off in a city of its own" {
+  start = "<f><city><name/><hotel><city>Ni</city><city><hotel/>"
+  feed =
+    start + each("</hotel></city><city>", "</city><city><hotel/></hotel>") + "<hotel/></city></f>"
+  found = outcome(feed, Options { carry: ["name"] })
+  expect found[..2] == ["16..44: missing_end_tag at 44", "44..52: unsure_ancestor at 44"]
+  expect found.last() == "<f><city><hotel/></city></f>"
+}
+
+test "a hotel with a stray </city> keeps its own end tag, if no other city shows" {
+  inside = each(
+    "</city>Nice<city>",
+    "</city>Nice<city><room n='1'/>",
+    "</city><city n='1'>Nice</city>",
+    "</city><hotel/><city>",
+    "</city><near><hotel/></near>",
+    "<near></city><city><hotel/></city></near>",
+    "<city><hotel/></city><city><hotel/></city><br>",
+  )
+  hotel = `<hotel id="1">` + inside + "</hotel>"
+  found = outcome(`<feed><city n="Nice">` + hotel + `<hotel id="2"/></city></feed>`)
+  expect found[0].starts_with("21..{21 + hotel.size}: ")
+  expect found[1..] == [`<feed><city n="Nice"><hotel id="2"/></city></feed>`]
+}
+
+test "a sound hotel may list its neighbors by city" {
+  feed = "<f><city><hotel><city>Nice</city>{"<city><hotel/></city>".repeat(2)}</hotel></city></f>"
+  expect outcome(feed) == [feed]
 }
