@@ -56,8 +56,10 @@ Damage in a listing:
 - So may the hotels inside one that breaks off. If one of those is in a `<city>` of the hotel's own,
   that hotel's later city tags can be taken for the feed's.
 - An extra `</hotel>` within that distance stands in for a lost one, and the hotels between become part
-  of the first. It doesn't if their city or country has ended since, and another with attributes has
-  begun.
+  of the first. It doesn't if their city or country has ended since, and another has begun that has
+  attributes or holds a hotel by then. One that holds a hotel and is still open may have any name.
+- But a hotel whose only fault is a stray `</city>` keeps its end tag, even if it goes on to a whole
+  `<city id="1">Nice</city>` of its own.
 - End tags that a broken listing leaves behind are reported as rejects, and the feed goes on. But
   if damage leaves a sound hotel that ends early, as in `<hotel n="1"/></rooms></hotel>`, that hotel is
   delivered, and the `</rooms>` is an unpaired tag outside the hotels.

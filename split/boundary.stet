@@ -47,16 +47,37 @@ fn Cut.is_ruled_out_by_damage(self, depth: Int) -> Bool {
   @depth <= depth and (@ended == 0 or @has_closed_own)
 }
 
+// Returns how many ancestors have ended since the listing began, or may have.
+fn Cut.gone(self) -> Size { max(@ended, @ending.doubt.unsure) }
+
+// Returns the least depth of an element that has taken their place. If they're only in doubt, it
+// opened before the cut.
+fn Cut.later_depth(self) -> Size {
+  if @ended < @gone() { 0 } else { @depth }
+}
+
+// The signs since a cut that the feed has gone on to another city. They outlast that city.
+type Signs {
+  // Whether an ancestor's end tag has closed nothing in the listing, which then can't be sound.
+  has_left: Bool = false,
+  // What the elements that took an ancestor's place have had.
+  has_attributes: Bool = false,
+  has_listing: Bool = false,
+}
+
 pub type Boundary {
   open: List<Open> = [],
   open_bytes: Int = 0,
   namesakes: Int = 0,
+  // How many of the open elements, from the outermost in, hold a listing.
+  holders: Size = 0,
   // A start tag whose end hasn't come yet, and its element's depth.
   long_tag: (LongTag, Size)? = none,
   // The first cut that hasn't been ruled out.
   cut: Cut? = none,
   // What replaces it if it is: the first cut whose open elements are all still open.
   spare: Cut? = none,
+  signs: Signs = Signs {},
   // How many ancestors' end tags may have been taken for the listing's own.
   taken: Size = 0,
   // Whether the latest tag could be the feed's last.
@@ -137,9 +158,13 @@ pub fn Boundary.step(
       @has_closed_root = ancestors.root_is(name.whole)
     }
   } else {
-    if not @open.is_empty() and @spare is none and ancestors.is_listing(bytes, options) {
-      @cut_at(start, unsure: @replaced_ancestors(ancestors))
+    if not @open.is_empty() and ancestors.is_listing(bytes, options) {
+      @holders = @open.size
+      if @spare is none { @cut_at(start, unsure: @replaced_ancestors(ancestors)) }
     }
+
+    is_successor = @cut?.depth == @open.size and @vacancy(ancestors) == name.whole
+    if is_successor and bytes.has('=') { @signs.has_attributes = true }
 
     if token.fault?.problem == :too_large { @long_tag = (LongTag(bytes), @open.size) }
     if token.kind is :start_tag or @long_tag is not none { @push(name, bytes, options) }
@@ -178,6 +203,7 @@ fn Boundary.follow_long_tag(edit self, token: Token, bytes: [u8]) -> Size? {
 }
 
 fn Boundary.cut_at(edit self, at: Int, unsure: Size = 0, ended: Size = 0) {
+  if @cut is none { @signs = Signs {} }
   doubt = Doubt { ragged: max(@taken, 1), unsure }
   @spare = Cut { ending: Ending { at, doubt }, depth: @open.size, ended }
   @cut = @cut else @spare
@@ -214,6 +240,7 @@ fn Boundary.truncate(edit self, depth: Size) {
   }
 
   @open.truncate(depth)
+  @holders = min(@holders, depth)
 }
 
 // Only a listing that's too large anyway can have this much open, and it mustn't fill the memory.
@@ -233,26 +260,48 @@ fn Boundary.find_closed(self, name: Name, options: Options) -> Size? {
   }
 }
 
+// Returns the name of the outermost ancestor that's gone, if the listing ended at the cut.
+fn Boundary.vacancy(self, ancestors: Ancestors) -> [u8]? {
+  ancestors.name(try Size.of((try @cut).gone() - 1))
+}
+
 // Tells whether an end tag for the element at this depth is really a later listing's. It is if it
-// would reach back past the cut, out of an element that has taken an ancestor's place, as in
-// `<hotel></city><city id="2"><hotel/></hotel>`. A bare <city> is taken for the listing's own. If
-// it's the feed's, it says nothing that would tell it from the city before.
+// would reach back past the cut, and past another city that has attributes or holds a listing, as
+// in `<hotel></city><city><hotel/></hotel>`. Any other <city> is taken for the listing's own.
 fn Boundary.is_in_later_parent(self, depth: Size, ancestors: Ancestors) -> Bool {
   cut = @cut else return false
-  (gone, from) = if cut.ended > 0 {
-    (cut.ended, cut.depth)
-  } else {
-    (cut.ending.doubt.unsure, depth + 1)
+  if depth >= cut.depth { return false }
+
+  if @signs.has_left {
+    // What holds the later listings may have another name than the ancestor that ended.
+    if @holders > cut.depth { return true }
+
+    // Or it may have ended too. But `<hotel></city><city id="1"/></hotel>` has only a stray tag.
+    has_passed = @signs.has_listing or (@signs.has_attributes and @open.size > 1)
+    if depth == 0 and has_passed { return true }
   }
 
-  if depth >= cut.depth or gone == 0 { return false }
+  // Otherwise a city has to be open, since a sound listing may have whole ones of its own.
+  from = max(depth + 1, cut.later_depth())
+  vacancy = @vacancy(ancestors) else return false
+  later = from + (@open[from..].find_where(open => open.name == vacancy) else return false)
+  if @open[later..].any(open => not open.is_bare) { return true }
 
-  inside = @open[from..]
-  later = inside.find_where(open => ancestors.name(gone - 1) == open.name[..]) else return false
-  inside[later..].any(open => not open.is_bare)
+  // An end tag that could be an ancestor's is left to test the cut.
+  (later < @holders or @signs.has_listing) and not ancestors.has(@open[depth].name)
+}
+
+// Tells whether an element from this depth in has taken an ancestor's place, and holds a listing.
+fn Boundary.has_later_holder(self, depth: Size, ancestors: Ancestors) -> Bool {
+  cut = @cut else return false
+  from = max(depth, cut.later_depth())
+  (@signs.has_left or cut.gone() > 0)
+    and from < @holders
+    and @open[from..@holders].any(open => ancestors.has(open.name))
 }
 
 fn Boundary.close(edit self, name: Name, depth: Size, ancestors: Ancestors) {
+  if @has_later_holder(depth, ancestors) { @signs.has_listing = true }
   if depth < @open.size - 1 { @note_damage(@open.size - 1) }
 
   var taken: Size = 0
@@ -275,6 +324,7 @@ fn Boundary.close_ancestor(edit self, name: [u8], start: Int, ancestors: Ancesto
   height = ancestors.height_of(name, 0) else return
   @note_damage(@open.size - 1)
   if @spare is none { @cut_at(start, ended: height) }
+  @signs.has_left = true
   @count_taken(name, @open.last()?.taken else 0, ancestors)
 
   // Inside a second broken listing, the tag says nothing about the first.

@@ -364,7 +364,7 @@ test "an extra end tag in a later city doesn't stand in for one that was lost" {
 }
 
 test "but a listing keeps its end tag if the cities in it seem to be its own" {
-  bad = each("<h><h/><c></c><c n='1'></h>", "<h></c><c><h/></h>", "<h><c n='1'><c><h/></c></h>")
+  bad = each("<h><h/><c></c><c n='1'></h>", "<h></c><h/><c></h>", "<h><c n='1'><c><h/></c></h>")
   expect read("<f><c>{bad}<h/></c></f>") == ["mismatched_tag: {bad}", "<f><c><h/></c></f>"]
 }
 

@@ -111,7 +111,7 @@ test "nor does that of a hotel that broke off in a city of its own" {
 test "a hotel with a stray </city> keeps its own end tag, if no other city shows" {
   inside = each(
     "</city>Nice<city>",
-    "</city>Nice<city><room n='1'/>",
+    "</city>Nice<city><room n='1'/><city n='1'/>",
     "</city><city n='1'>Nice</city>",
     "</city><hotel/><city>",
     "</city><near><hotel/></near>",

@@ -203,6 +203,10 @@ test "wherever any hotel breaks off, no other gets the wrong ancestors, and the 
   expect marks.starts_with("+".repeat(before.count(step => step is :hotel)))
 }
 
+test "even if it seems to have gone on to another district, whose city then ends" {
+  expect fates("city district city @ . . # .", "<hotel><city><district><district><city>") == "-"
+}
+
 test "a hotel that breaks off in a section costs only those that it hides or puts in doubt" {
   (outline, expected) = each(
     ("country city % @ # % % . city % . .", "+--++"),
