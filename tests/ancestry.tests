@@ -1,7 +1,7 @@
 // Damage that could put a sound hotel in the wrong city, country or envelope.
 
 import feedsplit { Document, Fault, Options, Reject }
-import ./helpers { outcome, split }
+import ./helpers { answers, outcome, split }
 
 // Each step ends with a hotel. A town is a city by another name.
 type Step = same_city | next_city | next_town | next_country
@@ -127,4 +127,14 @@ test "a hotel with a stray </city> keeps its own end tag, if no other city shows
 test "a sound hotel may list its neighbors by city" {
   feed = "<f><city><hotel><city>Nice</city>{"<city><hotel/></city>".repeat(2)}</hotel></city></f>"
   expect outcome(feed) == [feed]
+}
+
+test "a <br> in a hotel doesn't hide its city's lost end tag" {
+  feed = `<feed><country><city n="Nice"><hotel id="1"><br></hotel><city n="Pau"><hotel id="2"/>`
+    + "</city></country></feed>"
+  expect answers(feed) == [
+    "30..56: mismatched_tag at 48",
+    `<feed><country><city n="Nice"><city n="Pau"><hotel id="2"/></city></city></country></feed>`,
+    "stops: mismatched_tag at 92",
+  ]
 }
