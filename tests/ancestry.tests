@@ -2,6 +2,7 @@
 
 import feedsplit { Document, Fault, Options, Reject }
 import ./helpers { answers, outcome, split }
+import ./resume { expect_resumable }
 
 // Each step ends with a hotel. A town is a city by another name.
 type Step = same_city | next_city | next_town | next_country
@@ -137,4 +138,50 @@ test "a <br> in a hotel doesn't hide its city's lost end tag" {
     `<feed><country><city n="Nice"><city n="Pau"><hotel id="2"/></city></city></country></feed>`,
     "stops: mismatched_tag at 92",
   ]
+}
+
+// Each has its own end, and no tag with an ancestor's name.
+const self_contained: List<Text> = [
+  "<hotel><br></hotel>",
+  "<hotel><a><b></a></b></hotel>",
+  "<hotel><a></hotel></a>",
+  "<hotel></a>&</hotel>",
+  "<hotel id=1/>",
+  "<hotel id='1></hotel>",
+  "<hotel>1 < 2</hotel>",
+  "<hotel></hotel",
+  "<hotel><hotel/><br></hotel>",
+  "<hotel><br><![CDATA[</city>]]></hotel>",
+  "<hotel><![CDATA[<p><![CDATA[]]></hotel>",
+  "<hotel><!--</p><!-- --></hotel>",
+]
+
+test "nor does any such hotel hide any ancestor's" (plan: Plan, choice: u8) {
+  (pieces, broken) = (plan.pieces(), self_contained[Int(choice) % self_contained.size])
+  for lost, tag in pieces {
+    if not tag.starts_with("</") { continue }
+    for place, piece in pieces[..lost] {
+      if piece == sound_hotel {
+        expect_no_harm(pieces[..lost] + pieces[lost + 1..], place, broken)
+      }
+    }
+  }
+}
+
+test "not even one that's too large, or that's before the checkpoint" {
+  options = Options { max_document_bytes: 150, max_batch_listings: 1 }
+  for hotel in self_contained + ["<hotel n='{"x".repeat(200)}'/>"] {
+    feed = "<f><city>{hotel}<hotel/><hotel/></f>"
+    expect split(feed, options).failure == Fault { problem: :mismatched_tag, at: feed.size - 4 }
+    expect_resumable(feed, options, 7)
+  }
+}
+
+test "one that holds a tag with an ancestor's name may have taken that end tag" {
+  hotel = each(
+    "<hotel><br></city></hotel>",
+    "<hotel id='1</city></hotel>",
+    "<hotel><!--<city></city><!-- --></hotel>",
+  )
+  expect outcome("<f><k><city>{hotel}</k><hotel/></f>")[1..] == ["<f><hotel/></f>"]
 }
