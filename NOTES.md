@@ -91,7 +91,9 @@ Damage elsewhere:
   text or an element outside the root. So it does at a tag inside the XML declaration or the DOCTYPE.
 - When the feed stops, the listings before that place are delivered.
 - A lost `</city>` shows only when its country ends, so the hotels until then are inside both cities.
-  After a hotel that has lost its end tag, they may be rejected instead.
+  After a hotel that has lost its end tag, they may be rejected instead. The feed then stops, unless a
+  broken hotel in the first city may have taken that tag. One that has its own end tag or `/>`, and
+  holds no tag with any ancestor's name, can't have.
 
 Details:
 - A reject that's only a stray end tag, a stray `<` or a malformed tag such as `<br a=1/>` or

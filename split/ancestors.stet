@@ -14,16 +14,21 @@ import ./wrappers
 // end, and it keeps a mass of stray tags from taking quadratic time.
 pub const max_search_depth = 64
 
-// What the listings inside an element have left behind, from the least doubt to the most. After a
-// `ragged` one, some of its end tags may be yet to come, or it may have taken this element's. After
-// an `unsure` one, this element may have been closed and another opened.
-pub type Aftermath = no_listings | clean | ragged | unsure
+// What the listings inside an element have left behind, from the least doubt to the most. After an
+// `untidy` one, some of its end tags may be yet to come. A `ragged` one may also have taken this
+// element's. After an `unsure` one, this element may have been closed and another opened.
+pub type Aftermath = no_listings | clean | untidy | ragged | unsure
 
-// How many of the innermost ancestors a listing leaves ragged, and how many it leaves unsure.
-pub data Doubt { ragged: Size = 0, unsure: Size = 0 }
+// How many of the innermost ancestors a listing leaves ragged, and how many it leaves unsure. The
+// first are only untidy, unless the listing may hold an ancestor's end tag.
+pub data Doubt { ragged: Size = 0, unsure: Size = 0, may_hold_end: Bool = false }
 
 pub fn Doubt.join(self, other: Doubt) -> Doubt {
-  Doubt { ragged: max(@ragged, other.ragged), unsure: max(@unsure, other.unsure) }
+  Doubt {
+    ragged: max(@ragged, other.ragged),
+    unsure: max(@unsure, other.unsure),
+    may_hold_end: @may_hold_end or other.may_hold_end,
+  }
 }
 
 // Where a listing ends, and what it leaves behind.
@@ -197,7 +202,8 @@ pub fn Ancestors.note(edit self, doubt: Doubt, end: Int) {
 }
 
 fn Doubt.aftermath(self, height: Size) -> Aftermath {
-  if height < @unsure { :unsure } else if height < @ragged { :ragged } else { :clean }
+  if height < @unsure { return :unsure }
+  if height >= @ragged { :clean } else if @may_hold_end { :ragged } else { :untidy }
 }
 
 fn Ancestor.note(edit self, aftermath: Aftermath, end: Int) {
@@ -207,8 +213,8 @@ fn Ancestor.note(edit self, aftermath: Aftermath, end: Int) {
   }
 }
 
-pub fn Ancestors.is_ragged(self) -> Bool {
-  @open.last() is some(parent) and parent.aftermath is :ragged | :unsure
+pub fn Ancestors.may_have_leftovers(self) -> Bool {
+  @open.last() is some(parent) and parent.aftermath is :untidy | :ragged | :unsure
 }
 
 // What an end tag does outside the listings. Only a mismatch that a broken listing can account for
@@ -219,11 +225,11 @@ pub fn Ancestors.closing(self, name: Name, options: Options) -> Closing {
   parent = @open.last() else return :mismatch
   if parent.name == name.whole { return :parent }
   if @has(name.whole) {
-    return if @is_ragged() { :parent_and_more } else { :mismatch }
+    return if parent.aftermath is :ragged | :unsure { :parent_and_more } else { :mismatch }
   }
 
   is_extra = parent.aftermath is :clean and name.local == options.listing
-  if @is_ragged() or is_extra { :stray } else { :mismatch }
+  if @may_have_leftovers() or is_extra { :stray } else { :mismatch }
 }
 
 fn Ancestor.size(self) -> Int { @tag.size + "</>".size + @name.size }

@@ -80,6 +80,8 @@ pub type Boundary {
   signs: Signs = Signs {},
   // How many ancestors' end tags may have been taken for the listing's own.
   taken: Size = 0,
+  // Whether any tag has had an ancestor's name.
+  has_ancestors_name: Bool = false,
   // Whether the latest tag could be the feed's last.
   has_closed_root: Bool = false,
   // What takes over if the listing has ended, but may have left end tags with its ancestors' names.
@@ -127,7 +129,7 @@ pub fn Boundary.step(
   if edit @leftovers is some(rest) { return rest.step(token, bytes, end, edit ancestors, options) }
   if @cut is some(cut) and end - cut.ending.at > options.max_document_bytes { return cut.ending }
   if @follow_long_tag(token, bytes) is some(size) and @open.is_empty() {
-    return Ending { at: start + size, doubt: Doubt { ragged: 1 } }
+    return @own_ending(start + size, is_ragged: true)
   }
 
   if token.kind is :junk { @note_damage(@open.size - 1) }
@@ -137,18 +139,19 @@ pub fn Boundary.step(
   name = lexer.tag_name(bytes) else panic("the lexer's tags have names")
   is_ragged = @open.size > 1 or token.fault is not none
   @has_closed_root = false
+  if not @has_ancestors_name { @has_ancestors_name = ancestors.has(name.whole) }
   if token.fault is not none and name.local != options.listing { @note_damage(@open.size) }
   if token.kind is :end_tag {
     if @find_closed(name, options) is some(depth) {
       if @is_in_later_parent(depth, ancestors) { return @fallback() }
       if depth == 0 and @open[1..].any(open => ancestors.has(open.name)) {
-        @leftovers = Leftovers(Ending { at: end, doubt: Doubt { ragged: 1 } }, @names(), options)
+        @leftovers = Leftovers(@own_ending(end, is_ragged), @names(), options)
         return none
       }
 
       @close(name, depth, ancestors)
     } else if @may_be_misspelled(name, ancestors, options) {
-      ending = Ending { at: start, doubt: Doubt { ragged: max(@taken, 1) } }
+      ending = Ending { at: start, doubt: Doubt { ragged: max(@taken, 1), may_hold_end: true } }
       var rest = Leftovers(ending, @names() + [copy name.whole], options)
       found = rest.step(token, bytes, end, edit ancestors, options)
       @leftovers = rest
@@ -170,11 +173,13 @@ pub fn Boundary.step(
     if token.kind is :start_tag or @long_tag is not none { @push(name, bytes, options) }
   }
 
-  if @open.is_empty() {
-    return Ending { at: end, doubt: Doubt { ragged: Int(is_ragged) } }
-  }
-
+  if @open.is_empty() { return @own_ending(end, is_ragged) }
   if @namesakes > options.max_nesting { @fallback() } else { none }
+}
+
+// A listing that has its own end can't have taken an ancestor's, unless a tag in it has that name.
+fn Boundary.own_ending(self, at: Int, is_ragged: Bool) -> Ending {
+  Ending { at, doubt: Doubt { ragged: Int(is_ragged), may_hold_end: @has_ancestors_name } }
 }
 
 fn Boundary.names(self) -> List<List<u8>> { @open.map(open => open.name) }
@@ -204,7 +209,7 @@ fn Boundary.follow_long_tag(edit self, token: Token, bytes: [u8]) -> Size? {
 
 fn Boundary.cut_at(edit self, at: Int, unsure: Size = 0, ended: Size = 0) {
   if @cut is none { @signs = Signs {} }
-  doubt = Doubt { ragged: max(@taken, 1), unsure }
+  doubt = Doubt { ragged: max(@taken, 1), unsure, may_hold_end: true }
   @spare = Cut { ending: Ending { at, doubt }, depth: @open.size, ended }
   @cut = @cut else @spare
 }

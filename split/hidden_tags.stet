@@ -9,6 +9,8 @@ import ./ancestors { Ancestors, Doubt }
 pub type HiddenTags {
   // The heights of the ancestors with each name, in order. It's filled in at the first tag.
   heights: Map<List<u8>, List<Size>> = Map(),
+  // Whether any tag has had one of those names.
+  has_ancestors_name: Bool = false,
   // How many ancestors have ended, and how many elements with each one's name are open.
   ended: Size = 0,
   open: Map<List<u8>, Int> = Map(),
@@ -32,6 +34,7 @@ pub fn HiddenTags.step(edit self, token: Token, bytes: [u8], ancestors: Ancestor
   if @heights.is_empty() { @heights = ancestors.heights() }
 
   name = (lexer.tag_name(bytes) else panic("the lexer's tags have names")).whole
+  if not @has_ancestors_name { @has_ancestors_name = @heights.has(name) }
   if token.kind is :end_tag {
     @leave(name)
   } else if token.fault?.problem == :too_large {
@@ -86,5 +89,6 @@ pub fn HiddenTags.doubt(self, earlier: Doubt, ancestors: Ancestors) -> Doubt {
   // The end tags of the elements that began here are still to come. One of them may end an ancestor
   // early, as after `</city><region><city>`, and the rest then turn up further out.
   may_end_early = @open.values().sum() > @replaced
-  Doubt { ragged: max(earlier.ragged, if may_end_early { ancestors.size() } else { 1 }), unsure }
+  ragged = if may_end_early { ancestors.size() } else { 1 }
+  earlier.join(Doubt { ragged, unsure, may_hold_end: @has_ancestors_name })
 }

@@ -303,7 +303,10 @@ fn Reader.read_between(edit self, token: Token) -> Listing? {
     if @ancestors.is_listing(bytes, @options) { return @begin_listing(token) }
   }
 
-  if token.kind is :junk and @ancestors.is_ragged() { return @reject_leftover(token, :bad_tag) }
+  if token.kind is :junk and @ancestors.may_have_leftovers() {
+    return @reject_leftover(token, :bad_tag)
+  }
+
   if token.fault is some(fault) { fail fault.shifted(start) }
 
   match token.kind {

@@ -1,3 +1,4 @@
+import codec
 import feedsplit { Fault, Options, Splitter }
 import ./helpers { Run, run, split }
 import ./model { Step, model_of, model_options }
@@ -124,4 +125,19 @@ test "a feed that stopped at a limit can go on with a higher one" {
 
   rest = resume(first.batches[0].checkpoint, feed, Options {})
   expect first.documents() + rest.documents() == split(feed).documents()
+}
+
+test "a checkpoint from before hotels could be untidy keeps its doubt and its broken detail" {
+  feed = "<f><c><name>&</name><hotel><a></hotel></a><hotel/></c><hotel/></f>"
+  saved = codec.from_hex(
+    "85da2314a86eb058bdd3cb82ad426dc7182658263c663e3c633e3c6e616d653e263c2f6e616d653e3c686f74"
+      + "656c3e3c613e3c2f686f74656c3ea203784c64bc88bee0433c663ec0a108e0433c633ec0b622e045686f7465"
+      + "6c843128da4e6a97c2aa604061446e616d65830664e19a1da0a106df30784c9f60f46138affcfa446e616d65"
+      + "82373aad42c062ad0c0106600e1460d689f0bd"
+  ) else panic("that's hex")
+
+  options = Options { carry: ["name"], max_batch_listings: 1 }
+  rest = resume(saved, feed, options)
+  expect rest.failure is none and rest.rejects() == split(feed, options).rejects()[1..]
+  expect rest.documents() == split(feed, options).documents()
 }
