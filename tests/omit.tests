@@ -95,6 +95,18 @@ test "a wrapper stays if something in the document gets its namespace or languag
   expect outcome(feed, omitting(carry: ["name"])) == [feed]
 }
 
+test "or its base, its xml:space, or a prefix that a reference spells" {
+  feed = each(
+    `<feed xml:base="img/"><hotels xml:base="nice/"><hotel><img src="1.jpg"/></hotel></hotels></feed>`,
+    `<feed xml:base="img/"><hotels xml:base="img/"><hotel><img src="1.jpg"/></hotel></hotels></feed>`,
+    `<feed><hotels xml:space="preserve"><hotel/></hotels></feed>`,
+    `<f xmlns:g="urn:old"><hotels xmlns:g="urn:new"><hotel type="g&#58;Inn"/></hotels></f>`,
+    `<f xmlns:g="urn:old"><hotels xmlns:g="urn:new"><hotel type="&#103;:Inn"/></hotels></f>`,
+  )
+
+  expect outcome(feed, omitting()) == [feed]
+}
+
 test "it goes if what it declares is unused, declared again inside it, or already in force" {
   (root, attributes, hotel) = each(
     ("<f>", `xmlns:g="a" g:count="1"`, "<hotel><big:lat xmlns:big='b'/></hotel>"),
@@ -104,7 +116,9 @@ test "it goes if what it declares is unused, declared again inside it, or alread
     ("<f>", `xmlns="" xml:lang=""`, "<hotel/>"),
     (`<f xmlns="a" xml:lang="fr">`, `xmlns='&#97;' xml:lang="fr" xmlns:g="b"`, "<hotel/>"),
     (`<f xmlns:g="a">`, `xmlns:g="a"`, "<g:hotel/>"),
-    ("<f>", `xml:base="a/" xml:space="preserve" lang="fr"`, "<hotel/>"),
+    ("<f>", `xml:id="a" base="a/" space="preserve" lang="fr"`, "<hotel/>"),
+    ("<f>", `xmlns:g="urn:g"`, `<hotel n="Caf&#233;"/>`),
+    (`<f xml:space="preserve">`, `xml:space="preserve"`, "<hotel/>"),
   )
 
   expect outcome("{root}<hotels {attributes}>{hotel}</hotels></f>", omitting())
