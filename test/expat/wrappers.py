@@ -1,8 +1,9 @@
-"""Draws feeds that set namespaces and languages anywhere, and has expat read what Omit leaves.
+"""Draws feeds that set what's inherited anywhere, and has expat read what Omit leaves.
 
-Each element of a document has to mean what it does without Omit. Only wrappers may be missing, and
-taking out one that stayed has to change what another element means. The hotels of a damaged feed
-have to be the same with Omit as without it.
+Each element of a document has to mean what it does without Omit: the same namespaces, language,
+bases and xml:space, and the same namespace for a name in its type or its text. Only wrappers may be
+missing, and taking out one that stayed has to change what another element means. The hotels of a
+damaged feed have to be the same with Omit as without it.
 """
 
 import random
@@ -16,18 +17,27 @@ from compare import FEED, damaged, hotels_in
 OMIT = ["cities", "hotels"]
 SETTINGS = {
     "xmlns": ["", "a", "&#97;", "b"], "xmlns:p": ["a", "b"], "xmlns:é": ["a", "b"],
-    "xml:lang": ["", "fr", "de"],
+    "xml:lang": ["", "fr", "de"], "xml:space": ["default", "preserve", "&#112;reserve"],
 }
+XML = "http://www.w3.org/XML/1998/namespace|"
+IN_VALUE = ["{0}", "{0}", "&#{1};", "&#x{1:X};"]
+IN_TEXT = IN_VALUE + ["<![CDATA[{0}]]>", "{0}<!---->"]
 
 
 def draw_feed(rng):
     ids = iter(range(1000))
 
+    def spell_name(forms):
+        return "".join(rng.choice(forms).format(each, ord(each)) for each in rng.choice(["p:a", "é:a"]))
+
     def element(name, inside=""):
         name = rng.choice(["", "", "", "", "p:", "é:"]) + name
         settings = [f' {key}="{rng.choice(SETTINGS[key])}"' for key in SETTINGS if rng.random() < 0.3]
-        use = rng.choice([""] * 8 + [' p:n="1"', ' type="é:Inn"'])
-        return f'<{name} id="{next(ids)}"{"".join(settings)}{use}>{inside}</{name}>'
+        base = rng.choice([""] * 15 + [' xml:base="a/"', ' xml:base=""'])
+        use = rng.choice([""] * 8 + [' p:n="1"', f' type="{spell_name(IN_VALUE)}"'])
+        if not inside and rng.random() < 0.2:
+            inside = rng.choice(["", "a ", "«", "&#171;"]) + spell_name(IN_TEXT)
+        return f'<{name} id="{next(ids)}"{"".join(settings)}{base}{use}>{inside}</{name}>'
 
     def group(depth):
         if depth == 0:
@@ -57,22 +67,29 @@ def read(xml):
     declared = {None: [None], "p": [None], "é": [None]}
 
     def start(name, attributes):
-        language = attributes.get("http://www.w3.org/XML/1998/namespace|lang",
-                                  open_elements[-1]["language"] if open_elements else "")
-        type_namespace = declared["é"][-1] if "type" in attributes else None
-        meanings[attributes["id"]] = name, attributes, language, declared[None][-1], type_namespace
-        if open_elements:
-            open_elements[-1]["children"] += 1
-        open_elements.append(dict(id=attributes["id"], local=name.split("|")[-1], language=language,
-                                  start=parser.CurrentByteIndex, children=0))
+        parent = open_elements[-1] if open_elements else dict(inherited=("", "", []), children=0)
+        parent["children"] += 1
+        language, space, bases = parent["inherited"]
+        if XML + "base" in attributes:
+            bases = bases + [attributes[XML + "base"]]
+        inherited = attributes.get(XML + "lang", language), attributes.get(XML + "space", space), bases
+        meanings[attributes["id"]] = [name, attributes, inherited, declared[None][-1]]
+        open_elements.append(dict(id=attributes["id"], local=name.split("|")[-1], inherited=inherited,
+                                  start=parser.CurrentByteIndex, children=0,
+                                  text=attributes.get("type", "") + " "))
+
+    def add_text(text):
+        open_elements[-1]["text"] += text
 
     def end(_):
         closed = open_elements.pop()
+        meanings[closed["id"]] += [declared[each][-1] for each in re.findall(r"(\w+):", closed["text"])]
         if open_elements and closed["local"] in OMIT and closed["children"] == 1:
             without[closed["id"]] = cut_tag(cut_tag(xml, parser.CurrentByteIndex), closed["start"])
 
     parser = expat.ParserCreate(namespace_separator="|")
     parser.StartElementHandler, parser.EndElementHandler = start, end
+    parser.CharacterDataHandler = add_text
     parser.StartNamespaceDeclHandler = lambda prefix, uri: declared[prefix].append(uri)
     parser.EndNamespaceDeclHandler = lambda prefix: declared[prefix].pop()
     parser.Parse(xml, True)
