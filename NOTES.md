@@ -1,18 +1,15 @@
 # Notes
 
 ## Open questions
-- Should a wrapper stay if its hotel gets a namespace or its language from it? It does now, although
-  `Omit` names it, since leaving it out would break rules 1, 2 and 10. So those hotels keep the longer
-  path. Moving its `xmlns` or `xml:lang` to another tag would change a hotel's or an ancestor's bytes.
-- Should `xml:base` and `xml:space` keep a wrapper too? Rule 2 doesn't name them, so they go with it like
-  any other attribute. A hotel's relative links then lose that base.
+None.
 
 ## What must always hold
 README.md gives the limits that the owner has accepted to rules 2 and 5. It gives rule 10's too.
 
 1. Every document that I'm given is well-formed XML on its own.
-2. A hotel means what it meant in the feed: the same bytes, namespaces, language and ancestors, apart
-   from the wrappers that `Omit` leaves out.
+2. A hotel means what it meant in the feed: the same bytes, namespaces, language, `xml:base`,
+   `xml:space` and ancestors, apart from the wrappers that `Omit` leaves out. `Omit` never changes the
+   namespaces, language, base or `xml:space` of a hotel or a detail.
 3. A tag inside a comment or a CDATA section never starts or ends a hotel.
 4. Resuming from a checkpoint neither repeats nor skips a hotel. The answers are the same however the
    bytes are cut up, and wherever I resume with the same `Omit`.
@@ -105,11 +102,12 @@ Details:
 - The importer takes `-carry ""` for no names, and the names of several `-carry` flags add up.
 
 Wrappers:
-- Namespaces and languages are compared exactly, once their references are read, so `fr` isn't `FR`. An
-  empty `xmlns` or `xml:lang` is the same as none.
-- If several wrappers give a hotel the same namespace or language, the innermost stays for it.
+- Namespaces, languages and `xml:space` are compared exactly, once their references are read, so `fr`
+  isn't `FR`. An empty one is the same as none, but `xml:space="default"` isn't.
+- Even an empty `xml:base` keeps its wrapper.
+- If several wrappers give a hotel the same namespace, language or `xml:space`, the innermost stays for it.
 - A wrapper that's left out only because it repeats what's in force still counts as using its own
-  prefixes, default namespace and language. So an outer wrapper may stay for those.
+  prefixes, default namespace, language and `xml:space`. So an outer wrapper may stay for those.
 - The importer takes `-omit ""` for no names, and the names of several `-omit` flags add up.
 
 Batches:

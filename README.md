@@ -116,16 +116,16 @@ line below then gives the second, after its XML declaration.
 `Omit` refuses the same names as `Carry`, and a name may be in both.
 - A *wrapper* is a hotel's ancestor with one of those names, whatever its prefix. Each is left out, with
   its attributes. Nothing is taken out of a hotel or a detail.
-- The root stays. So does a wrapper that gives this hotel a detail.
+- The root stays. So does a wrapper that has an `xml:base`, or gives this hotel a detail.
 - The same hotels are delivered, with the same offsets, rejects and failure. So a malformed wrapper still
   rejects its hotels, and wrappers count toward `MaxDocumentBytes`. `MaxBatchBytes` counts the documents
   as you get them.
 - A checkpoint resumes with any `Omit`, and the later documents follow the new one.
 
-**A wrapper also stays if the document needs its namespace or its language,** as in
+**A wrapper also stays if the document needs its namespace, language or `xml:space`,** as in
 `<feed><hotels xml:lang="fr"><hotel/></hotels></feed>`. That's when leaving it out would change one of
 these for the hotel, a detail or an ancestor that stays:
-- its language or its default namespace
+- its language, its `xml:space` or its default namespace
 - a prefix that it uses. Any word before a colon counts, since a value such as `type="g:Inn"` can use one.
 
 So it still goes if it only repeats what's in force, if the next element sets the same thing again, or

@@ -28,8 +28,8 @@ type Options struct {
 	// such as a city's name. Their order and repeats don't matter.
 	Carry []string
 	// Omit is the names, without prefixes, of the ancestors to leave out of each document, such as
-	// hotels. The root stays, and so does one that gives the document a detail, or a namespace or a
-	// language that it needs.
+	// hotels. The root stays, and so does one that has an xml:base, or gives the document a detail,
+	// or a namespace, a language or an xml:space that it needs.
 	Omit []string
 }
 

@@ -1,5 +1,5 @@
 // Chooses the ancestors to leave out of a listing's document. A wrapper has to stay if what's
-// inside it would otherwise lose or change a namespace or its language.
+// inside it would otherwise lose or change a namespace, its language, its base or its xml:space.
 
 part wrappers_meaning
 
@@ -12,6 +12,9 @@ import ./options { Options }
 // follows each one. The tags and the listing have to be well formed.
 pub fn to_omit(around: [[u8]], details: [List<u8>], listing: [u8], options: Options) -> List<Bool> {
   claim inherited.obeys_omit(result, around, details, options)
+  claim every depth, tag in around {
+    not (result[depth] and context.set_by(tag).has(context.base.bytes))
+  }
 
   var may_go = List<Bool>(), may_lose_setting = false
   for depth, tag in around {
@@ -27,10 +30,14 @@ pub fn to_omit(around: [[u8]], details: [List<u8>], listing: [u8], options: Opti
   // Most wrappers plainly set nothing, and then the listing needn't be read again.
   if not may_lose_setting { return may_go }
 
-  layers = List.filled_by(around.size, depth => Layer {
-    may_go: may_go[depth],
-    sets: context.set_by(around[depth]),
-    uses: context.used_in(concat([around[depth], details_of(details, depth)])),
+  layers = List.filled_by(around.size, depth => {
+    sets = context.set_by(around[depth])
+    Layer {
+      // A base is relative to the one around it, so not even one that's repeated can go.
+      may_go: may_go[depth] and not sets.has(context.base.bytes),
+      sets,
+      uses: context.used_in(concat([around[depth], details_of(details, depth)])),
+    }
   })
 
   var needed = context.used_in(listing)

@@ -1,4 +1,4 @@
-// What an element takes from those around it: the default namespace, its prefixes and its language.
+// What an element takes from those around it: namespaces, a language, a base and xml:space.
 
 must only panic explicitly
 
@@ -7,13 +7,15 @@ import ./lexer { Lexer }
 import ./namespaces
 import ./tags { Attribute, Name }
 
-// A prefix, or one of the two constants below, which no prefix can be.
+// A prefix, or one of the constants below, which no prefix can be.
 pub type Setting = List<u8>
 
 pub const default_namespace = ""
 pub const language = "xml:lang"
+pub const space = "xml:space"
+pub const base = "xml:base"
 
-// A quick test, which most tags fail, for an xmlns or an xml:lang.
+// A quick test, which most tags fail, for an attribute that sets one.
 pub fn may_set(tag: [u8]) -> Bool { tag.contains("xml") }
 
 // Returns what the checked start tag at the beginning of `xml` sets, with each value.
@@ -34,15 +36,16 @@ pub fn set_by(xml: [u8]) -> Map<Setting, List<u8>> {
 
 // The prefix xml means the same whether or not it's declared.
 fn setting_for(name: Name) -> [u8]? {
-  if name.whole == language { return name.whole }
+  if name.whole == language or name.whole == space or name.whole == base { return name.whole }
   if name.whole == "xmlns:xml" { none } else { namespaces.declared_prefix(name) }
 }
 
-// Returns the settings that checked XML may take from outside it.
+// Returns the settings that checked XML may take from outside it, apart from its base.
 pub fn used_in(xml: [u8]) -> Set<Setting> {
   var used = Set<Setting>()
   used.add(default_namespace.bytes)
   used.add(language.bytes)
+  used.add(space.bytes)
 
   // What the open elements of `xml` itself have set, and which of those each was the first to set.
   var own = Set<Setting>(), open = List<List<Setting>>(), scanner = Lexer(), rest = xml

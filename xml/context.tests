@@ -4,12 +4,13 @@ fn settings(tag: Str) -> List<Text> {
 
 test settings {
   "<a xmlns='one' xmlns:p='tw&#111;' xml:lang = 'fr'/>"  => ["=one", "p=two", "xml:lang=fr"]
+  "<a xml:base='' xml:space='default' xml:id='a'>"       => ["xml:base=", "xml:space=default"]
   "<a><b xmlns='one'/></a>"                              => []
   `<a lang="fr" p:lang="fr" p:xmlns="one" xmlnsp="one" note="xmlns='one'">` => []
   "<a xmlns:xml='http://www.w3.org/XML/1998/namespace'>" => []
 }
 
-fn prefixes(xml: Str) -> List<Text> { used_in(xml).keys()[2..].map(each => each.utf8_lossy()) }
+fn prefixes(xml: Str) -> List<Text> { used_in(xml).keys()[3..].map(each => each.utf8_lossy()) }
 
 test prefixes {
   "<a/>"                                  => []
