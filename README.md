@@ -127,6 +127,7 @@ line below then gives the second, after its XML declaration.
 these for the hotel, a detail or an ancestor that stays:
 - its language, its `xml:space` or its default namespace
 - a prefix that it uses. Any word before a colon counts, since a value such as `type="g:Inn"` can use one.
+  It counts however references or CDATA sections spell it, as in `g&#58;Inn`.
 
 So it still goes if it only repeats what's in force, if the next element sets the same thing again, or
 if nothing inside it uses its prefix. NOTES.md has one exception, for wrappers inside wrappers. The

@@ -55,6 +55,17 @@ pub fn skip_name(bytes: [u8], from: Size) -> Size {
   }
 }
 
+// Returns the characters at the end of checked text that a name could have.
+pub fn last_word(text: [u8]) -> [u8] {
+  for at in reverse 0..text.size {
+    if text.decode_char(at) is some((char, size)) and not is_name_part(Int(char)) {
+      return text[at + size..]
+    }
+  }
+
+  text
+}
+
 fn skip_character(bytes: [u8], at: Size) -> Size {
   claim if succeeds { at < result <= bytes.size }
   claim if succeeds {

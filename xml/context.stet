@@ -49,36 +49,58 @@ pub fn used_in(xml: [u8]) -> Set<Setting> {
 
   // What the open elements of `xml` itself have set, and which of those each was the first to set.
   var own = Set<Setting>(), open = List<List<Setting>>(), scanner = Lexer(), rest = xml
+
+  // The text since the last tag as a parser gives it, in which a word may span several tokens.
+  var text = List<u8>()
   while not rest.is_empty() {
+    is_cdata = scanner.section == :cdata
     token = scanner.next(rest, rest.size) else panic("checked XML ends with a whole tag")
     piece = rest[..token.size]
+    rest = rest[token.size..]
+    if token.kind is :hidden {
+      add_prefixes(edit used, piece, own)
+      if is_cdata {
+        text.extend(piece.strip_suffix("]]>") else panic("checked sections end"))
+      }
+
+      continue
+    }
+
+    if token.kind is :text {
+      text.append(spelled_out(piece))
+      continue
+    }
+
+    add_prefixes(edit used, text, own)
+    text.clear()
     if token.kind is :start_tag | :empty_tag {
       added = set_by(piece).keys().filter(setting => not own.has(setting))
       own.extend(added)
       open.push(added)
     }
 
-    each_prefix(piece, prefix => {
-      if not own.has(prefix) { used.add(prefix) }
-    })
-
+    add_prefixes(edit used, spelled_out(piece), own)
     if token.kind is :end_tag | :empty_tag {
       closed = open.pop() else panic("checked tags are paired")
       for setting in closed { own.swap_remove(setting) }
     }
-
-    rest = rest[token.size..]
   }
 
   used
 }
 
+// Only a numeric reference can spell a part of a name.
+fn spelled_out(piece: [u8]) -> List<u8> {
+  if not piece.contains("&#") { return piece }
+  chars.decode_value(piece) catch _ { panic("the references were checked") }
+}
+
 // A value or a text can hold a name, as in `type="g:Inn"`, so any word before a colon counts.
-fn each_prefix(text: [u8], visit: fn([u8])) {
+fn add_prefixes(edit used: Set<Setting>, text: [u8], except: Set<Setting>) {
   var rest = text
   while rest.find(':') is some(colon) {
-    start = (rest[..colon].find_last_where(byte => not lexer.is_name_byte(byte)) else -1) + 1
-    visit(rest[start..colon])
+    prefix = chars.last_word(rest[..colon])
+    if not except.has(prefix) { used.add(prefix) }
     rest = rest[colon + 1..]
   }
 }

@@ -13,10 +13,14 @@ test settings {
 fn prefixes(xml: Str) -> List<Text> { used_in(xml).keys()[3..].map(each => each.utf8_lossy()) }
 
 test prefixes {
-  "<a/>"                                  => []
-  "<p:a\né-1.b:c='r:d'>s:e</p:a>"         => ["p", "é-1.b", "r", "s"]
-  "<a>p : q::</a>"                        => ["q"]
+  "<a/>"                                       => []
+  "<p:a\né-1.b:c='r:d'>s:e</p:a>"              => ["p", "é-1.b", "r", "s"]
+  "<a b='&#112;&#x3A;c'>&#97;q:d&#160;r:e</a>" => ["p", "aq", "r"]
+  "<a>p<!---->q<![CDATA[:b]]></a>"             => ["pq"]
+  "<a>p&amp;#58;<![CDATA[&#q&#58;]]><!--r&#58;--></a>" => []
+  "<a>p:b<c xmlns:p='1'/></a>"                 => ["p", "xmlns"]
+  "<a>p : q::</a>"                             => ["q"]
   "<p:a xmlns:p='1'><b xmlns:p='2'/><p:c/></p:a>" => ["xmlns"]
   "<a><b xmlns:p='1'/><c xmlns:q='1'></c><p:d q:e=''/></a>" => ["xmlns", "p", "q"]
-  "<a><!-- <b xmlns:p='1'> --><p:c/></a>" => ["xmlns", "p"]
+  "<a><!-- <b xmlns:p='1'> --><p:c/></a>"      => ["xmlns", "p"]
 }

@@ -149,7 +149,7 @@ fn Lexer.read_target(edit self, bytes: [u8]) -> Token? {
   if bytes.first() == ':' { @open(:unsound) } else { @read_section(:instruction, bytes) }
 }
 
-pub fn is_name_byte(byte: u8) -> Bool {
+fn is_name_byte(byte: u8) -> Bool {
   byte.is_letter() or byte.is_digit() or byte is '_' | '-' | '.' or byte >= 0x80
 }
 
