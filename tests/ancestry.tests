@@ -185,3 +185,11 @@ test "one that holds a tag with an ancestor's name may have taken that end tag" 
   )
   expect outcome("<f><k><city>{hotel}</k><hotel/></f>")[1..] == ["<f><hotel/></f>"]
 }
+
+test "a hotel that has lost its end tag ends with its envelope, even one called m:hotel" {
+  start = `<feed xmlns="urn:h" xmlns:m="urn:m"><city>`
+  rest = `<m:hotel id="B"><hotel id="2"/></m:hotel></city></feed>`
+  feed = start + `<m:hotel id="A"><hotel id="1"></m:hotel>` + rest
+  expect outcome(feed, Options { namespace: "urn:h" })
+    == ["58..72: missing_end_tag at 72", start + rest]
+}
