@@ -193,3 +193,58 @@ test "a hotel that has lost its end tag ends with its envelope, even one called 
   expect outcome(feed, Options { namespace: "urn:h" })
     == ["58..72: missing_end_tag at 72", start + rest]
 }
+
+// A # is a hotel, and E is the envelopes' name.
+const envelopes: List<Text> = [
+  "<m:E>#</m:E>",
+  "<m:E id='1'><name>a</name>##<price/></m:E>",
+  "<m:E><body>#</body></m:E>",
+  "<m:E><m:E>#</m:E>#</m:E>",
+  "<n:E xmlns:n='urn:n'>#</n:E>",
+  "<m:E/>",
+  "#",
+  "</city><city>",
+]
+
+const contents: List<Text> = [
+  "<hotel/>", "<hotel>a</hotel>", "<hotel>", "<hotel><rooms>", "<hotel><city>Ni", "<hotel id='",
+  "<hotel><hotel/>", "<hotel><br></hotel>", "<hotel/></hotel>",
+]
+
+type Choices = List<(u8, u8)> where it.size <= 8
+
+test "the envelopes' name makes no difference" (choices: Choices, spare: u8) {
+  var feed = "<f xmlns='urn:h' xmlns:m='urn:m'><city>"
+  for (envelope, hotel) in choices {
+    feed.add(
+      envelopes[Int(envelope) % envelopes.size].replace("#", contents[Int(hotel) % contents.size])
+    )
+  }
+
+  feed.add("</city></f>")
+  options = Options {
+    namespace: "urn:h",
+    carry: ["name"],
+    max_document_bytes: 150 + Int(spare),
+    max_batch_listings: 1,
+    max_nesting: each(1, 8),
+  }
+
+  expect answers(feed.replace("E", "hotel"), options)
+    == answers(feed.replace("E", "entry"), options).map(each => each.replace("entry", "hotel"))
+  expect_resumable(feed.replace("E", "hotel"), options, 7)
+}
+
+test "a hotel's own end tag may still have the wrong prefix" {
+  expect outcome(
+    `<feed xmlns:m="urn:m"><city><hotel id="1"></m:hotel><hotel id="2"/></city></feed>`,
+    Options { namespace: each(none, some("")) },
+  ) == ["28..52: mismatched_tag at 42", `<feed xmlns:m="urn:m"><city><hotel id="2"/></city></feed>`]
+}
+
+test "even its envelope's, if the envelope's own end tag follows" {
+  (start, envelope) = ("<f xmlns:m='urn:m'>", "<m:hotel><hotel/></m:hotel>")
+  feed = "{start}<m:hotel><hotel></m:hotel><hotel/></m:hotel>{envelope}</f>"
+  expect outcome(feed, Options { namespace: "" })
+    == ["28..45: mismatched_tag at 35", "{start}{envelope}</f>", "{start}{envelope}</f>"]
+}
