@@ -58,8 +58,8 @@ fn Cut.later_depth(self) -> Size {
 
 // The signs since a cut that the feed has gone on to another city. They outlast that city.
 type Signs {
-  // Whether an ancestor's end tag has closed nothing in the listing, which then can't be sound.
-  has_left: Bool = false,
+  // How many of the open elements were open at an ancestor's end tag that closed none of them.
+  stranded: Size = 0,
   // What the elements that took an ancestor's place have had.
   has_attributes: Bool = false,
   has_listing: Bool = false,
@@ -246,6 +246,7 @@ fn Boundary.truncate(edit self, depth: Size) {
 
   @open.truncate(depth)
   @holders = min(@holders, depth)
+  @signs.stranded = min(@signs.stranded, depth)
 }
 
 // Only a listing that's too large anyway can have this much open, and it mustn't fill the memory.
@@ -275,11 +276,9 @@ fn Boundary.vacancy(self, ancestors: Ancestors) -> [u8]? {
 // in `<hotel></city><city><hotel/></hotel>`. Any other <city> is taken for the listing's own.
 fn Boundary.is_in_later_parent(self, depth: Size, ancestors: Ancestors) -> Bool {
   cut = @cut else return false
-  if depth >= cut.depth { return false }
-
-  if @signs.has_left {
+  if depth < @signs.stranded {
     // What holds the later listings may have another name than the ancestor that ended.
-    if @holders > cut.depth { return true }
+    if @holders > @signs.stranded { return true }
 
     // Or it may have ended too. But `<hotel></city><city id="1"/></hotel>` has only a stray tag.
     has_passed = @signs.has_listing or (@signs.has_attributes and @open.size > 1)
@@ -287,6 +286,7 @@ fn Boundary.is_in_later_parent(self, depth: Size, ancestors: Ancestors) -> Bool 
   }
 
   // Otherwise a city has to be open, since a sound listing may have whole ones of its own.
+  if depth >= cut.depth { return false }
   from = max(depth + 1, cut.later_depth())
   vacancy = @vacancy(ancestors) else return false
   later = from + (@open[from..].find_where(open => open.name == vacancy) else return false)
@@ -300,7 +300,7 @@ fn Boundary.is_in_later_parent(self, depth: Size, ancestors: Ancestors) -> Bool 
 fn Boundary.has_later_holder(self, depth: Size, ancestors: Ancestors) -> Bool {
   cut = @cut else return false
   from = max(depth, cut.later_depth())
-  (@signs.has_left or cut.gone() > 0)
+  (@signs.stranded > 0 or cut.gone() > 0)
     and from < @holders
     and @open[from..@holders].any(open => ancestors.has(open.name))
 }
@@ -329,7 +329,7 @@ fn Boundary.close_ancestor(edit self, name: [u8], start: Int, ancestors: Ancesto
   height = ancestors.height_of(name, 0) else return
   @note_damage(@open.size - 1)
   if @spare is none { @cut_at(start, ended: height) }
-  @signs.has_left = true
+  @signs.stranded = @open.size
   @count_taken(name, @open.last()?.taken else 0, ancestors)
 
   // Inside a second broken listing, the tag says nothing about the first.

@@ -96,7 +96,8 @@ test "a city with attributes keeps them apart too, even if it's empty" {
 }
 
 test "two lost end tags don't pair with two extra ones" {
-  rest = "<hotel></city><city><name/><hotel/></hotel><hotel/></hotel><hotel/></city></f>"
+  later = each("city", "town")
+  rest = "<hotel></city><{later}><name/><hotel/></hotel><hotel/></hotel><hotel/></{later}></f>"
   expect_no_harm(["<f><city>", sound_hotel, rest], 1, "<hotel>")
 }
 
