@@ -36,8 +36,8 @@ Feeds:
 Listings:
 - A document carries its ancestors' start tags, unless `Omit` leaves them out, and of their other
   children only the details that `Carry` names.
-- A hotel inside a hotel is part of the outer one. `MaxNesting` counts the open elements with the
-  listings' name, whatever their namespace.
+- A hotel inside a hotel is part of the outer one. It's rejected if more than `MaxNesting` elements
+  with the listings' name are open in it, counting itself, whatever their namespace.
 - A rejected listing is never repaired. Its report has its offsets, its first fault and up to 200
   bytes of its first tag.
 - Names follow the fifth edition of XML 1.0. Older parsers, Go's among them, refuse a few of those,
@@ -57,7 +57,10 @@ Damage in a listing:
   attributes or holds a hotel by then. One that holds a hotel and is still open may have any name.
 - But a hotel whose only fault is a stray `</city>` keeps its end tag, even if it goes on to a whole
   `<city id="1">Nice</city>` of its own.
-- End tags that a broken listing leaves behind are reported as rejects, and the feed goes on. But
+- An end tag with the listings' name ends a hotel whatever its prefix. But with `Namespace`, an element
+  of that name in another namespace, such as an envelope `<m:hotel>`, keeps its own end tag. That tag is
+  the hotel's only if the envelope then ends again, before another begins.
+ behind are reported as rejects, and the feed goes on. But
   if damage leaves a sound hotel that ends early, as in `<hotel n="1"/></rooms></hotel>`, that hotel is
   delivered, and the `</rooms>` is an unpaired tag outside the hotels.
 - The last tag of `<hotel><city></hotel></city>` or `<hotel></hotels>` may be the hotel's or its

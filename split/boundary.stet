@@ -16,7 +16,7 @@ import ./ancestors { Ancestors, Doubt, Ending, max_search_depth }
 import ./leftovers { Leftovers }
 import ./options { Options }
 
-// An open element. A namesake has the listings' local name, as the first one does.
+// An open element. A namesake is one that a listing's end tag can close, as the first one is.
 // `taken` is how many ancestors may have ended inside it. A bare one has no attributes.
 type Open { name: List<u8>, is_namesake: Bool, is_bare: Bool, taken: Size = 0 }
 
@@ -29,6 +29,12 @@ type Cut {
   has_closed_own: Bool = false,
   // How many ancestors have ended by now, if the listing did end at the cut.
   ended: Size,
+  // If the cut is at an envelope's end tag, which may be a slip for the listing's, where that ends.
+  disputed_end: Int? = none,
+}
+
+spec fn Cut.is_within(self, from: Int, to: Int) -> Bool {
+  from <= @ending.at <= to and (if @disputed_end is some(end) { from <= end <= to })
 }
 
 // Takes an end tag that has to be an ancestor's if the listing ended at the cut. Returns false if
@@ -82,6 +88,8 @@ pub type Boundary {
   taken: Size = 0,
   // Whether any tag has had an ancestor's name.
   has_ancestors_name: Bool = false,
+  // Whether an envelope has opened. Damage may close it before its own end tag comes.
+  has_envelope: Bool = false,
   // Whether the latest tag could be the feed's last.
   has_closed_root: Bool = false,
   // What takes over if the listing has ended, but may have left end tags with its ancestors' names.
@@ -95,8 +103,8 @@ pub fn Boundary.fallback(self) -> Ending? { @leftovers?.ending else @cut?.ending
 
 // Every ending that the search may yet fall back on is between these offsets.
 pub spec fn Boundary.is_within(self, from: Int, to: Int) -> Bool {
-  (if @cut is some(cut) { from <= cut.ending.at <= to })
-    and (if @spare is some(spare) { from <= spare.ending.at <= to })
+  (if @cut is some(cut) { cut.is_within(from, to) })
+    and (if @spare is some(spare) { spare.is_within(from, to) })
     and (if @leftovers is some(rest) { rest.is_within(from, to) })
 }
 
@@ -140,9 +148,11 @@ pub fn Boundary.step(
   is_ragged = @open.size > 1 or token.fault is not none
   @has_closed_root = false
   if not @has_ancestors_name { @has_ancestors_name = ancestors.has(name.whole) }
-  if token.fault is not none and name.local != options.listing { @note_damage(@open.size) }
+  is_namesake =
+    name.local == options.listing and not @is_envelope(name, bytes, edit ancestors, options)
+  if token.fault is not none and not is_namesake { @note_damage(@open.size) }
   if token.kind is :end_tag {
-    if @find_closed(name, options) is some(depth) {
+    if @find_closed(name, is_namesake) is some(depth) {
       if @is_in_later_parent(depth, ancestors) { return @fallback() }
       if depth == 0 and @open[1..].any(open => ancestors.has(open.name)) {
         @leftovers = Leftovers(@own_ending(end, is_ragged), @names(), options)
@@ -156,8 +166,14 @@ pub fn Boundary.step(
       found = rest.step(token, bytes, end, edit ancestors, options)
       @leftovers = rest
       return found
+    } else if @settle_dispute(name.whole, ancestors) is some(own_end) {
+      return @own_ending(own_end, is_ragged)
     } else {
       @close_ancestor(name.whole, start, ancestors)
+      if edit @cut is some(cut) and cut.ending.at == start and name.local == options.listing {
+        cut.disputed_end = end
+      }
+
       @has_closed_root = ancestors.root_is(name.whole)
     }
   } else {
@@ -168,9 +184,9 @@ pub fn Boundary.step(
 
     is_successor = @cut?.depth == @open.size and @vacancy(ancestors) == name.whole
     if is_successor and bytes.has('=') { @signs.has_attributes = true }
-
+    if name.local == options.listing and not is_namesake { @has_envelope = true }
     if token.fault?.problem == :too_large { @long_tag = (LongTag(bytes), @open.size) }
-    if token.kind is :start_tag or @long_tag is not none { @push(name, bytes, options) }
+    if token.kind is :start_tag or @long_tag is not none { @push(name, bytes, is_namesake) }
   }
 
   if @open.is_empty() { return @own_ending(end, is_ragged) }
@@ -187,7 +203,35 @@ fn Boundary.names(self) -> List<List<u8>> { @open.map(open => open.name) }
 // Tells whether an ancestor's end tag could be a slip for the listing's own, as </hotels> could.
 fn Boundary.may_be_misspelled(self, name: Name, ancestors: Ancestors, options: Options) -> Bool {
   is_due = @open.size == 1 and @cut is none
-  is_due and name.local.starts_with(options.listing) and ancestors.has(name.whole)
+  is_longer = name.local.starts_with(options.listing) and name.local != options.listing
+  is_due and is_longer and ancestors.has(name.whole)
+}
+
+// Tells whether a tag with the listings' local name is in another namespace, as an <m:hotel> around
+// each listing is. One that's spelled just like this listing's own isn't told apart.
+fn Boundary.is_envelope(
+  self,
+  name: Name,
+  tag: [u8],
+  edit ancestors: Ancestors,
+  options: Options,
+) -> Bool {
+  own = @open.first() else return false
+  if own.name == name.whole { return false }
+  if not tag.starts_with("</") { return not ancestors.is_listing(tag, options) }
+
+  match @open.last_items(max_search_depth).last_where(open => open.name == name.whole) {
+    some(open) => not open.is_namesake
+    none => ancestors.has(name.whole) or @has_envelope
+  }
+}
+
+// If the parent's end tag comes once too often, the disputed one was the listing's. Returns its
+// end.
+fn Boundary.settle_dispute(self, name: [u8], ancestors: Ancestors) -> Int? {
+  cut = try @cut
+  is_extra = ancestors.name(0) == name and ancestors.height_of(name, cut.ended) is none
+  if is_extra and cut.depth == @open.size and not @has_envelope { cut.disputed_end } else { none }
 }
 
 // An overlong tag is taken to open an element, until it turns out to end in />. If it does so in
@@ -225,13 +269,8 @@ fn Boundary.replaced_ancestors(self, ancestors: Ancestors) -> Size {
   0
 }
 
-fn Boundary.push(edit self, name: Name, tag: [u8], options: Options) {
-  open = Open {
-    name: name.whole,
-    is_namesake: name.local == options.listing,
-    is_bare: not tag.has('='),
-  }
-
+fn Boundary.push(edit self, name: Name, tag: [u8], is_namesake: Bool) {
+  open = Open { name: name.whole, is_namesake, is_bare: not tag.has('=') }
   @open_bytes += open.size()
   @namesakes += Int(open.is_namesake)
   @open.push(open)
@@ -258,12 +297,8 @@ fn Boundary.forget_beyond(edit self, max_bytes: Size) {
 }
 
 // Returns the depth of the element that an end tag closes, if it's in the listing.
-fn Boundary.find_closed(self, name: Name, options: Options) -> Size? {
-  if name.local == options.listing {
-    @open.find_last_where(open => open.is_namesake)
-  } else {
-    @find_open(name.whole)
-  }
+fn Boundary.find_closed(self, name: Name, is_namesake: Bool) -> Size? {
+  if is_namesake { @open.find_last_where(open => open.is_namesake) } else { @find_open(name.whole) }
 }
 
 // Returns the name of the outermost ancestor that's gone, if the listing ended at the cut.

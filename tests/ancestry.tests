@@ -231,9 +231,40 @@ test "the envelopes' name makes no difference" (choices: Choices, spare: u8) {
     max_nesting: each(1, 8),
   }
 
-  expect answers(feed.replace("E", "hotel"), options)
-    == answers(feed.replace("E", "entry"), options).map(each => each.replace("entry", "hotel"))
-  expect_resumable(feed.replace("E", "hotel"), options, 7)
+  (alike, unlike) = (feed.replace("E", "hotel"), feed.replace("E", "entry"))
+  expect_resumable(alike, options, 7)
+
+  // These are README.md's limits. A reject may take an envelope's start tag, as it may a
+  // district's, and inside an ancestor that's in doubt, any namespace may be the listings'.
+  for reject in split(unlike, options).rejects() {
+    if opens_envelope(unlike[reject.start..reject.end]) { return }
+    if reject.fault.problem is :unsure_ancestor { return }
+  }
+
+  // That includes an empty envelope's, even if no hotel is in doubt.
+  found = answers(alike, options).filter(each => not each.contains("unsure_ancestor"))
+  expected = answers(unlike, options)
+  expect found.size == expected.size
+  for at, answer in found {
+    // By NOTES.md, an m:hotel inside a hotel counts toward MaxNesting, whether or not that's sound.
+    if answer.contains("nested_too_deep") {
+      expect expected[at].starts_with("<") or answer.cut(':').0 == expected[at].cut(':').0
+    } else {
+      expect answer == expected[at].replace("entry", "hotel")
+    }
+  }
+}
+
+fn opens_envelope(xml: Str) -> Bool {
+  xml.count("<m:") - xml.count("entry/>") > xml.count("</m:")
+    or xml.count("<n:") > xml.count("</n:")
+}
+
+test "an envelope's end tag isn't a hotel's even if an extra </hotel> has come before it" {
+  first = each("<hotel>", "<m:hotel><hotel></m:hotel>")
+  feed = "<f xmlns:m='urn:m'>{first}<hotel><m:hotel><hotel/></hotel></m:hotel></f>"
+  expect outcome(feed, Options { namespace: "" })
+    == outcome(feed.replace("m:hotel", "m:entry"), Options { namespace: "" })
 }
 
 test "a hotel's own end tag may still have the wrong prefix" {
