@@ -280,3 +280,13 @@ test "even its envelope's, if the envelope's own end tag follows" {
   expect outcome(feed, Options { namespace: "" })
     == ["28..45: mismatched_tag at 35", "{start}{envelope}</f>", "{start}{envelope}</f>"]
 }
+
+test "an apostrophe in a city's name costs only that city's hotels" {
+  rome = "<city name='Roma'><hotel id='2'/></city></feed>"
+  expect outcome("<feed><airport name='O'Hare'/><city name='L'Aquila'><hotel id='1'/></city>{rome}")
+    == ["6..30: bad_tag at 6", "52..67: broken_ancestor at 44", "<feed>{rome}"]
+}
+
+test "a tag with no > still stops the feed" {
+  expect answers(`<feed><city name="Nice"<hotel id="1"/></city></feed>`) == ["stops: bad_tag at 6"]
+}
