@@ -82,6 +82,9 @@ Damage in a listing:
 
 Damage elsewhere:
 - A malformed attribute on an ancestor, as in `<city name="A & B">`, rejects the listings inside it.
+- Between hotels, a start tag that runs into the next `<` ends at its first `>`, even one in quotes, as
+  `<city name='L'Aquila'>` does. It then has a malformed attribute. With no `>` it's unreadable. A
+  hotel's own start tag runs to that `<`.
 - Text between listings isn't checked, since it's never emitted.
 - Unreadable or unpaired tags outside the hotels stop the feed, since each later hotel's country and
   city would be a guess. A hotel whose opening `<hotel` is itself damaged counts as one of these.

@@ -69,7 +69,7 @@ pub type Ancestors {
   }
 
 spec fn Ancestor.is_as_written(self) -> Bool {
-  lexer.is_whole_start_tag(@tag)
+  lexer.opens_element(@tag)
     and @name == inherited.name_in(@tag)
     and (@fault is not none or grammar.is_tag(@tag, @name, ">"))
 }
@@ -88,7 +88,7 @@ pub fn Ancestors.save(self) -> List<SavedAncestor> {
 }
 
 pub spec fn can_restore(saved: [SavedAncestor]) -> Bool {
-  every each in saved { lexer.is_whole_start_tag(each.tag) }
+  every each in saved { lexer.opens_element(each.tag) }
 }
 
 // The tags and the doubts are the same, and no fault is forgotten.
@@ -159,7 +159,7 @@ pub fn Ancestors.fault(self) -> Fault? { (try @open.last()).fault }
 // Opens an element whose tag begins at the offset `start`. A malformed tag spoils only the
 // listings inside it.
 pub fn Ancestors.enter(edit self, tag: [u8], start: Int) {
-  proved require lexer.is_whole_start_tag(tag)
+  proved require lexer.opens_element(tag)
   claim @tags() == (old self).tags() + [tag]
 
   name = (lexer.tag_name(tag) else panic("the lexer's tags have names")).whole

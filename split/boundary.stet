@@ -150,7 +150,11 @@ pub fn Boundary.step(
   if not @has_ancestors_name { @has_ancestors_name = ancestors.has(name.whole) }
   is_namesake =
     name.local == options.listing and not @is_envelope(name, bytes, edit ancestors, options)
-  if token.fault is not none and not is_namesake { @note_damage(@open.size) }
+
+  // If the listing did end at the cut, this tag is between listings.
+  is_between = @cut is not none and @namesakes == 1 and not is_namesake
+  tag = if is_between { token.past_odd_quote(bytes) } else { token }
+  if tag.fault is not none and not is_namesake { @note_damage(@open.size) }
   if token.kind is :end_tag {
     if @find_closed(name, is_namesake) is some(depth) {
       if @is_in_later_parent(depth, ancestors) { return @fallback() }
@@ -186,7 +190,7 @@ pub fn Boundary.step(
     if is_successor and bytes.has('=') { @signs.has_attributes = true }
     if name.local == options.listing and not is_namesake { @has_envelope = true }
     if token.fault?.problem == :too_large { @long_tag = (LongTag(bytes), @open.size) }
-    if token.kind is :start_tag or @long_tag is not none { @push(name, bytes, is_namesake) }
+    if tag.kind is :start_tag or @long_tag is not none { @push(name, bytes, is_namesake) }
   }
 
   if @open.is_empty() { return @own_ending(end, is_ragged) }

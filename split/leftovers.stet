@@ -47,6 +47,7 @@ pub fn Leftovers.step(
   edit ancestors: Ancestors,
   options: Options,
 ) -> Ending? {
+  proved require bytes.size == token.size
   claim every from: Int {
     if (old self).is_within(from, end) {
       @is_within(from, end) and (if result is some(ending) { from <= ending.at <= end })
@@ -69,7 +70,7 @@ pub fn Leftovers.step(
     @has_neighbor = true
   }
 
-  if token.kind is :start_tag { @opened.push(name) }
+  if token.past_odd_quote(bytes).kind is :start_tag { @opened.push(name) }
   none
 }
 

@@ -286,21 +286,22 @@ fn Reader.read_token(edit self, token: Token) -> Listing? {
 }
 
 // Handles a token that's in no listing.
-fn Reader.read_between(edit self, token: Token) -> Listing? {
+fn Reader.read_between(edit self, lexed: Token) -> Listing? {
   proved require @pending is none and @unsettled is none
-  proved require @window.has(@at, @at + token.size)
-  proved require token.kind is :hidden
-    or (@lexer.section is none and token.describes(@window.slice(@at, @at + token.size)))
-  claim if succeeds and token.kind is not :hidden { @follows(old self, result) }
+  proved require @window.has(@at, @at + lexed.size)
+  proved require lexed.kind is :hidden
+    or (@lexer.section is none and lexed.describes(@window.slice(@at, @at + lexed.size)))
+  claim if succeeds and lexed.kind is not :hidden { @follows(old self, result) }
   claim if succeeds { @has_just_read(result) } else { @unsettled is none }
 
   start = @at
+  token = lexed.past_odd_quote(@window.slice(start, start + lexed.size))
   bytes = @window.slice(start, start + token.size)
 
   if token.kind is :start_tag | :empty_tag {
     if @has_root and @ancestors.is_empty() { fail Fault { problem: :outside_root, at: start } }
     @has_root = true
-    if @ancestors.is_listing(bytes, @options) { return @begin_listing(token) }
+    if @ancestors.is_listing(bytes, @options) { return @begin_listing(lexed) }
   }
 
   if token.kind is :junk and @ancestors.may_have_leftovers() {

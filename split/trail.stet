@@ -40,7 +40,7 @@ pub spec fn is_step(from: Place, to: Place, source: Feed, options: Options) -> B
   bytes = source.slice(from.at, to.at)
   if to.around == from.around { return can_pass_over(bytes, from.around, options) }
   if to.around.size > from.around.size {
-    return lexer.is_whole_start_tag(bytes)
+    return lexer.opens_element(bytes)
       and to.around == from.around + [bytes]
       and is_no_listing(from.around, bytes, options)
   }

@@ -30,14 +30,20 @@ pub spec fn is_markup(bytes: [u8]) -> Bool {
   bytes.size <= Size.max_items() and bytes.starts_with("<") and not bytes[1..].has('<')
 }
 
+// It ends at its first > outside quotes.
 pub spec fn is_whole_start_tag(bytes: [u8]) -> Bool {
+  opens_element(bytes) and stops_at(bytes, bytes.size - 1)
+}
+
+// It's a whole start tag, or has an odd quote and ends at its very first >.
+pub spec fn opens_element(bytes: [u8]) -> Bool {
   2 <= bytes.size <= Size.max_items()
     and bytes[0] == '<'
     and bytes[1] != '/'
     and tag_name(bytes) is not none
     and bytes.ends_with(">")
     and not bytes.ends_with("/>")
-    and stops_at(bytes, bytes.size - 1)
+    and (stops_at(bytes, bytes.size - 1) or bytes.find('>') == bytes.size - 1)
     and every at in 1..bytes.size - 1 { not stops_at(bytes, at) }
 }
 
@@ -197,6 +203,22 @@ fn read_tag(bytes: [u8], max_size: Size) -> Token? {
   Token { kind: if bytes[..size].ends_with("/>") { :empty_tag } else { :start_tag }, size, fault }
 }
 
+// Ends a start tag that ran into the next < at its first >, as `<city name='L'Aquila'>` was meant
+// to. Any other token stays as it is.
+pub fn Token.past_odd_quote(self, bytes: [u8]) -> Token {
+  proved require bytes.size == @size
+  claim result.size <= @size
+  claim result == self
+    or result.kind is :empty_tag
+    or (result.kind is :start_tag and opens_element(bytes[..result.size]))
+
+  if @fault?.problem != :bad_tag or @kind is not (:start_tag | :empty_tag) { return self }
+  tag = bytes[..(bytes.find('>') else return self) + 1]
+  if tag.ends_with("/>") { return Token { kind: :empty_tag, size: tag.size } }
+  if not is_start_tag(tag) { panic("the lexer's tags have names, and hold no <") }
+  Token { kind: :start_tag, size: tag.size }
+}
+
 // Returns the position of the first > outside quotes. No tag can hold a <, even in quotes, so one
 // of those stops the search too, and a lost quote hides nothing past it.
 fn find_tag_stop(bytes: [u8]) -> Size {
@@ -260,10 +282,15 @@ pub fn tag_name(tag: [u8]) -> Name? {
   tags.read_name(tag, if (try tag.get(1)) == '/' { 2 } else { 1 })
 }
 
-// Tells whether `bytes` are one whole start tag, and nothing more.
+// Tells whether `bytes` are one start tag, and nothing more.
 pub fn is_start_tag(bytes: [u8]) -> Bool {
-  claim result == is_whole_start_tag(bytes)
+  claim result == opens_element(bytes)
 
-  if bytes.size < 2 or bytes[0] != '<' { return false }
-  read_tag(bytes, bytes.size) == Token { kind: :start_tag, size: bytes.size }
+  if bytes.size < 2 or bytes[0] != '<' or bytes[1] == '/' or tag_name(bytes) is none {
+    return false
+  }
+
+  stop = find_tag_stop(bytes)
+  end = if stop < bytes.size { stop } else { bytes.find_or_end('>') }
+  end == bytes.size - 1 and bytes.ends_with(">") and not bytes.ends_with("/>")
 }
