@@ -47,3 +47,13 @@ func TestResumeWithDetails(t *testing.T) {
 		}
 	}
 }
+
+func TestBrokenDetailsMessage(t *testing.T) {
+	batches, err := importFeed(carrying("name"), nil, "<city><name>A & B</name><hotel/></city>")
+	must(t, err)
+	reject := batches[0].Rejects[0]
+	if reject.Start != 24 || reject.End != 32 || reject.Fault.Problem != "broken_ancestor" ||
+		reject.Fault.At != 14 || !strings.Contains(reject.Fault.Message, "detail") {
+		t.Errorf("got %+v", reject)
+	}
+}

@@ -3,8 +3,10 @@ package feedsplit
 import (
 	"encoding/xml"
 	"errors"
+	"fmt"
 	"io"
 	"reflect"
+	"regexp"
 	"strings"
 	"sync"
 	"testing"
@@ -120,18 +122,36 @@ func TestResume(t *testing.T) {
 	}
 }
 
+// expectRefusal expects New and Resume to name the option and what's allowed, and no source code.
+func expectRefusal(t *testing.T, options Options, name, allowed string) {
+	t.Helper()
+	source := regexp.MustCompile(`\.stet|\.go|where|[<>=_()]`)
+	_, errNew := New(options, nil)
+	_, errResume := Resume(options, nil, nil)
+	for _, err := range []error{errNew, errResume} {
+		text := fmt.Sprint(err)
+		if !strings.HasPrefix(text, "feedsplit: "+name+" ") || !strings.Contains(text, allowed) ||
+			source.MatchString(text) {
+			t.Errorf("wanted a plain error about %s, and got %v", name, err)
+		}
+	}
+}
+
 func TestBadOptions(t *testing.T) {
-	for mention, spoil := range map[string]func(*Options){
-		"is_local_name(listing)":                func(o *Options) { o.Listing = "h:hotel" },
-		"valid Options":                         func(o *Options) { o.Listing = "" },
-		"max_document_bytes <= max_batch_bytes": func(o *Options) { o.MaxBatchBytes = 100 },
-		"valid Limit":                           func(o *Options) { o.MaxBatchListings = 0 },
+	for _, each := range []struct {
+		name, allowed string
+		spoil         func(*Options)
+	}{
+		{"MaxNesting", "at least 1", func(o *Options) { o.MaxNesting = 0 }},
+		{"MaxDocumentBytes", "at least 1", func(o *Options) { o.MaxDocumentBytes = -1 }},
+		{"MaxBatchBytes", "at least MaxDocumentBytes", func(o *Options) { o.MaxBatchBytes = 10 }},
+		{"MaxBatchListings", "at least 1", func(o *Options) { o.MaxBatchListings = 0 }},
+		{"Listing", "without a prefix", func(o *Options) { o.Listing = "a:b" }},
+		{"Listing", "an XML name", func(o *Options) { o.Listing = "" }},
 	} {
 		options := DefaultOptions()
-		spoil(&options)
-		if _, err := New(options, nil); err == nil || !strings.Contains(err.Error(), mention) {
-			t.Errorf("wanted an error about %q, and got %v", mention, err)
-		}
+		each.spoil(&options)
+		expectRefusal(t, options, each.name, each.allowed)
 	}
 }
 
