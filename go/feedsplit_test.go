@@ -155,6 +155,26 @@ func TestBadOptions(t *testing.T) {
 	}
 }
 
+// This goes by the fields of Options, so it covers one that's added later.
+func TestEveryOptionIsRefusedByName(t *testing.T) {
+	notUTF8 := "\xff"
+	spoilers := []any{int64(0), int64(-1), int64(1<<63 - 1), notUTF8, &notUTF8, []string{notUTF8}}
+	for _, field := range reflect.VisibleFields(reflect.TypeFor[Options]()) {
+		tried := false
+		for _, bad := range spoilers {
+			if reflect.TypeOf(bad) == field.Type {
+				options := DefaultOptions()
+				reflect.ValueOf(&options).Elem().FieldByIndex(field.Index).Set(reflect.ValueOf(bad))
+				expectRefusal(t, options, field.Name, "must be")
+				tried = true
+			}
+		}
+		if !tried {
+			t.Errorf("there's no bad value to try for %s", field.Name)
+		}
+	}
+}
+
 func TestNoBatchFollowsOneThatFailed(t *testing.T) {
 	options, full, calls := DefaultOptions(), errors.New("the disk is full"), 0
 	options.MaxBatchListings = 1
