@@ -104,7 +104,7 @@ Details:
   a detail, which is then broken. A `<name a=1/>` is such a reject, and so is no detail.
 - A detail is broken if more than `MaxNesting` elements of its name are open in it, as a listing is.
 - A hotel that's too large with its details has its fault at its own start.
-- A broken detail's reject has `broken_ancestor`'s usual message, which speaks of a start tag.
+- A broken detail's reject has the same message as a malformed ancestor's. Its offset tells which it is.
 - The importer takes `-carry ""` for no names, and the names of several `-carry` flags add up.
 
 Wrappers:

@@ -183,8 +183,13 @@ export fn problem_message(problem: Problem) -> Str { problem.message }
 
 export fn default_options() -> Options { Options {} }
 
-// Tells whether `Options.carry` may have a name, so that a caller can say which one is at fault.
-// `Options.omit` may have the same names.
+// The functions below let a caller say which option is at fault.
+
+export fn largest_limit() -> Limit { Size.largest() }
+
+export fn can_be_listing(name: [u8]) -> Bool { options.is_local_name(name) }
+
+// Tells whether `Options.carry` may have a name. `Options.omit` may have the same names.
 export fn can_carry(name: [u8], listing_name: [u8]) -> Bool {
   options.can_carry(name, listing_name)
 }

@@ -13,6 +13,7 @@ import (
 	"errors"
 	"fmt"
 	"runtime"
+	"unicode/utf8"
 	"unsafe"
 )
 
@@ -90,10 +91,7 @@ func resumeNative(options Options, checkpoint []byte) (*native, error) {
 
 // build allocates a native, and has fill make its splitter.
 func build(options Options, fill func(*native, *C.feedsplit_Options) error) (*native, error) {
-	if err := errors.Join(
-		checkNames("Carry", options.Carry, options.Listing),
-		checkNames("Omit", options.Omit, options.Listing),
-	); err != nil {
+	if err := checkOptions(options); err != nil {
 		return nil, err
 	}
 	n := &native{
@@ -111,7 +109,42 @@ func build(options Options, fill func(*native, *C.feedsplit_Options) error) (*na
 	return n, nil
 }
 
-// The library refuses these names too, but wouldn't say which one, or call the option by Go's name.
+// The library refuses these options too, but wouldn't say which one, or call it by Go's name.
+func checkOptions(options Options) error {
+	if !C.feedsplit_can_be_listing(lendBytes([]byte(options.Listing))) {
+		return fmt.Errorf("feedsplit: Listing is %q, but it must be an XML name without a prefix",
+			options.Listing)
+	}
+	if options.Namespace != nil && !utf8.ValidString(*options.Namespace) {
+		return fmt.Errorf("feedsplit: Namespace is %q, but it must be UTF-8 text", *options.Namespace)
+	}
+	if err := errors.Join(
+		checkLimit("MaxDocumentBytes", options.MaxDocumentBytes),
+		checkLimit("MaxBatchBytes", options.MaxBatchBytes),
+		checkLimit("MaxBatchListings", options.MaxBatchListings),
+		checkLimit("MaxNesting", options.MaxNesting),
+		checkNames("Carry", options.Carry, options.Listing),
+		checkNames("Omit", options.Omit, options.Listing),
+	); err != nil {
+		return err
+	}
+	if options.MaxBatchBytes < options.MaxDocumentBytes {
+		return fmt.Errorf("feedsplit: MaxBatchBytes is %d, but it must be at least MaxDocumentBytes, "+
+			"which is %d", options.MaxBatchBytes, options.MaxDocumentBytes)
+	}
+	return nil
+}
+
+func checkLimit(option string, limit int64) error {
+	if largest := int64(C.feedsplit_largest_limit()); limit > largest {
+		return fmt.Errorf("feedsplit: %s is %d, but it must be at most %d", option, limit, largest)
+	}
+	if limit < 1 {
+		return fmt.Errorf("feedsplit: %s is %d, but it must be at least 1", option, limit)
+	}
+	return nil
+}
+
 func checkNames(option string, names []string, listing string) error {
 	for _, name := range names {
 		if !C.feedsplit_can_carry(lendBytes([]byte(name)), lendBytes([]byte(listing))) {

@@ -37,6 +37,6 @@ pub fn Options.carried_names(self) -> List<Text> {
 
 pub fn can_carry(name: [u8], listing: [u8]) -> Bool { is_local_name(name) and name != listing }
 
-fn is_local_name(name: [u8]) -> Bool {
+pub fn is_local_name(name: [u8]) -> Bool {
   not name.is_empty() and chars.skip_name(name, 0) == name.size
 }

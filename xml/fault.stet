@@ -18,7 +18,7 @@ pub table Problem      | message: Str {
   missing_end_tag      | "an element doesn't end"
   nested_too_deep      | "more listings are inside one another than max_nesting allows"
   too_large            | "it doesn't fit in max_document_bytes"
-  broken_ancestor      | "the start tag of an element around the listing is malformed"
+  broken_ancestor      | "an element around the listing has a broken detail or a malformed tag"
   unsure_ancestor      | "an earlier broken listing may have hidden the end of this one's parent"
   stray_end_tag        | "an end tag is left over from a broken listing"
   unsupported_encoding | "the feed isn't in UTF-8"
