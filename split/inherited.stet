@@ -36,7 +36,7 @@ pub spec fn without(omitted: [Bool], around: [Tag]) -> [Tag] {
     .map(depth => if omitted.get(depth) == true { [] } else { around[depth] })
 }
 
-// One that may be left out can stay only if its tag has the letters that begin xmlns and xml:lang.
+// One that may be left out can stay only if its tag has the letters that begin each setting's name.
 pub spec fn obeys_omit(
   omitted: [Bool],
   around: [Tag],

@@ -13,7 +13,7 @@ import ./options { Options }
 pub fn to_omit(around: [[u8]], details: [List<u8>], listing: [u8], options: Options) -> List<Bool> {
   claim inherited.obeys_omit(result, around, details, options)
   claim every depth, tag in around {
-    not (result[depth] and context.set_by(tag).has(context.base.bytes))
+    if result[depth] and context.set_by(tag) returns sets { not sets.has(context.base.bytes) }
   }
 
   var may_go = List<Bool>(), may_lose_setting = false
