@@ -230,8 +230,7 @@ fn Boundary.is_envelope(
   }
 }
 
-// If the parent's end tag comes once too often, the disputed one was the listing's. Returns its
-// end.
+// Returns the disputed tag's end, if the parent's end tag has now come once too often.
 fn Boundary.settle_dispute(self, name: [u8], ancestors: Ancestors) -> Int? {
   cut = try @cut
   is_extra = ancestors.name(0) == name and ancestors.height_of(name, cut.ended) is none

@@ -67,7 +67,7 @@ pub fn used_in(xml: [u8]) -> Set<Setting> {
     }
 
     if token.kind is :text {
-      text.append(spelled_out(piece))
+      spell_out(piece, spelled => text.extend(spelled))
       continue
     }
 
@@ -79,7 +79,7 @@ pub fn used_in(xml: [u8]) -> Set<Setting> {
       open.push(added)
     }
 
-    add_prefixes(edit used, spelled_out(piece), own)
+    spell_out(piece, spelled => add_prefixes(edit used, spelled, own))
     if token.kind is :end_tag | :empty_tag {
       closed = open.pop() else panic("checked tags are paired")
       for setting in closed { own.swap_remove(setting) }
@@ -89,10 +89,10 @@ pub fn used_in(xml: [u8]) -> Set<Setting> {
   used
 }
 
-// Only a numeric reference can spell a part of a name.
-fn spelled_out(piece: [u8]) -> List<u8> {
-  if not piece.contains("&#") { return piece }
-  chars.decode_value(piece) catch _ { panic("the references were checked") }
+// Visits a tag or a text with its references read. Most have none, and aren't copied.
+fn spell_out(piece: [u8], visit: fn([u8])) {
+  if not piece.has('&') { return visit(piece) }
+  visit(chars.decode_value(piece) catch _ { panic("the references were checked") })
 }
 
 // A value or a text can hold a name, as in `type="g:Inn"`, so any word before a colon counts.
