@@ -1,10 +1,15 @@
 # Notes
 
 ## Open questions
-None.
+- Should a broken hotel hide a lost `</city>` just because it has a whole `<city>Nice</city>` of its own?
+  It can now, since it holds a tag with an ancestor's name. If most hotels have one, a `<br>` is then
+  enough to make that loss silent.
+- Should a lost and an extra `</hotel>` pair across `</city><city id="1">Nice</city>`, if nothing else is
+  open? They do now, although that city has attributes. It reads as one hotel with a stray `</city>`, and
+  keeping them apart would stop the feed, against rule 5.
 
 ## What must always hold
-README.md gives the limits that the owner has accepted to rules 2 and 5. It gives rule 10's too.
+README.md's Limits are the exceptions to rules 2, 4, 5, 6, 9, 10 and 13, and to the other rules below.
 
 1. Every document that I'm given is well-formed XML on its own.
 2. A hotel means what it meant in the feed: the same bytes, namespaces, language, `xml:base`,
@@ -25,6 +30,7 @@ README.md gives the limits that the owner has accepted to rules 2 and 5. It give
 11. `Carry` never changes where a listing or a reject begins and ends, or where and why a feed stops.
 12. `Omit` never changes which hotels are delivered, their offsets, any reject, or where and why a feed
     stops.
+13. A feed that finishes as whole has given no hotel the wrong ancestors or details.
 
 ## Other rules
 Feeds:
@@ -44,7 +50,8 @@ Listings:
   such as names with emoji.
 
 Damage in a listing:
-- A listing's own end tag ends it, whatever is wrong before that. If that tag is lost, it ends at the
+- A listing's own end tag ends it, whatever is wrong before that, unless it seems to be in a later
+  city (below) or follows a stray `</hotels>` (see Limits). If that tag is lost, it ends at the
   next listing or at the end of an ancestor. If the tags after that place show that it went on, as an
   element that's cut short or never closed does, it ends at the next such place after them.
 - The end tag counts as lost if it isn't within `MaxDocumentBytes` of that place, or if more than
@@ -65,7 +72,8 @@ Damage in a listing:
   delivered, and the `</rooms>` is an unpaired tag outside the hotels.
 - The last tag of `<hotel><city></hotel></city>` or `<hotel></hotels>` may be the hotel's or its
   parent's, and the later end tags decide. If none does within `MaxDocumentBytes` and before the next
-  unpaired tag, the hotels that directly follow it are rejected up to that parent's end.
+  unpaired tag, the hotels that directly follow it are rejected up to that parent's end. If a district
+  follows instead, the tag is taken for the parent's (see Limits).
 - If a hotel breaks off inside a `<city>` of its own, and it's the last in its city or that's its
   second `<city>`, nothing tells whether the real city ended. The hotels up to the next `</city>` are
   then rejected, and not put in the wrong city. If that `<city>` is inside a `<country>` of the
@@ -87,9 +95,10 @@ Damage elsewhere:
   hotel's own start tag runs to that `<`.
 - Text between listings isn't checked, since it's never emitted.
 - Unreadable or unpaired tags outside the hotels stop the feed, since each later hotel's country and
-  city would be a guess. A hotel whose opening `<hotel` is itself damaged counts as one of these.
+  city would be a guess. After a broken hotel in the same parent, a stray `<` or end tag may be just a
+  reject. A hotel whose opening `<hotel` is itself damaged shows only by its end tag, if it has one.
 - A malformed tag that ends in `/>`, such as `<hotelid="1"/>`, opens nothing. So it's rejected, and the
-  feed goes on.
+  feed goes on, unless it has an end tag, which is then unpaired.
 - The feed also stops at a tag that's over `MaxDocumentBytes`, at a comment that opens twice, and at
   text or an element outside the root. So it does at a tag inside the XML declaration or the DOCTYPE.
 - When the feed stops, the listings before that place are delivered.
@@ -120,6 +129,5 @@ Batches:
 - A batch is released when the next listing doesn't fit, or at the end. A feed with no listings gives
   no batch.
 - A listing that the download broke off in is neither emitted nor rejected, since resuming may
-  complete it. The exception is a break in the text just after a stray end tag of the root, which
-  looks like the end of the feed.
+  complete it. The exception is a break soon after a stray end tag of the root (see Limits).
 - After the Go handler returns an error, that splitter gives no more batches.

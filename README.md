@@ -40,7 +40,7 @@ func importFeed(download io.Reader, store func(feedsplit.Batch) error) error {
 	if _, err := io.Copy(splitter, download); err != nil {
 		return err
 	}
-	return splitter.Finish() // This is nil only if the feed was whole.
+	return splitter.Finish() // This is nil if the feed reads as whole (see Limits).
 }
 ```
 
@@ -63,6 +63,9 @@ splitter.
 | `MaxNesting` | 8 | How many listings may be open inside one another |
 | `Carry` | none | The names of the ancestors' children that go into each document |
 | `Omit` | none | The names of the ancestors to leave out of each document |
+
+Each limit has to be at least 1, and `MaxBatchBytes` at least `MaxDocumentBytes`. The error for a refused
+option names it, and says what's allowed.
 
 [NOTES.md](NOTES.md) says how damage is handled, and [xml/fault.stet](xml/fault.stet) lists the
 problems. On one core it read 150 to 900 MB a second, depending on the feed and the machine, and a
@@ -87,11 +90,12 @@ A name is refused if it isn't an XML name, has a prefix or is the listings' own.
 - A `stray_end_tag` reject drops the innermost ancestor's details since its last listing, as they may be
   a broken hotel's. Any that they replaced count again.
 
-A hotel is never delivered without a detail that it should carry. A listing that's rejected without
-`Carry` keeps its report. Any other is rejected as `too_large` if its document would be over
-`MaxDocumentBytes` with its details. Otherwise, if one of them would be rejected as a listing in that
-place, the hotel is a `broken_ancestor`, at the first such fault. A detail of any size is read past,
-and one that no hotel carries costs nothing. Tags that stop the feed do so inside a detail too.
+Apart from the Limits below, a hotel is never delivered without a detail that it should carry. A listing
+that's rejected without `Carry` keeps its report. Any other is rejected as `too_large` if its document
+would be over `MaxDocumentBytes` with its details. Otherwise, if one of them would be rejected as a
+listing in that place, the hotel is a `broken_ancestor`, at the first such fault. A detail of any size
+is read past, and one that no hotel carries costs nothing. Tags that stop the feed do so inside a detail
+too.
 
 **A checkpoint holds the details,** so they aren't downloaded again. For another set of names it's
 refused, with `ErrOtherCarry`. One from before `Carry` existed resumes with no names, but a version from
@@ -132,7 +136,8 @@ these for the hotel, a detail or an ancestor that stays:
 So it still goes if it only repeats what's in force, if the next element sets the same thing again, or
 if nothing inside it uses its prefix. NOTES.md has one exception, for wrappers inside wrappers. The
 hotels in a wrapper that declares any of these are read again to decide, which took three times as long
-for hotels of 1 KB, and up to ten times for the smallest.
+for hotels of 1 KB. For the smallest, it took ten times, or about thirty under many namespaces or a large
+detail.
 
 ## Descriptions that are cut off, or pasted from Word
 A hotel that breaks off in a CDATA section or a comment runs on to the end of a later one.
@@ -149,9 +154,14 @@ its first `>`. In a listing, it rejects that listing as `bad_instruction`. Betwe
 over.
 
 ## Limits
-The bytes can't always show what a broken feed meant.
+The bytes can't always show what a broken feed meant. Below, *silent* means that the feed finishes as
+whole, and nothing reports the hotels that are lost or have the wrong ancestors or details. Where no
+other remedy is given, the supplier has to mend the feed. Two habits catch most of these:
+- If a feed stops, distrust the hotels from the country that it stopped in.
+- If it has a reject for a broken tag, check the ancestors of the hotels after that one. And compare the
+  number of hotels with the supplier's own.
 
-**Details:**
+**Details.** A wrong or missing one is silent, so check those of the hotels after a reject.
 - One that comes after a hotel isn't in that hotel's document, so a city that gives its name last has
   none to carry. Where a flat feed gives a new `<name>` and no new `<currency>`, the old currency stays.
 - A `<name>` that a broken hotel leaves behind is taken for its parent's, unless a stray end tag follows
@@ -165,10 +175,14 @@ The bytes can't always show what a broken feed meant.
   if you resume from a later place with a higher limit.
 
 **A section that runs over:**
+- Between the hotels, a CDATA section that runs over is silent, with no reject at all. The hotels that it
+  hides are lost, and if it hides a city's end, the next city's hotels are in that one. Count the hotels.
 - Even a well-formed hotel is rejected, if a section just quotes `<![CDATA[` and none follows directly.
 - Two hotels still come out as one, with no report, if another section directly follows the one that
   the first ran into. So they may if it ran into a stray ending, or broke off in an ordinary instruction.
-  A city's end that's hidden there goes unnoticed. If no ending comes at all, the feed is `truncated`.
+  A city's end that's hidden there goes unnoticed.
+- If no ending comes at all, as after `<?import namespace="o" />`, the rest of the feed is lost, and it's
+  `truncated` on every run. Stop retrying a download that has its full length.
 - A hidden start tag is lost. If a `<district>` began in the section, and isn't inside an ancestor in
   doubt, its hotels come out without it, and its end tag is a reject. If it has an ancestor's name, that
   end tag ends the ancestor early, and the rest of that one's hotels come out without it.
@@ -182,18 +196,78 @@ The bytes can't always show what a broken feed meant.
 district looks like its own. If an end tag within `MaxDocumentBytes` shows that the district closed,
 its hotels are part of the reject. So are those of the next districts, up to a hotel outside them or
 the end of their parent. If none does, or a second broken hotel hides it, they come out without the
-district, and the `</district>` is reported later. Hotels in no city can get the wrong ancestors in the
-same way, after one that broke off in its own `<city>`.
+district, and the `</district>` is a reject later. If the district has an ancestor's name, that tag ends
+the ancestor instead, whose other hotels come out without it, and the feed then stops. It also stops if
+`<hotel><city></hotel></city>` comes before such a district, whose hotels first come out in no city. A
+`MaxDocumentBytes` that's larger than the district helps, unless there's a second broken hotel. Hotels
+in no city can silently get the wrong ancestors in the same way, after one that broke off in its own
+`<city>`.
 
 **A hotel may hold hotels.** So a lost `</hotel>` can pair with an extra one in the same city, and the
-hotels between become part of the first, with no report if that's well formed. And if a hotel that holds
-others is too large, or its end tag is damaged, the rest of it can be taken for the feed's, which can
-stop the feed or give later hotels the wrong ancestors.
+hotels between become part of the first, with no report if that's well formed. They also pair if the extra
+one is in no city, or before the first hotel of the next, and no other city has yet had attributes or a
+hotel. The later hotels can then silently get the first one's city and country, so look at any reject
+that holds a `</city>`. And if a hotel that holds others is too large, has a damaged end tag or has a
+stray `</city>` or `<city>`, the rest of it can be taken for the feed's, which can stop the feed or
+silently give later hotels the wrong ancestors.
 
 If a supplier's hotels never hold hotels, set `MaxNesting` to 1. A hotel that has lost its end tag is
 then rejected as soon as the next `<hotel>` opens, and can't swallow it. An empty `<hotel/>` doesn't
 count. Nothing further is looked at, so the hotels of a district just after it come out without the
 district.
+
+**A broken hotel can hide a lost tag of its city.** A lost `</city>` stops the feed when its country ends,
+and the hotels until then are inside both cities. But it can be silent if that city has a hotel that lost
+its own end tag, or a broken one that holds a tag with an ancestor's name, such as a `<city>` of its own.
+So it can after any broken hotel, in a checkpoint from an older version. Refuse a document that has one
+city inside another. A lost `<city>` after a broken hotel in no city shows only as a `stray_end_tag`, so
+refuse one that has no city too.
+
+**An ancestor called `<hotels>`** is easily confused with a hotel's own tags. None of these is silent.
+- `</hotels>` written for `</hotel>` rejects the rest of that `<hotels>` as `unsure_ancestor`, if another
+  hotel there is broken.
+- A stray `</hotels>` inside a hotel can stop the feed, although the hotel has its own end tag.
+- If it's the root, one broken hotel near the end can make a whole feed `truncated` on every run, and
+  cost the hotels after it. Stop retrying a download that has its full length.
+
+**A download that breaks soon after a stray end tag of the root** can't be resumed. Right after that tag,
+it silently finishes as whole, and a few tags later it stops with `outside_root`. Compare the download's
+length with the server's, and if it's short in either case, start again with no checkpoint.
+
+**A hotel's own tags:**
+- One whose opening is damaged, as in `hotel id="4"/>` or `<hotl id="5"/>`, is silently lost if it's empty.
+  Count the hotels.
+- `<hotel/>` written for `</hotel>` is silently delivered as an empty hotel, after the real one is
+  rejected. Refuse a hotel that has no id.
+- `</hotel<br>>` makes `<br>` an ancestor of the city's later hotels. The feed stops at `</city>`, but it
+  can be silent if one of those is broken too. Refuse a document whose path you don't know.
+
+**Between the hotels:**
+- A slip in a city's own description, such as `Kids < 12` or a `<br>`, stops the feed.
+- `<city url=http://nice.fr/>` reads as an empty tag, and is rejected. Its hotels come out in no city, and
+  the feed stops at `</city>`, unless one of them is broken. Refuse a document that has no city.
+- A tag with an odd quote stops the feed as `too_large` if the next `<` isn't within `MaxDocumentBytes`.
+  Resume with a higher limit.
+
+**With `Namespace`:**
+- A hotel whose `xmlns` is misspelled is silently lost. Count the hotels, or leave `Namespace` unset and
+  check each document's.
+- A hotel of another namespace is between the hotels, so a `<br>` in it stops the feed. Leaving `Namespace`
+  unset avoids that too.
+- If an envelope is spelled exactly like its hotel, a lost `</hotel>` puts the later hotels inside that
+  envelope. The feed stops when the envelope's parent ends, but it's silent if the hotel broke off inside
+  a child. Refuse a document that has two envelopes.
+- An envelope such as `<m:hotel>` is itself rejected, with its hotels, if its tag is malformed or an
+  ancestor is broken or in doubt. A hotel beside one is like a hotel beside a district.
+
+**A supplier's error page,** such as `<error>Quota exceeded</error>`, is silently a whole feed with no
+hotels. Treat an empty import as a failure.
+
+**With `Omit`, the path to a hotel can depend on its text,** with no report. In `<hotels xmlns:geo="u">`, a
+hotel with the link `geo:43.7,7.2` keeps the wrapper, and its neighbor doesn't. Have workers accept both.
+
+**A high `MaxNesting` can take minutes,** with no warning. 3.7 MB of hotels that all end in `</Hotel>` took
+0.3 s with 8, 20 s with 1,000, and 7½ minutes with a million. Keep it as low as the feed allows.
 
 ## How sure it is
 **Proved,** for any bytes, however they're cut up. The proofs cover calls that return, and stop at
@@ -207,8 +281,9 @@ the Stet source, so they don't reach go/.
   - With `Carry`, whole elements may also follow each start tag. That they're the right details is only
     tested.
   - With `Omit`, only wrappers are left out, and never the root or one with a detail. Any other wrapper
-    always goes, unless its tag contains `xml`, as `xmlns` and `xml:lang` do. That the document keeps the
-    namespaces and language that it needs is only tested, though one step of that choice is proved.
+    always goes, unless its tag contains `xml`, as `xmlns` and `xml:lang` do. That the document keeps its
+    base, and the namespaces, language and `xml:space` that it needs, is only tested. The choice is
+    proved, but not the reading of what each tag sets and uses.
   - In a damaged feed, the splitter has to guess which tags are still open. That guess is only tested,
     and it can be wrong (see Limits).
 - **No tag inside a comment, a CDATA section or an instruction** starts a listing or ends a document.
@@ -227,7 +302,7 @@ the Stet source, so they don't reach go/.
   still is.
   - That you then get the same documents and rejects as from an unbroken run is only tested, and so is
     comparing the names to carry. If the download breaks soon after a stray end tag of the root, the
-    later hotels can be lost ([REVIEWS.md](REVIEWS.md)).
+    later hotels can be lost (see Limits).
 - The namespaces that a hotel is checked against are just those that its ancestors' tags declare.
 - No document or batch is over its limits, and no batch is empty.
 - No input puts an index out of range in the code that reads XML (xml/). Elsewhere, indexes are
@@ -247,16 +322,20 @@ made before any wrapper is left out.
   as they say. This is compared with another plain model, wherever the feed is cut or resumed, and with
   expat. On drawn damaged feeds, `Carry` moves no listing, and changes no report or failure.
 - `Omit` changes no offset, reject or failure, on drawn damaged feeds. Its documents are compared with a
-  plain model, wherever the feed is cut or resumed. In 10,000 drawn feeds, expat finds the same namespaces
-  and languages with it as without, and that the wrappers which stay are needed, apart from the one case
-  in NOTES.md.
+  plain model, wherever the feed is cut or resumed. In 10,000 drawn feeds, expat finds the same namespaces,
+  languages, bases and `xml:space` with it as without, however the prefixes are spelled, and that the
+  wrappers which stay are needed, apart from the one case in NOTES.md.
 - Resuming gives exactly the batches of an unbroken run, from every checkpoint of generated and damaged
-  feeds. A download of a damaged feed may break at any byte, apart from one case in NOTES.md.
+  feeds. A download of a damaged feed may break at any byte, apart from the case under Limits.
 - A broken hotel doesn't cost its neighbors or change their ancestors, apart from the cases in NOTES.md
   and under Limits. One hotel is cut off or added to at every byte, in 15 shapes of feed, and has
   every stretch lost, repeated or overwritten in four. Drawn hotels break off in drawn shapes, and the
   neighbors of 22,000 broken hotels are compared with expat's reading of the sound feed. Other tests
   move or misspell its end tag, make it too large, or break a second hotel in a later city.
+- In drawn feeds, a lost `</hotel>` doesn't pair with an extra one once another city holds a hotel. A
+  broken hotel with its own end tag, and no ancestor's name in it, hides no ancestor's lost end tag. An odd
+  quote does what any malformed attribute does. Envelopes called `<m:hotel>` fare as others do, apart from
+  `MaxNesting` and the Limits.
 - The hotels that a section which has run over puts in doubt are rejected, and the feed goes on. This is
   compared with a plain count of drawn tags, and tried in drawn shapes of feed.
 - An instruction whose name has a colon costs only the listing that it's in.

@@ -1,4 +1,6 @@
 # Reviews
+Bugs 1 and 3 of the first review, its gap about `xml:base` and `xml:space`, and bugs 1, 3 and 5 of the second
+are fixed. The owner has accepted the rest, and README.md gives them as limits.
 
 ## 2027-01-08, after `Omit`
 Three bugs, of which the first matters most. Documents are shown without their XML declaration.

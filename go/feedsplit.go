@@ -133,7 +133,7 @@ func (s *Splitter) Write(bytes []byte) (written int, err error) {
 }
 
 // Finish says that no more bytes will come, and hands over the last batches. It returns nil only if
-// the feed was whole, and a Fault whose Problem is "truncated" if it stopped early.
+// the feed reads as whole, and a Fault whose Problem is "truncated" if it stopped early.
 func (s *Splitter) Finish() error {
 	return s.use(func() error {
 		if err := s.native.finish(); err != nil {
