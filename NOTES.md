@@ -61,7 +61,8 @@ Damage in a listing:
   that hotel's later city tags can be taken for the feed's.
 - An extra `</hotel>` within that distance stands in for a lost one, and the hotels between become part
   of the first. It doesn't if their city or country has ended since, and another has begun that has
-  attributes or holds a hotel by then. One that holds a hotel and is still open may have any name.
+  attributes or holds a hotel by then. One that holds a hotel and is still open may have any name,
+  unless the first city's end tag then comes again.
 - But a hotel whose only fault is a stray `</city>` keeps its end tag, even if it goes on to a whole
   `<city id="1">Nice</city>` of its own.
 - An end tag with the listings' name ends a hotel whatever its prefix. But with `Namespace`, an element

@@ -143,6 +143,7 @@ func TestHostileWrappers(t *testing.T) {
 		{"chain of prefixes", chain.String(), "<p15000:hotel/>", 20, 15_000, true},
 		{"many prefixes", "<hotels" + declarations.String() + ">", "<hotel>" + many(uses.String(), 4) + "</hotel>", 20, 1, true},
 		{"deep hotel", `<hotels xmlns:q="u">`, "<hotel>" + many(`<q:a xmlns:q="v">`, 45_000) + many("</q:a>", 45_000) + "</hotel>", 20, 1, false},
+		{"many references", `<hotels xmlns:q="u">`, "<hotel>" + many("&#97;<!---->", 80_000) + " q&#58;</hotel>", 20, 1, true},
 		{"many colons", `<hotels xmlns:q="u">`, "<hotel>" + many("a", 500_000) + many(":", 500_000) + "</hotel>", 20, 1, false},
 	} {
 		t.Run(each.name, func(t *testing.T) {
@@ -200,6 +201,8 @@ func TestHostileFeeds(t *testing.T) {
 		{"endless nesting past listings", "<hotel>", many(many("<feed>", 1000)+"<hotel/><</feed>", 100), 100, "</hotel>", 0, 1},
 		{"endless nesting past damage", "<hotel>", many("<hotel/>"+many("<a>", 1000)+"< ", 100), 100, "</hotel>", 0, 1},
 		{"end tags in doubt", "", many("<city><hotel><city></hotel></city>", 1000), 200, "", 0, 200_000},
+		{"extra end tags in a deep town", "<city><hotel></city>" + many("<a>", 100_000) + "<hotel/>", many("</hotel>", 1000), 60, many("</a>", 100_000), 1, 60_001},
+		{"odd quotes", "", many("<city n='L'A'><hotel/></city>", 1000), 200, "", 0, 200_000},
 		{"many attributes", "", "<hotel" + attributes.String() + "/>", 20, "", 20, 0},
 		{"many prefixes", "", "<hotel" + prefixes.String() + "/>", 20, "", 20, 0},
 		{"overruns in deep ancestors", many("<a>", 100_000) + "<hotel>", many("<!--</a></b><!-- -->", 1<<16), 10, "</hotel><hotel/>" + many("</a>", 100_000), 0, 2},

@@ -29,12 +29,15 @@ type Cut {
   has_closed_own: Bool = false,
   // How many ancestors have ended by now, if the listing did end at the cut.
   ended: Size,
-  // If the cut is at an envelope's end tag, which may be a slip for the listing's, where that ends.
-  disputed_end: Int? = none,
+  dispute: Dispute? = none,
 }
 
+// An end tag that's taken for the feed's, but is the listing's own if its parent then ends again.
+// `depth` is how many elements were open there.
+type Dispute { end: Int, depth: Size }
+
 spec fn Cut.is_within(self, from: Int, to: Int) -> Bool {
-  from <= @ending.at <= to and (if @disputed_end is some(end) { from <= end <= to })
+  from <= @ending.at <= to and (if @dispute is some(tag) { from <= tag.end <= to })
 }
 
 // Takes an end tag that has to be an ancestor's if the listing ended at the cut. Returns false if
@@ -163,7 +166,14 @@ pub fn Boundary.step(
         return none
       }
 
-      @close(name, depth, ancestors)
+      // In `<hotel></city><town><hotel/></hotel>`, the town may be a list that the hotel left open.
+      if depth == 0 and 0 < @signs.stranded < @holders {
+        // A second such tag isn't disputed, or a mass of them would take quadratic time.
+        if (@cut?.dispute?.depth else 0) > @signs.stranded { return @fallback() }
+        @dispute(end)
+      } else {
+        @close(name, depth, ancestors)
+      }
     } else if @may_be_misspelled(name, ancestors, options) {
       ending = Ending { at: start, doubt: Doubt { ragged: max(@taken, 1), may_hold_end: true } }
       var rest = Leftovers(ending, @names() + [copy name.whole], options)
@@ -174,10 +184,9 @@ pub fn Boundary.step(
       return @own_ending(own_end, is_ragged)
     } else {
       @close_ancestor(name.whole, start, ancestors)
-      if edit @cut is some(cut) and cut.ending.at == start and name.local == options.listing {
-        cut.disputed_end = end
-      }
 
+      // An envelope's end tag may be a slip for the listing's.
+      if @cut?.ending.at == start and name.local == options.listing { @dispute(end) }
       @has_closed_root = ancestors.root_is(name.whole)
     }
   } else {
@@ -230,11 +239,16 @@ fn Boundary.is_envelope(
   }
 }
 
+fn Boundary.dispute(edit self, end: Int) {
+  if edit @cut is some(cut) { cut.dispute = Dispute { end, depth: @open.size } }
+}
+
 // Returns the disputed tag's end, if the parent's end tag has now come once too often.
 fn Boundary.settle_dispute(self, name: [u8], ancestors: Ancestors) -> Int? {
   cut = try @cut
+  tag = try cut.dispute
   is_extra = ancestors.name(0) == name and ancestors.height_of(name, cut.ended) is none
-  if is_extra and cut.depth == @open.size and not @has_envelope { cut.disputed_end } else { none }
+  if is_extra and tag.depth == @open.size and not @has_envelope { tag.end } else { none }
 }
 
 // An overlong tag is taken to open an element, until it turns out to end in />. If it does so in
@@ -315,10 +329,12 @@ fn Boundary.vacancy(self, ancestors: Ancestors) -> [u8]? {
 fn Boundary.is_in_later_parent(self, depth: Size, ancestors: Ancestors) -> Bool {
   cut = @cut else return false
   if depth < @signs.stranded {
-    // What holds the later listings may have another name than the ancestor that ended.
-    if @holders > @signs.stranded { return true }
+    if @has_later_holder(@signs.stranded, ancestors) { return true }
 
-    // Or it may have ended too. But `<hotel></city><city id="1"/></hotel>` has only a stray tag.
+    // Once a second listing has lost its end tag, what holds the later ones may have any name.
+    if depth >= cut.depth and @holders > @signs.stranded { return true }
+
+    // That city may have ended. But `<hotel></city><city id="1"/></hotel>` has only a stray tag.
     has_passed = @signs.has_listing or (@signs.has_attributes and @open.size > 1)
     if depth == 0 and has_passed { return true }
   }
@@ -351,6 +367,7 @@ fn Boundary.close(edit self, name: Name, depth: Size, ancestors: Ancestors) {
   for open in @open[depth..] { taken = max(taken, open.taken) }
   @truncate(depth)
   @count_taken(name.whole, taken, ancestors)
+  if edit @cut is some(cut) and depth < (cut.dispute?.depth else 0) { cut.dispute = none }
 
   // If an element from before a cut has closed, the listing went on past it. But an end tag with an
   // ancestor's name may be the ancestor's, until a later one turns out to be.

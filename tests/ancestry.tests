@@ -117,6 +117,7 @@ test "a hotel with a stray </city> keeps its own end tag, if no other city shows
     "</city><city n='1'>Nice</city>",
     "</city><hotel/><city>",
     "</city><near><hotel/></near>",
+    "</city><near><hotel/>",
     "<near></city><city><hotel/></city></near>",
     "<city><hotel/></city><city><hotel/></city><br>",
   )
