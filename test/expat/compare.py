@@ -144,6 +144,11 @@ def damage_one_hotel(rng):
     if 1 in depth_changes(inside) and b"city" in inside:
         return False
 
+    # If its city seems to end, and another holds a hotel, its end tag is taken for an extra one.
+    if re.search(rb"</city>.*<city>(?:(?!</city>).)*<hotel[/>]", SECTION.sub(b"<!>", inside), re.S):
+        assert victim.start() in rejects, feed
+        return False
+
     # The rest of a hotel that ends early is outside the hotels, where damage may stop the feed.
     if ends_early(FEED[victim.start():victim.start(2)] + inside):
         if has_failed:
