@@ -63,12 +63,12 @@ Damage in a listing:
   of the first. It doesn't if their city or country has ended since, and another has begun that has
   attributes or holds a hotel by then. One that holds a hotel and is still open may have any name,
   unless the first city's end tag then comes again.
-- But a hotel whose only fault is a stray `</city>` keeps its end tag, even if it goes on to a whole
-  `<city id="1">Nice</city>` of its own.
+- A city with attributes that has ended, and held no hotel, doesn't keep them apart if nothing else is
+  open. So `<hotel></city><city id="1">Nice</city></hotel>` is one reject.
 - An end tag with the listings' name ends a hotel whatever its prefix. But with `Namespace`, an element
   of that name in another namespace, such as an envelope `<m:hotel>`, keeps its own end tag. That tag is
   the hotel's only if the envelope then ends again, before another begins.
- behind are reported as rejects, and the feed goes on. But
+- End tags that a broken listing leaves behind are reported as rejects, and the feed goes on. But
   if damage leaves a sound hotel that ends early, as in `<hotel n="1"/></rooms></hotel>`, that hotel is
   delivered, and the `</rooms>` is an unpaired tag outside the hotels.
 - The last tag of `<hotel><city></hotel></city>` or `<hotel></hotels>` may be the hotel's or its
