@@ -1,36 +1,25 @@
 # Notes
 
-## Open questions
-- Should a broken hotel hide a lost `</city>` just because it has a whole `<city>Nice</city>` of its own?
-  It can now, since it holds a tag with an ancestor's name. If most hotels have one, a `<br>` is then
-  enough to make that loss silent.
-- Should a lost and an extra `</hotel>` pair across `</city><city id="1">Nice</city>`, if nothing else is
-  open? They do now, although that city has attributes. It reads as one hotel with a stray `</city>`, and
-  keeping them apart would stop the feed, against rule 5.
+README.md explains the words that are used here. Its Limits are the only exceptions to rules 2, 4, 5, 6
+and 8, and to the other rules below.
 
 ## What must always hold
-README.md's Limits are the exceptions to rules 2, 4, 5, 6, 9, 10 and 13, and to the other rules below.
-
 1. Every document that I'm given is well-formed XML on its own.
-2. A hotel means what it meant in the feed: the same bytes, namespaces, language, `xml:base`,
-   `xml:space` and ancestors, apart from the wrappers that `Omit` leaves out. `Omit` never changes the
-   namespaces, language, base or `xml:space` of a hotel or a detail.
+2. A delivered hotel has its own ancestors, apart from the wrappers that `Omit` leaves out, and exactly
+   those of their details that the rules of `Carry` give it. It and its details mean what they meant in
+   the feed, with the same bytes, namespaces, language, `xml:base` and `xml:space`. A feed that has given
+   a hotel the wrong ancestors or details doesn't finish as whole.
 3. A tag inside a comment or a CDATA section never starts or ends a hotel.
 4. Resuming from a checkpoint neither repeats nor skips a hotel. The answers are the same however the
    bytes are cut up, and wherever I resume with the same `Omit`.
 5. A broken hotel is reported, and doesn't cost me its neighbors.
 6. No batch is over my limits, and neither memory nor a checkpoint grows with the feed.
 7. Using the splitter as documented never crashes my program or harms its memory. Each call works from
-   any goroutine, however often it's made and whatever ran before it.
-8. Imports that run side by side, or one after another, each give what they would give alone.
-9. No document holds a section that has run over, and no hotel that one puts in doubt is delivered.
-10. A delivered hotel has exactly the details that the rules of `Carry` give it, with the bytes,
-    namespaces and language that they had in the feed. It never has one from an element that isn't its
-    ancestor, and is never delivered without one that it should carry.
-11. `Carry` never changes where a listing or a reject begins and ends, or where and why a feed stops.
-12. `Omit` never changes which hotels are delivered, their offsets, any reject, or where and why a feed
-    stops.
-13. A feed that finishes as whole has given no hotel the wrong ancestors or details.
+   any goroutine, however often it's made, and each import gives what it would give alone, whatever ran
+   before it or runs beside it.
+8. No document holds a section that has run over, and no hotel that one puts in doubt is delivered.
+9. Neither `Carry` nor `Omit` changes where a listing or a reject begins and ends, or where and why a
+   feed stops. Nor does `Omit` change which hotels are delivered, or any reject.
 
 ## Other rules
 Feeds:
@@ -40,31 +29,22 @@ Feeds:
   that a DTD gives a type, and XML 1.1's extra line endings don't carry over.
 
 Listings:
-- A document carries its ancestors' start tags, unless `Omit` leaves them out, and of their other
-  children only the details that `Carry` names.
 - A hotel inside a hotel is part of the outer one. It's rejected if more than `MaxNesting` elements
   with the listings' name are open in it, counting itself, whatever their namespace.
-- A rejected listing is never repaired. Its report has its offsets, its first fault and up to 200
-  bytes of its first tag.
+- A reject quotes up to 200 bytes of its first tag, and cuts no character in half.
 - Names follow the fifth edition of XML 1.0. Older parsers, Go's among them, refuse a few of those,
   such as names with emoji.
 
 Damage in a listing:
-- A listing's own end tag ends it, whatever is wrong before that, unless it seems to be in a later
-  city (below) or follows a stray `</hotels>` (see Limits). If that tag is lost, it ends at the
-  next listing or at the end of an ancestor. If the tags after that place show that it went on, as an
-  element that's cut short or never closed does, it ends at the next such place after them.
+- A broken listing ends at its own end tag, unless that's taken for an extra one in a later city, as
+  README.md describes. If its end tag is lost, it ends at the next listing or at the end of an ancestor.
+  If the tags after that place show that it went on, as an element that's cut short or never closed
+  does, it ends at the next such place after them.
 - The end tag counts as lost if it isn't within `MaxDocumentBytes` of that place, or if more than
   `MaxNesting` listings are open. So a sound hotel that goes past those limits is rejected, and the
   hotels inside it may come out as listings of their own.
 - So may the hotels inside one that breaks off. If one of those is in a `<city>` of the hotel's own,
   that hotel's later city tags can be taken for the feed's.
-- An extra `</hotel>` within that distance stands in for a lost one, and the hotels between become part
-  of the first. It doesn't if their city or country has ended since, and another has begun that has
-  attributes or holds a hotel by then. One that holds a hotel and is still open may have any name,
-  unless the first city's end tag then comes again.
-- A city with attributes that has ended, and held no hotel, doesn't keep them apart if nothing else is
-  open. So `<hotel></city><city id="1">Nice</city></hotel>` is one reject.
 - An end tag with the listings' name ends a hotel whatever its prefix. But with `Namespace`, an element
   of that name in another namespace, such as an envelope `<m:hotel>`, keeps its own end tag. That tag is
   the hotel's only if the envelope then ends again, before another begins.
@@ -80,10 +60,9 @@ Damage in a listing:
   then rejected, and not put in the wrong city. If that `<city>` is inside a `<country>` of the
   hotel's own, the same goes for the country. If no `</city>` comes, they're rejected up to the end of
   the country.
-- A comment, CDATA section or instruction that isn't closed hides everything up to the next ending, as
-  XML says. README.md says when that's reported, and which instructions end sooner.
 - All the tags in a section that has run over count, even those in a comment or section inside it.
-  They pair by name, in that section alone. An end tag counts without its `>`, and a start tag doesn't.
+  They pair by name, in that section alone. An end tag counts without its `>`. A start tag doesn't, and
+  nor does one with an odd quote.
 - After such a section, an unpaired end tag in the listing's parent is a reject, and the feed goes on.
   If it hid an extra start tag with an ancestor's name, that goes for all the ancestors.
 - An instruction's name runs to the first ASCII character that no name can have, and may begin with
@@ -102,11 +81,6 @@ Damage elsewhere:
   feed goes on, unless it has an end tag, which is then unpaired.
 - The feed also stops at a tag that's over `MaxDocumentBytes`, at a comment that opens twice, and at
   text or an element outside the root. So it does at a tag inside the XML declaration or the DOCTYPE.
-- When the feed stops, the listings before that place are delivered.
-- A lost `</city>` shows only when its country ends, so the hotels until then are inside both cities.
-  After a hotel that has lost its end tag, they may be rejected instead. The feed then stops, unless a
-  broken hotel in the first city may have taken that tag. One that has its own end tag or `/>`, and
-  holds no tag with any ancestor's name, can't have.
 
 Details:
 - A reject that's only a stray end tag, a stray `<` or a malformed tag such as `<br a=1/>` or
@@ -115,7 +89,6 @@ Details:
 - A detail is broken if more than `MaxNesting` elements of its name are open in it, as a listing is.
 - A hotel that's too large with its details has its fault at its own start.
 - A broken detail's reject has the same message as a malformed ancestor's. Its offset tells which it is.
-- The importer takes `-carry ""` for no names, and the names of several `-carry` flags add up.
 
 Wrappers:
 - Namespaces, languages and `xml:space` are compared exactly, once their references are read, so `fr`
@@ -124,11 +97,13 @@ Wrappers:
 - If several wrappers give a hotel the same namespace, language or `xml:space`, the innermost stays for it.
 - A wrapper that's left out only because it repeats what's in force still counts as using its own
   prefixes, default namespace, language and `xml:space`. So an outer wrapper may stay for those.
-- The importer takes `-omit ""` for no names, and the names of several `-omit` flags add up.
 
 Batches:
 - A batch is released when the next listing doesn't fit, or at the end. A feed with no listings gives
   no batch.
 - A listing that the download broke off in is neither emitted nor rejected, since resuming may
-  complete it. The exception is a break soon after a stray end tag of the root (see Limits).
+  complete it.
 - After the Go handler returns an error, that splitter gives no more batches.
+
+The importer:
+- It takes `-carry ""` or `-omit ""` for no names. If a flag is given several times, its names add up.

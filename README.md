@@ -9,7 +9,9 @@ the hotel keeps its namespaces, its language and the attributes of its country a
 ```
 
 The documents come in batches of a limited size. Each batch also lists the broken hotels that were
-set aside, and has a checkpoint from which a broken download can resume.
+set aside, and has a checkpoint from which a broken download can resume. A broken hotel is never
+repaired, and its report has its offsets and its first fault. When the feed stops, the hotels before that
+place are delivered.
 
 ## Build it and try it
 This needs Go 1.24 and a C compiler.
@@ -140,7 +142,8 @@ for hotels of 1 KB. For the smallest, it took ten times, or about thirty under m
 detail.
 
 ## Descriptions that are cut off, or pasted from Word
-A hotel that breaks off in a CDATA section or a comment runs on to the end of a later one.
+A comment, a CDATA section or an instruction that isn't closed hides everything up to the next ending, as
+XML says. So a hotel that breaks off in a CDATA section or a comment runs on to the end of a later one.
 - A CDATA section in a listing has *run over* if it holds `<![CDATA[`, unless another section follows
   it directly, as in `]]]]><![CDATA[>`. So has a comment in a listing that holds `<!--`.
 - That listing is rejected, with the hotels that it hides. Unless it has an earlier fault, that's
@@ -203,25 +206,35 @@ the ancestor instead, whose other hotels come out without it, and the feed then 
 in no city can silently get the wrong ancestors in the same way, after one that broke off in its own
 `<city>`.
 
-**A hotel may hold hotels.** So a lost `</hotel>` can pair with an extra one in the same city, and the
-hotels between become part of the first, with no report if that's well formed. They also pair if the extra
-one is in no city, or before the first hotel of the next, and no other city has yet had attributes or a
-hotel. The later hotels can then silently get the first one's city and country, so look at any reject
-that holds a `</city>`. And if a hotel that holds others is too large, has a damaged end tag or has a
-stray `</city>` or `<city>`, the rest of it can be taken for the feed's, which can stop the feed or
-silently give later hotels the wrong ancestors.
+**A hotel may hold hotels.** So a lost `</hotel>` can pair with an extra one, if that's within
+`MaxDocumentBytes` of where the hotel would otherwise end. The hotels between become part of the first,
+with no report if that's well formed.
+- The two tags don't pair if the first one's city or country has ended, and another has begun that has
+  attributes or holds a hotel by then. One that holds a hotel and is still open may have any name, unless
+  the first city's end tag then comes again.
+- So they do pair if the extra one is in no city, or before the first hotel of the next, and no other city
+  has yet had attributes or a hotel. They also pair past a city with attributes that has ended and held no
+  hotel, if nothing else is open, so `<hotel></city><city id="1">Nice</city></hotel>` is one reject. The
+  later hotels can then silently get the first one's city and country, so look at any reject that holds a
+  `</city>`.
+- If a hotel that holds others is too large, has a damaged end tag or has a stray `</city>` or `<city>`, the
+  rest of it can be taken for the feed's. That can stop the feed, or silently give later hotels the wrong
+  ancestors.
 
 If a supplier's hotels never hold hotels, set `MaxNesting` to 1. A hotel that has lost its end tag is
 then rejected as soon as the next `<hotel>` opens, and can't swallow it. An empty `<hotel/>` doesn't
 count. Nothing further is looked at, so the hotels of a district just after it come out without the
 district.
 
-**A broken hotel can hide a lost tag of its city.** A lost `</city>` stops the feed when its country ends,
-and the hotels until then are inside both cities. But it can be silent if that city has a hotel that lost
-its own end tag, or a broken one that holds a tag with an ancestor's name, such as a `<city>` of its own.
-So it can after any broken hotel, in a checkpoint from an older version. Refuse a document that has one
-city inside another. A lost `<city>` after a broken hotel in no city shows only as a `stray_end_tag`, so
-refuse one that has no city too.
+**A broken hotel can hide a lost tag of its city.** A lost `</city>` shows only when its country ends,
+and the feed then stops. The hotels until then are inside both cities, although after a hotel that has lost
+its end tag they may be rejected instead.
+- The loss can be silent if a broken hotel in that city may have taken the tag. That's one that has lost
+  its own end tag or `/>`, or that holds a tag with any ancestor's name, even a whole `<city>Nice</city>` of
+  its own. In a checkpoint from an older version, it can be any broken hotel. Refuse a document that has
+  one city inside another.
+- A lost `<city>` after a broken hotel in no city shows only as a `stray_end_tag`, so refuse a document that
+  has no city too.
 
 **An ancestor called `<hotels>`** is easily confused with a hotel's own tags. None of these is silent.
 - `</hotels>` written for `</hotel>` rejects the rest of that `<hotels>` as `unsure_ancestor`, if another
