@@ -72,6 +72,27 @@ func TestSplit(t *testing.T) {
 	}
 }
 
+func TestQuotedTagEndsWithAWholeCharacter(t *testing.T) {
+	feed := `<f><hotel id="` + strings.Repeat("é", 100) + `">&</hotel></f>`
+	batches, err := importFeed(DefaultOptions(), nil, feed)
+	fault := Fault{"bad_reference", "an & doesn't begin a valid reference", 216}
+	reject := Reject{3, 225, `<hotel id="` + strings.Repeat("é", 94), fault}
+	must(t, errors.Join(err, isOneBatch(batches, []Document{}, reject)))
+}
+
+func TestDocumentAtItsLimit(t *testing.T) {
+	const feed = "<f><hotel/></f>"
+	options := DefaultOptions()
+	options.MaxDocumentBytes = 53
+	batches, err := importFeed(options, nil, feed)
+	must(t, errors.Join(err, isOneBatch(batches, []Document{document(3, 11, feed)})))
+
+	options.MaxDocumentBytes = 52
+	batches, err = importFeed(options, nil, feed)
+	reject := Reject{3, 11, "<hotel/>", Fault{"too_large", "it doesn't fit in max_document_bytes", 3}}
+	must(t, errors.Join(err, isOneBatch(batches, []Document{}, reject)))
+}
+
 func TestTruncatedFeed(t *testing.T) {
 	splitter, batches := collect(t, DefaultOptions())
 	_, err := io.WriteString(splitter, sample[:120])
@@ -155,6 +176,17 @@ func TestBadOptions(t *testing.T) {
 	}
 }
 
+func TestTwoBadOptionsAreOneError(t *testing.T) {
+	options := omitting("hotel")
+	options.MaxNesting = 0
+	wanted := "feedsplit: MaxNesting is 0, but it must be at least 1\n" +
+		`feedsplit: Omit has "hotel", but each name in it must be an XML name without a prefix, ` +
+		"and not the listings' own"
+	if _, err := New(options, nil); fmt.Sprint(err) != wanted {
+		t.Errorf("got %v", err)
+	}
+}
+
 // This goes by the fields of Options, so it covers one that's added later.
 func TestEveryOptionIsRefusedByName(t *testing.T) {
 	notUTF8 := "\xff"
@@ -184,6 +216,37 @@ func TestNoBatchFollowsOneThatFailed(t *testing.T) {
 
 	_, err = io.WriteString(splitter, sample)
 	if err != full || splitter.Finish() != full || calls != 1 {
+		t.Errorf("got %v after %d calls", err, calls)
+	}
+}
+
+func TestNoCallFollowsAHandlersPanic(t *testing.T) {
+	calls := 0
+	splitter, err := New(DefaultOptions(), func(Batch) error { calls++; panic("a bug") })
+	must(t, err)
+	_, err = io.WriteString(splitter, "<f><hotel/></f>")
+	must(t, err)
+	func() {
+		defer func() {
+			if reason := recover(); reason != "a bug" {
+				t.Errorf("recovered %v", reason)
+			}
+		}()
+		splitter.Finish()
+	}()
+
+	errFinish := splitter.Finish()
+	_, errWrite := io.WriteString(splitter, "more")
+	_, errOffset := splitter.Offset()
+	for _, err := range []error{errFinish, errWrite, errOffset} {
+		if fmt.Sprint(err) != "feedsplit: an earlier call didn't return" {
+			t.Errorf("got %v", err)
+		}
+	}
+
+	splitter.Close()
+	splitter.Close()
+	if err := splitter.Finish(); err != ErrClosed || calls != 1 {
 		t.Errorf("got %v after %d calls", err, calls)
 	}
 }

@@ -188,12 +188,32 @@ test "one that holds a tag with an ancestor's name may have taken that end tag" 
   expect outcome("<f><k><city>{hotel}</k><hotel/></f>")[1..] == ["<f><hotel/></f>"]
 }
 
+test "even if that's a whole city of its own" {
+  feed = `<feed><country><city n="Nice"><hotel id="1"><city>Nice</city><br></hotel>`
+    + `<city n="Pau"><hotel id="2"/></city></country></feed>`
+  expected: List<Text> = [
+    "30..73: mismatched_tag at 65",
+    `<feed><country><city n="Nice"><city n="Pau"><hotel id="2"/></city></city></country></feed>`,
+  ]
+  expect outcome(feed) == expected
+  expect answers(feed.replace("<city>Nice</city>", "<town>Nice</town>"))
+    == expected + ["stops: mismatched_tag at 109"]
+}
+
 test "a hotel that has lost its end tag ends with its envelope, even one called m:hotel" {
   start = `<feed xmlns="urn:h" xmlns:m="urn:m"><city>`
   rest = `<m:hotel id="B"><hotel id="2"/></m:hotel></city></feed>`
   feed = start + `<m:hotel id="A"><hotel id="1"></m:hotel>` + rest
   expect outcome(feed, Options { namespace: "urn:h" })
     == ["58..72: missing_end_tag at 72", start + rest]
+}
+
+test "the next envelope has only its own details, even inside a wrapper" {
+  (root, second) =
+    (`<f xmlns="urn:h" xmlns:m="urn:m">`, `<m:hotel><name>B</name><hotel id="2"/></m:hotel>`)
+  feed = root + `<hotels><m:hotel><name>A</name><hotel id="1"></m:hotel>` + second + "</hotels></f>"
+  expect outcome(feed, Options { namespace: "urn:h", carry: ["name"], omit: ["hotels"] })
+    == ["64..78: missing_end_tag at 78", "{root}{second}</f>"]
 }
 
 // A # is a hotel, and E is the envelopes' name.

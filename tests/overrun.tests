@@ -116,6 +116,13 @@ test "a hidden start tag pairs however long it is, unless it's empty or cut shor
   }) == expected
 }
 
+test "one with an odd quote doesn't pair either" {
+  feed = "<f><city><hotel><!--<city n='L'A'></city><!-- --></hotel><hotel/></city></f>"
+  reject = "9..57: bad_comment at 16"
+  expect outcome(feed) == [reject, "57..65: unsure_ancestor at 57"]
+  expect outcome(feed.replace("L'A", "L-A")) == [reject, "<f><city><hotel/></city></f>"]
+}
+
 test "a hidden end tag counts however far out its ancestor is" {
   inside = "{"<a>".repeat(100)}<hotel><!--</city><city><!-- --></hotel>{"</a>".repeat(100)}"
   found = outcome("<feed><city>{inside}<hotel/></city><hotel/></feed>")
