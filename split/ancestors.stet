@@ -109,7 +109,7 @@ pub fn restore(saved: [SavedAncestor]) -> Ancestors? {
   for done, each in saved {
     invariant can_restore(saved[..done]) and ancestors.is_restored_from(saved[..done])
 
-    if not lexer.is_start_tag(each.tag) { return none }
+    if not lexer.can_open_element(each.tag) { return none }
     ancestors.enter(each.tag, 0)
     edit entered = ancestors.open.last() else panic("it was just entered")
     entered.fault = each.fault else entered.fault
@@ -162,7 +162,7 @@ pub fn Ancestors.enter(edit self, tag: [u8], start: Int) {
   proved require lexer.opens_element(tag)
   claim @tags() == (old self).tags() + [tag]
 
-  name = (lexer.tag_name(tag) else panic("the lexer's tags have names")).whole
+  name = lexer.name_of(tag).whole
   level = @scope.level()
   var fault = @fault()
   enter_scope(edit @scope, tag) catch found {

@@ -1,5 +1,5 @@
 fn inside(open_tags: [Str]) -> Ancestors {
-  require open_tags.all(tag => lexer.is_start_tag(tag))
+  require open_tags.all(tag => lexer.can_open_element(tag))
 
   var ancestors = Ancestors()
   for tag in open_tags { ancestors.enter(tag, 100) }

@@ -14,6 +14,7 @@ import ../xml/lexer { LongTag, Token }
 import ../xml/tags { Name }
 import ./ancestors { Ancestors, Doubt, Ending, max_search_depth }
 import ./leftovers { Leftovers }
+import ./loose_tag { LooseTag, Setting }
 import ./options { Options }
 
 // An open element. A namesake is one that a listing's end tag can close, as the first one is.
@@ -144,10 +145,10 @@ pub fn Boundary.step(
   }
 
   if token.kind is :junk { @note_damage(@open.size - 1) }
-  if token.kind is :text | :hidden | :junk { return none }
+  tag = try loose_tag.read(token, bytes)
   if @spare is none { @forget_beyond(options.max_document_bytes) }
 
-  name = lexer.tag_name(bytes) else panic("the lexer's tags have names")
+  name = tag.name
   is_ragged = @open.size > 1 or token.fault is not none
   @has_closed_root = false
   if not @has_ancestors_name { @has_ancestors_name = ancestors.has(name.whole) }
@@ -156,9 +157,9 @@ pub fn Boundary.step(
 
   // If the listing did end at the cut, this tag is between listings.
   is_between = @cut is not none and @namesakes == 1 and not is_namesake
-  tag = if is_between { token.past_odd_quote(bytes) } else { token }
-  if tag.fault is not none and not is_namesake { @note_damage(@open.size) }
-  if token.kind is :end_tag {
+  setting: Setting = if is_between { :between_listings } else { :in_listing }
+  if not is_namesake and not tag.is_whole(setting) { @note_damage(@open.size) }
+  if tag.is_end_tag() {
     if @find_closed(name, is_namesake) is some(depth) {
       if @is_in_later_parent(depth, ancestors) { return @fallback() }
       if depth == 0 and @open[1..].any(open => ancestors.has(open.name)) {
@@ -196,10 +197,10 @@ pub fn Boundary.step(
     }
 
     is_successor = @cut?.depth == @open.size and @vacancy(ancestors) == name.whole
-    if is_successor and bytes.has('=') { @signs.has_attributes = true }
+    if is_successor and tag.has_attributes() { @signs.has_attributes = true }
     if name.local == options.listing and not is_namesake { @has_envelope = true }
-    if token.fault?.problem == :too_large { @long_tag = (LongTag(bytes), @open.size) }
-    if tag.kind is :start_tag or @long_tag is not none { @push(name, bytes, is_namesake) }
+    if tag.is_overlong() { @long_tag = (LongTag(bytes), @open.size) }
+    if tag.opens(setting) or tag.is_overlong() { @push(tag, is_namesake) }
   }
 
   if @open.is_empty() { return @own_ending(end, is_ragged) }
@@ -286,8 +287,8 @@ fn Boundary.replaced_ancestors(self, ancestors: Ancestors) -> Size {
   0
 }
 
-fn Boundary.push(edit self, name: Name, tag: [u8], is_namesake: Bool) {
-  open = Open { name: name.whole, is_namesake, is_bare: not tag.has('=') }
+fn Boundary.push(edit self, tag: LooseTag, is_namesake: Bool) {
+  open = Open { name: tag.name.whole, is_namesake, is_bare: not tag.has_attributes() }
   @open_bytes += open.size()
   @namesakes += Int(open.is_namesake)
   @open.push(open)

@@ -5,6 +5,7 @@
 
 import ../xml/lexer { LongTag, Token }
 import ./ancestors { Ancestors, Doubt }
+import ./loose_tag
 
 pub type HiddenTags {
   // The heights of the ancestors with each name, in order. It's filled in at the first tag.
@@ -28,18 +29,20 @@ pub fn HiddenTags.new() -> HiddenTags { HiddenTags {} }
 pub fn HiddenTags.clear(edit self) { self = HiddenTags { heights: replace(edit @heights, Map()) } }
 
 pub fn HiddenTags.step(edit self, token: Token, bytes: [u8], ancestors: Ancestors) {
+  proved require bytes.size == token.size
+
   if token.kind is :text { return @follow_long_tag(bytes, ancestors) }
   @long_tag = none
-  if token.kind is :hidden | :junk { return }
+  tag = loose_tag.read(token, bytes) else return
   if @heights.is_empty() { @heights = ancestors.heights() }
 
-  name = (lexer.tag_name(bytes) else panic("the lexer's tags have names")).whole
+  name = tag.name.whole
   if not @has_ancestors_name { @has_ancestors_name = @heights.has(name) }
-  if token.kind is :end_tag {
+  if tag.is_end_tag() {
     @leave(name)
-  } else if token.fault?.problem == :too_large {
+  } else if tag.is_overlong() {
     @long_tag = (LongTag(bytes), copy name)
-  } else if token.kind is :start_tag and token.fault is none {
+  } else if tag.opens(:in_section) {
     @enter(name, ancestors)
   }
 }

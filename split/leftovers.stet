@@ -5,6 +5,7 @@
 
 import ../xml/lexer { Token }
 import ./ancestors { Ancestors, Doubt, Ending }
+import ./loose_tag
 import ./options { Options }
 
 pub type Leftovers {
@@ -55,10 +56,10 @@ pub fn Leftovers.step(
   }
 
   if end > @limit { return @guess() }
-  if token.kind is :text | :hidden | :junk { return none }
 
-  name = (lexer.tag_name(bytes) else panic("the lexer's tags have names")).whole
-  if token.kind is :end_tag {
+  tag = try loose_tag.read(token, bytes)
+  name = tag.name.whole
+  if tag.is_end_tag() {
     innermost = @opened.pop() else return @take_unpaired(name, end, ancestors)
 
     // Giving up at the next damage keeps these searches from overlapping.
@@ -70,7 +71,7 @@ pub fn Leftovers.step(
     @has_neighbor = true
   }
 
-  if token.past_odd_quote(bytes).kind is :start_tag { @opened.push(name) }
+  if tag.opens(:between_listings) { @opened.push(name) }
   none
 }
 

@@ -280,28 +280,35 @@ fn Reader.read_token(edit self, token: Token) -> Listing? {
   claim @trail.continues(old @trail, if succeeds { result } else { none })
   claim if succeeds { @has_just_read(result) } else { @unsettled is none }
 
-  found = if @pending is none { @read_between(token) } else { @read_inside(token) }
+  found = if @pending is none { @read_between(@mend(token)) } else { @read_inside(token) }
   @extend_trail(proof_only(found))
   found
 }
 
+// Ends a start tag that has an odd quote at its first >, unless it's a listing's own.
+fn Reader.mend(self, token: Token) -> Token {
+  if token.fault is none { return token }
+  bytes = @window.slice(@at, @at + token.size)
+  if lexer.tag_name(bytes)?.local == @options.listing.bytes { return token }
+  token.between_listings(bytes)
+}
+
 // Handles a token that's in no listing.
-fn Reader.read_between(edit self, lexed: Token) -> Listing? {
+fn Reader.read_between(edit self, token: Token) -> Listing? {
   proved require @pending is none and @unsettled is none
-  proved require @window.has(@at, @at + lexed.size)
-  proved require lexed.kind is :hidden
-    or (@lexer.section is none and lexed.describes(@window.slice(@at, @at + lexed.size)))
-  claim if succeeds and lexed.kind is not :hidden { @follows(old self, result) }
+  proved require @window.has(@at, @at + token.size)
+  proved require token.kind is :hidden
+    or (@lexer.section is none and token.loosely_describes(@window.slice(@at, @at + token.size)))
+  claim if succeeds and token.kind is not :hidden { @follows(old self, result) }
   claim if succeeds { @has_just_read(result) } else { @unsettled is none }
 
   start = @at
-  token = lexed.past_odd_quote(@window.slice(start, start + lexed.size))
   bytes = @window.slice(start, start + token.size)
 
   if token.kind is :start_tag | :empty_tag {
     if @has_root and @ancestors.is_empty() { fail Fault { problem: :outside_root, at: start } }
     @has_root = true
-    if @ancestors.is_listing(bytes, @options) { return @begin_listing(lexed) }
+    if @ancestors.is_listing(bytes, @options) { return @begin_listing(token) }
   }
 
   if token.kind is :junk and @ancestors.may_have_leftovers() {
@@ -311,19 +318,9 @@ fn Reader.read_between(edit self, lexed: Token) -> Listing? {
   if token.fault is some(fault) { fail fault.shifted(start) }
 
   match token.kind {
-    :start_tag => {
-      @ancestors.enter(bytes, start)
-      if @room() < 0 {
-        @ancestors.leave()  // The last checkpoint has to be good for a retry with a higher limit.
-        fail Fault { problem: :too_large, at: start }
-      }
-
-      @carrier?.enter(bytes, start, @ancestors, @options)
-    }
+    :start_tag => return @read_start_tag(token)
     :end_tag => return @read_end_tag(token)
-    // It may be what's left of a listing, as in `<hotelid="1"/>`.
-    :empty_tag if not tags.is_empty_tag(bytes) => return @reject_leftover(token, :bad_tag)
-    :empty_tag => @carrier?.note_empty_tag(bytes, start, edit @ancestors, @options)
+    :empty_tag => return @read_empty_tag(token)
     :text if @ancestors.is_empty() => {
       blank = bytes.skip(0, spaces)
       if blank < bytes.size { fail Fault { problem: :outside_root, at: start + blank } }
@@ -332,7 +329,43 @@ fn Reader.read_between(edit self, lexed: Token) -> Listing? {
   }
 
   @at += token.size
-  if token.kind is :start_tag | :empty_tag { @move_mark() }
+  none
+}
+
+inline fn Reader.read_start_tag(edit self, token: Token) -> Listing? {
+  proved require @is_at_other_element(token)
+  proved require lexer.opens_element(@feed().slice(@at, @at + token.size))
+  claim if succeeds { result is none and @follows(old self, result) }
+
+  (start, end) = (@at, @at + token.size)
+  tag = @window.slice(start, end)
+  @ancestors.enter(tag, start)
+  if @room() < 0 {
+    @ancestors.leave()  // The last checkpoint has to be good for a retry with a higher limit.
+    fail Fault { problem: :too_large, at: start }
+  }
+
+  @carrier?.enter(tag, start, @ancestors, @options)
+  @at = end
+  @move_mark()
+  none
+}
+
+inline fn Reader.read_empty_tag(edit self, token: Token) -> Listing? {
+  proved require @is_at_other_element(token)
+  claim @follows(old self, result)
+
+  (start, end) = (@at, @at + token.size)
+  tag = @window.slice(start, end)
+
+  // It may be what's left of a listing, as in `<hotelid="1"/>`.
+  if not tags.is_empty_tag(tag) { return @reject_leftover(token, :bad_tag) }
+
+  prove grammar.is_tag(tag, inherited.name_in(tag), "/>") by { prove tag[1] != '/' }
+  prove trail.can_pass_over(@feed().slice(start, end), @ancestors.tags(), @options)
+  @carrier?.note_empty_tag(tag, start, edit @ancestors, @options)
+  @at = end
+  @move_mark()
   none
 }
 
@@ -343,7 +376,7 @@ fn Reader.read_end_tag(edit self, token: Token) -> Listing? {
 
   (start, end) = (@at, @at + token.size)
   tag = @window.slice(start, end)
-  name = lexer.tag_name(tag) else panic("the lexer's tags have names")
+  name = lexer.name_of(tag)
 
   match @ancestors.closing(name, @options) {
     :parent => {

@@ -2,6 +2,8 @@
 
 part of reader
 
+import ./inherited
+
 // A pending listing's bytes don't count until it's returned.
 spec fn Reader.place(self, found: Listing?) -> Place {
   around = @ancestors.tags()
@@ -44,6 +46,15 @@ spec fn Reader.is_next(self, token: Token) -> Bool {
   }
 
   from.section is none and @lexer.section is none and token.describes(@feed().slice(@at, end))
+}
+
+// This token is next, and neither is in a listing nor begins one.
+spec fn Reader.is_at_other_element(self, token: Token) -> Bool {
+  @has_root
+    and @pending is none
+    and @unsettled is none
+    and @lexer.section is none
+    and inherited.is_no_listing(@ancestors.tags(), @feed().slice(@at, @at + token.size), @options)
 }
 
 // The reader is just past this listing, if there is one, and the mark is before it.

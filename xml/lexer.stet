@@ -26,6 +26,11 @@ pub spec fn Token.describes(self, bytes: [u8]) -> Bool {
   }
 }
 
+// What it still says once `between_listings` may have mended it.
+pub spec fn Token.loosely_describes(self, bytes: [u8]) -> Bool {
+  @describes(bytes) or @kind is :empty_tag or (@kind is :start_tag and opens_element(bytes))
+}
+
 pub spec fn is_markup(bytes: [u8]) -> Bool {
   bytes.size <= Size.max_items() and bytes.starts_with("<") and not bytes[1..].has('<')
 }
@@ -203,9 +208,9 @@ fn read_tag(bytes: [u8], max_size: Size) -> Token? {
   Token { kind: if bytes[..size].ends_with("/>") { :empty_tag } else { :start_tag }, size, fault }
 }
 
-// Ends a start tag that ran into the next < at its first >, as `<city name='L'Aquila'>` was meant
-// to. Any other token stays as it is.
-pub fn Token.past_odd_quote(self, bytes: [u8]) -> Token {
+// Returns the token as it's read between listings. There a start tag that ran into the next < ends
+// at its first >, as `<city name='L'Aquila'>` was meant to. Any other token stays as it is.
+pub fn Token.between_listings(self, bytes: [u8]) -> Token {
   proved require bytes.size == @size
   claim result.size <= @size
   claim result == self
@@ -215,7 +220,7 @@ pub fn Token.past_odd_quote(self, bytes: [u8]) -> Token {
   if @fault?.problem != :bad_tag or @kind is not (:start_tag | :empty_tag) { return self }
   tag = bytes[..(bytes.find('>') else return self) + 1]
   if tag.ends_with("/>") { return Token { kind: :empty_tag, size: tag.size } }
-  if not is_start_tag(tag) { panic("the lexer's tags have names, and hold no <") }
+  if not can_open_element(tag) { panic("a start tag's name comes before its first >") }
   Token { kind: :start_tag, size: tag.size }
 }
 
@@ -282,8 +287,11 @@ pub fn tag_name(tag: [u8]) -> Name? {
   tags.read_name(tag, if (try tag.get(1)) == '/' { 2 } else { 1 })
 }
 
-// Tells whether `bytes` are one start tag, and nothing more.
-pub fn is_start_tag(bytes: [u8]) -> Bool {
+// Does the same for a tag that the lexer has found.
+pub inline fn name_of(tag: [u8]) -> Name { tag_name(tag) else panic("the lexer's tags have names") }
+
+// Tells whether `bytes` are one start tag and nothing more, even if it has an odd quote.
+pub fn can_open_element(bytes: [u8]) -> Bool {
   claim result == opens_element(bytes)
 
   if bytes.size < 2 or bytes[0] != '<' or bytes[1] == '/' or tag_name(bytes) is none {
