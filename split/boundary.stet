@@ -81,8 +81,9 @@ pub type Boundary {
   namesakes: Int = 0,
   // How many of the open elements, from the outermost in, hold a listing.
   holders: Size = 0,
-  // A start tag whose end hasn't come yet, and its element's depth.
-  long_tag: (LongTag, Size)? = none,
+  // A start tag whose end hasn't come yet. It's taken to open the innermost element, until it
+  // turns out to end in />.
+  long_tag: LongTag = LongTag(),
   // The first cut that hasn't been ruled out.
   cut: Cut? = none,
   // What replaces it if it is: the first cut whose open elements are all still open.
@@ -140,8 +141,9 @@ pub fn Boundary.step(
   end = start + token.size
   if edit @leftovers is some(rest) { return rest.step(token, bytes, end, edit ancestors, options) }
   if @cut is some(cut) and end - cut.ending.at > options.max_document_bytes { return cut.ending }
-  if @follow_long_tag(token, bytes) is some(size) and @open.is_empty() {
-    return @own_ending(start + size, is_ragged: true)
+  if @long_tag.follow(token, bytes) is some(rest) and rest.kind is :empty_tag {
+    @truncate(@open.size - 1)
+    if @open.is_empty() { return @own_ending(start + rest.size, is_ragged: true) }
   }
 
   if token.kind is :junk { @note_damage(@open.size - 1) }
@@ -199,7 +201,7 @@ pub fn Boundary.step(
     is_successor = @cut?.depth == @open.size and @vacancy(ancestors) == name.whole
     if is_successor and tag.has_attributes() { @signs.has_attributes = true }
     if name.local == options.listing and not is_namesake { @has_envelope = true }
-    if tag.is_overlong() { @long_tag = (LongTag(bytes), @open.size) }
+    if tag.is_overlong() { @long_tag.begin(bytes) }
     if tag.opens(setting) or tag.is_overlong() { @push(tag, is_namesake) }
   }
 
@@ -250,23 +252,6 @@ fn Boundary.settle_dispute(self, name: [u8], ancestors: Ancestors) -> Int? {
   tag = try cut.dispute
   is_extra = ancestors.name(0) == name and ancestors.height_of(name, cut.ended) is none
   if is_extra and tag.depth == @open.size and not @has_envelope { tag.end } else { none }
-}
-
-// An overlong tag is taken to open an element, until it turns out to end in />. If it does so in
-// this token, returns how many of the token's bytes were its own.
-fn Boundary.follow_long_tag(edit self, token: Token, bytes: [u8]) -> Size? {
-  claim if result is some(size) { size <= bytes.size }
-
-  var (tag, depth) = try @long_tag.take()
-  if token.kind is not :text { return none }
-  rest = tag.read(bytes) else {
-    @long_tag = (tag, depth)
-    return none
-  }
-
-  if rest.kind is not :empty_tag { return none }
-  @truncate(depth)
-  rest.size
 }
 
 fn Boundary.cut_at(edit self, at: Int, unsure: Size = 0, ended: Size = 0) {

@@ -20,7 +20,8 @@ pub type HiddenTags {
   depth: Size = 0,
   replaced: Size = 0,
   // A start tag whose end hasn't come yet, and its name.
-  long_tag: (LongTag, List<u8>)? = none,
+  long_tag: LongTag = LongTag(),
+  long_name: List<u8> = [],
 }
 
 pub fn HiddenTags.new() -> HiddenTags { HiddenTags {} }
@@ -31,8 +32,7 @@ pub fn HiddenTags.clear(edit self) { self = HiddenTags { heights: replace(edit @
 pub fn HiddenTags.step(edit self, token: Token, bytes: [u8], ancestors: Ancestors) {
   proved require bytes.size == token.size
 
-  if token.kind is :text { return @follow_long_tag(bytes, ancestors) }
-  @long_tag = none
+  if @long_tag.follow(token, bytes)?.kind == :start_tag { @enter(@long_name, ancestors) }
   tag = loose_tag.read(token, bytes) else return
   if @heights.is_empty() { @heights = ancestors.heights() }
 
@@ -41,17 +41,10 @@ pub fn HiddenTags.step(edit self, token: Token, bytes: [u8], ancestors: Ancestor
   if tag.is_end_tag() {
     @leave(name)
   } else if tag.is_overlong() {
-    @long_tag = (LongTag(bytes), copy name)
+    @long_tag.begin(bytes)
+    @long_name = name
   } else if tag.opens(:in_section) {
     @enter(name, ancestors)
-  }
-}
-
-fn HiddenTags.follow_long_tag(edit self, text: [u8], ancestors: Ancestors) {
-  var (tag, name) = @long_tag.take() else return
-  match tag.read(text) {
-    some(rest) => if rest.kind is :start_tag { @enter(name, ancestors) }
-    none => @long_tag = (tag, name)
   }
 }
 

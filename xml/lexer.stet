@@ -259,19 +259,28 @@ spec fn open_quote(bytes: [u8], at: Int) -> u8? {
 }
 
 // Looks for the end of a start tag that's too long for one token. The rest of it comes as text.
-pub type LongTag { quote: u8? = none, last: u8 = '<' }
+pub type LongTag { is_open: Bool = false, quote: u8? = none, last: u8 = '<' }
 
-pub fn LongTag.new(beginning: [u8]) -> LongTag {
-  var tag = LongTag {}
-  _ = tag.read(beginning)
-  tag
+pub fn LongTag.new() -> LongTag { LongTag {} }
+
+// Takes the first token of such a tag.
+pub fn LongTag.begin(edit self, bytes: [u8]) {
+  self = LongTag { is_open: true }
+  _ = @read(bytes)
 }
 
-// Takes the tag's next bytes. If it ends in them, returns its kind and how many of them are its
-// own.
-pub fn LongTag.read(edit self, bytes: [u8]) -> Token? {
+// Takes any later token. If the tag ends in it, returns the tag's kind and how many of these bytes
+// are its own. A tag that runs into the next < never ends.
+pub inline fn LongTag.follow(edit self, token: Token, bytes: [u8]) -> Token? {
+  if not @is_open { return none }
+  @is_open = token.kind is :text
+  if @is_open { @read(bytes) } else { none }
+}
+
+fn LongTag.read(edit self, bytes: [u8]) -> Token? {
   for at, byte in bytes {
     if @quote is none and byte == '>' {
+      @is_open = false
       return Token { kind: if @last == '/' { :empty_tag } else { :start_tag }, size: at + 1 }
     }
 
