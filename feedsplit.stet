@@ -189,7 +189,7 @@ export fn largest_limit() -> Limit { Size.largest() }
 
 export fn can_be_listing(name: [u8]) -> Bool { options.is_local_name(name) }
 
-// Tells whether `Options.carry` may have a name. `Options.omit` may have the same names.
-export fn can_carry(name: [u8], listing_name: [u8]) -> Bool {
-  options.can_carry(name, listing_name)
+// Tells whether a name may be in `Options.carry` and `Options.omit`.
+export fn can_carry_or_omit(name: [u8], listing_name: [u8]) -> Bool {
+  options.can_carry_or_omit(name, listing_name)
 }

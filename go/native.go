@@ -147,7 +147,7 @@ func checkLimit(option string, limit int64) error {
 
 func checkNames(option string, names []string, listing string) error {
 	for _, name := range names {
-		if !C.feedsplit_can_carry(lendBytes([]byte(name)), lendBytes([]byte(listing))) {
+		if !C.feedsplit_can_carry_or_omit(lendBytes([]byte(name)), lendBytes([]byte(listing))) {
 			return fmt.Errorf("feedsplit: %s has %q, but each name in it must be an XML name "+
 				"without a prefix, and not the listings' own", option, name)
 		}

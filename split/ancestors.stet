@@ -19,13 +19,14 @@ pub const max_search_depth = 64
 // element's. After an `unsure` one, this element may have been closed and another opened.
 pub type Aftermath = no_listings | clean | untidy | ragged | unsure
 
-// How many of the innermost ancestors a listing leaves ragged, and how many it leaves unsure. The
-// first are only untidy, unless the listing may hold an ancestor's end tag.
-pub data Doubt { ragged: Size = 0, unsure: Size = 0, may_hold_end: Bool = false }
+// What one listing leaves behind. It disturbs some of the innermost ancestors, in which end tags
+// may then turn up unpaired, and it leaves some unsure. One that's only disturbed is ragged if the
+// listing may hold an ancestor's end tag, and is otherwise untidy.
+pub data Doubt { disturbed: Size = 0, unsure: Size = 0, may_hold_end: Bool = false }
 
 pub fn Doubt.join(self, other: Doubt) -> Doubt {
   Doubt {
-    ragged: max(@ragged, other.ragged),
+    disturbed: max(@disturbed, other.disturbed),
     unsure: max(@unsure, other.unsure),
     may_hold_end: @may_hold_end or other.may_hold_end,
   }
@@ -186,7 +187,7 @@ pub fn Ancestors.leave(edit self) {
 pub fn Ancestors.note(edit self, doubt: Doubt, end: Int) {
   claim @tags() == (old self).tags()
 
-  reach = max(max(doubt.ragged, doubt.unsure), 1)
+  reach = max(max(doubt.disturbed, doubt.unsure), 1)
   for height in 0..min(reach, @open.size) {
     invariant @open.size == (old @open).size and every depth, each in @open {
       before = (old @open)[depth]
@@ -203,7 +204,7 @@ pub fn Ancestors.note(edit self, doubt: Doubt, end: Int) {
 
 fn Doubt.aftermath(self, height: Size) -> Aftermath {
   if height < @unsure { return :unsure }
-  if height >= @ragged { :clean } else if @may_hold_end { :ragged } else { :untidy }
+  if height >= @disturbed { :clean } else if @may_hold_end { :ragged } else { :untidy }
 }
 
 fn Ancestor.note(edit self, aftermath: Aftermath, end: Int) {

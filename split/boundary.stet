@@ -143,7 +143,7 @@ pub fn Boundary.step(
   if @cut is some(cut) and end - cut.ending.at > options.max_document_bytes { return cut.ending }
   if @long_tag.follow(token, bytes) is some(rest) and rest.kind is :empty_tag {
     @truncate(@open.size - 1)
-    if @open.is_empty() { return @own_ending(start + rest.size, is_ragged: true) }
+    if @open.is_empty() { return @own_ending(start + rest.size, may_leave_tags: true) }
   }
 
   if token.kind is :junk { @note_damage(@open.size - 1) }
@@ -151,7 +151,7 @@ pub fn Boundary.step(
   if @spare is none { @forget_beyond(options.max_document_bytes) }
 
   name = tag.name
-  is_ragged = @open.size > 1 or token.fault is not none
+  may_leave_tags = @open.size > 1 or token.fault is not none
   @has_closed_root = false
   if not @has_ancestors_name { @has_ancestors_name = ancestors.has(name.whole) }
   is_namesake =
@@ -165,7 +165,7 @@ pub fn Boundary.step(
     if @find_closed(name, is_namesake) is some(depth) {
       if @is_in_later_parent(depth, ancestors) { return @fallback() }
       if depth == 0 and @open[1..].any(open => ancestors.has(open.name)) {
-        @leftovers = Leftovers(@own_ending(end, is_ragged), @names(), options)
+        @leftovers = Leftovers(@own_ending(end, may_leave_tags), @names(), options)
         return none
       }
 
@@ -178,13 +178,13 @@ pub fn Boundary.step(
         @close(name, depth, ancestors)
       }
     } else if @may_be_misspelled(name, ancestors, options) {
-      ending = Ending { at: start, doubt: Doubt { ragged: max(@taken, 1), may_hold_end: true } }
+      ending = Ending { at: start, doubt: Doubt { disturbed: max(@taken, 1), may_hold_end: true } }
       var rest = Leftovers(ending, @names() + [copy name.whole], options)
       found = rest.step(token, bytes, end, edit ancestors, options)
       @leftovers = rest
       return found
     } else if @settle_dispute(name.whole, ancestors) is some(own_end) {
-      return @own_ending(own_end, is_ragged)
+      return @own_ending(own_end, may_leave_tags)
     } else {
       @close_ancestor(name.whole, start, ancestors)
 
@@ -205,13 +205,13 @@ pub fn Boundary.step(
     if tag.opens(setting) or tag.is_overlong() { @push(tag, is_namesake) }
   }
 
-  if @open.is_empty() { return @own_ending(end, is_ragged) }
+  if @open.is_empty() { return @own_ending(end, may_leave_tags) }
   if @namesakes > options.max_nesting { @fallback() } else { none }
 }
 
 // A listing that has its own end can't have taken an ancestor's, unless a tag in it has that name.
-fn Boundary.own_ending(self, at: Int, is_ragged: Bool) -> Ending {
-  Ending { at, doubt: Doubt { ragged: Int(is_ragged), may_hold_end: @has_ancestors_name } }
+fn Boundary.own_ending(self, at: Int, may_leave_tags: Bool) -> Ending {
+  Ending { at, doubt: Doubt { disturbed: Int(may_leave_tags), may_hold_end: @has_ancestors_name } }
 }
 
 fn Boundary.names(self) -> List<List<u8>> { @open.map(open => open.name) }
@@ -256,7 +256,7 @@ fn Boundary.settle_dispute(self, name: [u8], ancestors: Ancestors) -> Int? {
 
 fn Boundary.cut_at(edit self, at: Int, unsure: Size = 0, ended: Size = 0) {
   if @cut is none { @signs = Signs {} }
-  doubt = Doubt { ragged: max(@taken, 1), unsure, may_hold_end: true }
+  doubt = Doubt { disturbed: max(@taken, 1), unsure, may_hold_end: true }
   @spare = Cut { ending: Ending { at, doubt }, depth: @open.size, ended }
   @cut = @cut else @spare
 }

@@ -85,6 +85,6 @@ pub fn HiddenTags.doubt(self, earlier: Doubt, ancestors: Ancestors) -> Doubt {
   // The end tags of the elements that began here are still to come. One of them may end an ancestor
   // early, as after `</city><region><city>`, and the rest then turn up further out.
   may_end_early = @open.values().sum() > @replaced
-  ragged = if may_end_early { ancestors.size() } else { 1 }
-  earlier.join(Doubt { ragged, unsure, may_hold_end: @has_ancestors_name })
+  disturbed = if may_end_early { ancestors.size() } else { 1 }
+  earlier.join(Doubt { disturbed, unsure, may_hold_end: @has_ancestors_name })
 }

@@ -23,9 +23,9 @@ pub data Options {
 }
   where is_local_name(listing), "the listing's name must be an XML name without a prefix",
     max_document_bytes <= max_batch_bytes, "a document must fit in a batch",
-    carry.all(name => can_carry(name, listing)),
+    carry.all(name => can_carry_or_omit(name, listing)),
     "each name in Carry must be an XML name without a prefix, and not the listings' own",
-    omit.all(name => can_carry(name, listing)),
+    omit.all(name => can_carry_or_omit(name, listing)),
     "each name in Omit must be an XML name without a prefix, and not the listings' own"
 
 // Returns the same list for any two options that carry the same set of names.
@@ -35,7 +35,9 @@ pub fn Options.carried_names(self) -> List<Text> {
   names
 }
 
-pub fn can_carry(name: [u8], listing: [u8]) -> Bool { is_local_name(name) and name != listing }
+pub fn can_carry_or_omit(name: [u8], listing: [u8]) -> Bool {
+  is_local_name(name) and name != listing
+}
 
 pub fn is_local_name(name: [u8]) -> Bool {
   not name.is_empty() and chars.skip_name(name, 0) == name.size

@@ -1,4 +1,4 @@
-test can_carry {
+test can_carry_or_omit {
   "name", "hotel"   => true
   "région", "hotel" => true
   "hotel", "flat"   => true

@@ -4,9 +4,12 @@
 // up to a later one's. A CDATA section that another follows directly is only quoting that opening.
 
 import ../xml/lexer { Lexer, Section }
-import ./ancestors { Ancestors, Doubt, Ending }
+import ./ancestors { Ancestors, Doubt }
 import ./hidden_tags { HiddenTags }
 import ./options { Options }
+
+// Where a section that ran over ends, and what it and the earlier ones leave behind.
+type Overrun { end: Int, doubt: Doubt }
 
 pub type Overruns {
   // The section that the latest token was part of, and whether that token was its last.
@@ -16,15 +19,15 @@ pub type Overruns {
   unread: List<u8> = [],
   has_reopened: Bool = false,
   tags: HiddenTags,
-  // The doubt so far, at each offset where it grew.
-  doubts: List<Ending> = [],
+  // Only those that added to the doubt are kept.
+  found: List<Overrun> = [],
 }
 
 pub fn Overruns.new() -> Overruns { Overruns { tags: HiddenTags() } }
 
 // Returns what the sections before an offset leave behind. Any later ones aren't this listing's.
 pub fn Overruns.doubt_at(self, end: Int) -> Doubt {
-  @doubts.last_where(each => each.at <= end)?.doubt else Doubt {}
+  @found.last_where(each => each.end <= end)?.doubt else Doubt {}
 }
 
 // Takes the next token's bytes and offset, and the section that's open after it.
@@ -54,7 +57,7 @@ fn Overruns.settle(edit self, end: Int, next: Section?, ancestors: Ancestors, op
     @read(ancestors, options)
     earlier = @doubt_at(end)
     doubt = @tags.doubt(earlier, ancestors)
-    if doubt != earlier { @doubts.push(Ending { at: end, doubt }) }
+    if doubt != earlier { @found.push(Overrun { end, doubt }) }
   }
 
   @section = none

@@ -461,7 +461,7 @@ fn Reader.end_listing(edit self, ending: Ending) -> Listing {
 
   @wrap(pending.start, @check(pending.start, ending.at)) catch fault {
     // A malformed tag may have swallowed others, as in `<hotel id="1oom/></rooms></hotel>`.
-    if fault.problem is :bad_tag { @unsettled = doubt.join(Doubt { ragged: 1 }) }
+    if fault.problem is :bad_tag { @unsettled = doubt.join(Doubt { disturbed: 1 }) }
     :reject(Reject { start: pending.start, end: @at, tag: pending.tag, fault })
   }
 }
