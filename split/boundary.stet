@@ -15,13 +15,8 @@ import ../xml/tags { Name }
 import ./ancestors { Ancestors, Doubt, Ending, max_search_depth }
 import ./leftovers { Leftovers }
 import ./loose_tag { LooseTag, Setting }
+import ./open_elements { OpenElements }
 import ./options { Options }
-
-// An open element. A namesake is one that a listing's end tag can close, as the first one is.
-// `taken` is how many ancestors may have ended inside it. A bare one has no attributes.
-type Open { name: List<u8>, is_namesake: Bool, is_bare: Bool, taken: Size = 0 }
-
-fn Open.size(self) -> Int { @name.size + "<>".size }
 
 type Cut {
   ending: Ending,
@@ -76,9 +71,7 @@ type Signs {
 }
 
 pub type Boundary {
-  open: List<Open> = [],
-  open_bytes: Int = 0,
-  namesakes: Int = 0,
+  open: OpenElements = OpenElements(),
   // How many of the open elements, from the outermost in, hold a listing.
   holders: Size = 0,
   // A start tag whose end hasn't come yet. It's taken to open the innermost element, until it
@@ -89,8 +82,6 @@ pub type Boundary {
   // What replaces it if it is: the first cut whose open elements are all still open.
   spare: Cut? = none,
   signs: Signs = Signs {},
-  // How many ancestors' end tags may have been taken for the listing's own.
-  taken: Size = 0,
   // Whether any tag has had an ancestor's name.
   has_ancestors_name: Bool = false,
   // Whether an envelope has opened. Damage may close it before its own end tag comes.
@@ -142,30 +133,30 @@ pub fn Boundary.step(
   if edit @leftovers is some(rest) { return rest.step(token, bytes, end, edit ancestors, options) }
   if @cut is some(cut) and end - cut.ending.at > options.max_document_bytes { return cut.ending }
   if @long_tag.follow(token, bytes) is some(rest) and rest.kind is :empty_tag {
-    @truncate(@open.size - 1)
-    if @open.is_empty() { return @own_ending(start + rest.size, may_leave_tags: true) }
+    @truncate(@open.size() - 1)
+    if @open.elements.is_empty() { return @own_ending(start + rest.size, may_leave_tags: true) }
   }
 
-  if token.kind is :junk { @note_damage(@open.size - 1) }
+  if token.kind is :junk { @note_damage(@open.size() - 1) }
   tag = try loose_tag.read(token, bytes)
   if @spare is none { @forget_beyond(options.max_document_bytes) }
 
   name = tag.name
-  may_leave_tags = @open.size > 1 or token.fault is not none
+  may_leave_tags = @open.size() > 1 or token.fault is not none
   @has_closed_root = false
   if not @has_ancestors_name { @has_ancestors_name = ancestors.has(name.whole) }
   is_namesake =
     name.local == options.listing and not @is_envelope(name, bytes, edit ancestors, options)
 
   // If the listing did end at the cut, this tag is between listings.
-  is_between = @cut is not none and @namesakes == 1 and not is_namesake
+  is_between = @cut is not none and @open.namesakes == 1 and not is_namesake
   setting: Setting = if is_between { :between_listings } else { :in_listing }
-  if not is_namesake and not tag.is_whole(setting) { @note_damage(@open.size) }
+  if not is_namesake and not tag.is_whole(setting) { @note_damage(@open.size()) }
   if tag.is_end_tag() {
-    if @find_closed(name, is_namesake) is some(depth) {
+    if @open.find_closed(name.whole, is_namesake) is some(depth) {
       if @is_in_later_parent(depth, ancestors) { return @fallback() }
-      if depth == 0 and @open[1..].any(open => ancestors.has(open.name)) {
-        @leftovers = Leftovers(@own_ending(end, may_leave_tags), @names(), options)
+      if depth == 0 and @open.elements[1..].any(open => ancestors.has(open.name)) {
+        @leftovers = Leftovers(@own_ending(end, may_leave_tags), @open.names(), options)
         return none
       }
 
@@ -178,8 +169,12 @@ pub fn Boundary.step(
         @close(name, depth, ancestors)
       }
     } else if @may_be_misspelled(name, ancestors, options) {
-      ending = Ending { at: start, doubt: Doubt { disturbed: max(@taken, 1), may_hold_end: true } }
-      var rest = Leftovers(ending, @names() + [copy name.whole], options)
+      ending = Ending {
+        at: start,
+        doubt: Doubt { disturbed: max(@open.taken, 1), may_hold_end: true },
+      }
+
+      var rest = Leftovers(ending, @open.names() + [copy name.whole], options)
       found = rest.step(token, bytes, end, edit ancestors, options)
       @leftovers = rest
       return found
@@ -193,20 +188,20 @@ pub fn Boundary.step(
       @has_closed_root = ancestors.root_is(name.whole)
     }
   } else {
-    if not @open.is_empty() and ancestors.is_listing(bytes, options) {
-      @holders = @open.size
-      if @spare is none { @cut_at(start, unsure: @replaced_ancestors(ancestors)) }
+    if not @open.elements.is_empty() and ancestors.is_listing(bytes, options) {
+      @holders = @open.size()
+      if @spare is none { @cut_at(start, unsure: @open.replaced_ancestors(ancestors)) }
     }
 
-    is_successor = @cut?.depth == @open.size and @vacancy(ancestors) == name.whole
+    is_successor = @cut?.depth == @open.size() and @vacancy(ancestors) == name.whole
     if is_successor and tag.has_attributes() { @signs.has_attributes = true }
     if name.local == options.listing and not is_namesake { @has_envelope = true }
     if tag.is_overlong() { @long_tag.begin(bytes) }
-    if tag.opens(setting) or tag.is_overlong() { @push(tag, is_namesake) }
+    if tag.opens(setting) or tag.is_overlong() { @open.push(tag, is_namesake) }
   }
 
-  if @open.is_empty() { return @own_ending(end, may_leave_tags) }
-  if @namesakes > options.max_nesting { @fallback() } else { none }
+  if @open.elements.is_empty() { return @own_ending(end, may_leave_tags) }
+  if @open.namesakes > options.max_nesting { @fallback() } else { none }
 }
 
 // A listing that has its own end can't have taken an ancestor's, unless a tag in it has that name.
@@ -214,11 +209,9 @@ fn Boundary.own_ending(self, at: Int, may_leave_tags: Bool) -> Ending {
   Ending { at, doubt: Doubt { disturbed: Int(may_leave_tags), may_hold_end: @has_ancestors_name } }
 }
 
-fn Boundary.names(self) -> List<List<u8>> { @open.map(open => open.name) }
-
 // Tells whether an ancestor's end tag could be a slip for the listing's own, as </hotels> could.
 fn Boundary.may_be_misspelled(self, name: Name, ancestors: Ancestors, options: Options) -> Bool {
-  is_due = @open.size == 1 and @cut is none
+  is_due = @open.size() == 1 and @cut is none
   is_longer = name.local.starts_with(options.listing) and name.local != options.listing
   is_due and is_longer and ancestors.has(name.whole)
 }
@@ -232,18 +225,18 @@ fn Boundary.is_envelope(
   edit ancestors: Ancestors,
   options: Options,
 ) -> Bool {
-  own = @open.first() else return false
+  own = @open.elements.first() else return false
   if own.name == name.whole { return false }
   if not tag.starts_with("</") { return not ancestors.is_listing(tag, options) }
 
-  match @open.last_items(max_search_depth).last_where(open => open.name == name.whole) {
+  match @open.elements.last_items(max_search_depth).last_where(open => open.name == name.whole) {
     some(open) => not open.is_namesake
     none => ancestors.has(name.whole) or @has_envelope
   }
 }
 
 fn Boundary.dispute(edit self, end: Int) {
-  if edit @cut is some(cut) { cut.dispute = Dispute { end, depth: @open.size } }
+  if edit @cut is some(cut) { cut.dispute = Dispute { end, depth: @open.size() } }
 }
 
 // Returns the disputed tag's end, if the parent's end tag has now come once too often.
@@ -251,41 +244,18 @@ fn Boundary.settle_dispute(self, name: [u8], ancestors: Ancestors) -> Int? {
   cut = try @cut
   tag = try cut.dispute
   is_extra = ancestors.name(0) == name and ancestors.height_of(name, cut.ended) is none
-  if is_extra and tag.depth == @open.size and not @has_envelope { tag.end } else { none }
+  if is_extra and tag.depth == @open.size() and not @has_envelope { tag.end } else { none }
 }
 
 fn Boundary.cut_at(edit self, at: Int, unsure: Size = 0, ended: Size = 0) {
   if @cut is none { @signs = Signs {} }
-  doubt = Doubt { disturbed: max(@taken, 1), unsure, may_hold_end: true }
-  @spare = Cut { ending: Ending { at, doubt }, depth: @open.size, ended }
+  doubt = Doubt { disturbed: max(@open.taken, 1), unsure, may_hold_end: true }
+  @spare = Cut { ending: Ending { at, doubt }, depth: @open.size(), ended }
   @cut = @cut else @spare
-}
-
-// Returns how many ancestors may have ended, and had others opened in their place.
-// In `<hotel><city>Par</city><city><hotel>`, the first hotel may have broken off in its second
-// <city>, or in its first, just before the feed went on to another city. Nothing tells which.
-fn Boundary.replaced_ancestors(self, ancestors: Ancestors) -> Size {
-  for height in reverse 0..@taken {
-    if ancestors.name(height) is some(name) and @find_open(name) is not none { return height + 1 }
-  }
-
-  0
-}
-
-fn Boundary.push(edit self, tag: LooseTag, is_namesake: Bool) {
-  open = Open { name: tag.name.whole, is_namesake, is_bare: not tag.has_attributes() }
-  @open_bytes += open.size()
-  @namesakes += Int(open.is_namesake)
-  @open.push(open)
 }
 
 // Keeps only the outermost `depth` of the open elements.
 fn Boundary.truncate(edit self, depth: Size) {
-  for open in @open[depth..] {
-    @open_bytes -= open.size()
-    @namesakes -= Int(open.is_namesake)
-  }
-
   @open.truncate(depth)
   @holders = min(@holders, depth)
   @signs.stranded = min(@signs.stranded, depth)
@@ -294,14 +264,7 @@ fn Boundary.truncate(edit self, depth: Size) {
 // Only a listing that's too large anyway can have this much open, and it mustn't fill the memory.
 // While there's a spare cut, the search's own limit sees to that.
 fn Boundary.forget_beyond(edit self, max_bytes: Size) {
-  while @open.last() is some(last) and @open_bytes - last.size() > max_bytes {
-    @truncate(@open.size - 1)
-  }
-}
-
-// Returns the depth of the element that an end tag closes, if it's in the listing.
-fn Boundary.find_closed(self, name: Name, is_namesake: Bool) -> Size? {
-  if is_namesake { @open.find_last_where(open => open.is_namesake) } else { @find_open(name.whole) }
+  while @open.are_over(max_bytes) { @truncate(@open.size() - 1) }
 }
 
 // Returns the name of the outermost ancestor that's gone, if the listing ended at the cut.
@@ -321,7 +284,7 @@ fn Boundary.is_in_later_parent(self, depth: Size, ancestors: Ancestors) -> Bool 
     if depth >= cut.depth and @holders > @signs.stranded { return true }
 
     // That city may have ended. But `<hotel></city><city id="1"/></hotel>` has only a stray tag.
-    has_passed = @signs.has_listing or (@signs.has_attributes and @open.size > 1)
+    has_passed = @signs.has_listing or (@signs.has_attributes and @open.size() > 1)
     if depth == 0 and has_passed { return true }
   }
 
@@ -329,11 +292,11 @@ fn Boundary.is_in_later_parent(self, depth: Size, ancestors: Ancestors) -> Bool 
   if depth >= cut.depth { return false }
   from = max(depth + 1, cut.later_depth())
   vacancy = @vacancy(ancestors) else return false
-  later = from + (@open[from..].find_where(open => open.name == vacancy) else return false)
-  if @open[later..].any(open => not open.is_bare) { return true }
+  later = from + (@open.elements[from..].find_where(open => open.name == vacancy) else return false)
+  if @open.elements[later..].any(open => open.has_attributes) { return true }
 
   // An end tag that could be an ancestor's is left to test the cut.
-  (later < @holders or @signs.has_listing) and not ancestors.has(@open[depth].name)
+  (later < @holders or @signs.has_listing) and not ancestors.has(@open.elements[depth].name)
 }
 
 // Tells whether an element from this depth in has taken an ancestor's place, and holds a listing.
@@ -342,17 +305,15 @@ fn Boundary.has_later_holder(self, depth: Size, ancestors: Ancestors) -> Bool {
   from = max(depth, cut.later_depth())
   (@signs.stranded > 0 or cut.gone() > 0)
     and from < @holders
-    and @open[from..@holders].any(open => ancestors.has(open.name))
+    and @open.elements[from..@holders].any(open => ancestors.has(open.name))
 }
 
 fn Boundary.close(edit self, name: Name, depth: Size, ancestors: Ancestors) {
   if @has_later_holder(depth, ancestors) { @signs.has_listing = true }
-  if depth < @open.size - 1 { @note_damage(@open.size - 1) }
+  if depth < @open.size() - 1 { @note_damage(@open.size() - 1) }
 
-  var taken: Size = 0
-  for open in @open[depth..] { taken = max(taken, open.taken) }
+  @open.close(name.whole, depth, ancestors)
   @truncate(depth)
-  @count_taken(name.whole, taken, ancestors)
   if edit @cut is some(cut) and depth < (cut.dispute?.depth else 0) { cut.dispute = none }
 
   // If an element from before a cut has closed, the listing went on past it. But an end tag with an
@@ -361,46 +322,28 @@ fn Boundary.close(edit self, name: Name, depth: Size, ancestors: Ancestors) {
   if edit @cut is some(cut) and depth < cut.depth {
     cut.depth = depth
     cut.has_closed_own = true
-    if not cut.follow(name.whole, @taken, ancestors) { @cut = none }
+    if not cut.follow(name.whole, @open.taken, ancestors) { @cut = none }
   }
 }
 
 // Takes an end tag that closes nothing in the listing, and so may be an ancestor's.
 fn Boundary.close_ancestor(edit self, name: [u8], start: Int, ancestors: Ancestors) {
   height = ancestors.height_of(name, 0) else return
-  @note_damage(@open.size - 1)
+  @note_damage(@open.size() - 1)
   if @spare is none { @cut_at(start, ended: height) }
-  @signs.stranded = @open.size
-  @count_taken(name, @open.last()?.taken else 0, ancestors)
+  @signs.stranded = @open.size()
+  @open.note_ancestors_end(name, ancestors)
 
   // Inside a second broken listing, the tag says nothing about the first.
-  if @namesakes > 1 { return }
-  if edit @spare is some(spare) { _ = spare.follow(name, @taken, ancestors) }
-  if edit @cut is some(cut) and not cut.follow(name, @taken, ancestors) { @cut = @spare }
+  if @open.namesakes > 1 { return }
+  if edit @spare is some(spare) { _ = spare.follow(name, @open.taken, ancestors) }
+  if edit @cut is some(cut) and not cut.follow(name, @open.taken, ancestors) { @cut = @spare }
 }
 
 // Notes damage to the element at this depth, such as a tag that's cut short or missing. If that
 // element began after a cut, and is in no other listing, then this listing went on past the cut.
 fn Boundary.note_damage(edit self, depth: Int) {
-  if @namesakes > 1 { return }
+  if @open.namesakes > 1 { return }
   if @spare is some(spare) and spare.is_ruled_out_by_damage(depth) { @spare = none }
   if @cut is some(cut) and cut.is_ruled_out_by_damage(depth) { @cut = @spare }
-}
-
-// Notes an end tag that follows those of `earlier` ancestors, and so may be the next one's.
-fn Boundary.count_taken(edit self, name: [u8], earlier: Size, ancestors: Ancestors) {
-  taken = earlier + Int(earlier < max_search_depth and ancestors.name(earlier) == name)
-  if edit @open.last() is some(outer) { outer.taken = max(outer.taken, taken) }
-  @taken = max(@taken, taken)
-}
-
-// Returns the depth of the innermost element with this name. It can't reach out of the innermost
-// listing, or one stray tag could join two broken listings and all the sound ones between them.
-fn Boundary.find_open(self, name: [u8]) -> Size? {
-  for depth in reverse max(@open.size - max_search_depth, 0)..@open.size {
-    if @open[depth].name == name { return depth }
-    if @open[depth].is_namesake { break }
-  }
-
-  none
 }

@@ -15,6 +15,6 @@ test "no damage that repeats without end makes the search hold more and more" (p
     bytes = feed[at..at + token.size]
     if boundary.step(token, bytes, at, edit around, options) is not none { return }
     at += token.size
-    expect boundary.open.sum(open => open.name.size + 2) <= 4 * options.max_document_bytes
+    expect boundary.open.elements.sum(open => open.name.size + 2) <= 4 * options.max_document_bytes
   }
 }
