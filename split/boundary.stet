@@ -13,52 +13,19 @@
 import ../xml/lexer { LongTag, Token }
 import ../xml/tags { Name }
 import ./ancestors { Ancestors, Doubt, Ending, max_search_depth }
+import ./cuts { Cut, Cuts }
 import ./leftovers { Leftovers }
 import ./loose_tag { LooseTag, Setting }
 import ./open_elements { OpenElements }
 import ./options { Options }
 
-type Cut {
-  ending: Ending,
-  // How many of the elements that were open at the cut still are, and whether any has closed.
-  depth: Size,
-  has_closed_own: Bool = false,
-  // How many ancestors have ended by now, if the listing did end at the cut.
-  ended: Size,
-  dispute: Dispute? = none,
-}
-
-// An end tag that's taken for the feed's, but is the listing's own if its parent then ends again.
-// `depth` is how many elements were open there.
-type Dispute { end: Int, depth: Size }
-
-spec fn Cut.is_within(self, from: Int, to: Int) -> Bool {
-  from <= @ending.at <= to and (if @dispute is some(tag) { from <= tag.end <= to })
-}
-
-// Takes an end tag that has to be an ancestor's if the listing ended at the cut. Returns false if
-// no such ancestor is left.
-fn Cut.follow(edit self, name: [u8], taken: Size, ancestors: Ancestors) -> Bool {
-  height = ancestors.height_of(name, @ended) else return false
-
-  // The end tags that should have come first are missing, so it seems that the listing took them.
-  if height > @ended and taken > 0 { @ending.doubt.unsure = max(@ending.doubt.unsure, height) }
-  @ended = height + 1
-  true
-}
-
-// Once an ancestor has plainly ended, later damage is the feed's.
-fn Cut.is_ruled_out_by_damage(self, depth: Int) -> Bool {
-  @depth <= depth and (@ended == 0 or @has_closed_own)
-}
-
 // Returns how many ancestors have ended since the listing began, or may have.
-fn Cut.gone(self) -> Size { max(@ended, @ending.doubt.unsure) }
+fn gone(cut: Cut) -> Size { max(cut.ended, cut.ending.doubt.unsure) }
 
 // Returns the least depth of an element that has taken their place. If they're only in doubt, it
 // opened before the cut.
-fn Cut.later_depth(self) -> Size {
-  if @ended < @gone() { 0 } else { @depth }
+fn later_depth(cut: Cut) -> Size {
+  if cut.ended < gone(cut) { 0 } else { cut.depth }
 }
 
 // The signs since a cut that the feed has gone on to another city. They outlast that city.
@@ -77,10 +44,7 @@ pub type Boundary {
   // A start tag whose end hasn't come yet. It's taken to open the innermost element, until it
   // turns out to end in />.
   long_tag: LongTag = LongTag(),
-  // The first cut that hasn't been ruled out.
-  cut: Cut? = none,
-  // What replaces it if it is: the first cut whose open elements are all still open.
-  spare: Cut? = none,
+  cuts: Cuts = Cuts(),
   signs: Signs = Signs {},
   // Whether any tag has had an ancestor's name.
   has_ancestors_name: Bool = false,
@@ -95,13 +59,11 @@ pub type Boundary {
 pub fn Boundary.new() -> Boundary { Boundary {} }
 
 // Returns the ending that the search may yet fall back on.
-pub fn Boundary.fallback(self) -> Ending? { @leftovers?.ending else @cut?.ending }
+pub fn Boundary.fallback(self) -> Ending? { @leftovers?.ending else @cuts.first?.ending }
 
 // Every ending that the search may yet fall back on is between these offsets.
 pub spec fn Boundary.is_within(self, from: Int, to: Int) -> Bool {
-  (if @cut is some(cut) { cut.is_within(from, to) })
-    and (if @spare is some(spare) { spare.is_within(from, to) })
-    and (if @leftovers is some(rest) { rest.is_within(from, to) })
+  @cuts.are_within(from, to) and (if @leftovers is some(rest) { rest.is_within(from, to) })
 }
 
 // Returns where the listing ended, given that the feed has no more bytes. That's none if it's the
@@ -131,7 +93,10 @@ pub fn Boundary.step(
 
   end = start + token.size
   if edit @leftovers is some(rest) { return rest.step(token, bytes, end, edit ancestors, options) }
-  if @cut is some(cut) and end - cut.ending.at > options.max_document_bytes { return cut.ending }
+  if @cuts.first is some(cut) and end - cut.ending.at > options.max_document_bytes {
+    return cut.ending
+  }
+
   if @long_tag.follow(token, bytes) is some(rest) and rest.kind is :empty_tag {
     @truncate(@open.size() - 1)
     if @open.elements.is_empty() { return @own_ending(start + rest.size, may_leave_tags: true) }
@@ -139,7 +104,7 @@ pub fn Boundary.step(
 
   if token.kind is :junk { @note_damage(@open.size() - 1) }
   tag = try loose_tag.read(token, bytes)
-  if @spare is none { @forget_beyond(options.max_document_bytes) }
+  if @cuts.need_spare() { @forget_beyond(options.max_document_bytes) }
 
   name = tag.name
   may_leave_tags = @open.size() > 1 or token.fault is not none
@@ -149,7 +114,7 @@ pub fn Boundary.step(
     name.local == options.listing and not @is_envelope(name, bytes, edit ancestors, options)
 
   // If the listing did end at the cut, this tag is between listings.
-  is_between = @cut is not none and @open.namesakes == 1 and not is_namesake
+  is_between = @cuts.first is not none and @open.namesakes == 1 and not is_namesake
   setting: Setting = if is_between { :between_listings } else { :in_listing }
   if not is_namesake and not tag.is_whole(setting) { @note_damage(@open.size()) }
   if tag.is_end_tag() {
@@ -163,8 +128,8 @@ pub fn Boundary.step(
       // In `<hotel></city><town><hotel/></hotel>`, the town may be a list that the hotel left open.
       if depth == 0 and 0 < @signs.stranded < @holders {
         // A second such tag isn't disputed, or a mass of them would take quadratic time.
-        if (@cut?.dispute?.depth else 0) > @signs.stranded { return @fallback() }
-        @dispute(end)
+        if @cuts.have_dispute_in(@signs.stranded) { return @fallback() }
+        @cuts.dispute(end, @open.size())
       } else {
         @close(name, depth, ancestors)
       }
@@ -178,22 +143,26 @@ pub fn Boundary.step(
       found = rest.step(token, bytes, end, edit ancestors, options)
       @leftovers = rest
       return found
-    } else if @settle_dispute(name.whole, ancestors) is some(own_end) {
+    } else if not @has_envelope
+        and @cuts.settle_dispute(name.whole, @open.size(), ancestors) is some(own_end) {
       return @own_ending(own_end, may_leave_tags)
     } else {
       @close_ancestor(name.whole, start, ancestors)
 
       // An envelope's end tag may be a slip for the listing's.
-      if @cut?.ending.at == start and name.local == options.listing { @dispute(end) }
+      if @cuts.first?.ending.at == start and name.local == options.listing {
+        @cuts.dispute(end, @open.size())
+      }
+
       @has_closed_root = ancestors.root_is(name.whole)
     }
   } else {
     if not @open.elements.is_empty() and ancestors.is_listing(bytes, options) {
       @holders = @open.size()
-      if @spare is none { @cut_at(start, unsure: @open.replaced_ancestors(ancestors)) }
+      if @cuts.need_spare() { @cut_at(start, unsure: @open.replaced_ancestors(ancestors)) }
     }
 
-    is_successor = @cut?.depth == @open.size() and @vacancy(ancestors) == name.whole
+    is_successor = @cuts.first?.depth == @open.size() and @vacancy(ancestors) == name.whole
     if is_successor and tag.has_attributes() { @signs.has_attributes = true }
     if name.local == options.listing and not is_namesake { @has_envelope = true }
     if tag.is_overlong() { @long_tag.begin(bytes) }
@@ -211,7 +180,7 @@ fn Boundary.own_ending(self, at: Int, may_leave_tags: Bool) -> Ending {
 
 // Tells whether an ancestor's end tag could be a slip for the listing's own, as </hotels> could.
 fn Boundary.may_be_misspelled(self, name: Name, ancestors: Ancestors, options: Options) -> Bool {
-  is_due = @open.size() == 1 and @cut is none
+  is_due = @open.size() == 1 and @cuts.first is none
   is_longer = name.local.starts_with(options.listing) and name.local != options.listing
   is_due and is_longer and ancestors.has(name.whole)
 }
@@ -235,23 +204,10 @@ fn Boundary.is_envelope(
   }
 }
 
-fn Boundary.dispute(edit self, end: Int) {
-  if edit @cut is some(cut) { cut.dispute = Dispute { end, depth: @open.size() } }
-}
-
-// Returns the disputed tag's end, if the parent's end tag has now come once too often.
-fn Boundary.settle_dispute(self, name: [u8], ancestors: Ancestors) -> Int? {
-  cut = try @cut
-  tag = try cut.dispute
-  is_extra = ancestors.name(0) == name and ancestors.height_of(name, cut.ended) is none
-  if is_extra and tag.depth == @open.size() and not @has_envelope { tag.end } else { none }
-}
-
 fn Boundary.cut_at(edit self, at: Int, unsure: Size = 0, ended: Size = 0) {
-  if @cut is none { @signs = Signs {} }
+  if @cuts.first is none { @signs = Signs {} }
   doubt = Doubt { disturbed: max(@open.taken, 1), unsure, may_hold_end: true }
-  @spare = Cut { ending: Ending { at, doubt }, depth: @open.size(), ended }
-  @cut = @cut else @spare
+  @cuts.add(Ending { at, doubt }, @open.size(), ended)
 }
 
 // Keeps only the outermost `depth` of the open elements.
@@ -269,14 +225,14 @@ fn Boundary.forget_beyond(edit self, max_bytes: Size) {
 
 // Returns the name of the outermost ancestor that's gone, if the listing ended at the cut.
 fn Boundary.vacancy(self, ancestors: Ancestors) -> [u8]? {
-  ancestors.name(try Size.of((try @cut).gone() - 1))
+  ancestors.name(try Size.of(gone(try @cuts.first) - 1))
 }
 
 // Tells whether an end tag for the element at this depth is really a later listing's. It is if it
 // would reach back past the cut, and past another city that has attributes or holds a listing, as
 // in `<hotel></city><city><hotel/></hotel>`. Any other <city> is taken for the listing's own.
 fn Boundary.is_in_later_parent(self, depth: Size, ancestors: Ancestors) -> Bool {
-  cut = @cut else return false
+  cut = @cuts.first else return false
   if depth < @signs.stranded {
     if @has_later_holder(@signs.stranded, ancestors) { return true }
 
@@ -290,7 +246,7 @@ fn Boundary.is_in_later_parent(self, depth: Size, ancestors: Ancestors) -> Bool 
 
   // Otherwise a city has to be open, since a sound listing may have whole ones of its own.
   if depth >= cut.depth { return false }
-  from = max(depth + 1, cut.later_depth())
+  from = max(depth + 1, later_depth(cut))
   vacancy = @vacancy(ancestors) else return false
   later = from + (@open.elements[from..].find_where(open => open.name == vacancy) else return false)
   if @open.elements[later..].any(open => open.has_attributes) { return true }
@@ -301,9 +257,9 @@ fn Boundary.is_in_later_parent(self, depth: Size, ancestors: Ancestors) -> Bool 
 
 // Tells whether an element from this depth in has taken an ancestor's place, and holds a listing.
 fn Boundary.has_later_holder(self, depth: Size, ancestors: Ancestors) -> Bool {
-  cut = @cut else return false
-  from = max(depth, cut.later_depth())
-  (@signs.stranded > 0 or cut.gone() > 0)
+  cut = @cuts.first else return false
+  from = max(depth, later_depth(cut))
+  (@signs.stranded > 0 or gone(cut) > 0)
     and from < @holders
     and @open.elements[from..@holders].any(open => ancestors.has(open.name))
 }
@@ -314,36 +270,23 @@ fn Boundary.close(edit self, name: Name, depth: Size, ancestors: Ancestors) {
 
   @open.close(name.whole, depth, ancestors)
   @truncate(depth)
-  if edit @cut is some(cut) and depth < (cut.dispute?.depth else 0) { cut.dispute = none }
-
-  // If an element from before a cut has closed, the listing went on past it. But an end tag with an
-  // ancestor's name may be the ancestor's, until a later one turns out to be.
-  if @spare is some(spare) and depth < spare.depth { @spare = none }
-  if edit @cut is some(cut) and depth < cut.depth {
-    cut.depth = depth
-    cut.has_closed_own = true
-    if not cut.follow(name.whole, @open.taken, ancestors) { @cut = none }
-  }
+  @cuts.note_close(name.whole, depth, @open.taken, ancestors)
 }
 
 // Takes an end tag that closes nothing in the listing, and so may be an ancestor's.
 fn Boundary.close_ancestor(edit self, name: [u8], start: Int, ancestors: Ancestors) {
   height = ancestors.height_of(name, 0) else return
   @note_damage(@open.size() - 1)
-  if @spare is none { @cut_at(start, ended: height) }
+  if @cuts.need_spare() { @cut_at(start, ended: height) }
   @signs.stranded = @open.size()
   @open.note_ancestors_end(name, ancestors)
 
   // Inside a second broken listing, the tag says nothing about the first.
-  if @open.namesakes > 1 { return }
-  if edit @spare is some(spare) { _ = spare.follow(name, @open.taken, ancestors) }
-  if edit @cut is some(cut) and not cut.follow(name, @open.taken, ancestors) { @cut = @spare }
+  if @open.namesakes <= 1 { @cuts.note_ancestors_end(name, @open.taken, ancestors) }
 }
 
-// Notes damage to the element at this depth, such as a tag that's cut short or missing. If that
-// element began after a cut, and is in no other listing, then this listing went on past the cut.
+// Notes damage to the element at this depth, such as a tag that's cut short or missing. Inside a
+// second broken listing, that says nothing about the first.
 fn Boundary.note_damage(edit self, depth: Int) {
-  if @open.namesakes > 1 { return }
-  if @spare is some(spare) and spare.is_ruled_out_by_damage(depth) { @spare = none }
-  if @cut is some(cut) and cut.is_ruled_out_by_damage(depth) { @cut = @spare }
+  if @open.namesakes <= 1 { @cuts.note_damage(depth) }
 }

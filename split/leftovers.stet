@@ -2,6 +2,9 @@
 //
 // In `<hotel><city>Nice</hotel></city>`, the last tag may be the hotel's own or its parent's. If
 // it's the hotel's, the parent's is still to come, and that one will then be one too many.
+//
+// Several end tags in a row may be disputed here, since the search for the listing's own is over.
+// During that search a cut can dispute one tag too, and cuts.stet says why that's kept apart.
 
 import ../xml/lexer { Token }
 import ./ancestors { Ancestors, Doubt, Ending }
