@@ -13,39 +13,20 @@
 import ../xml/lexer { LongTag, Token }
 import ../xml/tags { Name }
 import ./ancestors { Ancestors, Doubt, Ending, max_search_depth }
-import ./cuts { Cut, Cuts }
+import ./cuts { Cuts }
+import ./later_city { LaterCity }
 import ./leftovers { Leftovers }
 import ./loose_tag { LooseTag, Setting }
 import ./open_elements { OpenElements }
 import ./options { Options }
 
-// Returns how many ancestors have ended since the listing began, or may have.
-fn gone(cut: Cut) -> Size { max(cut.ended, cut.ending.doubt.unsure) }
-
-// Returns the least depth of an element that has taken their place. If they're only in doubt, it
-// opened before the cut.
-fn later_depth(cut: Cut) -> Size {
-  if cut.ended < gone(cut) { 0 } else { cut.depth }
-}
-
-// The signs since a cut that the feed has gone on to another city. They outlast that city.
-type Signs {
-  // How many of the open elements were open at an ancestor's end tag that closed none of them.
-  stranded: Size = 0,
-  // What the elements that took an ancestor's place have had.
-  has_attributes: Bool = false,
-  has_listing: Bool = false,
-}
-
 pub type Boundary {
   open: OpenElements = OpenElements(),
-  // How many of the open elements, from the outermost in, hold a listing.
-  holders: Size = 0,
   // A start tag whose end hasn't come yet. It's taken to open the innermost element, until it
   // turns out to end in />.
   long_tag: LongTag = LongTag(),
   cuts: Cuts = Cuts(),
-  signs: Signs = Signs {},
+  later_city: LaterCity = LaterCity(),
   // Whether any tag has had an ancestor's name.
   has_ancestors_name: Bool = false,
   // Whether an envelope has opened. Damage may close it before its own end tag comes.
@@ -119,16 +100,16 @@ pub fn Boundary.step(
   if not is_namesake and not tag.is_whole(setting) { @note_damage(@open.size()) }
   if tag.is_end_tag() {
     if @open.find_closed(name.whole, is_namesake) is some(depth) {
-      if @is_in_later_parent(depth, ancestors) { return @fallback() }
+      verdict = @later_city.judge(depth, @open.elements, @cuts.first, ancestors)
+      if verdict is :later_city { return @fallback() }
       if depth == 0 and @open.elements[1..].any(open => ancestors.has(open.name)) {
         @leftovers = Leftovers(@own_ending(end, may_leave_tags), @open.names(), options)
         return none
       }
 
-      // In `<hotel></city><town><hotel/></hotel>`, the town may be a list that the hotel left open.
-      if depth == 0 and 0 < @signs.stranded < @holders {
+      if verdict is :unclear {
         // A second such tag isn't disputed, or a mass of them would take quadratic time.
-        if @cuts.have_dispute_in(@signs.stranded) { return @fallback() }
+        if @cuts.have_dispute_in(@later_city.stranded) { return @fallback() }
         @cuts.dispute(end, @open.size())
       } else {
         @close(name, depth, ancestors)
@@ -158,12 +139,14 @@ pub fn Boundary.step(
     }
   } else {
     if not @open.elements.is_empty() and ancestors.is_listing(bytes, options) {
-      @holders = @open.size()
+      @later_city.note_listing(@open.size())
       if @cuts.need_spare() { @cut_at(start, unsure: @open.replaced_ancestors(ancestors)) }
     }
 
-    is_successor = @cuts.first?.depth == @open.size() and @vacancy(ancestors) == name.whole
-    if is_successor and tag.has_attributes() { @signs.has_attributes = true }
+    if @cuts.first is some(cut) {
+      @later_city.note_start_tag(tag, @open.size(), cut, ancestors)
+    }
+
     if name.local == options.listing and not is_namesake { @has_envelope = true }
     if tag.is_overlong() { @long_tag.begin(bytes) }
     if tag.opens(setting) or tag.is_overlong() { @open.push(tag, is_namesake) }
@@ -205,7 +188,7 @@ fn Boundary.is_envelope(
 }
 
 fn Boundary.cut_at(edit self, at: Int, unsure: Size = 0, ended: Size = 0) {
-  if @cuts.first is none { @signs = Signs {} }
+  if @cuts.first is none { @later_city.note_first_cut() }
   doubt = Doubt { disturbed: max(@open.taken, 1), unsure, may_hold_end: true }
   @cuts.add(Ending { at, doubt }, @open.size(), ended)
 }
@@ -213,8 +196,7 @@ fn Boundary.cut_at(edit self, at: Int, unsure: Size = 0, ended: Size = 0) {
 // Keeps only the outermost `depth` of the open elements.
 fn Boundary.truncate(edit self, depth: Size) {
   @open.truncate(depth)
-  @holders = min(@holders, depth)
-  @signs.stranded = min(@signs.stranded, depth)
+  @later_city.truncate(depth)
 }
 
 // Only a listing that's too large anyway can have this much open, and it mustn't fill the memory.
@@ -223,49 +205,8 @@ fn Boundary.forget_beyond(edit self, max_bytes: Size) {
   while @open.are_over(max_bytes) { @truncate(@open.size() - 1) }
 }
 
-// Returns the name of the outermost ancestor that's gone, if the listing ended at the cut.
-fn Boundary.vacancy(self, ancestors: Ancestors) -> [u8]? {
-  ancestors.name(try Size.of(gone(try @cuts.first) - 1))
-}
-
-// Tells whether an end tag for the element at this depth is really a later listing's. It is if it
-// would reach back past the cut, and past another city that has attributes or holds a listing, as
-// in `<hotel></city><city><hotel/></hotel>`. Any other <city> is taken for the listing's own.
-fn Boundary.is_in_later_parent(self, depth: Size, ancestors: Ancestors) -> Bool {
-  cut = @cuts.first else return false
-  if depth < @signs.stranded {
-    if @has_later_holder(@signs.stranded, ancestors) { return true }
-
-    // Once a second listing has lost its end tag, what holds the later ones may have any name.
-    if depth >= cut.depth and @holders > @signs.stranded { return true }
-
-    // That city may have ended. But `<hotel></city><city id="1"/></hotel>` has only a stray tag.
-    has_passed = @signs.has_listing or (@signs.has_attributes and @open.size() > 1)
-    if depth == 0 and has_passed { return true }
-  }
-
-  // Otherwise a city has to be open, since a sound listing may have whole ones of its own.
-  if depth >= cut.depth { return false }
-  from = max(depth + 1, later_depth(cut))
-  vacancy = @vacancy(ancestors) else return false
-  later = from + (@open.elements[from..].find_where(open => open.name == vacancy) else return false)
-  if @open.elements[later..].any(open => open.has_attributes) { return true }
-
-  // An end tag that could be an ancestor's is left to test the cut.
-  (later < @holders or @signs.has_listing) and not ancestors.has(@open.elements[depth].name)
-}
-
-// Tells whether an element from this depth in has taken an ancestor's place, and holds a listing.
-fn Boundary.has_later_holder(self, depth: Size, ancestors: Ancestors) -> Bool {
-  cut = @cuts.first else return false
-  from = max(depth, later_depth(cut))
-  (@signs.stranded > 0 or gone(cut) > 0)
-    and from < @holders
-    and @open.elements[from..@holders].any(open => ancestors.has(open.name))
-}
-
 fn Boundary.close(edit self, name: Name, depth: Size, ancestors: Ancestors) {
-  if @has_later_holder(depth, ancestors) { @signs.has_listing = true }
+  @later_city.note_close(depth, @open.elements, @cuts.first, ancestors)
   if depth < @open.size() - 1 { @note_damage(@open.size() - 1) }
 
   @open.close(name.whole, depth, ancestors)
@@ -278,7 +219,7 @@ fn Boundary.close_ancestor(edit self, name: [u8], start: Int, ancestors: Ancesto
   height = ancestors.height_of(name, 0) else return
   @note_damage(@open.size() - 1)
   if @cuts.need_spare() { @cut_at(start, ended: height) }
-  @signs.stranded = @open.size()
+  @later_city.note_ancestors_end(@open.size())
   @open.note_ancestors_end(name, ancestors)
 
   // Inside a second broken listing, the tag says nothing about the first.
