@@ -1,29 +1,32 @@
 // Finds where a listing ends, a token at a time, however it's damaged.
 //
-// A listing's own end tag ends it, whatever is wrong before that. But that tag may be lost. The
-// first sign is the start of another listing, or the end of an ancestor, and that place is noted as
-// a cut. It isn't proof, since a hotel may list its neighbors or have a <city> of its own, so the
-// search goes on. It falls back on the cut if the end tag isn't within the limits.
-//
-// The tags on the way test the cut. If the listing did end there, they're sound and they close the
-// ancestors in order. If they don't, the cut gives way to a later one, or leaves more in doubt.
-//
-// If a listing may have left behind end tags that look like its ancestors', Leftovers takes over.
+// A listing usually ends at its own end tag, but that may be lost. The first sign is the start of
+// another listing, or the end of an ancestor, and that place is noted as a cut. It isn't proof,
+// since a hotel may list its neighbors or have a <city> of its own. So the search goes on, and the
+// tags on the way may rule out a cut (cuts.stet). It ends in one of these ways:
+// - The listing's own end tag comes, or a disputed tag turns out to have been that.
+// - It falls back on the cut, because no such tag is within the limits, or the one that comes is
+//   in another city (later_city.stet).
+// - Leftovers takes over, because the listing seems to have ended, but the end tags there could be
+//   either its own or its ancestors'.
 
 import ../xml/lexer { LongTag, Token }
 import ../xml/tags { Name }
-import ./ancestors { Ancestors, Doubt, Ending, max_search_depth }
+import ./ancestors { Ancestors, Doubt, Ending }
 import ./cuts { Cuts }
-import ./later_city { LaterCity }
+import ./later_city { LaterCity, Verdict }
 import ./leftovers { Leftovers }
 import ./loose_tag { LooseTag, Setting }
 import ./open_elements { OpenElements }
 import ./options { Options }
 
+// A namesake is a tag that pairs with a listing's. An envelope has the same local name, but is in
+// another namespace, as an <m:hotel> around each listing is.
+type Role = namesake | envelope | other
+
 pub type Boundary {
   open: OpenElements = OpenElements(),
-  // A start tag whose end hasn't come yet. It's taken to open the innermost element, until it
-  // turns out to end in />.
+  // A start tag whose end hasn't come yet.
   long_tag: LongTag = LongTag(),
   cuts: Cuts = Cuts(),
   later_city: LaterCity = LaterCity(),
@@ -78,87 +81,156 @@ pub fn Boundary.step(
     return cut.ending
   }
 
-  if @long_tag.follow(token, bytes) is some(rest) and rest.kind is :empty_tag {
-    @truncate(@open.size() - 1)
-    if @open.elements.is_empty() { return @own_ending(start + rest.size, may_leave_tags: true) }
-  }
-
+  if @long_tag.follow(token, bytes) is some(rest) { return @end_long_tag(rest, start) }
   if token.kind is :junk { @note_damage(@open.size() - 1) }
-  tag = try loose_tag.read(token, bytes)
-  if @cuts.need_spare() { @forget_beyond(options.max_document_bytes) }
 
-  name = tag.name
-  may_leave_tags = @open.size() > 1 or token.fault is not none
-  @has_closed_root = false
-  if not @has_ancestors_name { @has_ancestors_name = ancestors.has(name.whole) }
-  is_namesake =
-    name.local == options.listing and not @is_envelope(name, bytes, edit ancestors, options)
-
-  // If the listing did end at the cut, this tag is between listings.
-  is_between = @cuts.first is not none and @open.namesakes == 1 and not is_namesake
-  setting: Setting = if is_between { :between_listings } else { :in_listing }
-  if not is_namesake and not tag.is_whole(setting) { @note_damage(@open.size()) }
-  if tag.is_end_tag() {
-    if @open.find_closed(name.whole, is_namesake) is some(depth) {
-      verdict = @later_city.judge(depth, @open.elements, @cuts.first, ancestors)
-      if verdict is :later_city { return @fallback() }
-      if depth == 0 and @open.elements[1..].any(open => ancestors.has(open.name)) {
-        @leftovers = Leftovers(@own_ending(end, may_leave_tags), @open.names(), options)
-        return none
-      }
-
-      if verdict is :unclear {
-        // A second such tag isn't disputed, or a mass of them would take quadratic time.
-        if @cuts.have_dispute_in(@later_city.stranded) { return @fallback() }
-        @cuts.dispute(end, @open.size())
-      } else {
-        @close(name, depth, ancestors)
-      }
-    } else if @may_be_misspelled(name, ancestors, options) {
-      ending = Ending {
-        at: start,
-        doubt: Doubt { disturbed: max(@open.taken, 1), may_hold_end: true },
-      }
-
-      var rest = Leftovers(ending, @open.names() + [copy name.whole], options)
-      found = rest.step(token, bytes, end, edit ancestors, options)
-      @leftovers = rest
-      return found
-    } else if not @has_envelope
-        and @cuts.settle_dispute(name.whole, @open.size(), ancestors) is some(own_end) {
-      return @own_ending(own_end, may_leave_tags)
-    } else {
-      @close_ancestor(name.whole, start, ancestors)
-
-      // An envelope's end tag may be a slip for the listing's.
-      if @cuts.first?.ending.at == start and name.local == options.listing {
-        @cuts.dispute(end, @open.size())
-      }
-
-      @has_closed_root = ancestors.root_is(name.whole)
-    }
-  } else {
-    if not @open.elements.is_empty() and ancestors.is_listing(bytes, options) {
-      @later_city.note_listing(@open.size())
-      if @cuts.need_spare() { @cut_at(start, unsure: @open.replaced_ancestors(ancestors)) }
-    }
-
-    if @cuts.first is some(cut) {
-      @later_city.note_start_tag(tag, @open.size(), cut, ancestors)
-    }
-
-    if name.local == options.listing and not is_namesake { @has_envelope = true }
-    if tag.is_overlong() { @long_tag.begin(bytes) }
-    if tag.opens(setting) or tag.is_overlong() { @open.push(tag, is_namesake) }
-  }
-
-  if @open.elements.is_empty() { return @own_ending(end, may_leave_tags) }
-  if @open.namesakes > options.max_nesting { @fallback() } else { none }
+  found = @read_tag(try loose_tag.read(token, bytes), start, edit ancestors, options)
+  if found is none and @open.namesakes > options.max_nesting { @fallback() } else { found }
 }
 
-// A listing that has its own end can't have taken an ancestor's, unless a tag in it has that name.
-fn Boundary.own_ending(self, at: Int, may_leave_tags: Bool) -> Ending {
-  Ending { at, doubt: Doubt { disturbed: Int(may_leave_tags), may_hold_end: @has_ancestors_name } }
+// An overlong tag is taken to open an element, until it turns out to end in />.
+fn Boundary.end_long_tag(edit self, rest: Token, start: Int) -> Ending? {
+  if rest.kind is :empty_tag { @forget_innermost() }
+  if @open.size() == 0 { @own_ending(start + rest.size, may_leave_tags: true) } else { none }
+}
+
+fn Boundary.read_tag(
+  edit self,
+  tag: LooseTag,
+  start: Int,
+  edit ancestors: Ancestors,
+  options: Options,
+) -> Ending? {
+  // Only a listing that's too large anyway can have this much open, and it mustn't fill the memory.
+  // While there's a spare cut, the search's own limit sees to that.
+  while @cuts.need_spare() and @open.are_over(options.max_document_bytes) { @forget_innermost() }
+
+  @has_closed_root = false
+  if not @has_ancestors_name { @has_ancestors_name = ancestors.has(tag.name.whole) }
+
+  role = @role_of(tag, edit ancestors, options)
+  setting = @setting_of(role)
+  if role is not :namesake and not tag.is_whole(setting) { @note_damage(@open.size()) }
+  if tag.is_end_tag() { return @read_end_tag(tag, role, start, ancestors, options) }
+
+  if @open.size() > 0 and role is not :other and ancestors.is_listing(tag.bytes, options) {
+    @later_city.note_listing(@open.size())
+    if @cuts.need_spare() { @cut_at(start, unsure: @open.replaced_ancestors(ancestors)) }
+  }
+
+  @enter(tag, role, setting, ancestors)
+  if @open.size() > 0 { return none }
+  @own_ending(start + tag.bytes.size, may_leave_tags: not tag.is_whole(setting))
+}
+
+// A tag that's spelled just like this listing's own isn't told apart from it.
+fn Boundary.role_of(self, tag: LooseTag, edit ancestors: Ancestors, options: Options) -> Role {
+  if tag.name.local != options.listing { return :other }
+  name = tag.name.whole
+  if @open.size() == 0 or @open.elements[0].name == name { return :namesake }
+
+  is_namesake = if not tag.is_end_tag() {
+    ancestors.is_listing(tag.bytes, options)
+  } else if @open.innermost_called(name) is some(element) {
+    element.is_namesake
+  } else {
+    not ancestors.has(name) and not @has_envelope
+  }
+
+  if is_namesake { :namesake } else { :envelope }
+}
+
+// If the listing did end at the cut, a tag that's in no later listing is between listings.
+fn Boundary.setting_of(self, role: Role) -> Setting {
+  is_between = @cuts.first is not none and @open.namesakes == 1 and role is not :namesake
+  if is_between { :between_listings } else { :in_listing }
+}
+
+// Takes a start tag or an empty one.
+fn Boundary.enter(edit self, tag: LooseTag, role: Role, setting: Setting, ancestors: Ancestors) {
+  if @cuts.first is some(cut) {
+    @later_city.note_start_tag(tag, @open.size(), cut, ancestors)
+  }
+
+  if role is :envelope { @has_envelope = true }
+  if tag.is_overlong() { @long_tag.begin(tag.bytes) }
+  if tag.opens(setting) or tag.is_overlong() { @open.push(tag, is_namesake: role is :namesake) }
+}
+
+fn Boundary.read_end_tag(
+  edit self,
+  tag: LooseTag,
+  role: Role,
+  start: Int,
+  ancestors: Ancestors,
+  options: Options,
+) -> Ending? {
+  (name, end) = (tag.name.whole, start + tag.bytes.size)
+  may_leave_tags = @open.size() > 1 or not tag.is_whole(:in_listing)
+
+  if @open.find_closed(name, role is :namesake) is some(depth) {
+    verdict = @later_city.judge(depth, @open.elements, @cuts.first, ancestors)
+    if verdict is :later_city { return @fallback() }
+    if depth == 0 {
+      return @close_listing(@own_ending(end, may_leave_tags), verdict, ancestors, options)
+    }
+
+    @close(name, depth, ancestors)
+  } else if @may_be_misspelled(tag.name, ancestors, options) {
+    var rest = Leftovers(@lost_ending(start), @open.names(), options)
+    rest.take_own(name, end, ancestors)
+    @leftovers = rest
+  } else if @settle_dispute(name, ancestors) is some(own_end) {
+    return @own_ending(own_end, may_leave_tags)
+  } else {
+    @close_ancestor(name, start, ancestors)
+
+    // An envelope's end tag may be a slip for the listing's.
+    if role is :envelope and @cuts.first?.ending.at == start { @cuts.dispute(end, @open.size()) }
+  }
+
+  none
+}
+
+// Takes what seems to be the listing's own end tag. Returns its ending, unless later tags have to
+// decide.
+fn Boundary.close_listing(
+  edit self,
+  ending: Ending,
+  verdict: Verdict,
+  ancestors: Ancestors,
+  options: Options,
+) -> Ending? {
+  if @open.elements[1..].any(each => ancestors.has(each.name)) {
+    @leftovers = Leftovers(ending, @open.names(), options)
+    return none
+  }
+
+  if verdict is :same_city { return ending }
+
+  // A second such tag isn't disputed, or a mass of them would take quadratic time.
+  if @cuts.have_dispute_in(@later_city.stranded) { return @fallback() }
+  @cuts.dispute(ending.at, @open.size())
+  none
+}
+
+// Takes the end tag of an element inside the listing.
+fn Boundary.close(edit self, name: [u8], depth: Size, ancestors: Ancestors) {
+  @later_city.note_close(depth, @open.elements, @cuts.first, ancestors)
+  if depth < @open.size() - 1 { @note_damage(@open.size() - 1) }
+  @open.close(name, depth, ancestors)
+  @cuts.note_close(name, depth, @open.taken, ancestors)
+}
+
+// Takes an end tag that closes nothing in the listing, and so may be an ancestor's.
+fn Boundary.close_ancestor(edit self, name: [u8], start: Int, ancestors: Ancestors) {
+  @has_closed_root = ancestors.root_is(name)
+  height = ancestors.height_of(name, 0) else return
+  @note_damage(@open.size() - 1)
+  if @cuts.need_spare() { @cut_at(start, ended: height) }
+  @later_city.note_ancestors_end(@open.size())
+  @open.note_ancestors_end(name, ancestors)
+  if not @is_in_second_listing() { @cuts.note_ancestors_end(name, @open.taken, ancestors) }
 }
 
 // Tells whether an ancestor's end tag could be a slip for the listing's own, as </hotels> could.
@@ -168,66 +240,36 @@ fn Boundary.may_be_misspelled(self, name: Name, ancestors: Ancestors, options: O
   is_due and is_longer and ancestors.has(name.whole)
 }
 
-// Tells whether a tag with the listings' local name is in another namespace, as an <m:hotel> around
-// each listing is. One that's spelled just like this listing's own isn't told apart.
-fn Boundary.is_envelope(
-  self,
-  name: Name,
-  tag: [u8],
-  edit ancestors: Ancestors,
-  options: Options,
-) -> Bool {
-  own = @open.elements.first() else return false
-  if own.name == name.whole { return false }
-  if not tag.starts_with("</") { return not ancestors.is_listing(tag, options) }
+// Returns a disputed tag's end, if this end tag shows it to be the listing's. It doesn't if it may
+// belong to an envelope that has opened since.
+fn Boundary.settle_dispute(self, name: [u8], ancestors: Ancestors) -> Int? {
+  if @has_envelope { none } else { @cuts.settle_dispute(name, @open.size(), ancestors) }
+}
 
-  match @open.elements.last_items(max_search_depth).last_where(open => open.name == name.whole) {
-    some(open) => not open.is_namesake
-    none => ancestors.has(name.whole) or @has_envelope
-  }
+// Notes damage to the element at this depth, such as a tag that's cut short or missing.
+fn Boundary.note_damage(edit self, depth: Int) {
+  if not @is_in_second_listing() { @cuts.note_damage(depth) }
+}
+
+// A second listing may be broken too, so what's wrong in it says nothing about the first.
+fn Boundary.is_in_second_listing(self) -> Bool { @open.namesakes > 1 }
+
+fn Boundary.forget_innermost(edit self) {
+  @open.truncate(@open.size() - 1)
+  @later_city.truncate(@open.size())
 }
 
 fn Boundary.cut_at(edit self, at: Int, unsure: Size = 0, ended: Size = 0) {
   if @cuts.first is none { @later_city.note_first_cut() }
-  doubt = Doubt { disturbed: max(@open.taken, 1), unsure, may_hold_end: true }
-  @cuts.add(Ending { at, doubt }, @open.size(), ended)
+  @cuts.add(@lost_ending(at, unsure), @open.size(), ended)
 }
 
-// Keeps only the outermost `depth` of the open elements.
-fn Boundary.truncate(edit self, depth: Size) {
-  @open.truncate(depth)
-  @later_city.truncate(depth)
+// A listing that has its own end can't have taken an ancestor's, unless a tag in it has that name.
+fn Boundary.own_ending(self, at: Int, may_leave_tags: Bool) -> Ending {
+  Ending { at, doubt: Doubt { disturbed: Int(may_leave_tags), may_hold_end: @has_ancestors_name } }
 }
 
-// Only a listing that's too large anyway can have this much open, and it mustn't fill the memory.
-// While there's a spare cut, the search's own limit sees to that.
-fn Boundary.forget_beyond(edit self, max_bytes: Size) {
-  while @open.are_over(max_bytes) { @truncate(@open.size() - 1) }
-}
-
-fn Boundary.close(edit self, name: Name, depth: Size, ancestors: Ancestors) {
-  @later_city.note_close(depth, @open.elements, @cuts.first, ancestors)
-  if depth < @open.size() - 1 { @note_damage(@open.size() - 1) }
-
-  @open.close(name.whole, depth, ancestors)
-  @truncate(depth)
-  @cuts.note_close(name.whole, depth, @open.taken, ancestors)
-}
-
-// Takes an end tag that closes nothing in the listing, and so may be an ancestor's.
-fn Boundary.close_ancestor(edit self, name: [u8], start: Int, ancestors: Ancestors) {
-  height = ancestors.height_of(name, 0) else return
-  @note_damage(@open.size() - 1)
-  if @cuts.need_spare() { @cut_at(start, ended: height) }
-  @later_city.note_ancestors_end(@open.size())
-  @open.note_ancestors_end(name, ancestors)
-
-  // Inside a second broken listing, the tag says nothing about the first.
-  if @open.namesakes <= 1 { @cuts.note_ancestors_end(name, @open.taken, ancestors) }
-}
-
-// Notes damage to the element at this depth, such as a tag that's cut short or missing. Inside a
-// second broken listing, that says nothing about the first.
-fn Boundary.note_damage(edit self, depth: Int) {
-  if @open.namesakes <= 1 { @cuts.note_damage(depth) }
+// One that has lost its end tag may have lost an ancestor's with it.
+fn Boundary.lost_ending(self, at: Int, unsure: Size = 0) -> Ending {
+  Ending { at, doubt: Doubt { disturbed: max(@open.taken, 1), unsure, may_hold_end: true } }
 }

@@ -80,18 +80,14 @@ pub fn Leftovers.step(
 
 // Takes an end tag whose element began before the listing's end.
 fn Leftovers.take_unpaired(edit self, name: [u8], end: Int, ancestors: Ancestors) -> Ending? {
-  could_be_ancestors = ancestors.name(@ended) == name
   if @unclosed.last() is some(own) and own == name {
     _ = @unclosed.pop()
-    @disputed = if could_be_ancestors { @disputed + 1 } else { 0 }
-    @disputed_end = end
-    @ended = @disputed
-    if not could_be_ancestors { @ending.at = end }
+    @take_own(name, end, ancestors)
     return none
   }
 
   if @disputed == 0 { return @ending }
-  if not could_be_ancestors {
+  if ancestors.name(@ended) != name {
     return if ancestors.name(@ended - @disputed) == name { @after_disputed() } else { @guess() }
   }
 
@@ -99,6 +95,15 @@ fn Leftovers.take_unpaired(edit self, name: [u8], end: Int, ancestors: Ancestors
   @ended += 1
   @has_neighbor = false
   none
+}
+
+// Takes an end tag that may be the listing's own. It's disputed if it could be an ancestor's too.
+pub fn Leftovers.take_own(edit self, name: [u8], end: Int, ancestors: Ancestors) {
+  is_disputed = ancestors.name(@ended) == name
+  @disputed = if is_disputed { @disputed + 1 } else { 0 }
+  @disputed_end = end
+  @ended = @disputed
+  if not is_disputed { @ending.at = end }
 }
 
 fn Leftovers.after_disputed(self, unsure: Size = 0) -> Ending {

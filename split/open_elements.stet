@@ -62,6 +62,11 @@ pub fn OpenElements.find(self, name: [u8]) -> Size? {
   none
 }
 
+// Returns the innermost element with this name, even if that's outside the innermost listing.
+pub fn OpenElements.innermost_called(self, name: [u8]) -> read Element? {
+  @elements.last_items(max_search_depth).last_where(each => each.name == name)
+}
+
 // Returns the depth of the element that an end tag closes, if it's one of these.
 pub fn OpenElements.find_closed(self, name: [u8], is_namesake: Bool) -> Size? {
   if is_namesake { @elements.find_last_where(each => each.is_namesake) } else { @find(name) }
