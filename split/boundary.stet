@@ -40,7 +40,7 @@ pub type Boundary {
   leftovers: Leftovers? = none,
 }
 
-pub fn Boundary.new() -> Boundary { Boundary {} }
+pub inline fn Boundary.new() -> Boundary { Boundary {} }
 
 // Returns the ending that the search may yet fall back on.
 pub fn Boundary.fallback(self) -> Ending? { @leftovers?.ending else @cuts.first?.ending }
@@ -48,6 +48,22 @@ pub fn Boundary.fallback(self) -> Ending? { @leftovers?.ending else @cuts.first?
 // Every ending that the search may yet fall back on is between these offsets.
 pub spec fn Boundary.is_within(self, from: Int, to: Int) -> Bool {
   @cuts.are_within(from, to) and (if @leftovers is some(rest) { rest.is_within(from, to) })
+}
+
+// Reading from `start` to `end` has noted or found no ending after those bytes, and none that's
+// before both them and all the earlier endings.
+pub spec fn Boundary.stays_within(
+  self,
+  earlier: Boundary,
+  found: Ending?,
+  start: Int,
+  end: Int,
+) -> Bool {
+  every from: Int {
+    if from <= start and earlier.is_within(from, start) {
+      @is_within(from, end) and (if found is some(ending) { from <= ending.at <= end })
+    }
+  }
 }
 
 // Returns where the listing ended, given that the feed has no more bytes. That's none if it's the
@@ -68,12 +84,7 @@ pub fn Boundary.step(
   options: Options,
 ) -> Ending? {
   proved require bytes.size == token.size
-  claim every from: Int {
-    if from <= start and (old self).is_within(from, start) {
-      @is_within(from, start + token.size)
-        and (if result is some(ending) { from <= ending.at <= start + token.size })
-    }
-  }
+  claim @stays_within(old self, result, start, start + token.size)
 
   end = start + token.size
   if edit @leftovers is some(rest) { return rest.step(token, bytes, end, edit ancestors, options) }
@@ -101,6 +112,8 @@ fn Boundary.read_tag(
   edit ancestors: Ancestors,
   options: Options,
 ) -> Ending? {
+  claim @stays_within(old self, result, start, start + tag.bytes.size)
+
   // Only a listing that's too large anyway can have this much open, and it mustn't fill the memory.
   // While there's a spare cut, the search's own limit sees to that.
   while @cuts.need_spare() and @open.are_over(options.max_document_bytes) { @forget_innermost() }
@@ -165,6 +178,8 @@ fn Boundary.read_end_tag(
   ancestors: Ancestors,
   options: Options,
 ) -> Ending? {
+  claim @stays_within(old self, result, start, start + tag.bytes.size)
+
   (name, end) = (tag.name.whole, start + tag.bytes.size)
   may_leave_tags = @open.size() > 1 or not tag.is_whole(:in_listing)
 

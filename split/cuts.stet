@@ -50,7 +50,7 @@ pub type Cuts {
   spare: Cut? = none,
 }
 
-pub fn Cuts.new() -> Cuts { Cuts {} }
+pub inline fn Cuts.new() -> Cuts { Cuts {} }
 
 pub spec fn Cuts.are_within(self, from: Int, to: Int) -> Bool {
   (if @first is some(cut) { cut.is_within(from, to) })

@@ -286,7 +286,7 @@ fn Reader.read_token(edit self, token: Token) -> Listing? {
 }
 
 // Ends a start tag that has an odd quote at its first >, unless it's a listing's own.
-fn Reader.mend(self, token: Token) -> Token {
+inline fn Reader.mend(self, token: Token) -> Token {
   if token.fault is none { return token }
   bytes = @window.slice(@at, @at + token.size)
   if lexer.tag_name(bytes)?.local == @options.listing.bytes { return token }
@@ -300,6 +300,7 @@ fn Reader.read_between(edit self, token: Token) -> Listing? {
   proved require token.kind is :hidden
     or (@lexer.section is none and token.loosely_describes(@window.slice(@at, @at + token.size)))
   claim if succeeds and token.kind is not :hidden { @follows(old self, result) }
+  claim old @mark.at <= @mark.at
   claim if succeeds { @has_just_read(result) } else { @unsettled is none }
 
   start = @at

@@ -220,7 +220,10 @@ pub fn Token.between_listings(self, bytes: [u8]) -> Token {
   if @fault?.problem != :bad_tag or @kind is not (:start_tag | :empty_tag) { return self }
   tag = bytes[..(bytes.find('>') else return self) + 1]
   if tag.ends_with("/>") { return Token { kind: :empty_tag, size: tag.size } }
-  if not can_open_element(tag) { panic("a start tag's name comes before its first >") }
+  if tag.find_last('<') != 0 or tags.read_name(tag, 1) is none {
+    panic("a start tag has one <, and a name follows it")
+  }
+
   Token { kind: :start_tag, size: tag.size }
 }
 
