@@ -1,3 +1,4 @@
+import ../tests/helpers { text_of }
 import ../xml/lexer { Lexer }
 
 const scraps: List<Text> = ["<h>", "</h>", "<h/>", "<c>", "</c>", "<a>", "</a>", "< ", "<a b='"]
@@ -6,7 +7,7 @@ type Pattern = List<u8> where it.size <= 8
 
 test "no damage that repeats without end makes the search hold more and more" (pattern: Pattern) {
   options = Options { listing: "h", max_document_bytes: 60 }
-  damage = pattern.map(choice => scraps[Int(choice) % scraps.size]).join("")
+  damage = text_of(pattern, scraps)
   feed = concat(["<h>", damage.repeat(200)])
 
   var around = Ancestors(), boundary = Boundary(), scanner = Lexer(), at = 0

@@ -1,3 +1,5 @@
+import ../tests/helpers { pick }
+
 // Describes all that a feed gives when it's pushed `step` bytes at a time.
 fn read_by(feed: [u8], step: Size, options: Options) -> List<Text> {
   var reader = Reader(options), found = List<Text>()
@@ -110,7 +112,7 @@ test "nor is any damage that repeats without end" (pattern: Pattern) {
   reader.push("<f><c><h>")
   for _ in 0..300 {
     for choice in pattern {
-      reader.push(scraps[Int(choice) % scraps.size])
+      reader.push(pick(choice, scraps))
       while (reader.next() catch _ { return }) is not none {}
       expect reader.window.end() - reader.window.start <= 1000
     }

@@ -1,8 +1,7 @@
 // Damage that could put a sound hotel in the wrong city, country or envelope.
 
 import feedsplit { Document, Fault, Options, Reject }
-import ./helpers { answers, outcome, split }
-import ./resume { expect_resumable }
+import ./helpers { answers, expect_resumable, outcome, pick, split }
 
 // Each step ends with a hotel. A town is a city by another name.
 type Step = same_city | next_city | next_town | next_country
@@ -159,7 +158,7 @@ const self_contained: List<Text> = [
 ]
 
 test "nor does any such hotel hide any ancestor's" (plan: Plan, choice: u8) {
-  (pieces, broken) = (plan.pieces(), self_contained[Int(choice) % self_contained.size])
+  (pieces, broken) = (plan.pieces(), pick(choice, self_contained))
   for lost, tag in pieces {
     if not tag.starts_with("</") { continue }
     for place, piece in pieces[..lost] {
@@ -238,9 +237,7 @@ type Choices = List<(u8, u8)> where it.size <= 8
 test "the envelopes' name makes no difference" (choices: Choices, spare: u8) {
   var feed = "<f xmlns='urn:h' xmlns:m='urn:m'><city>"
   for (envelope, hotel) in choices {
-    feed.add(
-      envelopes[Int(envelope) % envelopes.size].replace("#", contents[Int(hotel) % contents.size])
-    )
+    feed.add(pick(envelope, envelopes).replace("#", pick(hotel, contents)))
   }
 
   feed.add("</city></f>")

@@ -1,6 +1,7 @@
 import feedsplit { Options, Splitter }
-import ./helpers { outcome, split }
-import ./resume { expect_resumable, resume }
+import ./helpers {
+  expect_resumable, expect_to_survive_break, first_checkpoint, outcome, resume, split,
+}
 
 fn carrying(carry: List<Text> = ["name", "currency"]) -> Options { Options { carry } }
 
@@ -141,10 +142,6 @@ test "it leaves those of the outer ancestors alone" {
   expect outcome(feed, carrying()).last() == "<f><name>b</name><c><hotel/></c></f>"
 }
 
-pub fn first_checkpoint(feed: Str, options: Options) -> List<u8> {
-  split(feed, Options { ..options, max_batch_listings: 1 }).batches[0].checkpoint
-}
-
 test "a checkpoint is for one set of names" {
   saved = first_checkpoint(two_cities, carrying())
   rest = resume(saved, two_cities, carrying(["currency", "name", "name"]))
@@ -154,15 +151,6 @@ test "a checkpoint is for one set of names" {
   expect Splitter.resume(carrying(["name", "currency", "pop"]), saved) fails :other_carry
   expect Splitter.resume(Options {}, saved) fails :other_carry
   expect Splitter.resume(carrying(), first_checkpoint(two_cities, Options {})) fails :other_carry
-}
-
-// Expects a download that breaks after `size` bytes, and is resumed, to give what a whole one does.
-pub fn expect_to_survive_break(feed: [u8], size: Size, options: Options) {
-  (whole, first) = (split(feed, options), split(feed[..size], options))
-  last = first.batches.last() else return
-  rest = resume(last.checkpoint, feed, options)
-  expect first.documents() + rest.documents() == whole.documents()
-  expect first.rejects() + rest.rejects() == whole.rejects() and rest.failure == whole.failure
 }
 
 test "a download may break at any byte of a detail" {

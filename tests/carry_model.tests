@@ -3,9 +3,9 @@
 // any XML.
 
 import feedsplit { Options }
-import ./carry { expect_to_survive_break }
-import ./helpers { outcome, split }
-import ./resume { expect_resumable }
+import ./helpers {
+  declaration, expect_resumable, expect_to_survive_break, outcome, pick, split, text_of,
+}
 
 // `fault` is the offset of the first thing that's wrong in it.
 data Child { name: Text, xml: Text, fault: Int? }
@@ -80,7 +80,7 @@ fn Model.add_hotel(edit self, hotel: Str) {
   @outcome.push(
     if hotel.find('&') is some(at) {
       "{span}: bad_reference at {start + at}"
-    } else if 38 + xml.size + omitted_size > @options.max_document_bytes {
+    } else if declaration.size + xml.size + omitted_size > @options.max_document_bytes {
       "{span}: too_large at {start}"
     } else if faults.min() is some(at) {
       "{span}: broken_ancestor at {at}"
@@ -160,7 +160,7 @@ test "hotels carry what the model says, wherever the feed is cut or resumed" (
 
   var model = Model { options }
   model.open_element("f", " xmlns:g='g'>")
-  for choice in choices { model.take_step(Step.all[Int(choice) % Step.all.size]) }
+  for choice in choices { model.take_step(pick(choice, Step.all)) }
   while not model.open.is_empty() { model.close_element() }
 
   expect outcome(model.feed, options) == model.outcome
@@ -181,7 +181,7 @@ test "in a feed with any damage, Carry moves no listing and changes no report" (
   spare: u8,
   step: u8,
 ) {
-  middle = choices.map(choice => scraps[Int(choice) % scraps.size]).join("")
+  middle = text_of(choices, scraps)
   feed = "<f><n>b</n><c><h>{middle}</c><c><h/></c></f>"
   plain = Options {
     listing: "h",
@@ -214,7 +214,7 @@ test "in a feed with any damage, Omit changes nothing but the documents' tags" (
 ) {
   pieces =
     scraps + ["<c xmlns:p='a'>", "<p:c>", "</p:c>", "<c xml:lang='fr'>", "<c a='&'>", "<p:h/>"]
-  middle = choices.map(choice => pieces[Int(choice) % pieces.size]).join("")
+  middle = text_of(choices, pieces)
   feed = "<f><c>{each("", "<h>")}{middle}</c><c><h/></c></f>"
   plain = Options {
     listing: "h",

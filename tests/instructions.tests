@@ -1,6 +1,6 @@
 // Inside the root, an instruction whose name has a colon ends at its first >.
 
-import ./helpers { outcome }
+import ./helpers { outcome, text_of }
 
 const from_word = `<?xml:namespace prefix = o ns = "urn:o" />`
 
@@ -17,10 +17,6 @@ test "and between hotels it costs none" {
 
 const name_parts: List<Text> = ["a", "Z", "_", "é", "名", ":", "xml", "o1", "p-", "q."]
 const scraps: List<Text> = [" ", ":", "?", "/", "'", "a", "<hotel", "<!--", "<![CDATA[", "<?b"]
-
-fn text_of(choices: [u8], pieces: [Text]) -> Text {
-  choices.map(choice => pieces[Int(choice) % pieces.size]).join("")
-}
 
 test "an instruction whose name has a colon hides nothing past its first >" (
   prefix: List<u8>,

@@ -2,7 +2,7 @@
 // from those steps alone, without reading any XML.
 
 import feedsplit { Document, Options }
-import ./helpers { split }
+import ./helpers { declaration, split }
 
 // An element that may be around hotels, and the namespaces that it declares.
 pub table Wrapper | tag: Str   | attributes: Str                      | default_uri: Str? | p_uri: Str? {
@@ -79,7 +79,7 @@ fn Model.add_hotel(edit self, hotel: Str, is_sound: Bool) {
     xml = "<{wrapper.tag}{wrapper.attributes}>{xml}</{wrapper.tag}>"
   }
 
-  xml = `<?xml version="1.0" encoding="UTF-8"?>` + "{Model {}.feed}{xml}</feed>"
+  xml = "{declaration}{Model {}.feed}{xml}</feed>"
   @documents.push(Document { start, end, xml: xml.into_bytes() })
 }
 

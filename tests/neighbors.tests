@@ -2,8 +2,7 @@
 // was written, or else be inside a reject, and the tests say which.
 
 import feedsplit { Document, Fault, Options }
-import ./helpers { split }
-import ./resume { expect_resumable }
+import ./helpers { declaration, expect_resumable, pick, split }
 
 // Its own <country> and <city> can be mistaken for the feed's.
 const hotel = `<hotel id="0"><name>Hôtel &amp; Spa</name><country><city>Nice</city></country>`
@@ -48,7 +47,6 @@ fn sample_of(outline: Str, damaged: [u8]) -> Sample {
       "#" | "%" => {
         other = "<hotel id='{id}'><p:a/>{if word == "%" { description } else { "" }}</hotel>"
         sample.feed.extend(other)
-        declaration = `<?xml version="1.0" encoding="UTF-8"?>`
         xml = concat([declaration, start_tags.join(""), other, end_tags.reversed().join("")])
         sample.others.push(Document { start, end: sample.feed.size, xml })
       }
@@ -196,10 +194,7 @@ test "wherever any hotel breaks off, no other gets the wrong ancestors, and the 
   after: Steps,
   last: u8,
 ) {
-  marks = fates(
-    outline_of(before, after),
-    unfinished_hotel(own) + last_scraps[Int(last) % last_scraps.size],
-  )
+  marks = fates(outline_of(before, after), unfinished_hotel(own) + pick(last, last_scraps))
   expect marks.starts_with("+".repeat(before.count(step => step is :hotel)))
 }
 

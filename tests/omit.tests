@@ -1,7 +1,5 @@
 import feedsplit { Options }
-import ./carry { first_checkpoint }
-import ./helpers { outcome, split }
-import ./resume { resume }
+import ./helpers { first_checkpoint, outcome, resume, root_of, split }
 
 fn omitting(carry: List<Text> = []) -> Options { Options { omit: ["cities", "hotels"], carry } }
 
@@ -67,7 +65,7 @@ fn after_change(before: Options, after: Options) -> List<Text> {
   feed = `<feed><hotels><hotel id="1"/><hotel id="2"/></hotels></feed>`
   rest = resume(first_checkpoint(feed, before), feed, after)
   expect rest.failure is none and rest.rejects().is_empty()
-  rest.documents().map(each => each.xml[38..].utf8_lossy())
+  rest.documents().map(each => root_of(each))
 }
 
 test "a checkpoint resumes with any names, and the later documents follow those" {

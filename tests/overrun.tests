@@ -1,8 +1,7 @@
 // A hotel that breaks off in a CDATA section or a comment runs over into a later hotel's.
 
 import feedsplit { Options }
-import ./helpers { outcome, split }
-import ./resume { expect_resumable }
+import ./helpers { expect_resumable, outcome, split }
 
 test "a hotel that breaks off in its description doesn't get the next one's price" {
   feed = `<feed><hotel id="1"><d><![CDATA[Sea vi<hotel id="2"><d><![CDATA[Old town]]></d>`

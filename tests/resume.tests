@@ -1,22 +1,7 @@
 import codec
 import feedsplit { Fault, Options, Splitter }
-import ./helpers { Run, run, split }
+import ./helpers { expect_resumable, expect_to_survive_break, resume, run, split, text_of }
 import ./model { Step, model_of, model_options }
-
-pub fn resume(checkpoint: [u8], feed: [u8], options: Options, step: Size = 5) -> Run {
-  var splitter = Splitter.resume(options, checkpoint)
-  run(edit splitter, feed, step)
-}
-
-// Expects each batch's checkpoint to give exactly the batches after it.
-pub fn expect_resumable(feed: [u8], options: Options, step: Size) {
-  whole = split(feed, options, feed.size)
-  expect split(feed, options, step) == whole
-  for i, batch in whole.batches {
-    rest = resume(batch.checkpoint, feed, options, step)
-    expect rest.batches == whole.batches[i + 1..] and rest.failure == whole.failure
-  }
-}
 
 test "any checkpoint of a generated feed gives the batches after it" (steps: List<Step>, step: u8) {
   expect_resumable(model_of(steps).feed, model_options(), 1 + Int(step))
@@ -32,7 +17,7 @@ const scraps: List<Text> = [
 type Choices = List<u8> where it.size <= 200
 
 test "so does one of a feed with any damage" (choices: Choices, step: u8, spare: u8) {
-  middle = choices.map(choice => scraps[Int(choice) % scraps.size]).join("")
+  middle = text_of(choices, scraps)
   options = Options {
     listing: "h",
     max_document_bytes: 60 + Int(spare),
@@ -52,37 +37,26 @@ test "a download may break at any byte" {
   expect whole.failure is none and whole.documents().size == 3 and whole.rejects().size == 5
 
   options = Options { max_batch_listings: each(1, 3, 100) }
+  batched = split(sample, options)
+  expect batched.failure is none
+  expect batched.documents() == whole.documents() and batched.rejects() == whole.rejects()
+
   for size in 0..sample.size {
-    first = split(sample.bytes[..size], options)
-    expect first.failure == Fault { problem: :truncated, at: size }
-
-    rest = if first.batches.last() is some(last) {
-      resume(last.checkpoint, sample, options)
-    } else {
-      split(sample, options)
-    }
-
-    expect rest.failure is none
-    expect first.documents() + rest.documents() == whole.documents()
-    expect first.rejects() + rest.rejects() == whole.rejects()
+    expect split(sample.bytes[..size], options).failure == Fault { problem: :truncated, at: size }
+    expect_to_survive_break(sample, size, options)
   }
 }
 
 type FewChoices = List<u8> where it.size <= 12
 
 test "so may that of a damaged feed, if it's reported as truncated" (choices: FewChoices, n: u8) {
-  middle = choices.map(choice => scraps[Int(choice) % scraps.size]).join("")
+  middle = text_of(choices, scraps)
   parent = if n % 2 == 0 { "c" } else { "f" }
   feed = "<f><{parent}><h>{middle}</h><h/></{parent}></f>"
   options = Options { listing: "h" }
-  whole = split(feed, options)
-
   for size in 0..feed.size {
-    first = split(feed[..size], options)
-    if first.failure?.problem == :truncated and first.batches.last() is some(last) {
-      rest = resume(last.checkpoint, feed, options, feed.size)
-      expect first.documents() + rest.documents() == whole.documents()
-      expect first.rejects() + rest.rejects() == whole.rejects() and rest.failure == whole.failure
+    if split(feed[..size], options).failure?.problem == :truncated {
+      expect_to_survive_break(feed, size, options, step: feed.size)
     }
   }
 }

@@ -1,3 +1,5 @@
+import ../tests/helpers { text_of }
+
 // Lists the tags and junk in a stream that arrives `step` bytes at a time. A ! marks a fault.
 fn tags_in(stream: [u8], step: Size = 1000, max_tag_size: Size = 20) -> Text {
   var lexer = Lexer(), found = List<Text>(), at = 0, arrived = 0
@@ -49,6 +51,6 @@ const pieces: List<Text> = [
 ]
 
 test "the tags don't depend on how the stream is cut up" (choices: List<u8>, step: u8) {
-  stream = choices.map(choice => pieces[Int(choice) % pieces.size]).join("")
+  stream = text_of(choices, pieces)
   expect tags_in(stream, 1 + step % 7, 9) == tags_in(stream, stream.size, 9)
 }
