@@ -5,12 +5,12 @@ import feedsplit { Document, Options }
 import ./helpers { declaration, split }
 
 // An element that may be around hotels, and the namespaces that it declares.
-pub table Wrapper | tag: Str   | attributes: Str                      | default_uri: Str? | p_uri: Str? {
-  country         | "country"  | ` code="FR" xml:lang='fr'`           | none              | none
-  city            | "city"     | "\n name='A &amp; B>'"               | none              | none
-  in_hotels       | "group"    | ` xmlns="urn:h"`                     | "urn:h"           | none
-  in_other        | "group"    | ` xmlns="urn:other" xmlns:p="urn:h"` | "urn:other"       | "urn:h"
-  prefixed        | "p:région" | ` xmlns:p="urn:other"`               | none              | "urn:other"
+pub table Ancestor | tag: Str   | attributes: Str                      | default_uri: Str? | p_uri: Str? {
+  country          | "country"  | ` code="FR" xml:lang='fr'`           | none              | none
+  city             | "city"     | "\n name='A &amp; B>'"               | none              | none
+  in_hotels        | "group"    | ` xmlns="urn:h"`                     | "urn:h"           | none
+  in_other         | "group"    | ` xmlns="urn:other" xmlns:p="urn:h"` | "urn:other"       | "urn:h"
+  prefixed         | "p:région" | ` xmlns:p="urn:other"`               | none              | "urn:other"
 }
 
 // What may be inside a hotel.
@@ -27,11 +27,11 @@ pub table Part | text: Str                              | is_sound: Bool {
   unbound      | "<q:a/>"                               | false
 }
 
-pub type Step = open(Wrapper) | close | hotel(List<Part>) | prefixed_hotel | hidden_hotel | note
+pub type Step = open(Ancestor) | close | hotel(List<Part>) | prefixed_hotel | hidden_hotel | note
 
 pub data Model {
   feed: Text = "<feed xmlns='urn:h' xmlns:p='urn:h'>",
-  open: List<Wrapper> = [],
+  open: List<Ancestor> = [],
   documents: List<Document> = [],
   rejects: List<(Int, Int)> = [],
 }
@@ -46,14 +46,14 @@ pub fn model_of(steps: [Step]) -> Model {
 
 fn Model.take_step(edit self, step: Step) {
   match step {
-    :open(wrapper) => {
-      @open.push(wrapper)
-      @feed.add("<{wrapper.tag}{wrapper.attributes}>")
+    :open(ancestor) => {
+      @open.push(ancestor)
+      @feed.add("<{ancestor.tag}{ancestor.attributes}>")
     }
-    :close => if @open.pop() is some(wrapper) { @feed.add("</{wrapper.tag}>") }
+    :close => if @open.pop() is some(ancestor) { @feed.add("</{ancestor.tag}>") }
     :hotel(parts) => {
       // The hotels inside one of another namespace might be listings themselves.
-      if (@open.filter_map(wrapper => wrapper.default_uri).last() else "urn:h") == "urn:h" {
+      if (@open.filter_map(ancestor => ancestor.default_uri).last() else "urn:h") == "urn:h" {
         inside = parts.map(part => part.text).join("")
         @add_hotel("<hotel>{inside}</hotel>", parts.all(part => part.is_sound))
       } else {
@@ -61,7 +61,7 @@ fn Model.take_step(edit self, step: Step) {
       }
     }
     :prefixed_hotel => {
-      uri = @open.filter_map(wrapper => wrapper.p_uri).last() else "urn:h"
+      uri = @open.filter_map(ancestor => ancestor.p_uri).last() else "urn:h"
       if uri == "urn:h" { @add_hotel("<p:hotel/>", true) } else { @feed.add("<p:hotel/>") }
     }
     :hidden_hotel => @feed.add("<!-- <hotel/> --><![CDATA[<hotel>]]>")
@@ -75,8 +75,8 @@ fn Model.add_hotel(edit self, hotel: Str, is_sound: Bool) {
   if not is_sound { return @rejects.push((start, end)) }
 
   var xml: Text = hotel
-  for wrapper in reverse @open {
-    xml = "<{wrapper.tag}{wrapper.attributes}>{xml}</{wrapper.tag}>"
+  for ancestor in reverse @open {
+    xml = "<{ancestor.tag}{ancestor.attributes}>{xml}</{ancestor.tag}>"
   }
 
   xml = "{declaration}{Model {}.feed}{xml}</feed>"

@@ -62,7 +62,7 @@ table Scrap    | text: Str                  | height: Size | opens: Int {
 
 type Scraps = List<Scrap> where it.size <= 12
 
-// The ticket's rule, for a section that has run over.
+// README.md's rule for a section that has run over: the outermost unpaired end tag counts.
 fn ancestors_in_doubt(scraps: [Scrap]) -> Int {
   var unclosed = [0, 0, 0], count = 0
   for scrap in scraps {
