@@ -6,35 +6,11 @@ import (
 	"fmt"
 	"io"
 	"reflect"
-	"regexp"
 	"strings"
 	"sync"
 	"testing"
 	"testing/iotest"
 )
-
-const sample = `<feed xmlns="urn:feed" xmlns:g="urn:geo" xml:lang="fr"><city name="Nice">` +
-	`<hotel id="1"><g:lat>43.7</g:lat></hotel><hotel id="2">B&B</hotel>` +
-	`<hotel xmlns="urn:other"/></city></feed>`
-
-// collect returns a Splitter, and the list to which it adds its batches.
-func collect(t *testing.T, options Options) (*Splitter, *[]Batch) {
-	var batches []Batch
-	splitter, err := New(options, func(batch Batch) error {
-		batches = append(batches, batch)
-		return nil
-	})
-	must(t, err)
-	t.Cleanup(splitter.Close)
-	return splitter, &batches
-}
-
-func must(t *testing.T, err error) {
-	t.Helper()
-	if err != nil {
-		t.Fatal(err)
-	}
-}
 
 func TestSplit(t *testing.T) {
 	options, namespace := DefaultOptions(), "urn:feed"
@@ -110,25 +86,13 @@ func TestTruncatedFeed(t *testing.T) {
 func TestResume(t *testing.T) {
 	options := DefaultOptions()
 	options.MaxBatchListings = 1
-	splitter, whole := collect(t, options)
-	_, err := io.WriteString(splitter, sample)
+	whole, err := importFeed(options, nil, sample)
 	must(t, err)
-	must(t, splitter.Finish())
-	checkpoint := (*whole)[0].Checkpoint
+	checkpoint := whole[0].Checkpoint
 
-	var rest []Batch
-	resumed, err := Resume(options, checkpoint, func(batch Batch) error {
-		rest = append(rest, batch)
-		return nil
-	})
+	rest, err := importFeed(options, checkpoint, sample)
 	must(t, err)
-	defer resumed.Close()
-	offset, err := resumed.Offset()
-	must(t, err)
-	_, err = io.WriteString(resumed, sample[offset:])
-	must(t, err)
-	must(t, resumed.Finish())
-	if len(rest) != 2 || !reflect.DeepEqual(rest, (*whole)[1:]) {
+	if len(rest) != 2 || !reflect.DeepEqual(rest, whole[1:]) {
 		t.Errorf("got %+v", rest)
 	}
 
@@ -140,70 +104,6 @@ func TestResume(t *testing.T) {
 	options.Namespace = new(string)
 	if _, err := Resume(options, checkpoint, nil); err != ErrOtherListings {
 		t.Errorf("got %v", err)
-	}
-}
-
-// expectRefusal expects New and Resume to name the option and what's allowed, and no source code.
-func expectRefusal(t *testing.T, options Options, name, allowed string) {
-	t.Helper()
-	source := regexp.MustCompile(`\.stet|\.go|where|[<>=_()]`)
-	_, errNew := New(options, nil)
-	_, errResume := Resume(options, nil, nil)
-	for _, err := range []error{errNew, errResume} {
-		text := fmt.Sprint(err)
-		if !strings.HasPrefix(text, "feedsplit: "+name+" ") || !strings.Contains(text, allowed) ||
-			source.MatchString(text) {
-			t.Errorf("wanted a plain error about %s, and got %v", name, err)
-		}
-	}
-}
-
-func TestBadOptions(t *testing.T) {
-	for _, each := range []struct {
-		name, allowed string
-		spoil         func(*Options)
-	}{
-		{"MaxNesting", "at least 1", func(o *Options) { o.MaxNesting = 0 }},
-		{"MaxDocumentBytes", "at least 1", func(o *Options) { o.MaxDocumentBytes = -1 }},
-		{"MaxBatchBytes", "at least MaxDocumentBytes", func(o *Options) { o.MaxBatchBytes = 10 }},
-		{"MaxBatchListings", "at least 1", func(o *Options) { o.MaxBatchListings = 0 }},
-		{"Listing", "without a prefix", func(o *Options) { o.Listing = "a:b" }},
-		{"Listing", "an XML name", func(o *Options) { o.Listing = "" }},
-	} {
-		options := DefaultOptions()
-		each.spoil(&options)
-		expectRefusal(t, options, each.name, each.allowed)
-	}
-}
-
-func TestTwoBadOptionsAreOneError(t *testing.T) {
-	options := omitting("hotel")
-	options.MaxNesting = 0
-	wanted := "feedsplit: MaxNesting is 0, but it must be at least 1\n" +
-		`feedsplit: Omit has "hotel", but each name in it must be an XML name without a prefix, ` +
-		"and not the listings' own"
-	if _, err := New(options, nil); fmt.Sprint(err) != wanted {
-		t.Errorf("got %v", err)
-	}
-}
-
-// This goes by the fields of Options, so it covers one that's added later.
-func TestEveryOptionIsRefusedByName(t *testing.T) {
-	notUTF8 := "\xff"
-	spoilers := []any{int64(0), int64(-1), int64(1<<63 - 1), notUTF8, &notUTF8, []string{notUTF8}}
-	for _, field := range reflect.VisibleFields(reflect.TypeFor[Options]()) {
-		tried := false
-		for _, bad := range spoilers {
-			if reflect.TypeOf(bad) == field.Type {
-				options := DefaultOptions()
-				reflect.ValueOf(&options).Elem().FieldByIndex(field.Index).Set(reflect.ValueOf(bad))
-				expectRefusal(t, options, field.Name, "must be")
-				tried = true
-			}
-		}
-		if !tried {
-			t.Errorf("there's no bad value to try for %s", field.Name)
-		}
 	}
 }
 

@@ -6,84 +6,21 @@ import (
 	"encoding/hex"
 	"errors"
 	"fmt"
-	"io"
 	"os"
 	"os/exec"
 	"reflect"
 	"slices"
-	"strings"
-	"sync"
 	"testing"
 )
-
-const twoHotels = `<feed><city n="A"><hotel id="1"/><hotel id="2"/></city></feed>`
 
 var (
 	firstHotel  = document(18, 33, `<feed><city n="A"><hotel id="1"/></city></feed>`)
 	secondHotel = document(33, 48, `<feed><city n="A"><hotel id="2"/></city></feed>`)
 )
 
-func document(start, end int64, root string) Document {
-	return Document{start, end, []byte(`<?xml version="1.0" encoding="UTF-8"?>` + root)}
-}
-
-// importFeed follows the README's example, and resumes if it's given a checkpoint.
-func importFeed(options Options, checkpoint []byte, feed string) (batches []Batch, err error) {
-	store := func(batch Batch) error {
-		batches = append(batches, batch)
-		return nil
-	}
-	var splitter *Splitter
-	if checkpoint == nil {
-		splitter, err = New(options, store)
-	} else {
-		splitter, err = Resume(options, checkpoint, store)
-	}
-	if err != nil {
-		return nil, err
-	}
-	defer splitter.Close()
-
-	offset, err := splitter.Offset()
-	if err == nil {
-		_, err = io.Copy(splitter, strings.NewReader(feed[offset:]))
-	}
-	if err == nil {
-		err = splitter.Finish()
-	}
-	return batches, err
-}
-
-// isOneBatch returns an error unless there's one batch, with just these listings.
-func isOneBatch(batches []Batch, documents []Document, rejects ...Reject) error {
-	if len(batches) != 1 || !reflect.DeepEqual(batches[0].Documents, documents) ||
-		!reflect.DeepEqual(batches[0].Rejects, rejects) {
-		return fmt.Errorf("got %+v", batches)
-	}
-	return nil
-}
-
 func importTwoHotels() error {
 	batches, err := importFeed(DefaultOptions(), nil, twoHotels)
 	return errors.Join(err, isOneBatch(batches, []Document{firstHotel, secondHotel}))
-}
-
-// inGoroutines repeats each job in a new goroutine of its own, and waits for them all.
-func inGoroutines(t *testing.T, times int, jobs ...func() error) {
-	var group sync.WaitGroup
-	for _, job := range jobs {
-		group.Add(1)
-		go func() {
-			defer group.Done()
-			for range times {
-				if err := job(); err != nil {
-					t.Error(err)
-					return
-				}
-			}
-		}()
-	}
-	group.Wait()
 }
 
 func TestFirstImportOfAProcess(t *testing.T) {
