@@ -85,17 +85,42 @@ func TestFeedOfFiveGigabytes(t *testing.T) {
 	}
 }
 
+// A hostile feed has a start, many copies of a middle and an end, inside its root.
+type hostile struct {
+	name, start, middle string
+	copies              int
+	end                 string
+	documents, rejects  int
+}
+
+// run streams the feed in a subtest, and counts what it gives. It passes each batch to any checks.
+func (h hostile) run(t *testing.T, options Options, root string, checks ...func(Batch) error) {
+	t.Run(h.name, func(t *testing.T) {
+		var documents, rejects int
+		splitter, err := New(options, func(batch Batch) error {
+			documents, rejects = documents+len(batch.Documents), rejects+len(batch.Rejects)
+			for _, check := range checks {
+				if err := check(batch); err != nil {
+					return err
+				}
+			}
+			return nil
+		})
+		must(t, err)
+		defer splitter.Close()
+		must(t, stream(t, splitter, root+h.start, h.middle, h.copies, h.end+"</feed>"))
+		if documents != h.documents || rejects != h.rejects {
+			t.Errorf("got %d documents and %d rejects", documents, rejects)
+		}
+	})
+}
+
 // No number or size of details may fill the memory or a checkpoint, or take quadratic time.
 func TestHostileDetails(t *testing.T) {
 	many := strings.Repeat
 	large := "<name>" + many("a", 1_000_000) + "</name>"
 
-	for _, each := range []struct {
-		name, start, middle string
-		copies              int
-		end                 string
-		documents, rejects  int
-	}{
+	for _, each := range []hostile{
 		{"endless text", "<name>", many("a", 1<<20), 500, "</name><hotel/><name/><hotel/>", 1, 1},
 		{"endless section", "<name><![CDATA[", many("</name>", 1<<17), 500, "]]></name><hotel/>", 0, 1},
 		{"endless children", "<name>", many("<a>b</a>", 1<<17), 20, "<hotel/></name>", 1, 0},
@@ -105,19 +130,11 @@ func TestHostileDetails(t *testing.T) {
 		{"nested details", "", many("<name>", 70_000) + many("</name>", 70_000) + "<hotel/>", 10, "", 0, 10},
 		{"strays after many details", many("<currency/>", 90_000) + "<hotel/>", many("<name/></hotel>", 1000), 100, "<hotel/>", 2, 100_000},
 	} {
-		t.Run(each.name, func(t *testing.T) {
-			var documents, rejects, largest int
-			splitter, err := New(carrying("name", "currency"), func(batch Batch) error {
-				documents, rejects = documents+len(batch.Documents), rejects+len(batch.Rejects)
-				largest = max(largest, len(batch.Checkpoint))
-				return nil
-			})
-			must(t, err)
-			defer splitter.Close()
-			must(t, stream(t, splitter, "<feed>"+each.start, each.middle, each.copies, each.end+"</feed>"))
-			if documents != each.documents || rejects != each.rejects || largest > 2<<20 {
-				t.Errorf("got %d documents, %d rejects and a checkpoint of %d bytes", documents, rejects, largest)
+		each.run(t, carrying("name", "currency"), "<feed>", func(batch Batch) error {
+			if len(batch.Checkpoint) > 2<<20 {
+				return fmt.Errorf("got a checkpoint of %d bytes", len(batch.Checkpoint))
 			}
+			return nil
 		})
 	}
 }
@@ -146,29 +163,21 @@ func TestHostileWrappers(t *testing.T) {
 		{"many references", `<hotels xmlns:q="u">`, "<hotel>" + many("&#97;<!---->", 80_000) + " q&#58;</hotel>", 20, 1, true},
 		{"many colons", `<hotels xmlns:q="u">`, "<hotel>" + many("a", 500_000) + many(":", 500_000) + "</hotel>", 20, 1, false},
 	} {
-		t.Run(each.name, func(t *testing.T) {
-			const root = `<feed xmlns:p0="u">`
-			start, end := root+each.start, many("</hotels>", each.depth)+"</feed>"
-			want := root + each.hotel + "</feed>"
-			if each.stay {
-				want = start + each.hotel + end
-			}
+		const root = `<feed xmlns:p0="u">`
+		end := many("</hotels>", each.depth)
+		want := declaration + root + each.hotel + "</feed>"
+		if each.stay {
+			want = declaration + root + each.start + each.hotel + end + "</feed>"
+		}
 
-			right := 0
-			splitter, err := New(omitting("hotels"), func(batch Batch) error {
-				for _, document := range batch.Documents {
-					if string(document.XML[38:]) == want {
-						right++
-					}
+		feed := hostile{each.name, each.start, each.hotel, each.copies, end, each.copies, 0}
+		feed.run(t, omitting("hotels"), root, func(batch Batch) error {
+			for _, document := range batch.Documents {
+				if string(document.XML) != want {
+					return fmt.Errorf("the document from byte %d is wrong", document.Start)
 				}
-				return nil
-			})
-			must(t, err)
-			defer splitter.Close()
-			must(t, stream(t, splitter, start, each.hotel, each.copies, end))
-			if right != each.copies {
-				t.Errorf("got %d right documents", right)
 			}
+			return nil
 		})
 	}
 }
@@ -182,12 +191,7 @@ func TestHostileFeeds(t *testing.T) {
 	}
 	many := strings.Repeat
 
-	for _, each := range []struct {
-		name, start, middle string
-		copies              int
-		end                 string
-		documents, rejects  int
-	}{
+	for _, each := range []hostile{
 		{"endless text", "<hotel>", many("a", 1<<20), 500, "</hotel>", 0, 1},
 		{"endless attribute", "<hotel a='", many("a>", 1<<19), 500, "'></hotel>", 0, 1},
 		{"endless comment", "<!--", many("<hotel>", 1<<17), 500, "-->", 0, 0},
@@ -208,19 +212,7 @@ func TestHostileFeeds(t *testing.T) {
 		{"overruns in deep ancestors", many("<a>", 100_000) + "<hotel>", many("<!--</a></b><!-- -->", 1<<16), 10, "</hotel><hotel/>" + many("</a>", 100_000), 0, 2},
 		{"deep ancestors", many("<a>", 100_000), "<hotel/>", 100, many("</a>", 100_000), 100, 0},
 	} {
-		t.Run(each.name, func(t *testing.T) {
-			var documents, rejects int
-			splitter, err := New(DefaultOptions(), func(batch Batch) error {
-				documents, rejects = documents+len(batch.Documents), rejects+len(batch.Rejects)
-				return nil
-			})
-			must(t, err)
-			defer splitter.Close()
-			must(t, stream(t, splitter, "<feed>"+each.start, each.middle, each.copies, each.end+"</feed>"))
-			if documents != each.documents || rejects != each.rejects {
-				t.Errorf("got %d documents and %d rejects", documents, rejects)
-			}
-		})
+		each.run(t, DefaultOptions(), "<feed>")
 	}
 }
 
