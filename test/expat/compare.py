@@ -13,6 +13,7 @@ import sys
 from xml.parsers import expat
 
 import stet_feedsplit as feedsplit
+from helpers import split
 
 FEED = """<?xml version="1.0"?><!DOCTYPE feed [<!ELEMENT feed ANY>]>
 <feed xmlns="urn:h" xmlns:g='urn:g' xml:lang="en"><country code="F&#82;" g:a="1">
@@ -83,24 +84,6 @@ def hotels_in(xml):
     return hotels
 
 
-def split(feed, step):
-    """Returns the documents and the rejects by their starts, and whether the feed failed."""
-    documents, rejects, has_failed = {}, {}, False
-    with feedsplit.Splitter(feedsplit.default_options()) as splitter:
-        try:
-            for at in range(0, len(feed) + step, step):
-                splitter.push(feed[at:at + step]) if at < len(feed) else splitter.finish()
-                while (batch := splitter.next_batch()) is not None:
-                    for document in batch.documents:
-                        assert document.start not in documents, feed
-                        documents[document.start] = hotels_in(bytes(document.xml))
-                    rejects |= {reject.start: reject for reject in batch.rejects}
-        except feedsplit.Fault:
-            has_failed = True
-    assert None not in documents.values(), feed
-    return documents, rejects, has_failed
-
-
 def damaged(rng, text, lost_sizes):
     for _ in range(rng.randint(1, 3)):
         at = rng.randrange(max(len(text), 1))
@@ -110,8 +93,10 @@ def damaged(rng, text, lost_sizes):
 
 
 def compare(rng, feed):
-    """Returns what `split` does, and whether expat accepts the feed."""
+    """Returns what `split` does, with the documents as expat reads them, and whether it accepts the feed."""
     documents, rejects, has_failed = split(feed, rng.choice([50, 4096]))
+    documents = {start: hotels_in(xml) for start, xml in documents.items()}
+    assert None not in documents.values(), feed
     if (expected := hotels_in(feed)) is not None:
         problems = [feedsplit.problem_name(reject.fault.problem) for reject in rejects.values()]
         assert problems == ["bad_cdata" for hotel in expected if RAN_OVER in hotel], feed

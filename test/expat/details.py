@@ -8,8 +8,8 @@ import random
 import sys
 from xml.etree import ElementTree
 
-import stet_feedsplit as feedsplit
 from compare import damaged
+from helpers import documents_in
 
 FEED = """<feed xmlns="urn:h" xmlns:g="urn:g" xml:lang="en"><country><currency>EUR</currency>
 <city xml:lang="fr"><name>Nice &amp; Cimiez</name><pop>9</pop><g:name xml:lang="it">Nizza</g:name>
@@ -47,24 +47,11 @@ def documents_of(element):
     return documents
 
 
-def split(feed):
-    documents = []
-    with feedsplit.Splitter(feedsplit.Options(carry=CARRY)) as splitter:
-        try:
-            splitter.push(feed)
-            splitter.finish()
-            while (batch := splitter.next_batch()) is not None:
-                documents += [shape(ElementTree.fromstring(bytes(each.xml))) for each in batch.documents]
-        except feedsplit.Fault:
-            pass
-    return documents
-
-
 def main(rounds):
     rng, sound = random.Random(1), 0
     for _ in range(rounds):
         feed = damaged(rng, FEED, [0, 0, 0, 1, 5])
-        documents = split(feed)
+        documents = [shape(ElementTree.fromstring(xml)) for xml in documents_in(feed, carry=CARRY)]
         try:
             root = ElementTree.fromstring(feed)
         except ElementTree.ParseError:

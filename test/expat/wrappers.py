@@ -11,8 +11,8 @@ import re
 import sys
 from xml.parsers import expat
 
-import stet_feedsplit as feedsplit
 from compare import FEED, damaged, hotels_in
+from helpers import documents_in
 
 OMIT = ["cities", "hotels"]
 SETTINGS = {
@@ -48,17 +48,9 @@ def draw_feed(rng):
     return group(rng.randint(1, 5)).encode()
 
 
-def split(feed, omit):
-    documents = []
-    with feedsplit.Splitter(feedsplit.Options(carry=["name"], omit=omit)) as splitter:
-        try:
-            splitter.push(feed)
-            splitter.finish()
-            while (batch := splitter.next_batch()) is not None:
-                documents += [bytes(each.xml) for each in batch.documents]
-        except feedsplit.Fault:
-            pass
-    return documents
+def pairs_in(feed, omit):
+    """Returns each hotel's document without Omit, and with it."""
+    return zip(documents_in(feed, carry=["name"]), documents_in(feed, carry=["name"], omit=omit), strict=True)
 
 
 def read(xml):
@@ -122,7 +114,7 @@ def compare(whole, short):
 
 def compare_damaged(rng):
     feed = damaged(rng, FEED.replace(b"<country", b"<country xmlns:g='urn:c' xmlns:q='urn:q'"), [0, 1, 5])
-    for whole, short in zip(split(feed, []), split(feed, ["country", "city"]), strict=True):
+    for whole, short in pairs_in(feed, ["country", "city"]):
         [(_, *expected)], [(_, *found)] = hotels_in(whole), hotels_in(short)
         assert found == expected, feed
 
@@ -131,7 +123,7 @@ def main(rounds):
     rng, counts = random.Random(1), []
     for _ in range(rounds):
         feed = draw_feed(rng)
-        counts += [compare(*pair) for pair in zip(split(feed, []), split(feed, OMIT), strict=True)]
+        counts += [compare(*pair) for pair in pairs_in(feed, OMIT)]
         compare_damaged(rng)
 
     gone, needed = map(sum, zip(*counts))
