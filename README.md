@@ -1,59 +1,202 @@
 # feedsplit
 
-A library for Go, written in Stet, that cuts one enormous XML feed into small standalone documents.
-You push the bytes as they download. It returns each hotel inside copies of its ancestors' tags, so
-the hotel keeps its namespaces, its language and the attributes of its country and city:
+feedsplit cuts one enormous XML feed, such as a supplier's file of hotels, into small standalone
+documents. It's a library for Go, written in Stet. You give it the bytes as they download, so the feed
+never has to fit in memory. It sets broken hotels aside, and lets a broken download carry on where it was.
 
-```xml
-<?xml version="1.0" encoding="UTF-8"?><feed xmlns="urn:hotels" xmlns:geo="urn:geo" xml:lang="en"><country code="FR" xml:lang="fr"><city name="Nice"><hotel id="1"><name>Hôtel du Parc</name><geo:lat>43.7</geo:lat></hotel></city></country></feed>
-```
+A *listing* is one of the elements that you want from the feed, which is a `<hotel>` unless you choose
+another name. Each sound listing becomes a *document*, inside copies of its ancestors' tags. So it keeps
+its namespaces, its language and the attributes of its country and city.
 
-The documents come in batches of a limited size. Each batch also lists the broken hotels that were
-set aside, and has a checkpoint from which a broken download can resume. A broken hotel is never
-repaired, and its report has its offsets and its first fault. When the feed stops, the hotels before that
-place are delivered.
+A *reject* is a stretch of the feed that couldn't become a document, such as a broken listing. It's never
+repaired. You get its offsets, the beginning of its first tag and its first fault.
 
-## Build it and try it
-This needs Go 1.24 and a C compiler.
+Documents and rejects come in *batches* of a limited size. Each batch has a *checkpoint*, which you save
+so that you can resume after that batch. A feed is *whole* if it's read to its end without an error.
+Damage outside the listings can *stop* it, and you then get the listings before that place, and an error.
+
+## Import a feed
+You need Stet, Go 1.24 and a C compiler. First build the library, in this folder.
 
 ```sh
 stet release feedsplit.stet --lib c -o go/lib
-cd go
-go run ./cmd/importer ../examples/feed.xml ../tmp/hotels
+export FEEDSPLIT="$PWD"
 ```
 
-It writes two hotels to tmp/hotels, and reports two broken ones. [The importer](go/cmd/importer/main.go)
-also takes a URL. If the download breaks, run it again, and it carries on from its last checkpoint.
-It's only an example. A real one has to sync its files before it saves a checkpoint, time out a stalled
-download, and notice a file that was replaced.
-
-## Call it from Go
-Run `go mod edit -require feedsplit@v0.0.0 -replace feedsplit=PATH/go` in your module, where PATH is
-this folder.
+Then save this program as main.go in an empty folder. It prints each document and reject, and saves a
+checkpoint after each batch. If it finds a checkpoint when it starts, it resumes from there.
 
 ```go
-func importFeed(download io.Reader, store func(feedsplit.Batch) error) error {
-	splitter, err := feedsplit.New(feedsplit.DefaultOptions(), store)
+package main
+
+import (
+	"errors"
+	"fmt"
+	"io"
+	"log"
+	"os"
+
+	"feedsplit"
+)
+
+func main() {
+	log.SetFlags(0)
+	if len(os.Args) != 2 {
+		log.Fatal("usage: hotels FEED")
+	}
+	if err := importFeed(os.Args[1]); err != nil {
+		log.Fatal(err)
+	}
+}
+
+func importFeed(path string) error {
+	feed, err := os.Open(path)
+	if err != nil {
+		return err
+	}
+	defer feed.Close()
+
+	var splitter *feedsplit.Splitter
+	checkpoint, err := os.ReadFile("checkpoint")
+	if err == nil {
+		splitter, err = feedsplit.Resume(feedsplit.DefaultOptions(), checkpoint, store)
+	} else if errors.Is(err, os.ErrNotExist) {
+		splitter, err = feedsplit.New(feedsplit.DefaultOptions(), store)
+	}
 	if err != nil {
 		return err
 	}
 	defer splitter.Close()
 
-	if _, err := io.Copy(splitter, download); err != nil {
+	offset, err := splitter.Offset() // This is 0, unless it resumed.
+	if err != nil {
 		return err
 	}
-	return splitter.Finish() // This is nil if the feed reads as whole (see Limits).
+	if _, err := feed.Seek(offset, io.SeekStart); err != nil {
+		return err
+	}
+	if _, err := io.Copy(splitter, feed); err != nil {
+		return err
+	}
+	return splitter.Finish() // This is nil if the feed is whole.
+}
+
+// The splitter calls store with each batch, in order.
+func store(batch feedsplit.Batch) error {
+	for _, document := range batch.Documents {
+		fmt.Printf("%s\n", document.XML)
+	}
+	for _, reject := range batch.Rejects {
+		fmt.Printf("rejected %s: %v\n", reject.Tag, reject.Fault)
+	}
+
+	// Save a checkpoint only once its batch and all the earlier ones are stored.
+	if err := os.WriteFile("checkpoint.new", batch.Checkpoint, 0o644); err != nil {
+		return err
+	}
+	return os.Rename("checkpoint.new", "checkpoint")
 }
 ```
 
-`store` gets each batch in order, with its `Documents`, `Rejects` and `Checkpoint`. Save a checkpoint
-only once its batch and all the earlier ones are stored. To carry on from one, call
-`feedsplit.Resume(options, checkpoint, store)`, and write the feed from `splitter.Offset()` on.
-Offsets count uncompressed bytes. The splitter compares the first 64 bytes with the checkpoint, which
-catches a wrong offset but not every new edition of a feed, so compare ETags too.
+In that folder, run it on the first 400 bytes of [the sample feed](examples/feed.xml), as if the download
+had broken there, and then on all of it.
 
-Any goroutine may make any of these calls, and imports may run side by side, each with its own
-splitter.
+```sh
+go mod init hotels
+go mod edit -require feedsplit@v0.0.0 -replace "feedsplit=$FEEDSPLIT/go"
+go build
+head -c 400 "$FEEDSPLIT/examples/feed.xml" > part.xml
+./hotels part.xml
+./hotels "$FEEDSPLIT/examples/feed.xml"
+```
+
+The first run prints the first three lines below. The second resumes, and prints only the last two. To
+start again, delete the file called checkpoint.
+
+```text
+<?xml version="1.0" encoding="UTF-8"?><feed xmlns="urn:hotels" xmlns:geo="urn:geo" xml:lang="en"><country code="FR" xml:lang="fr"><city name="Nice"><hotel id="1"><name>Hôtel du Parc</name><geo:lat>43.7</geo:lat></hotel></city></country></feed>
+rejected <hotel id="3">: at byte 321, an & doesn't begin a valid reference
+at byte 400, the feed stops before its end
+<?xml version="1.0" encoding="UTF-8"?><feed xmlns="urn:hotels" xmlns:geo="urn:geo" xml:lang="en"><country code="IE"><city name="Cork"><hotel id="5"><about><![CDATA[We write </hotel> on our towels.]]></about></hotel></city></country></feed>
+rejected <hotel id="4">: at byte 462, an element doesn't end
+```
+
+[The importer](go/cmd/importer/main.go) is a longer example, which also downloads from a URL. To try it,
+run `go run ./cmd/importer ../examples/feed.xml ../tmp/hotels` in go/. A real importer also has to sync its
+files before it saves a checkpoint, time out a stalled download, and notice a feed that was replaced. A
+splitter that resumes compares its first 64 bytes with the checkpoint, which catches a wrong offset but
+not every new edition, so compare ETags too. Offsets count uncompressed bytes.
+
+Any goroutine may make any call, and imports may run side by side, each with its own splitter. On one core
+it read 150 to 900 MB a second, depending on the feed and the machine, and a 5 GB feed took 30 MB of memory.
+
+## What's proved, and what's only tested
+Two options matter here. `Carry` copies an ancestor's *details*, such as a city's `<name>`, into each
+document. `Omit` leaves out *wrappers*, which are ancestors such as `<hotels>`. A comment or a CDATA section
+has *run over* if it has lost its ending, and runs on to a later one's.
+
+**These things are proved** for any bytes, however they're cut up. The proofs cover calls that return, and
+stop at the Stet source, so they don't reach the Go code.
+- **Each document follows XML's grammar.** Its characters, names, references and tags are valid, and its
+  end tags match. [That grammar](xml/grammar.stet) shares none of the checker's code, apart from the
+  standard library's reading of UTF-8 and of digits.
+- **No document holds a CDATA section or a comment that has run over,** as the rules below define that.
+- **A document holds exactly your bytes.** It's an XML declaration, the start tags that are open at that
+  place in the feed, one whole element from between its offsets, and the end tags. In a damaged feed, the
+  splitter has to guess which tags are still open. That guess is only tested, and it can be wrong.
+- **`Carry` adds only whole elements,** after those start tags. That they're the right details is only tested.
+- **`Omit` leaves out only wrappers,** and never the root or one with a detail. Any other wrapper always
+  goes, unless its tag contains `xml`, as `xmlns` and `xml:lang` do. The choice among those is proved, but
+  not the reading of what each tag sets and uses. So it's only tested that a document keeps its base, and
+  the namespaces, language and `xml:space` that it needs.
+- **No tag inside a comment, a CDATA section or an instruction starts a listing or ends a document.** That
+  none ends a reject is only tested. Between listings, an instruction whose name has a colon is proved to
+  hide nothing past its first `>`.
+- **No hotel is passed over.** Up to each checkpoint, and to the end of a whole feed,
+  [every hotel's start tag](split/trail.stet) is in a document or a reject, and each of those is in exactly
+  one batch. A hotel can still be lost with no report if its `<` or its name is damaged, or if an unclosed
+  comment, CDATA section or instruction hides it. Reading a tag's name and namespace is only tested, and so
+  is finding the end of a DOCTYPE or the XML declaration.
+- **Resuming neither repeats nor skips.** A checkpoint is after its batch's listings, before the next one
+  and outside any comment. It's accepted just if it's intact, and for the same listings and names to carry.
+  Reading goes on from that byte, inside the same ancestors, and any that was broken or in doubt still is.
+  That you then get the same documents and rejects as from an unbroken run is only tested, and so is
+  comparing the names to carry.
+- **No document or batch is over its limits,** and no batch is empty.
+- **A hotel is checked against just the namespaces that its ancestors' tags declare.**
+- **No input puts an index out of range in the code that reads XML,** which is in xml/. Elsewhere, indexes
+  are checked at run time, and Go gets a failed check as an error.
+
+**Two things are checked on every listing,** before any wrapper is left out. Its prefixes, its ancestors'
+and its details' have to be declared, and no tag may have an attribute twice. That check is tested against
+the XML parser expat, on 80,000 damaged feeds.
+
+**The rest is only tested,** and the Limits below are its exceptions.
+- **Every hotel of a sound feed becomes a document,** and nothing else does. No proof says so, since a
+  splitter that rejected a sound hotel, or stopped there, would meet them all. The tests compare it with
+  expat and with a plain model, which works out the answers without reading any XML.
+- **A hotel has exactly the details that the rules give it,** with their bytes and namespaces, or is
+  rejected as they say. This is compared with expat, and with a model wherever the feed is cut or resumed.
+  On random damaged feeds, `Carry` moves no listing, and changes no report or failure.
+- **`Omit` changes no offset, reject or failure,** on random damaged feeds, and its documents are compared
+  with that model too. In 10,000 random feeds, expat finds the same namespaces, languages, bases and
+  `xml:space` with it as without, however the prefixes are spelled. It also finds that the wrappers which
+  stay are needed, apart from the one case in NOTES.md.
+- **Resuming gives exactly the batches of an unbroken run,** from every checkpoint of random feeds, both
+  sound and damaged. The tests also break a damaged feed's download at every byte.
+- **A broken hotel doesn't cost its neighbors or change their ancestors,** apart from the cases in NOTES.md.
+  One hotel is cut off or added to at every byte, in 15 shapes of feed, and has every stretch lost, repeated
+  or overwritten in four. The neighbors of 22,000 broken hotels are compared with expat's reading of the
+  sound feed. Other tests move or misspell an end tag, make a hotel too large, or break a second one.
+- **Other damage is handled as the rules say.** Random feeds have lost and extra end tags, odd quotes,
+  envelopes called `<m:hotel>`, sections that run over, and instructions whose names have a colon.
+- **Time, memory and a checkpoint's size stay in bounds,** on a 5 GB feed and on hostile ones.
+- **The Go package and the importer work, and imports don't affect one another.** Random sequences of calls
+  are made from new goroutines, side by side, with the collector running and with bad pointers left on C's
+  stack. They mustn't crash, and have to answer as they do alone. A test also runs the program above.
+
+## Options
+Start from `feedsplit.DefaultOptions()`, and change the fields that you need.
 
 | Option | Default | Meaning |
 |-|-|-|
@@ -69,9 +212,8 @@ splitter.
 Each limit has to be at least 1, and `MaxBatchBytes` at least `MaxDocumentBytes`. The error for a refused
 option names it, and says what's allowed.
 
-[NOTES.md](NOTES.md) says how damage is handled, and [xml/fault.stet](xml/fault.stet) lists the
-problems. On one core it read 150 to 900 MB a second, depending on the feed and the machine, and a
-5 GB feed took 30 MB of memory.
+[NOTES.md](NOTES.md) has the finer rules, such as how damage is handled, and
+[xml/fault.stet](xml/fault.stet) lists the problems that a fault can name.
 
 ## Carry a city's name or a country's currency
 Set `options.Carry = []string{"name", "currency"}`, or give the importer `-carry name,currency`. The
@@ -100,8 +242,7 @@ is read past, and one that no hotel carries costs nothing. Tags that stop the fe
 too.
 
 **A checkpoint holds the details,** so they aren't downloaded again. For another set of names it's
-refused, with `ErrOtherCarry`. One from before `Carry` existed resumes with no names, but a version from
-then can't read today's.
+refused, with `ErrOtherCarry`. One from before `Carry` existed resumes with no names.
 
 Without `Carry`, a checkpoint is about 100 bytes and the open ancestors' start tags, with 5 to 25 more
 for each. `Carry` adds its names, about 50 bytes for each name in use in each open element, and the
@@ -164,7 +305,7 @@ other remedy is given, the supplier has to mend the feed. Two habits catch most 
 - If it has a reject for a broken tag, check the ancestors of the hotels after that one. And compare the
   number of hotels with the supplier's own.
 
-**Details.** A wrong or missing one is silent, so check those of the hotels after a reject.
+**A wrong or missing detail is silent,** so check those of the hotels after a reject.
 - One that comes after a hotel isn't in that hotel's document, so a city that gives its name last has
   none to carry. Where a flat feed gives a new `<name>` and no new `<currency>`, the old currency stays.
 - A `<name>` that a broken hotel leaves behind is taken for its parent's, unless a stray end tag follows
@@ -177,7 +318,7 @@ other remedy is given, the supplier has to mend the feed. Two habits catch most 
 - Details that add up to more than `MaxDocumentBytes` aren't kept. So their hotels are still `too_large`
   if you resume from a later place with a higher limit.
 
-**A section that runs over:**
+**A section that runs over can cost more than its own hotel.**
 - Between the hotels, a CDATA section that runs over is silent, with no reject at all. The hotels that it
   hides are lost, and if it hides a city's end, the next city's hotels are in that one. Count the hotels.
 - Even a well-formed hotel is rejected, if a section just quotes `<![CDATA[` and none follows directly.
@@ -247,7 +388,12 @@ its end tag they may be rejected instead.
 it silently finishes as whole, and a few tags later it stops with `outside_root`. Compare the download's
 length with the server's, and if it's short in either case, start again with no checkpoint.
 
-**A hotel's own tags:**
+**An older version of the library may refuse a newer one's checkpoint,** such as one taken after
+`<hotel><br></hotel>`. A version from before `Carry` existed can't read today's at all. This isn't silent,
+since `Resume` returns `ErrDamagedCheckpoint`. Finish your imports before you go back to an older version,
+or start them again with no checkpoint. Today's version reads the older ones' checkpoints.
+
+**A hotel's own tags can be damaged so that it's misread.**
 - One whose opening is damaged, as in `hotel id="4"/>` or `<hotl id="5"/>`, is silently lost if it's empty.
   Count the hotels.
 - `<hotel/>` written for `</hotel>` is silently delivered as an empty hotel, after the real one is
@@ -255,14 +401,15 @@ length with the server's, and if it's short in either case, start again with no 
 - `</hotel<br>>` makes `<br>` an ancestor of the city's later hotels. The feed stops at `</city>`, but it
   can be silent if one of those is broken too. Refuse a document whose path you don't know.
 
-**Between the hotels:**
+**Damage between the hotels can stop the feed.**
 - A slip in a city's own description, such as `Kids < 12` or a `<br>`, stops the feed.
 - `<city url=http://nice.fr/>` reads as an empty tag, and is rejected. Its hotels come out in no city, and
   the feed stops at `</city>`, unless one of them is broken. Refuse a document that has no city.
 - A tag with an odd quote stops the feed as `too_large` if the next `<` isn't within `MaxDocumentBytes`.
   Resume with a higher limit.
 
-**With `Namespace`:**
+**`Namespace` has limits of its own.** An *envelope* here is an ancestor with the hotels' name, in another
+namespace.
 - A hotel whose `xmlns` is misspelled is silently lost. Count the hotels, or leave `Namespace` unset and
   check each document's.
 - A hotel of another namespace is between the hotels, so a `<br>` in it stops the feed. Leaving `Namespace`
@@ -281,79 +428,3 @@ hotel with the link `geo:43.7,7.2` keeps the wrapper, and its neighbor doesn't. 
 
 **A high `MaxNesting` can take minutes,** with no warning. 3.7 MB of hotels that all end in `</Hotel>` took
 0.3 s with 8, 20 s with 1,000, and 7½ minutes with a million. Keep it as low as the feed allows.
-
-## How sure it is
-**Proved,** for any bytes, however they're cut up. The proofs cover calls that return, and stop at
-the Stet source, so they don't reach go/.
-- **Each document follows XML's grammar:** its characters, names, references and tags are valid, and
-  its end tags match. [That grammar](xml/grammar.stet) shares none of the checker's code, apart from
-  the standard library's reading of UTF-8 and of digits.
-- **No document holds a CDATA section or a comment that has run over.**
-- **A document is exactly** an XML declaration, the start tags that are open at that place in the feed,
-  the bytes that you pushed between its offsets, and the end tags. Those bytes are one whole element.
-  - With `Carry`, whole elements may also follow each start tag. That they're the right details is only
-    tested.
-  - With `Omit`, only wrappers are left out, and never the root or one with a detail. Any other wrapper
-    always goes, unless its tag contains `xml`, as `xmlns` and `xml:lang` do. That the document keeps its
-    base, and the namespaces, language and `xml:space` that it needs, is only tested. The choice is
-    proved, but not the reading of what each tag sets and uses.
-  - In a damaged feed, the splitter has to guess which tags are still open. That guess is only tested,
-    and it can be wrong (see Limits).
-- **No tag inside a comment, a CDATA section or an instruction** starts a listing or ends a document.
-  That none ends a reject is only tested.
-- Between listings, an instruction whose name has a colon hides nothing past its first `>`.
-- **No hotel is passed over.** Up to each checkpoint, and to the end of a feed that's reported whole,
-  [every hotel's start tag](split/trail.stet) is in a document or a reject, and each of those is in
-  exactly one batch.
-  - That covers only what still reads as a hotel's tag. A hotel can be lost with no report if its `<` or
-    its name is damaged, or if an unclosed comment, CDATA section or instruction hides it.
-  - Reading a tag's name and namespace is only tested, and so is finding the end of a DOCTYPE or the XML
-    declaration.
-- **Resuming neither repeats nor skips.** A checkpoint is after its batch's listings, before the next
-  one and outside any comment. It's accepted just if it's intact, and for the same listings and names to
-  carry. Reading goes on from that byte, inside the same ancestors, and any that was broken or in doubt
-  still is.
-  - That you then get the same documents and rejects as from an unbroken run is only tested, and so is
-    comparing the names to carry. If the download breaks soon after a stray end tag of the root, the
-    later hotels can be lost (see Limits).
-- The namespaces that a hotel is checked against are just those that its ancestors' tags declare.
-- No document or batch is over its limits, and no batch is empty.
-- No input puts an index out of range in the code that reads XML (xml/). Elsewhere, indexes are
-  checked at run time, and Go gets a failed check as an error.
-
-No proof says that a sound hotel is accepted. A splitter that rejected it, made it part of a neighbor's
-reject or stopped the feed there would meet them all, so that's left to the tests.
-
-**Checked on every listing:** its prefixes, its ancestors' and its details' are declared, and no tag has
-an attribute twice, or it isn't emitted. That check is tested against expat, on 80,000 damaged feeds. It's
-made before any wrapper is left out.
-
-**Only tested:**
-- Every hotel of a sound feed becomes a document, unless a section in it or its details has run over, and
-  nothing else does. This is compared with a plain model and with expat.
-- A hotel has exactly the details that the rules give it, with their bytes and namespaces, or is rejected
-  as they say. This is compared with another plain model, wherever the feed is cut or resumed, and with
-  expat. On drawn damaged feeds, `Carry` moves no listing, and changes no report or failure.
-- `Omit` changes no offset, reject or failure, on drawn damaged feeds. Its documents are compared with a
-  plain model, wherever the feed is cut or resumed. In 10,000 drawn feeds, expat finds the same namespaces,
-  languages, bases and `xml:space` with it as without, however the prefixes are spelled, and that the
-  wrappers which stay are needed, apart from the one case in NOTES.md.
-- Resuming gives exactly the batches of an unbroken run, from every checkpoint of generated and damaged
-  feeds. A download of a damaged feed may break at any byte, apart from the case under Limits.
-- A broken hotel doesn't cost its neighbors or change their ancestors, apart from the cases in NOTES.md
-  and under Limits. One hotel is cut off or added to at every byte, in 15 shapes of feed, and has
-  every stretch lost, repeated or overwritten in four. Drawn hotels break off in drawn shapes, and the
-  neighbors of 22,000 broken hotels are compared with expat's reading of the sound feed. Other tests
-  move or misspell its end tag, make it too large, or break a second hotel in a later city.
-- In drawn feeds, a lost `</hotel>` doesn't pair with an extra one once another city holds a hotel. A
-  broken hotel with its own end tag, and no ancestor's name in it, hides no ancestor's lost end tag. An odd
-  quote does what any malformed attribute does. Envelopes called `<m:hotel>` fare as others do, apart from
-  `MaxNesting` and the Limits.
-- The hotels that a section which has run over puts in doubt are rejected, and the feed goes on. This is
-  compared with a plain count of drawn tags, and tried in drawn shapes of feed.
-- An instruction whose name has a colon costs only the listing that it's in.
-- Time and memory, on a 5 GB feed and on hostile ones, a checkpoint's size, and the Go package and the
-  importer.
-- The Go calls don't crash the program, and imports don't affect one another. Drawn sequences of calls
-  are made from new goroutines, side by side, with the collector running and with bad pointers left on
-  C's stack, and have to answer as they do alone.
