@@ -304,7 +304,7 @@ fn Ancestors.write(self, listing: [u8], details: [List<u8>], omitted: [Bool]) ->
     prove every height in 0..@open.size { @open[@open.size - 1 - height].fault is none }
     prove every each in @open { each.fault is none }
     inherited.stays_an_element(shown, details, listing)
-    prove result[38..] == opening(shown, details) + listing + end_tags(shown)
+    prove result[declaration.size..] == opening(shown, details) + listing + end_tags(shown)
   }
 
   claim result.size <= @wrapping_size + details.sum(each => each.size) + listing.size by {

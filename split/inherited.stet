@@ -56,7 +56,8 @@ pub spec fn may_omit(tag: Tag, depth: Int, details: [List<u8>], options: Options
 }
 
 pub spec fn is_well_formed(xml: [u8]) -> Bool {
-  appears_at(xml, `<?xml version="1.0" encoding="UTF-8"?>`, 0) and grammar.is_element(xml[38..])
+  prolog = `<?xml version="1.0" encoding="UTF-8"?>`
+  appears_at(xml, prolog, 0) and grammar.is_element(xml[prolog.size..])
 }
 
 pub spec fn opening(around: [Tag], details: [List<u8>]) -> [u8] {
